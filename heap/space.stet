@@ -1,0 +1,83 @@
+// The heap's words, and the tables beside them that say where the objects and references are. An
+// object has no header, so it takes exactly the words that were asked for.
+import ./bits { block_of, block_words, position_of }
+
+// The addresses from start up to, but not including, end.
+pub data Span { start: Size, end: Size }
+
+// Describes 64 words. The last two fields let an object's bounds be found without a search, however
+// many blocks it covers.
+type Block {
+  // A bit is set at each object's first word, and at the top of the heap.
+  starts: u64 = 0,
+  // A bit is set at each word that holds a reference.
+  references: u64 = 0,
+  // The last start before this block, and the first one after it, where there is one.
+  previous_start: Size = 0,
+  next_start: Size = 0,
+}
+
+// Objects fill the words below top, with no gaps.
+pub type Space { words: List<u64>, blocks: List<Block>, pub readonly top: Size }
+
+pub fn Space.new(capacity: Size) -> Space {
+  // The top of a full heap needs a bit too, even if that takes another block.
+  var blocks = List.filled(block_of(capacity) + 1, Block {})
+  blocks[0].starts = 1
+  Space { words: List.filled(capacity, u64(0)), blocks, top: 0 }
+}
+
+pub fn Space.capacity(self) -> Size { @words.size }
+
+pub fn Space.room(self) -> Int { @words.size - @top }
+
+// Adds an object of zeros at the top, and returns its address.
+pub fn Space.push(edit self, size: Int) -> Size {
+  require 1 <= size <= @room()
+
+  start = @top
+  end = start + size
+  @words[start..end].fill(0)
+  @blocks[block_of(end)].starts |= bits.only(position_of(end))
+  link_starts(edit @blocks, start, end)
+  @top = end
+  start
+}
+
+// Records two consecutive starts in the blocks that lie between them.
+fn link_starts(edit blocks: [Block], start: Size, next: Size) {
+  for block in block_of(start)..block_of(next) {
+    blocks[block].next_start = next
+    blocks[block + 1].previous_start = start
+  }
+}
+
+// Returns the bounds of the object that an address is in.
+pub fn Space.object_at(self, address: Size) -> Span {
+  require address < @top
+
+  block = @blocks[block_of(address)]
+  base = address - position_of(address)
+  before = block.starts & bits.through(position_of(address))
+  after = block.starts ^ before
+  Span {
+    start: if before == 0 { block.previous_start } else { base + bits.highest(before) },
+    end: if after == 0 { block.next_start } else { base + bits.lowest(after) },
+  }
+}
+
+pub fn Space.word(self, address: Size) -> u64 { @words[address] }
+
+pub fn Space.holds_reference(self, address: Size) -> Bool {
+  bits.has(@blocks[block_of(address)].references, position_of(address))
+}
+
+pub fn Space.put_number(edit self, address: Size, number: u64) {
+  @words[address] = number
+  @blocks[block_of(address)].references &= ~bits.only(position_of(address))
+}
+
+pub fn Space.put_reference(edit self, address: Size, target: Size) {
+  @words[address] = u64(target)
+  @blocks[block_of(address)].references |= bits.only(position_of(address))
+}
