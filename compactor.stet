@@ -5,6 +5,7 @@
 
 pub module
 
+import ./heap/roots { Roots }
 import ./heap/space { Space }
 
 // An empty object would share its address with the next one.
@@ -14,6 +15,9 @@ pub type ObjectSize = Int where it >= 1
 pub type Ref { pub readonly address: Size }
 
 Ref is Equal
+
+// Keeps an object alive until it's released, and follows it when it moves.
+pub type Root = roots.Root
 
 // A request that doesn't fit. No object larger than `available` words would.
 pub data OutOfMemory { requested: ObjectSize, available: Int }
@@ -25,22 +29,25 @@ OutOfMemory is Shown {
 }
 
 // A call that fails with one of these has changed nothing.
-pub type Misuse = stale_reference | outside_object | not_a_number
+pub type Misuse = stale_reference | released_root | outside_object | not_a_number
 
 Misuse is Shown {
   fn text(self) -> Text {
     match self {
       :stale_reference => "the reference is from before a collection, or from another heap"
+      :released_root => "the root has been released, or is from another heap"
       :outside_object => "the offset is outside the object"
       :not_a_number => "the word holds a reference, not a number"
     }
   }
 }
 
-pub type ObjectHeap { space: Space }
+pub type ObjectHeap { space: Space, roots: Roots }
 
 // Makes an empty heap with room for `capacity` words of objects.
-pub fn ObjectHeap.new(capacity: Size) -> ObjectHeap { ObjectHeap { space: Space(capacity) } }
+pub fn ObjectHeap.new(capacity: Size) -> ObjectHeap {
+  ObjectHeap { space: Space(capacity), roots: Roots() }
+}
 
 pub fn ObjectHeap.capacity(self) -> Size { @space.capacity() }
 
@@ -93,6 +100,24 @@ pub fn ObjectHeap.write_number(edit self, ref: Ref, offset: Int, number: u64) fa
 
 pub fn ObjectHeap.write_ref(edit self, ref: Ref, offset: Int, target: Ref) fails Misuse {
   @space.put_reference(@field(ref, offset), @address_of(target))
+}
+
+// Keeps the whole object that `ref` points into alive, with all that it refers to.
+pub fn ObjectHeap.hold(edit self, ref: Ref) -> Root fails Misuse { @roots.add(@address_of(ref)) }
+
+// Returns a reference to where the root's word is now.
+pub fn ObjectHeap.get(self, root: Root) -> Ref fails Misuse {
+  address = @roots.get(root) else fail :released_root
+  @ref_to(address)
+}
+
+// Makes a root hold something else.
+pub fn ObjectHeap.set(edit self, root: Root, ref: Ref) fails Misuse {
+  if not @roots.set(root, @address_of(ref)) { fail :released_root }
+}
+
+pub fn ObjectHeap.release(edit self, root: Root) fails Misuse {
+  if not @roots.remove(root) { fail :released_root }
 }
 
 fn ObjectHeap.ref_to(self, address: Size) -> Ref { Ref { address } }
