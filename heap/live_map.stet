@@ -1,0 +1,48 @@
+// A bit for each word that survives a collection, and a running total for each block. A word's new
+// address is the number of live words below it, which is one total plus a count of bits.
+import ./bits { block_of, position_of }
+
+// The two are side by side so that finding a new address reads one cache line.
+type Block { live: u64 = 0, live_before: Size = 0 }
+
+pub type LiveMap { blocks: List<Block> }
+
+pub fn LiveMap.new(capacity: Size) -> LiveMap {
+  LiveMap { blocks: List.filled(block_of(capacity) + 1, Block {}) }
+}
+
+// Forgets the marks in the blocks up to the one that has `top`. Later blocks must not be read until
+// they've been cleared too.
+pub fn LiveMap.clear(edit self, top: Size) { @blocks[..block_of(top) + 1].fill(Block {}) }
+
+pub fn LiveMap.is_live(self, address: Size) -> Bool {
+  bits.has(@blocks[block_of(address)].live, position_of(address))
+}
+
+// Marks the words from start up to end.
+pub fn LiveMap.mark(edit self, start: Size, end: Size) {
+  require start < end
+
+  last = end - 1
+  var mask = ~bits.below(position_of(start))
+  for block in block_of(start)..block_of(last) {
+    @blocks[block].live |= mask
+    mask = u64.max_value()
+  }
+
+  @blocks[block_of(last)].live |= mask & bits.through(position_of(last))
+}
+
+// Works out the totals that new_address needs, for the addresses up to `top`.
+pub fn LiveMap.add_up(edit self, top: Size) {
+  var total = 0
+  for index in 0..block_of(top) + 1 {
+    @blocks[index].live_before = total
+    total += @blocks[index].live.count_ones()
+  }
+}
+
+pub fn LiveMap.new_address(self, address: Size) -> Size {
+  block = @blocks[block_of(address)]
+  block.live_before + (block.live & bits.below(position_of(address))).count_ones()
+}

@@ -1,0 +1,30 @@
+const top = 320
+
+type Address = Int where 0 <= it <= top
+
+test "a new address is the number of marked words below the old one" (spans: [(Address, Address)]) {
+  var map = LiveMap(top), plain = List.filled(top + 1, false)
+  for (a, b) in spans {
+    if a == b { continue }
+    map.mark(min(a, b), max(a, b))
+    plain[min(a, b)..max(a, b)].fill(true)
+  }
+
+  map.add_up(top)
+  var below = 0
+  for address, is_live in plain {
+    expect map.is_live(address) == is_live and map.new_address(address) == below
+    below += Int(is_live)
+  }
+}
+
+test "a mark may start and end on either side of a block's edge" {
+  start = each(0, 1, 63, 64, 65)
+  end = each(66, 127, 128, 129, 320)
+  var map = LiveMap(top)
+  map.mark(start, end)
+  for address in 0..=top { expect map.is_live(address) == (start <= address < end) }
+
+  map.clear(end - 1)
+  for address in 0..=top { expect not map.is_live(address) }
+}
