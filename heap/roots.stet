@@ -43,3 +43,9 @@ pub fn Roots.remove(edit self, root: Root) -> Bool {
   @vacant.push(root.index)
   true
 }
+
+pub inline fn Roots.each(self, visit: fn(Size)) {
+  for slot in @slots {
+    if slot.address is some(address) { visit(address) }
+  }
+}

@@ -81,3 +81,19 @@ pub fn Space.put_reference(edit self, address: Size, target: Size) {
   @words[address] = u64(target)
   @blocks[block_of(address)].references |= bits.only(position_of(address))
 }
+
+// Visits the address that each of an object's references points at. It doesn't read its numbers.
+pub inline fn Space.each_target(self, object: Span, visit: fn(Size)) {
+  last = object.end - 1
+  var mask = ~bits.below(position_of(object.start))
+  for block in block_of(object.start)..block_of(last) + 1 {
+    if block == block_of(last) { mask &= bits.through(position_of(last)) }
+    var references = @blocks[block].references & mask
+    while references != 0 {
+      visit(Size(@words[block * block_words + bits.lowest(references)]))
+      references &= references - 1
+    }
+
+    mask = u64.max_value()
+  }
+}

@@ -1,0 +1,33 @@
+test "an interior reference marks all of its object, and garbage marks nothing" {
+  var space = Space(300), roots = Roots(), live = LiveMap(300)
+  held = space.push(70)
+  garbage = space.push(3)
+  target = space.push(200)
+  only_from_garbage = space.push(2)
+  space.put_reference(held + 69, target + 150)
+  space.put_reference(target, held + 1)
+  space.put_reference(garbage, only_from_garbage)
+  space.put_reference(only_from_garbage, garbage)
+  _ = roots.add(held + 30)
+
+  expect mark_reachable(space, roots, edit live) == 270
+  for address in 0..275 {
+    expect live.is_live(address) == (address < garbage or target <= address < only_from_garbage)
+  }
+}
+
+test "a number that looks like an address keeps nothing alive" {
+  var space = Space(2), roots = Roots(), live = LiveMap(2)
+  held = space.push(1)
+  space.put_number(held, u64(space.push(1)))
+  _ = roots.add(held)
+  expect mark_reachable(space, roots, edit live) == 1
+}
+
+test "a second marking forgets the first" {
+  var space = Space(5), roots = Roots(), live = LiveMap(5)
+  root = roots.add(space.push(5))
+  expect mark_reachable(space, roots, edit live) == 5
+  expect roots.remove(root)
+  expect mark_reachable(space, roots, edit live) == 0 and not live.is_live(0)
+}
