@@ -5,19 +5,32 @@
 
 pub module
 
+import ./heap/live_map { LiveMap }
+import ./heap/marking { mark_reachable }
 import ./heap/roots { Roots }
 import ./heap/space { Space }
+
+pub const word_bytes = 8
 
 // An empty object would share its address with the next one.
 pub type ObjectSize = Int where it >= 1
 
-// Points at one word of an object. Use it only with the heap that it came from.
-pub type Ref { pub readonly address: Size }
+// Points at one word of an object, until the next collection. After that it's refused as stale, so
+// `hold` what you'll need again. Use it only with the heap that it came from.
+pub type Ref { pub readonly address: Size, collections: Int }
 
 Ref is Equal
 
 // Keeps an object alive until it's released, and follows it when it moves.
 pub type Root = roots.Root
+
+// What one collection did.
+pub data Report {
+  // The total size of the objects whose address changed.
+  bytes_moved: Int,
+  live_words: Int,
+  reclaimed_words: Int,
+}
 
 // A request that doesn't fit. No object larger than `available` words would.
 pub data OutOfMemory { requested: ObjectSize, available: Int }
@@ -42,11 +55,17 @@ Misuse is Shown {
   }
 }
 
-pub type ObjectHeap { space: Space, roots: Roots }
+pub type ObjectHeap {
+  space: Space,
+  roots: Roots,
+  // This only means anything during a collection. It's kept to save allocating it for each one.
+  live: LiveMap,
+  pub readonly collections: Int = 0,
+}
 
 // Makes an empty heap with room for `capacity` words of objects.
 pub fn ObjectHeap.new(capacity: Size) -> ObjectHeap {
-  ObjectHeap { space: Space(capacity), roots: Roots() }
+  ObjectHeap { space: Space(capacity), roots: Roots(), live: LiveMap(capacity) }
 }
 
 pub fn ObjectHeap.capacity(self) -> Size { @space.capacity() }
@@ -61,6 +80,23 @@ pub fn ObjectHeap.allocate(edit self, size: ObjectSize) -> Ref fails OutOfMemory
   }
 
   @ref_to(@space.push(size))
+}
+
+// Frees what can't be reached from a root, and slides the survivors together in the order that they
+// were allocated. Every Ref becomes stale.
+pub fn ObjectHeap.collect(edit self) -> ignorable Report {
+  live_words = mark_reachable(@space, @roots, edit @live)
+  old_top = @space.top
+  settled = @live.next_dead(0, old_top)
+  @live.add_up(old_top)
+  @roots.relocate(address => @live.new_address(address))
+  @space.slide(@live, settled)
+  @collections += 1
+  Report {
+    bytes_moved: (@space.top - settled) * word_bytes,
+    live_words,
+    reclaimed_words: old_top - @space.top,
+  }
 }
 
 // The size of the whole object, wherever in it the reference points.
@@ -120,11 +156,11 @@ pub fn ObjectHeap.release(edit self, root: Root) fails Misuse {
   if not @roots.remove(root) { fail :released_root }
 }
 
-fn ObjectHeap.ref_to(self, address: Size) -> Ref { Ref { address } }
+fn ObjectHeap.ref_to(self, address: Size) -> Ref { Ref { address, collections: @collections } }
 
 // Every reference from a caller is checked here.
 fn ObjectHeap.address_of(self, ref: Ref) -> Size fails Misuse {
-  if ref.address >= @space.top { fail :stale_reference }
+  if ref.collections != @collections or ref.address >= @space.top { fail :stale_reference }
   ref.address
 }
 

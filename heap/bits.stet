@@ -31,3 +31,7 @@ pub fn highest(bits: u64) -> Position {
 
   63 - bits.leading_zeros()
 }
+
+// Keeps only the lowest run of consecutive set bits. Adding the lowest bit carries through that run
+// and clears it.
+pub fn lowest_run(bits: u64) -> u64 { bits & ~(bits +% (bits & (0 -% bits))) }

@@ -1,6 +1,6 @@
 // A bit for each word that survives a collection, and a running total for each block. A word's new
 // address is the number of live words below it, which is one total plus a count of bits.
-import ./bits { block_of, position_of }
+import ./bits { block_of, block_words, position_of }
 
 // The two are side by side so that finding a new address reads one cache line.
 type Block { live: u64 = 0, live_before: Size = 0 }
@@ -45,4 +45,18 @@ pub fn LiveMap.add_up(edit self, top: Size) {
 pub fn LiveMap.new_address(self, address: Size) -> Size {
   block = @blocks[block_of(address)]
   block.live_before + (block.live & bits.below(position_of(address))).count_ones()
+}
+
+pub fn LiveMap.block_bits(self, block: Size) -> u64 { @blocks[block].live }
+
+// Returns the first address in from..top that isn't live, or else top.
+pub fn LiveMap.next_dead(self, from: Size, top: Size) -> Size {
+  var mask = ~bits.below(position_of(from))
+  for block in block_of(from)..block_of(top) + 1 {
+    found = ~@blocks[block].live & mask
+    if found != 0 { return min(block * block_words + bits.lowest(found), top) }
+    mask = u64.max_value()
+  }
+
+  top
 }

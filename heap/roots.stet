@@ -49,3 +49,9 @@ pub inline fn Roots.each(self, visit: fn(Size)) {
     if slot.address is some(address) { visit(address) }
   }
 }
+
+pub inline fn Roots.relocate(edit self, new_address: fn(Size) -> Size) {
+  for edit slot in @slots {
+    if slot.address is some(address) { slot.address = new_address(address) }
+  }
+}

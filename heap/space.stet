@@ -1,6 +1,9 @@
 // The heap's words, and the tables beside them that say where the objects and references are. An
 // object has no header, so it takes exactly the words that were asked for.
+part sliding
+
 import ./bits { block_of, block_words, position_of }
+import ./live_map { LiveMap }
 
 // The addresses from start up to, but not including, end.
 pub data Span { start: Size, end: Size }
