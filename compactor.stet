@@ -60,7 +60,10 @@ pub type ObjectHeap {
   roots: Roots,
   // This only means anything during a collection. It's kept to save allocating it for each one.
   live: LiveMap,
+  // These three also cover the collections that `allocate` starts.
   pub readonly collections: Int = 0,
+  pub readonly total_bytes_moved: Int = 0,
+  pub readonly last_report: Report? = none,
 }
 
 // Makes an empty heap with room for `capacity` words of objects.
@@ -73,30 +76,18 @@ pub fn ObjectHeap.capacity(self) -> Size { @space.capacity() }
 // The words that objects take up, whether they're dead or alive.
 pub fn ObjectHeap.used(self) -> Size { @space.top }
 
-// Makes an object whose words all hold the number 0, and returns a reference to its first word.
+// Makes an object whose words all hold the number 0, and returns a reference to its first word. If
+// there's no room it collects first, so treat every earlier Ref as stale. It fails only if a full
+// compaction wouldn't make room, and then it has changed nothing.
 pub fn ObjectHeap.allocate(edit self, size: ObjectSize) -> Ref fails OutOfMemory {
-  if size > @space.room() {
-    fail OutOfMemory { requested: size, available: @space.room() }
-  }
-
+  if size > @space.room() { @make_room(size) }
   @ref_to(@space.push(size))
 }
 
 // Frees what can't be reached from a root, and slides the survivors together in the order that they
 // were allocated. Every Ref becomes stale.
 pub fn ObjectHeap.collect(edit self) -> ignorable Report {
-  live_words = mark_reachable(@space, @roots, edit @live)
-  old_top = @space.top
-  settled = @live.next_dead(0, old_top)
-  @live.add_up(old_top)
-  @roots.relocate(address => @live.new_address(address))
-  @space.slide(@live, settled)
-  @collections += 1
-  Report {
-    bytes_moved: (@space.top - settled) * word_bytes,
-    live_words,
-    reclaimed_words: old_top - @space.top,
-  }
+  @compact(mark_reachable(@space, @roots, edit @live))
 }
 
 // The size of the whole object, wherever in it the reference points.
@@ -154,6 +145,33 @@ pub fn ObjectHeap.set(edit self, root: Root, ref: Ref) fails Misuse {
 
 pub fn ObjectHeap.release(edit self, root: Root) fails Misuse {
   if not @roots.remove(root) { fail :released_root }
+}
+
+fn ObjectHeap.make_room(edit self, size: ObjectSize) fails OutOfMemory {
+  live_words = mark_reachable(@space, @roots, edit @live)
+  available = @capacity() - live_words
+  if size > available { fail OutOfMemory { requested: size, available } }
+  _ = @compact(live_words)
+}
+
+// Finishes a collection, once the live words have been marked.
+fn ObjectHeap.compact(edit self, live_words: Size) -> Report {
+  old_top = @space.top
+  settled = @live.next_dead(0, old_top)
+  @live.add_up(old_top)
+  @roots.relocate(address => @live.new_address(address))
+  @space.slide(@live, settled)
+
+  report = Report {
+    bytes_moved: (@space.top - settled) * word_bytes,
+    live_words,
+    reclaimed_words: old_top - @space.top,
+  }
+
+  @collections += 1
+  @total_bytes_moved += report.bytes_moved
+  @last_report = report
+  report
 }
 
 fn ObjectHeap.ref_to(self, address: Size) -> Ref { Ref { address, collections: @collections } }
