@@ -1,0 +1,153 @@
+// Takes the same steps in the package and in the plain model, and compares all that they hold.
+import compactor { ObjectHeap, OutOfMemory, Ref, Root }
+import random
+import ./model { Model, Pointer }
+
+type ObjectSize = Int where 1 <= it <= 150
+type Capacity = Int where 0 <= it <= 700
+
+// Picks one of the roots, and a word of its object.
+data Pick { root: u8, offset: u8 }
+
+type Step =
+  | allocate(ObjectSize)
+  | write_number(Pick, u64)
+  | write_ref(Pick, Pick)
+  | hold(Pick)
+  | follow(Pick)
+  | release(Pick)
+  | collect
+
+// The roots are in the same order as the model's.
+type Pair { heap: ObjectHeap, model: Model, roots: List<Root> = [] }
+
+fn Pair.new(capacity: Size) -> Pair {
+  Pair { heap: ObjectHeap(capacity), model: Model { capacity } }
+}
+
+fn Pair.index(self, pick: Pick) -> Int { Int(pick.root) % @roots.size }
+
+fn Pair.word(self, pick: Pick) -> (Ref, Pointer) {
+  held = @model.roots[@index(pick)]
+  offset = Int(pick.offset) % @model.objects[held.id].words.size
+  ref = @heap.interior(@heap.get(@roots[@index(pick)]), offset - held.offset)
+  (ref, Pointer { id: held.id, offset })
+}
+
+fn Pair.hold(edit self, ref: Ref, pointer: Pointer) {
+  @roots.push(@heap.hold(ref))
+  @model.roots.push(pointer)
+}
+
+fn Pair.step(edit self, step: Step) {
+  if @roots.is_empty() and step is not (:allocate(_) | :collect) { return }
+  match step {
+    :allocate(size) => if @model.allocate(size) is some(id) {
+      @hold(@heap.allocate(size), Pointer { id, offset: 0 })
+    } else {
+      available = @model.capacity - @model.live_words()
+      expect @heap.allocate(size) fails OutOfMemory { requested: size, available }
+    }
+    :write_number(pick, number) => {
+      (ref, at) = @word(pick)
+      @heap.write_number(ref, 0, number)
+      @model.objects[at.id].words[at.offset] = :number(number)
+    }
+    :write_ref(pick, target_pick) => {
+      (ref, at) = @word(pick)
+      (target_ref, target) = @word(target_pick)
+      @heap.write_ref(ref, 0, target_ref)
+      @model.objects[at.id].words[at.offset] = :pointer(target)
+    }
+    :hold(pick) => {
+      (ref, pointer) = @word(pick)
+      @hold(ref, pointer)
+    }
+    :follow(pick) => {
+      (ref, at) = @word(pick)
+      :pointer(target) = @model.objects[at.id].words[at.offset] else return
+      @heap.set(@roots[@index(pick)], @heap.read_ref(ref, 0) else panic("a reference was lost"))
+      @model.roots[@index(pick)] = target
+    }
+    :release(pick) => {
+      index = @index(pick)
+      @heap.release(@roots.remove(index))
+      @model.roots.remove(index)
+    }
+    :collect => {
+      before = copy @model
+      @model.collect()
+      report = @heap.collect()
+      expect report.bytes_moved == @model.total_bytes_moved - before.total_bytes_moved
+      expect report.live_words == @model.live_words()
+      expect report.reclaimed_words == before.used - @model.used
+    }
+  }
+
+  expect @heap.used() == @model.used and @heap.collections == @model.collections
+  expect @heap.total_bytes_moved == @model.total_bytes_moved
+}
+
+// Walks from the roots in both, and compares every address, size, offset and word.
+fn Pair.expect_same_objects(self) {
+  var seen = Set<Int>()
+  var pending = List.filled_by(@roots.size, i => (@heap.get(@roots[i]), @model.roots[i]))
+  while pending.pop() is some((ref, pointer)) {
+    object = @model.objects[pointer.id]
+    expect ref.address == object.address + pointer.offset
+    expect @heap.offset_of(ref) == pointer.offset and @heap.size_of(ref) == object.words.size
+    if seen.has(pointer.id) { continue }
+    seen.add(pointer.id)
+
+    for index, word in object.words {
+      offset = index - pointer.offset
+      match word {
+        :number(number) => expect @heap.read_number(ref, offset) == number
+        :pointer(target) => {
+          pending.push((@heap.read_ref(ref, offset) else panic("a reference was lost"), target))
+        }
+      }
+    }
+  }
+}
+
+type Steps = List<Step> where it.size <= 60
+
+test "the heap agrees with the model" (capacity: Capacity, steps: Steps) {
+  var pair = Pair(capacity)
+  for step in steps + [Step.collect] {
+    pair.step(step)
+    pair.expect_same_objects()
+  }
+}
+
+fn random_pick(edit rng: random.Rng) -> Pick {
+  Pick { root: u8(rng.below(256)), offset: u8(rng.below(256)) }
+}
+
+fn random_step(edit rng: random.Rng, largest: Int) -> Step {
+  match rng.below(100) {
+    0..=29 => :allocate(rng.between(1, if rng.chance(0.1) { largest } else { 4 }))
+    30..=39 => :write_number(random_pick(edit rng), rng.next() >> rng.below(64))
+    40..=64 => :write_ref(random_pick(edit rng), random_pick(edit rng))
+    65..=67 => :hold(random_pick(edit rng))
+    68..=72 => :follow(random_pick(edit rng))
+    73..=98 => :release(random_pick(edit rng))
+    else => :collect
+  }
+}
+
+// Generated lists of steps are too short to fill and fragment a heap again and again.
+test "the heap agrees with the model over a long run" {
+  set_time_limit(120s)
+  var rng = random.new(each(0..6)), pair = Pair(each(64, 333, 1024))
+  largest = each(4, 150)
+  for _ in 0..2000 {
+    collections = pair.heap.collections
+    pair.step(random_step(edit rng, largest))
+    if pair.heap.collections > collections { pair.expect_same_objects() }
+  }
+
+  pair.expect_same_objects()
+  expect pair.heap.collections > 5 and pair.heap.total_bytes_moved > 0
+}

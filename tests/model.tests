@@ -1,0 +1,61 @@
+// The plain version of the heap, written from SPEC.md. It has no bitmaps and shares no code with
+// the package. Its references name an object and an offset, so moving an object changes none of
+// them.
+
+pub data Pointer { id: Int, offset: Int }
+pub type Word = number(u64) | pointer(Pointer)
+pub data Object { address: Int, words: List<Word> }
+
+pub data Model {
+  capacity: Int,
+  // By id, in the order that they were allocated.
+  objects: Map<Int, Object> = Map(),
+  roots: List<Pointer> = [],
+  next_id: Int = 0,
+  used: Int = 0,
+  collections: Int = 0,
+  total_bytes_moved: Int = 0,
+}
+
+pub fn Model.reachable(self) -> Set<Int> {
+  var found = Set<Int>(), pending = @roots.map(root => root.id)
+  while pending.pop() is some(id) {
+    if found.has(id) { continue }
+    found.add(id)
+    for word in @objects[id].words {
+      if word is :pointer(target) { pending.push(target.id) }
+    }
+  }
+
+  found
+}
+
+pub fn Model.live_words(self) -> Int { @reachable().keys().sum(id => @objects[id].words.size) }
+
+// Returns the new object's id, or none if it wouldn't fit after a full compaction.
+pub fn Model.allocate(edit self, size: Int) -> Int? {
+  if @used + size > @capacity {
+    if @live_words() + size > @capacity { return none }
+    @collect()
+  }
+
+  id = @next_id
+  @objects[id] = Object { address: @used, words: List.filled(size, Word.number(0)) }
+  @next_id += 1
+  @used += size
+  id
+}
+
+pub fn Model.collect(edit self) {
+  reachable = @reachable()
+  @objects.retain((id, _) => reachable.has(id))
+
+  @used = 0
+  for _, edit object in @objects {
+    if object.address != @used { @total_bytes_moved += 8 * object.words.size }
+    object.address = @used
+    @used += object.words.size
+  }
+
+  @collections += 1
+}
