@@ -20,3 +20,8 @@ SPEC.md leaves these open. Each has the answer that the package gives today.
 6. The bytes that a collection reports as moved are those of the objects whose address changed.
 7. I can't read or write another object by mistake, with a bad offset, a reference from before a
    collection or a root that I've released.
+
+## Other rules
+- A collection that a request starts leaves dead at most half of the words that would be spare after
+  a full compaction and that request, even if the allowance is larger.
+- Dead objects in a skipped prefix keep nothing alive, and are judged afresh by each collection.

@@ -5,6 +5,7 @@
 
 pub module
 
+import ./heap/dense_prefix
 import ./heap/live_map { LiveMap }
 import ./heap/marking { mark_reachable }
 import ./heap/roots { Roots }
@@ -30,6 +31,9 @@ pub data Report {
   bytes_moved: Int,
   live_words: Int,
   reclaimed_words: Int,
+  // The size of the bottom of the heap that was left where it was, and how much of that is dead.
+  prefix_words: Int,
+  dead_words: Int,
 }
 
 // A request that doesn't fit. No object larger than `available` words would.
@@ -60,15 +64,17 @@ pub type ObjectHeap {
   roots: Roots,
   // This only means anything during a collection. It's kept to save allocating it for each one.
   live: LiveMap,
+  pub readonly allowance: Size,
   // These three also cover the collections that `allocate` starts.
   pub readonly collections: Int = 0,
   pub readonly total_bytes_moved: Int = 0,
   pub readonly last_report: Report? = none,
 }
 
-// Makes an empty heap with room for `capacity` words of objects.
-pub fn ObjectHeap.new(capacity: Size) -> ObjectHeap {
-  ObjectHeap { space: Space(capacity), roots: Roots(), live: LiveMap(capacity) }
+// Makes an empty heap with room for `capacity` words of objects. A collection may leave up to
+// `allowance` dead words in a nearly full prefix of the heap, to save moving what's there.
+pub fn ObjectHeap.new(capacity: Size, allowance: Size = 0) -> ObjectHeap {
+  ObjectHeap { space: Space(capacity), roots: Roots(), live: LiveMap(capacity), allowance }
 }
 
 pub fn ObjectHeap.capacity(self) -> Size { @space.capacity() }
@@ -85,9 +91,11 @@ pub fn ObjectHeap.allocate(edit self, size: ObjectSize) -> Ref fails OutOfMemory
 }
 
 // Frees what can't be reached from a root, and slides the survivors together in the order that they
-// were allocated. Every Ref becomes stale.
-pub fn ObjectHeap.collect(edit self) -> ignorable Report {
-  @compact(mark_reachable(@space, @roots, edit @live))
+// were allocated. Every Ref becomes stale. An allowance that's given here replaces the heap's own
+// for this one call, so `collect(allowance: 0)` is a full compaction.
+pub fn ObjectHeap.collect(edit self, allowance: Size? = none) -> ignorable Report {
+  live_words = mark_reachable(@space, @roots, edit @live)
+  @compact(live_words, allowance else @allowance)
 }
 
 // The size of the whole object, wherever in it the reference points.
@@ -151,21 +159,30 @@ fn ObjectHeap.make_room(edit self, size: ObjectSize) fails OutOfMemory {
   live_words = mark_reachable(@space, @roots, edit @live)
   available = @capacity() - live_words
   if size > available { fail OutOfMemory { requested: size, available } }
-  _ = @compact(live_words)
+  _ = @compact(live_words, dense_prefix.allowance_for_request(@allowance, available - size))
 }
 
 // Finishes a collection, once the live words have been marked.
-fn ObjectHeap.compact(edit self, live_words: Size) -> Report {
+fn ObjectHeap.compact(edit self, live_words: Size, allowance: Size) -> Report {
   old_top = @space.top
-  settled = @live.next_dead(0, old_top)
+  prefix = dense_prefix.choose(@live, old_top, allowance)
+
+  // Once the prefix's holes count as live, each address in it is its own new address.
+  if prefix.dead_words > 0 {
+    @space.drop_dead_references(@live, prefix.end)
+    @live.mark(0, prefix.end)
+  }
+
   @live.add_up(old_top)
   @roots.relocate(address => @live.new_address(address))
-  @space.slide(@live, settled)
+  @space.slide(@live, prefix.end)
 
   report = Report {
-    bytes_moved: (@space.top - settled) * word_bytes,
+    bytes_moved: (@space.top - prefix.end) * word_bytes,
     live_words,
     reclaimed_words: old_top - @space.top,
+    prefix_words: prefix.end,
+    dead_words: prefix.dead_words,
   }
 
   @collections += 1

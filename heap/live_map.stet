@@ -49,11 +49,15 @@ pub fn LiveMap.new_address(self, address: Size) -> Size {
 
 pub fn LiveMap.block_bits(self, block: Size) -> u64 { @blocks[block].live }
 
-// Returns the first address in from..top that isn't live, or else top.
-pub fn LiveMap.next_dead(self, from: Size, top: Size) -> Size {
+// Returns the first live address from `from` up, or top if there's none below that.
+pub fn LiveMap.next_live(self, from: Size, top: Size) -> Size { @next(from, top, true) }
+
+pub fn LiveMap.next_dead(self, from: Size, top: Size) -> Size { @next(from, top, false) }
+
+inline fn LiveMap.next(self, from: Size, top: Size, is_live: Bool) -> Size {
   var mask = ~bits.below(position_of(from))
   for block in block_of(from)..block_of(top) + 1 {
-    found = ~@blocks[block].live & mask
+    found = mask & if is_live { @blocks[block].live } else { ~@blocks[block].live }
     if found != 0 { return min(block * block_words + bits.lowest(found), top) }
     mask = u64.max_value()
   }

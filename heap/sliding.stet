@@ -1,6 +1,12 @@
 // Slides a Space's live words together, in one pass from the bottom of the heap to the top.
 part of space
 
+// Turns the references in dead words into numbers, up to the end of the block that has `end`. A
+// dead object that's left in place would otherwise refer to objects that no longer exist.
+pub fn Space.drop_dead_references(edit self, live: LiveMap, end: Size) {
+  for block in 0..block_of(end) + 1 { @blocks[block].references &= live.block_bits(block) }
+}
+
 // Moves each live word to its new address, and rewrites the references to match. Every word below
 // `settled` must be marked, and an object must start there unless it's the top. Those words stay
 // where they are.

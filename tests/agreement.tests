@@ -4,7 +4,7 @@ import random
 import ./model { Model, Pointer }
 
 type ObjectSize = Int where 1 <= it <= 150
-type Capacity = Int where 0 <= it <= 700
+type Words = Int where 0 <= it <= 700
 
 // Picks one of the roots, and a word of its object.
 data Pick { root: u8, offset: u8 }
@@ -16,13 +16,13 @@ type Step =
   | hold(Pick)
   | follow(Pick)
   | release(Pick)
-  | collect
+  | collect(Words?)
 
 // The roots are in the same order as the model's.
 type Pair { heap: ObjectHeap, model: Model, roots: List<Root> = [] }
 
-fn Pair.new(capacity: Size) -> Pair {
-  Pair { heap: ObjectHeap(capacity), model: Model { capacity } }
+fn Pair.new(capacity: Size, allowance: Size) -> Pair {
+  Pair { heap: ObjectHeap(capacity, allowance), model: Model { capacity, allowance } }
 }
 
 fn Pair.index(self, pick: Pick) -> Int { Int(pick.root) % @roots.size }
@@ -40,7 +40,7 @@ fn Pair.hold(edit self, ref: Ref, pointer: Pointer) {
 }
 
 fn Pair.step(edit self, step: Step) {
-  if @roots.is_empty() and step is not (:allocate(_) | :collect) { return }
+  if @roots.is_empty() and step is not (:allocate(_) | :collect(_)) { return }
   match step {
     :allocate(size) => if @model.allocate(size) is some(id) {
       @hold(@heap.allocate(size), Pointer { id, offset: 0 })
@@ -74,13 +74,16 @@ fn Pair.step(edit self, step: Step) {
       @heap.release(@roots.remove(index))
       @model.roots.remove(index)
     }
-    :collect => {
+    :collect(allowance) => {
       before = copy @model
-      @model.collect()
-      report = @heap.collect()
+      @model.collect(allowance else @model.allowance)
+      report = @heap.collect(allowance)
       expect report.bytes_moved == @model.total_bytes_moved - before.total_bytes_moved
       expect report.live_words == @model.live_words()
       expect report.reclaimed_words == before.used - @model.used
+      expect report.prefix_words == @model.prefix_words
+      expect report.dead_words == @heap.used() - @model.live_words()
+      expect report.dead_words <= (allowance else @model.allowance)
     }
   }
 
@@ -113,9 +116,9 @@ fn Pair.expect_same_objects(self) {
 
 type Steps = List<Step> where it.size <= 60
 
-test "the heap agrees with the model" (capacity: Capacity, steps: Steps) {
-  var pair = Pair(capacity)
-  for step in steps + [Step.collect] {
+test "the heap agrees with the model" (capacity: Words, allowance: Words, steps: Steps) {
+  var pair = Pair(capacity, allowance)
+  for step in steps + [Step.collect(none)] {
     pair.step(step)
     pair.expect_same_objects()
   }
@@ -133,14 +136,14 @@ fn random_step(edit rng: random.Rng, largest: Int) -> Step {
     65..=67 => :hold(random_pick(edit rng))
     68..=72 => :follow(random_pick(edit rng))
     73..=98 => :release(random_pick(edit rng))
-    else => :collect
+    else => :collect(if rng.chance(0.3) { rng.below(10) } else { none })
   }
 }
 
 // Generated lists of steps are too short to fill and fragment a heap again and again.
 test "the heap agrees with the model over a long run" {
   set_time_limit(120s)
-  var rng = random.new(each(0..6)), pair = Pair(each(64, 333, 1024))
+  var rng = random.new(each(0..6)), pair = Pair(each(64, 333, 1024), each(0, 5, 1000))
   largest = each(4, 150)
   for _ in 0..2000 {
     collections = pair.heap.collections

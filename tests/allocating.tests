@@ -16,7 +16,13 @@ test "a request that fits in no hole is met by compacting" {
   expect heap.collections == 0 and heap.last_report is none
   expect heap.allocate(50).address == 50
   expect heap.collections == 1 and heap.total_bytes_moved == 400
-  expect heap.last_report == Report { bytes_moved: 400, live_words: 50, reclaimed_words: 50 }
+  expect heap.last_report == Report {
+    bytes_moved: 400,
+    live_words: 50,
+    reclaimed_words: 50,
+    prefix_words: 0,
+    dead_words: 0,
+  }
 }
 
 test "a request for one word more than compacting would free is refused" {

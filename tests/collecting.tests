@@ -11,7 +11,14 @@ test "survivors slide down in allocation order, whatever order they were held in
   heap.write_number(third, 0, 33)
   roots = [heap.hold(third), heap.hold(stays), heap.hold(second)]
 
-  expect heap.collect() == Report { bytes_moved: 56, live_words: 9, reclaimed_words: 30 }
+  expect heap.collect() == Report {
+    bytes_moved: 56,
+    live_words: 9,
+    reclaimed_words: 30,
+    prefix_words: 2,
+    dead_words: 0,
+  }
+
   expect roots.map(root => heap.get(root).address) == [5, 0, 2]
   expect heap.read_number(heap.get(roots[2]), 2) == 22
   expect heap.read_number(heap.get(roots[0]), 0) == 33
@@ -67,5 +74,6 @@ test "a reference from before a collection is refused, even if its object didn't
 
 test "an empty heap can be collected" {
   var heap = ObjectHeap(each(0, 64))
-  expect heap.collect() == Report { bytes_moved: 0, live_words: 0, reclaimed_words: 0 }
+  expect heap.collect()
+    == Report { bytes_moved: 0, live_words: 0, reclaimed_words: 0, prefix_words: 0, dead_words: 0 }
 }

@@ -8,11 +8,13 @@ pub data Object { address: Int, words: List<Word> }
 
 pub data Model {
   capacity: Int,
+  allowance: Int,
   // By id, in the order that they were allocated.
   objects: Map<Int, Object> = Map(),
   roots: List<Pointer> = [],
   next_id: Int = 0,
   used: Int = 0,
+  prefix_words: Int = 0,
   collections: Int = 0,
   total_bytes_moved: Int = 0,
 }
@@ -35,8 +37,9 @@ pub fn Model.live_words(self) -> Int { @reachable().keys().sum(id => @objects[id
 // Returns the new object's id, or none if it wouldn't fit after a full compaction.
 pub fn Model.allocate(edit self, size: Int) -> Int? {
   if @used + size > @capacity {
-    if @live_words() + size > @capacity { return none }
-    @collect()
+    spare = @capacity - @live_words() - size
+    if spare < 0 { return none }
+    @collect(min(@allowance, spare / 2))
   }
 
   id = @next_id
@@ -46,16 +49,34 @@ pub fn Model.allocate(edit self, size: Int) -> Int? {
   id
 }
 
-pub fn Model.collect(edit self) {
+pub fn Model.collect(edit self, allowance: Int) {
   reachable = @reachable()
   @objects.retain((id, _) => reachable.has(id))
+  @prefix_words = @dense_prefix(allowance)
 
-  @used = 0
+  @used = @prefix_words
   for _, edit object in @objects {
+    if object.address < @prefix_words { continue }
     if object.address != @used { @total_bytes_moved += 8 * object.words.size }
     object.address = @used
     @used += object.words.size
   }
 
   @collections += 1
+}
+
+// Of the prefixes that end with a survivor and are within the allowance, this picks the longest of
+// those that save the most, where leaving a dead word costs as much as moving seven live ones.
+fn Model.dense_prefix(self, allowance: Int) -> Int {
+  var best_end = 0, best_saving = 0, live = 0
+  for _, object in @objects {
+    live += object.words.size
+    end = object.address + object.words.size
+    dead = end - live
+    if dead <= allowance and live - 7 * dead >= best_saving {
+      (best_end, best_saving) = (end, live - 7 * dead)
+    }
+  }
+
+  best_end
 }

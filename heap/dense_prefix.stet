@@ -1,0 +1,33 @@
+// Decides how much of the bottom of the heap to leave where it is.
+import ./live_map { LiveMap }
+
+// A stretch of the heap is nearly full if at most one word in this many is dead.
+const words_per_dead_word = 8
+
+// The words below `end`, of which `dead_words` are dead.
+pub data Prefix { end: Size, dead_words: Size }
+
+// The prefix starts as the words below the first hole, which wouldn't move anyway. It then takes in
+// each further stretch that ends with a survivor and is nearly full, while the allowance lasts.
+// Judging each stretch by itself stops a full bottom from hiding a sparse part above it.
+pub fn choose(live: LiveMap, top: Size, allowance: Size) -> Prefix {
+  var prefix = Prefix { end: live.next_dead(0, top), dead_words: 0 }
+  var end = prefix.end, dead_words = 0
+  while end < top {
+    survivor = live.next_live(end, top)
+    dead_words += survivor - end
+    if survivor == top or dead_words > allowance { break }
+
+    end = live.next_dead(survivor, top)
+    if (dead_words - prefix.dead_words) * words_per_dead_word <= end - prefix.end {
+      prefix = Prefix { end, dead_words }
+    }
+  }
+
+  prefix
+}
+
+// The allowance for a collection that a request started. `spare` is what a full compaction would
+// leave free once the request was met. Leaving all of that dead would meet the request too, but the
+// heap would be full again, and every later request could need a collection of its own.
+pub fn allowance_for_request(allowance: Size, spare: Size) -> Size { min(allowance, spare / 2) }

@@ -1,0 +1,93 @@
+import compactor { ObjectHeap, OutOfMemory, Report }
+
+// Returns a full heap with an object for each number. It's held if the number is positive, and is
+// garbage of that many words if it's negative.
+fn heap_of(layout: [Int], allowance: Size) -> ObjectHeap {
+  var heap = ObjectHeap(layout.sum(size => size.abs()), allowance)
+  for size in layout {
+    object = heap.allocate(size.abs())
+    if size > 0 { _ = heap.hold(object) }
+  }
+
+  heap
+}
+
+// Returns the size of the prefix that a collection skips, and the dead words in it.
+fn skipped(layout: [Int], allowance: Size) -> (Int, Int) {
+  var heap = heap_of(layout, allowance)
+  report = heap.collect()
+  (report.prefix_words, report.dead_words)
+}
+
+test skipped {
+  // The allowance is exact.
+  [10, -2, 100, -3, 100], 0 => (10, 0)
+  [10, -2, 100, -3, 100], 1 => (10, 0)
+  [10, -2, 100, -3, 100], 2 => (112, 2)
+  [10, -2, 100, -3, 100], 4 => (112, 2)
+  [10, -2, 100, -3, 100], 5 => (215, 5)
+  // Seven words in eight is nearly full, and less isn't.
+  [-2, 14], 99              => (16, 2)
+  [-2, 13], 99              => (0, 0)
+  // A full bottom doesn't excuse a sparse part above it, but a full part above it does.
+  [1000, -10, 1], 99        => (1000, 0)
+  [-10, 1, -1, 1000], 99    => (1012, 11)
+  // Garbage at the top is free to reclaim.
+  [1000, -1], 99            => (1000, 0)
+  [-5], 99                  => (0, 0)
+}
+
+test "only what's above the prefix is moved, and a full compaction closes the rest" {
+  var heap = heap_of([-1, 100, -50, 10], 1)
+  expect heap.collect() == Report {
+    bytes_moved: 80,
+    live_words: 110,
+    reclaimed_words: 50,
+    prefix_words: 101,
+    dead_words: 1,
+  }
+
+  expect heap.collect(allowance: 0) == Report {
+    bytes_moved: 880,
+    live_words: 110,
+    reclaimed_words: 1,
+    prefix_words: 0,
+    dead_words: 0,
+  }
+
+  expect heap.collect().bytes_moved == 0 and heap.allowance == 1
+}
+
+test "references out of the prefix are updated, and those of its dead objects are dropped" {
+  var heap = ObjectHeap(500, allowance: 1)
+  dead = heap.allocate(1)
+  dense = heap.allocate(100)
+  _ = heap.allocate(300)
+  mover = heap.allocate(3)
+  heap.write_ref(dead, 0, heap.allocate(1))
+  heap.write_ref(dense, 0, heap.interior(mover, 2))
+  heap.write_ref(mover, 2, heap.interior(dense, 70))
+  root = heap.hold(dense)
+  expect heap.collect().dead_words == 1
+
+  moved = heap.read_ref(heap.get(root), 0) else panic("the reference was lost")
+  expect moved.address == 103 and heap.read_ref(moved, 0)?.address == 71
+
+  // The only way to a dead object is to misuse a reference from another heap.
+  var other = ObjectHeap(1)
+  other.collect()
+  expect heap.read_ref(other.allocate(1), 0) is none
+}
+
+test "the allowance never costs a request its room" {
+  var heap = heap_of([-4, 100, -6], 99)
+  expect heap.allocate(11) fails OutOfMemory { requested: 11, available: 10 }
+  size = each(1..=10)
+  expect heap.size_of(heap.allocate(size)) == size
+}
+
+test "a large allowance doesn't make every small request collect" {
+  var heap = heap_of([-100, 1000, -1], 100)
+  for _ in 0..100 { _ = heap.allocate(1) }
+  expect heap.collections == 1
+}
