@@ -64,3 +64,5 @@ inline fn LiveMap.next(self, from: Size, top: Size, is_live: Bool) -> Size {
 
   top
 }
+
+pub fn LiveMap.prefetch(self, address: Size) { @blocks.prefetch(block_of(address)) }

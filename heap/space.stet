@@ -100,3 +100,8 @@ pub inline fn Space.each_target(self, object: Span, visit: fn(Size)) {
     mask = u64.max_value()
   }
 }
+
+pub fn Space.prefetch(self, address: Size) {
+  @blocks.prefetch(block_of(address))
+  @words.prefetch(address)
+}
