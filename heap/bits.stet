@@ -15,19 +15,29 @@ pub fn has(bits: u64, position: Position) -> Bool { ((bits >> position) & 1) == 
 pub fn only(position: Position) -> u64 { u64(1) << position }
 
 // A mask of the positions before this one.
-pub fn below(position: Position) -> u64 { only(position) - 1 }
+pub fn below(position: Position) -> u64 {
+  claim every other in 0..64 { has(result, other) == (other < position) }
+
+  only(position) - 1
+}
 
 // A mask of this position and those before it.
-pub fn through(position: Position) -> u64 { u64.max_value() >> (63 - position) }
+pub fn through(position: Position) -> u64 {
+  claim every other in 0..64 { has(result, other) == (other <= position) }
+
+  u64.max_value() >> (63 - position)
+}
 
 pub fn lowest(bits: u64) -> Position {
   require bits != 0
+  claim has(bits, result) and every other in 0..64 { other >= result or not has(bits, other) }
 
   bits.trailing_zeros()
 }
 
 pub fn highest(bits: u64) -> Position {
   require bits != 0
+  claim has(bits, result) and every other in 0..64 { other <= result or not has(bits, other) }
 
   63 - bits.leading_zeros()
 }
@@ -35,3 +45,12 @@ pub fn highest(bits: u64) -> Position {
 // Keeps only the lowest run of consecutive set bits. Adding the lowest bit carries through that run
 // and clears it.
 pub fn lowest_run(bits: u64) -> u64 { bits & ~(bits +% (bits & (0 -% bits))) }
+
+pub fn count_below(bits: u64, position: Position) -> Int { (bits & below(position)).count_ones() }
+
+// Counting one position further adds that position's bit.
+pub proof fn count_takes_in_bit(bits: u64, position: Position) {
+  spec next = if position == 63 { bits.count_ones() } else { count_below(bits, position + 1) }
+  claim next == count_below(bits, position) + Int(has(bits, position)) by { cases position }
+  claim count_below(bits, 0) == 0
+}

@@ -1,5 +1,7 @@
 // A bit for each word that survives a collection, and a running total for each block. A word's new
 // address is the number of live words below it, which is one total plus a count of bits.
+part live_map_proofs
+
 import ./bits { block_of, block_words, position_of }
 
 // The two are side by side so that finding a new address reads one cache line.
@@ -35,8 +37,19 @@ pub fn LiveMap.mark(edit self, start: Size, end: Size) {
 
 // Works out the totals that new_address needs, for the addresses up to `top`.
 pub fn LiveMap.add_up(edit self, top: Size) {
+  claim @is_added_up(top)
+  claim @blocks.size == old @blocks.size
+  claim every index, block in @blocks { block.live == (old @blocks)[index].live }
+
   var total = 0
   for index in 0..block_of(top) + 1 {
+    invariant @blocks.size == old @blocks.size and index <= @blocks.size
+    invariant if index == 0 {
+      total == 0
+    } else {
+      @is_added_up(64 * (index - 1)) and total == @blocks[index - 1].total()
+    }
+
     @blocks[index].live_before = total
     total += @blocks[index].live.count_ones()
   }
@@ -44,7 +57,7 @@ pub fn LiveMap.add_up(edit self, top: Size) {
 
 pub fn LiveMap.new_address(self, address: Size) -> Size {
   block = @blocks[block_of(address)]
-  block.live_before + (block.live & bits.below(position_of(address))).count_ones()
+  block.live_before + bits.count_below(block.live, position_of(address))
 }
 
 pub fn LiveMap.block_bits(self, block: Size) -> u64 { @blocks[block].live }

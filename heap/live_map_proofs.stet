@@ -1,0 +1,68 @@
+// What a LiveMap means, one word at a time, and proofs that its bit counting agrees.
+part of live_map
+
+pub spec fn LiveMap.is_marked(self, address: Int) -> Bool {
+  0 <= address < 64 * @blocks.size and bits.has(@blocks[address / 64].live, address % 64)
+}
+
+// How many words below this address are marked, counted one at a time.
+pub spec fn LiveMap.marked_below(self, address: Int) -> Int {
+  if address <= 0 { 0 } else { @marked_below(address - 1) + Int(@is_marked(address - 1)) }
+}
+
+spec fn Block.total(self) -> Int { @live_before + @live.count_ones() }
+
+pub spec fn LiveMap.is_added_up(self, top: Int) -> Bool {
+  top / 64 < @blocks.size and @blocks[0].live_before == 0 and every index in 0..top / 64 {
+    @blocks[index + 1].live_before == @blocks[index].total()
+      and @blocks[index + 1].live_before <= 64 * (index + 1)
+  }
+}
+
+// Counting bits gives the same address as counting the marked words one at a time.
+pub proof fn new_address_counts_marks(map: LiveMap, top: Size, address: Size) {
+  require map.is_added_up(top), address <= top
+  claim map.new_address(address) == map.marked_below(address)
+
+  bits.count_takes_in_bit(map.blocks[address / 64].live, 0)
+  if address > 0 {
+    new_address_counts_marks(map, top, address - 1)
+    bits.count_takes_in_bit(map.blocks[(address - 1) / 64].live, (address - 1) % 64)
+    prove map.new_address(address)
+        == map.new_address(address - 1) + Int(map.is_marked(address - 1)) by {
+      cases address % 64 == 0
+    }
+  }
+}
+
+// Two marked words keep their order, and never collide.
+pub proof fn order_is_kept(map: LiveMap, top: Size, low: Size, high: Size) {
+  require map.is_added_up(top), low < high <= top, map.is_marked(low)
+  claim map.new_address(low) < map.new_address(high)
+
+  new_address_counts_marks(map, top, low)
+  new_address_counts_marks(map, top, high)
+  marks_between(map, low + 1, high)
+}
+
+// A word of a marked object stays at the same offset from the object's start.
+pub proof fn offset_is_kept(map: LiveMap, top: Size, start: Size, word: Size) {
+  require map.is_added_up(top), start <= word <= top
+  require every address in start..word { map.is_marked(address) }
+  claim map.new_address(word) - map.new_address(start) == word - start
+
+  new_address_counts_marks(map, top, start)
+  new_address_counts_marks(map, top, word)
+  marks_between(map, start, word)
+}
+
+pub proof fn marks_between(map: LiveMap, from: Int, to: Int) {
+  require 0 <= from <= to
+
+  spec marks = map.marked_below(to) - map.marked_below(from)
+  claim 0 <= marks <= to - from
+  claim if (every address in from..to { map.is_marked(address) }) { marks == to - from }
+  claim if (every address in from..to { not map.is_marked(address) }) { marks == 0 }
+
+  if from < to { marks_between(map, from, to - 1) }
+}
