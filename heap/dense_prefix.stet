@@ -11,14 +11,26 @@ pub data Prefix { end: Size, dead_words: Size }
 // each further stretch that ends with a survivor and is nearly full, while the allowance lasts.
 // Judging each stretch by itself stops a full bottom from hiding a sparse part above it.
 pub fn choose(live: LiveMap, top: Size, allowance: Size) -> Prefix {
+  claim result.end <= top and result.dead_words == result.end - live.marked_below(result.end)
+  claim result.dead_words <= allowance
+  claim 8 * result.dead_words <= result.end
+
   var prefix = Prefix { end: live.next_dead(0, top), dead_words: 0 }
   var end = prefix.end, dead_words = 0
+  proof live_map.marks_between(live, 0, end)
   while end < top {
+    invariant prefix.end <= end <= top and dead_words == end - live.marked_below(end)
+    invariant prefix.dead_words == prefix.end - live.marked_below(prefix.end)
+    invariant prefix.dead_words <= allowance and 8 * prefix.dead_words <= prefix.end
+
+    spec hole = end
     survivor = live.next_live(end, top)
     dead_words += survivor - end
     if survivor == top or dead_words > allowance { break }
 
     end = live.next_dead(survivor, top)
+    proof live_map.marks_between(live, hole, survivor)
+    proof live_map.marks_between(live, survivor, end)
     if (dead_words - prefix.dead_words) * words_per_dead_word <= end - prefix.end {
       prefix = Prefix { end, dead_words }
     }
@@ -30,4 +42,8 @@ pub fn choose(live: LiveMap, top: Size, allowance: Size) -> Prefix {
 // The allowance for a collection that a request started. `spare` is what a full compaction would
 // leave free once the request was met. Leaving all of that dead would meet the request too, but the
 // heap would be full again, and every later request could need a collection of its own.
-pub fn allowance_for_request(allowance: Size, spare: Size) -> Size { min(allowance, spare / 2) }
+pub fn allowance_for_request(allowance: Size, spare: Size) -> Size {
+  claim result <= allowance and 2 * result <= spare
+
+  min(allowance, spare / 2)
+}

@@ -63,14 +63,39 @@ pub fn LiveMap.new_address(self, address: Size) -> Size {
 pub fn LiveMap.block_bits(self, block: Size) -> u64 { @blocks[block].live }
 
 // Returns the first live address from `from` up, or top if there's none below that.
-pub fn LiveMap.next_live(self, from: Size, top: Size) -> Size { @next(from, top, true) }
+pub fn LiveMap.next_live(self, from: Size, top: Size) -> Size {
+  claim if from <= top { @is_next(from, top, true, result) }
 
-pub fn LiveMap.next_dead(self, from: Size, top: Size) -> Size { @next(from, top, false) }
+  @next(from, top, true)
+}
+
+pub fn LiveMap.next_dead(self, from: Size, top: Size) -> Size {
+  claim if from <= top { @is_next(from, top, false, result) }
+
+  @next(from, top, false)
+}
 
 inline fn LiveMap.next(self, from: Size, top: Size, is_live: Bool) -> Size {
+  claim if from <= top { @is_next(from, top, is_live, result) }
+
   var mask = ~bits.below(position_of(from))
   for block in block_of(from)..block_of(top) + 1 {
+    invariant every position in 0..64 {
+      bits.has(mask, position) == (64 * block + position >= from)
+    }
+
+    invariant every address in from..64 * block { @is_marked(address) != is_live }
+
     found = mask & if is_live { @blocks[block].live } else { ~@blocks[block].live }
+    prove every position in 0..64 {
+      bits.has(found, position)
+        == (bits.has(mask, position) and bits.has(@blocks[block].live, position) == is_live)
+    }
+
+    prove every address in 64 * block..64 * block + 64 {
+      bits.has(found, address % 64) == (address >= from and @is_marked(address) == is_live)
+    }
+
     if found != 0 { return min(block * block_words + bits.lowest(found), top) }
     mask = u64.max_value()
   }

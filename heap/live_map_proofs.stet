@@ -10,6 +10,13 @@ pub spec fn LiveMap.marked_below(self, address: Int) -> Int {
   if address <= 0 { 0 } else { @marked_below(address - 1) + Int(@is_marked(address - 1)) }
 }
 
+// Whether `found` is the first address in from..top whose mark is as wanted, or else top.
+pub spec fn LiveMap.is_next(self, from: Int, top: Int, wanted: Bool, found: Int) -> Bool {
+  from <= found <= top
+    and (found == top or @is_marked(found) == wanted)
+    and every address in from..found { @is_marked(address) != wanted }
+}
+
 spec fn Block.total(self) -> Int { @live_before + @live.count_ones() }
 
 pub spec fn LiveMap.is_added_up(self, top: Int) -> Bool {
