@@ -51,6 +51,6 @@ pub fn count_below(bits: u64, position: Position) -> Int { (bits & below(positio
 // Counting one position further adds that position's bit.
 pub proof fn count_takes_in_bit(bits: u64, position: Position) {
   spec next = if position == 63 { bits.count_ones() } else { count_below(bits, position + 1) }
-  claim next == count_below(bits, position) + Int(has(bits, position)) by { cases position }
+  claim next == count_below(bits, position) + Int(has(bits, position))
   claim count_below(bits, 0) == 0
 }

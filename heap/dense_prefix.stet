@@ -20,8 +20,6 @@ pub fn choose(live: LiveMap, top: Size, allowance: Size) -> Prefix {
   proof live_map.marks_between(live, 0, end)
   while end < top {
     invariant prefix.end <= end <= top and dead_words == end - live.marked_below(end)
-    invariant prefix.dead_words == prefix.end - live.marked_below(prefix.end)
-    invariant prefix.dead_words <= allowance and 8 * prefix.dead_words <= prefix.end
 
     spec hole = end
     survivor = live.next_live(end, top)

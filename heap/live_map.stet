@@ -43,7 +43,6 @@ pub fn LiveMap.add_up(edit self, top: Size) {
 
   var total = 0
   for index in 0..block_of(top) + 1 {
-    invariant @blocks.size == old @blocks.size and index <= @blocks.size
     invariant if index == 0 {
       total == 0
     } else {
@@ -87,10 +86,6 @@ inline fn LiveMap.next(self, from: Size, top: Size, is_live: Bool) -> Size {
     invariant every address in from..64 * block { @is_marked(address) != is_live }
 
     found = mask & if is_live { @blocks[block].live } else { ~@blocks[block].live }
-    prove every position in 0..64 {
-      bits.has(found, position)
-        == (bits.has(mask, position) and bits.has(@blocks[block].live, position) == is_live)
-    }
 
     prove every address in 64 * block..64 * block + 64 {
       bits.has(found, address % 64) == (address >= from and @is_marked(address) == is_live)

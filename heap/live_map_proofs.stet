@@ -35,10 +35,7 @@ pub proof fn new_address_counts_marks(map: LiveMap, top: Size, address: Size) {
   if address > 0 {
     new_address_counts_marks(map, top, address - 1)
     bits.count_takes_in_bit(map.blocks[(address - 1) / 64].live, (address - 1) % 64)
-    prove map.new_address(address)
-        == map.new_address(address - 1) + Int(map.is_marked(address - 1)) by {
-      cases address % 64 == 0
-    }
+    prove map.new_address(address) == map.new_address(address - 1) + Int(map.is_marked(address - 1))
   }
 }
 
@@ -47,6 +44,7 @@ pub proof fn order_is_kept(map: LiveMap, top: Size, low: Size, high: Size) {
   require map.is_added_up(top), low < high <= top, map.is_marked(low)
   claim map.new_address(low) < map.new_address(high)
 
+  // Both new addresses are counts of marks, and only the higher one counts the mark at `low`.
   new_address_counts_marks(map, top, low)
   new_address_counts_marks(map, top, high)
   marks_between(map, low + 1, high)
@@ -58,11 +56,13 @@ pub proof fn offset_is_kept(map: LiveMap, top: Size, start: Size, word: Size) {
   require every address in start..word { map.is_marked(address) }
   claim map.new_address(word) - map.new_address(start) == word - start
 
+  // Both new addresses are counts of marks, and every word between the two adds one.
   new_address_counts_marks(map, top, start)
   new_address_counts_marks(map, top, word)
   marks_between(map, start, word)
 }
 
+// The count rises by one over each marked word, and not at all over the others.
 pub proof fn marks_between(map: LiveMap, from: Int, to: Int) {
   require 0 <= from <= to
 
