@@ -41,7 +41,7 @@ pub data OutOfMemory { requested: ObjectSize, available: Int }
 
 OutOfMemory is Shown {
   fn text(self) -> Text {
-    "can't allocate {@requested} words, as there's room for {@available}"
+    "can't allocate {Int(@requested).with_noun("word", "words")}, as there's room for {@available}"
   }
 }
 
