@@ -5,6 +5,7 @@
 
 pub module
 
+import hint
 import ./heap/dense_prefix
 import ./heap/live_map { LiveMap }
 import ./heap/marking { mark_reachable }
@@ -77,7 +78,7 @@ pub fn ObjectHeap.new(capacity: Size, allowance: Size = 0) -> ObjectHeap {
   ObjectHeap { space: Space(capacity), roots: Roots(), live: LiveMap(capacity), allowance }
 }
 
-pub fn ObjectHeap.capacity(self) -> Size { @space.capacity() }
+pub fn ObjectHeap.capacity(self) -> Size { @space.capacity }
 
 // The words that objects take up, whether they're dead or alive.
 pub fn ObjectHeap.used(self) -> Size { @space.top }
@@ -85,14 +86,14 @@ pub fn ObjectHeap.used(self) -> Size { @space.top }
 // Makes an object whose words all hold the number 0, and returns a reference to its first word. If
 // there's no room it collects first, so treat every earlier Ref as stale. It fails only if a full
 // compaction wouldn't make room, and then it has changed nothing.
-pub fn ObjectHeap.allocate(edit self, size: ObjectSize) -> Ref fails OutOfMemory {
-  claim if size <= (old self).capacity() - (old self).used() {
+pub inline fn ObjectHeap.allocate(edit self, size: ObjectSize) -> Ref fails OutOfMemory {
+  tested claim if size <= (old self).capacity() - (old self).used() {
     succeeds and @collections == old @collections
   }
 
   // A refusal leaves the objects and the roots alone, and makes no Ref stale.
-  claim if fails { identical(self, ObjectHeap { ..old self, live: @live }) }
-  claim if @collections != old @collections {
+  tested claim if fails { identical(self, ObjectHeap { ..old self, live: @live }) }
+  tested claim if @collections != old @collections {
     @last_report is some(report) and report.dead_words <= @allowance
   }
 
@@ -104,7 +105,7 @@ pub fn ObjectHeap.allocate(edit self, size: ObjectSize) -> Ref fails OutOfMemory
 // were allocated. Every Ref becomes stale. An allowance that's given here replaces the heap's own
 // for this one call, so `collect(allowance: 0)` is a full compaction.
 pub fn ObjectHeap.collect(edit self, allowance: Size? = none) -> ignorable Report {
-  claim result.dead_words <= (allowance else @allowance)
+  tested claim result.dead_words <= (allowance else @allowance)
 
   live_words = mark_reachable(@space, @roots, edit @live)
   @compact(live_words, allowance else @allowance)
@@ -168,6 +169,7 @@ pub fn ObjectHeap.release(edit self, root: Root) fails Misuse {
 }
 
 fn ObjectHeap.make_room(edit self, size: ObjectSize) fails OutOfMemory {
+  hint.no_inline()
   live_words = mark_reachable(@space, @roots, edit @live)
   available = @capacity() - live_words
   if size > available { fail OutOfMemory { requested: size, available } }
@@ -176,7 +178,9 @@ fn ObjectHeap.make_room(edit self, size: ObjectSize) fails OutOfMemory {
 
 // Finishes a collection, once the live words have been marked.
 fn ObjectHeap.compact(edit self, live_words: Size, allowance: Size) -> Report {
-  claim result.dead_words <= allowance and @last_report == result and @allowance == old @allowance
+  tested claim result.dead_words <= allowance
+    and @last_report == result
+    and @allowance == old @allowance
 
   old_top = @space.top
   prefix = dense_prefix.choose(@live, old_top, allowance)

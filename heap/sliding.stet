@@ -19,6 +19,8 @@ pub simd fn Space.slide(edit self, live: LiveMap, settled: Size) {
   @top = live.new_address(@top)
   @blocks[block_of(@top)].starts |= bits.only(position_of(@top))
   @relink_from(settled)
+  @words.truncate(@top)
+  @blocks.truncate(blocks_for(@top))
 }
 
 // New addresses come from the live map alone, so it doesn't matter whether a target has moved yet.

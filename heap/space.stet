@@ -2,6 +2,7 @@
 // object has no header, so it takes exactly the words that were asked for.
 part sliding
 
+import hint
 import ./bits { block_of, block_words, position_of }
 import ./live_map { LiveMap }
 
@@ -20,27 +21,55 @@ type Block {
   next_start: Size = 0,
 }
 
-// Objects fill the words below top, with no gaps.
-pub type Space { words: List<u64>, blocks: List<Block>, pub readonly top: Size }
+// Words are zeroed this many at a time, which is few enough to stay in the fastest cache.
+const batch_words = 512
 
-pub fn Space.new(capacity: Size) -> Space {
-  // The top of a full heap needs a bit too, even if that takes another block.
-  var blocks = List.filled(block_of(capacity) + 1, Block {})
-  blocks[0].starts = 1
-  Space { words: List.filled(capacity, u64(0)), blocks, top: 0 }
+// How far above the top each new object prefetches, so that the next batch is cached when it's due.
+const prefetch_words = 2 * batch_words
+
+// Objects fill the words below top, with no gaps. The lists end a little above that, and the words
+// in between are zeros. Growing into reserved memory also gets huge pages, which a list that starts
+// out full of zeros doesn't.
+pub type Space {
+  words: List<u64> = [],
+  blocks: List<Block> = [Block { starts: 1 }],
+  pub readonly capacity: Size,
+  pub readonly top: Size = 0,
 }
 
-pub fn Space.capacity(self) -> Size { @words.size }
+pub fn Space.new(capacity: Size) -> Space {
+  var space = Space { capacity }
+  space.prepare(0)
+  space
+}
 
-pub fn Space.room(self) -> Int { @words.size - @top }
+pub fn Space.room(self) -> Int { @capacity - @top }
+
+// Zeroes the words for an object, and a batch after it.
+fn Space.prepare(edit self, size: Size) {
+  hint.no_inline()
+
+  // These only do anything the first time, or in a copy of a heap.
+  @words.reserve_exact(@capacity - @words.size)
+  @blocks.reserve_exact(blocks_for(@capacity) - @blocks.size)
+
+  end = min(@top + size + batch_words, @capacity)
+  @words.grow_to(end, 0)
+  @blocks.grow_to(blocks_for(end), Block {})
+}
+
+// The top of a full heap needs a bit too, even if that takes another block.
+fn blocks_for(words: Size) -> Size { block_of(words) + 1 }
 
 // Adds an object of zeros at the top, and returns its address.
-pub fn Space.push(edit self, size: Int) -> Size {
+pub inline fn Space.push(edit self, size: Int) -> Size {
   require 1 <= size <= @room()
 
   start = @top
   end = start + size
-  @words[start..end].fill(0)
+  if end > @words.size { @prepare(size) }
+  @words.prefetch(start + prefetch_words)
+  @words.prefetch(start + prefetch_words + 8)
   @blocks[block_of(end)].starts |= bits.only(position_of(end))
   link_starts(edit @blocks, start, end)
   @top = end

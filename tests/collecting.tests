@@ -77,3 +77,19 @@ test "an empty heap can be collected" {
   expect heap.collect()
     == Report { bytes_moved: 0, live_words: 0, reclaimed_words: 0, prefix_words: 0, dead_words: 0 }
 }
+
+test "objects are zeros however many are made, and in a copy of the heap too" {
+  size = each(1, 7, 600)
+  var heap = ObjectHeap(2000)
+  _ = heap.allocate(3)
+  var twin = copy heap
+  for _ in 0..5000 / size {
+    object = twin.allocate(size)
+    for offset in 0..size {
+      expect twin.read_number(object, offset) == 0
+      twin.write_ref(object, offset, object)
+    }
+  }
+
+  expect twin.collections == 2 and heap.used() == 3
+}
