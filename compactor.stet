@@ -112,59 +112,61 @@ pub fn ObjectHeap.collect(edit self, allowance: Size? = none) -> ignorable Repor
 }
 
 // The size of the whole object, wherever in it the reference points.
-pub fn ObjectHeap.size_of(self, ref: Ref) -> Int fails Misuse {
+pub inline fn ObjectHeap.size_of(self, ref: Ref) -> Int fails Misuse {
   object = @space.object_at(@address_of(ref))
   object.end - object.start
 }
 
 // How far the reference points from the start of its object.
-pub fn ObjectHeap.offset_of(self, ref: Ref) -> Int fails Misuse {
+pub inline fn ObjectHeap.offset_of(self, ref: Ref) -> Int fails Misuse {
   address = @address_of(ref)
-  address - @space.object_at(address).start
+  address - @space.start_of(address)
 }
 
 // Returns a reference to another word of the same object. Here and below, the offset counts from
 // the word that `ref` points at, so it may be negative.
-pub fn ObjectHeap.interior(self, ref: Ref, offset: Int) -> Ref fails Misuse {
+pub inline fn ObjectHeap.interior(self, ref: Ref, offset: Int) -> Ref fails Misuse {
   @ref_to(@field(ref, offset))
 }
 
-pub fn ObjectHeap.read_number(self, ref: Ref, offset: Int) -> u64 fails Misuse {
+pub inline fn ObjectHeap.read_number(self, ref: Ref, offset: Int) -> u64 fails Misuse {
   field = @field(ref, offset)
   if @space.holds_reference(field) { fail :not_a_number }
   @space.word(field)
 }
 
 // Returns none if the word holds a number, so a new object's words serve as null references.
-pub fn ObjectHeap.read_ref(self, ref: Ref, offset: Int) -> Ref? fails Misuse {
+pub inline fn ObjectHeap.read_ref(self, ref: Ref, offset: Int) -> Ref? fails Misuse {
   field = @field(ref, offset)
   if @space.holds_reference(field) { @ref_to(Size(@space.word(field))) } else { none }
 }
 
 // Stores a number, and so drops any reference that the word held.
-pub fn ObjectHeap.write_number(edit self, ref: Ref, offset: Int, number: u64) fails Misuse {
+pub inline fn ObjectHeap.write_number(edit self, ref: Ref, offset: Int, number: u64) fails Misuse {
   @space.put_number(@field(ref, offset), number)
 }
 
-pub fn ObjectHeap.write_ref(edit self, ref: Ref, offset: Int, target: Ref) fails Misuse {
+pub inline fn ObjectHeap.write_ref(edit self, ref: Ref, offset: Int, target: Ref) fails Misuse {
   @space.put_reference(@field(ref, offset), @address_of(target))
 }
 
 // Keeps the whole object that `ref` points into alive, with all that it refers to.
-pub fn ObjectHeap.hold(edit self, ref: Ref) -> Root fails Misuse { @roots.add(@address_of(ref)) }
+pub inline fn ObjectHeap.hold(edit self, ref: Ref) -> Root fails Misuse {
+  @roots.add(@address_of(ref))
+}
 
 // Returns a reference to where the root's word is now.
-pub fn ObjectHeap.get(self, root: Root) -> Ref fails Misuse {
+pub inline fn ObjectHeap.get(self, root: Root) -> Ref fails Misuse {
   address = @roots.get(root) else fail :released_root
   @ref_to(address)
 }
 
 // Makes a root hold something else.
-pub fn ObjectHeap.set(edit self, root: Root, ref: Ref) fails Misuse {
+pub inline fn ObjectHeap.set(edit self, root: Root, ref: Ref) fails Misuse {
   if not @roots.set(root, @address_of(ref)) { fail :released_root }
 }
 
-pub fn ObjectHeap.release(edit self, root: Root) fails Misuse {
+pub inline fn ObjectHeap.release(edit self, root: Root) fails Misuse {
   if not @roots.remove(root) { fail :released_root }
 }
 
@@ -209,18 +211,19 @@ fn ObjectHeap.compact(edit self, live_words: Size, allowance: Size) -> Report {
   report
 }
 
-fn ObjectHeap.ref_to(self, address: Size) -> Ref { Ref { address, collections: @collections } }
+inline fn ObjectHeap.ref_to(self, address: Size) -> Ref {
+  Ref { address, collections: @collections }
+}
 
 // Every reference from a caller is checked here.
-fn ObjectHeap.address_of(self, ref: Ref) -> Size fails Misuse {
+inline fn ObjectHeap.address_of(self, ref: Ref) -> Size fails Misuse {
   if ref.collections != @collections or ref.address >= @space.top { fail :stale_reference }
   ref.address
 }
 
 // Returns the address at an offset from a reference, if it's in the same object.
-fn ObjectHeap.field(self, ref: Ref, offset: Int) -> Size fails Misuse {
+inline fn ObjectHeap.field(self, ref: Ref, offset: Int) -> Size fails Misuse {
   address = @address_of(ref)
-  object = @space.object_at(address)
-  if not object.start - address <= offset < object.end - address { fail :outside_object }
+  if not @space.is_in_object(address, offset) { fail :outside_object }
   address + offset
 }

@@ -18,6 +18,7 @@ pub simd fn Space.slide(edit self, live: LiveMap, settled: Size) {
 
   @top = live.new_address(@top)
   @blocks[block_of(@top)].starts |= bits.only(position_of(@top))
+  @newest = @top
   @relink_from(settled)
   @words.truncate(@top)
   @blocks.truncate(blocks_for(@top))
@@ -71,7 +72,12 @@ inline fn Space.relink_from(edit self, start: Size) {
   for block in block_of(start)..block_of(@top) + 1 {
     starts = @blocks[block].starts
     if starts == 0 { continue }
-    link_starts(edit @blocks, previous, block * block_words + bits.lowest(starts))
+    next = block * block_words + bits.lowest(starts)
+    if block > block_of(previous) {
+      @blocks[block_of(previous)].link = next
+      link_covered_blocks(edit @blocks, previous, next)
+    }
+
     previous = block * block_words + bits.highest(starts)
   }
 }

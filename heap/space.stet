@@ -9,16 +9,15 @@ import ./live_map { LiveMap }
 // The addresses from start up to, but not including, end.
 pub data Span { start: Size, end: Size }
 
-// Describes 64 words. The last two fields let an object's bounds be found without a search, however
-// many blocks it covers.
+// Describes 64 words.
 type Block {
   // A bit is set at each object's first word, and at the top of the heap.
   starts: u64 = 0,
   // A bit is set at each word that holds a reference.
   references: u64 = 0,
-  // The last start before this block, and the first one after it, where there is one.
-  previous_start: Size = 0,
-  next_start: Size = 0,
+  // This lets an object's bounds be found without a search, however many blocks it covers. If the
+  // block has a start, it's where its last object ends. Otherwise it's where its one object starts.
+  link: Size = 0,
 }
 
 // Words are zeroed this many at a time, which is few enough to stay in the fastest cache.
@@ -35,6 +34,8 @@ pub type Space {
   blocks: List<Block> = [Block { starts: 1 }],
   pub readonly capacity: Size,
   pub readonly top: Size = 0,
+  // The start of the object that was pushed last, or the top if there's been a slide since.
+  newest: Size = 0,
 }
 
 pub fn Space.new(capacity: Size) -> Space {
@@ -56,6 +57,7 @@ fn Space.prepare(edit self, size: Size) {
   end = min(@top + size + batch_words, @capacity)
   @words.grow_to(end, 0)
   @blocks.grow_to(blocks_for(end), Block {})
+  for ahead in 0..batch_words / block_words by 2 { @blocks.prefetch(@blocks.size + ahead) }
 }
 
 // The top of a full heap needs a bit too, even if that takes another block.
@@ -71,31 +73,67 @@ pub inline fn Space.push(edit self, size: Int) -> Size {
   @words.prefetch(start + prefetch_words)
   @words.prefetch(start + prefetch_words + 8)
   @blocks[block_of(end)].starts |= bits.only(position_of(end))
-  link_starts(edit @blocks, start, end)
+
+  // This is right even if the object doesn't leave its block, and is cheaper than asking.
+  @blocks[block_of(start)].link = end
+  if size > block_words { link_covered_blocks(edit @blocks, start, end) }
+  @newest = start
   @top = end
   start
 }
 
-// Records two consecutive starts in the blocks that lie between them.
-fn link_starts(edit blocks: [Block], start: Size, next: Size) {
-  for block in block_of(start)..block_of(next) {
-    blocks[block].next_start = next
-    blocks[block + 1].previous_start = start
-  }
+// Links the blocks that lie wholly inside an object to its start.
+fn link_covered_blocks(edit blocks: [Block], start: Size, end: Size) {
+  hint.no_inline()
+  for block in block_of(start) + 1..block_of(end) { blocks[block].link = start }
 }
 
-// Returns the bounds of the object that an address is in.
-pub fn Space.object_at(self, address: Size) -> Span {
+// Returns the first address of the object that an address is in. Whether that's in this block or
+// the one before is hard to predict, so both are searched at once.
+pub inline fn Space.start_of(self, address: Size) -> Size {
+  require address < @top
+
+  (block, position) = (block_of(address), position_of(address))
+  previous = @blocks[max(block - 1, 0)].starts
+  starts = (@blocks[block].starts <<% (63 - position)) | ((previous >> 1) >> position)
+  if starts != 0 { address - starts.leading_zeros() } else { @distant_start_of(address) }
+}
+
+// The same, for an address that's at least 64 words into its object.
+fn Space.distant_start_of(self, address: Size) -> Size {
+  hint.no_inline()
+  block = block_of(address) - 1
+  starts = @blocks[block].starts
+  if starts == 0 { @blocks[block].link } else { block * block_words + bits.highest(starts) }
+}
+
+// Returns the address just past the object that an address is in.
+pub inline fn Space.end_of(self, address: Size) -> Size {
   require address < @top
 
   block = @blocks[block_of(address)]
-  base = address - position_of(address)
-  before = block.starts & bits.through(position_of(address))
-  after = block.starts ^ before
-  Span {
-    start: if before == 0 { block.previous_start } else { base + bits.highest(before) },
-    end: if after == 0 { block.next_start } else { base + bits.lowest(after) },
-  }
+  later = (block.starts >> 1) >> position_of(address)
+  near = address + 1 + later.trailing_zeros()
+  found = if later == 0 { block.link } else { near }
+  if block.starts != 0 { found } else { @blocks[block_of(found)].link }
+}
+
+// Returns the bounds of the object that an address is in.
+pub inline fn Space.object_at(self, address: Size) -> Span {
+  Span { start: @start_of(address), end: @end_of(address) }
+}
+
+// Whether the word at an offset from an address is in the same object.
+pub inline fn Space.is_in_object(self, address: Size, offset: Int) -> Bool {
+  require address < @top
+
+  if offset < 0 { return offset >= @start_of(address) - address }
+
+  // Programs mostly use the object that they've just made.
+  if address >= @newest { return offset < @top - address }
+
+  // The `max` changes nothing, but lets the compiler drop all of this for an offset of 0.
+  offset <= max(@end_of(address) - address - 1, 0)
 }
 
 pub fn Space.word(self, address: Size) -> u64 { @words[address] }

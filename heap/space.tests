@@ -12,6 +12,9 @@ fn expect_exact_bounds(sizes: [ObjectSize]) {
     expect starts[index] == start
     for address in start..start + size {
       expect space.object_at(address) == Span { start, end: start + size }
+      (lowest, highest) = (start - address, start + size - 1 - address)
+      expect space.is_in_object(address, lowest) and not space.is_in_object(address, lowest - 1)
+      expect space.is_in_object(address, highest) and not space.is_in_object(address, highest + 1)
     }
 
     start += size
