@@ -138,7 +138,7 @@ pub inline fn ObjectHeap.read_number(self, ref: Ref, offset: Int) -> u64 fails M
 // Returns none if the word holds a number, so a new object's words serve as null references.
 pub inline fn ObjectHeap.read_ref(self, ref: Ref, offset: Int) -> Ref? fails Misuse {
   field = @field(ref, offset)
-  if @space.holds_reference(field) { @ref_to(Size(@space.word(field))) } else { none }
+  if @space.holds_reference(field) { @ref_to(@space.target(field)) } else { none }
 }
 
 // Stores a number, and so drops any reference that the word held.

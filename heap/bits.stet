@@ -46,6 +46,13 @@ pub fn highest(bits: u64) -> Position {
 // and clears it.
 pub fn lowest_run(bits: u64) -> u64 { bits & ~(bits +% (bits & (0 -% bits))) }
 
+// Sets every bit from each of the seeds up to, but not including, the next of the stops. Adding a
+// seed carries through the positions that aren't stops, and flips them.
+pub fn spread(seeds: u64, stops: u64) -> u64 {
+  open = ~stops
+  (((open +% (seeds & open)) ^ open) | seeds) & open
+}
+
 pub fn count_below(bits: u64, position: Position) -> Int { (bits & below(position)).count_ones() }
 
 // Counting one position further adds that position's bit.

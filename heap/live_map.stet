@@ -5,12 +5,16 @@ part live_map_proofs
 import ./bits { block_of, block_words, position_of }
 
 // The two are side by side so that finding a new address reads one cache line.
-type Block { live: u64 = 0, live_before: Size = 0 }
+pub data Block { live: u64 = 0, live_before: Size = 0 }
 
-pub type LiveMap { blocks: List<Block> }
+pub type LiveMap { pub blocks: List<Block> }
 
 pub fn LiveMap.new(capacity: Size) -> LiveMap {
-  LiveMap { blocks: List.filled(block_of(capacity) + 1, Block {}) }
+  // Unlike `List.filled`, this gets huge pages.
+  var blocks = List<Block>()
+  blocks.reserve_exact(block_of(capacity) + 1)
+  blocks.grow_to(block_of(capacity) + 1, Block {})
+  LiveMap { blocks }
 }
 
 // Forgets the marks in the blocks up to the one that has `top`. Later blocks must not be read until
@@ -97,5 +101,3 @@ inline fn LiveMap.next(self, from: Size, top: Size, is_live: Bool) -> Size {
 
   top
 }
-
-pub fn LiveMap.prefetch(self, address: Size) { @blocks.prefetch(block_of(address)) }

@@ -1,53 +1,29 @@
 // Finds the objects that can be reached from the roots.
-import ./live_map { LiveMap }
+import ./bits { block_of }
+import ./live_map { Block, LiveMap }
 import ./roots { Roots }
-import ./space { Space, Span }
-
-const queue_size = 16
-
-// Marking mostly waits for memory. So each address is prefetched when it's found, and then waits
-// in a short queue, which lets several cache misses overlap.
-type Marker {
-  queue: [Size; queue_size] = [0; queue_size],
-  entered: Size = 0,
-  left: Size = 0,
-  // These are marked, but their references haven't been followed. With a list in place of
-  // recursion, a long chain of objects can't overflow the stack.
-  unscanned: List<Span> = [],
-}
+import ./space { Space }
+import ./tracing { Tracer }
 
 // Marks every word of every reachable object, and returns how many words that is.
 pub simd fn mark_reachable(space: Space, roots: Roots, edit live: LiveMap) -> Size {
   live.clear(space.top)
-  var marker = Marker {}, live_words = 0
-  roots.each(address => marker.enqueue(space, edit live, address))
+  edit marks = live.blocks[..block_of(space.top) + 1]
+  var tracer = Tracer(0, space.top)
+  roots.each(address => tracer.inbox.push(address))
+  tracer.trace(space, edit marks, _ => false)
+  spread_marks(space, edit marks)
+}
 
-  loop {
-    while marker.unscanned.pop() is some(object) {
-      live_words += object.end - object.start
-      space.each_target(object, address => marker.enqueue(space, edit live, address))
-    }
-
-    if marker.left == marker.entered { return live_words }
-    marker.mark_oldest(space, edit live)
+// Extends each mark from an object's first word to all of its words, and returns how many words are
+// then marked.
+inline fn spread_marks(space: Space, edit marks: [Block]) -> Size {
+  var words = 0, is_inside = false
+  for index, edit block in marks {
+    block.live = bits.spread(block.live | u64(is_inside), space.starts_in(index) & ~block.live)
+    is_inside = bits.has(block.live, 63)
+    words += block.live.count_ones()
   }
-}
 
-inline fn Marker.enqueue(edit self, space: Space, edit live: LiveMap, address: Size) {
-  live.prefetch(address)
-  space.prefetch(address)
-  if @entered - @left == queue_size { @mark_oldest(space, edit live) }
-  @queue[@entered % queue_size] = address
-  @entered += 1
-}
-
-inline fn Marker.mark_oldest(edit self, space: Space, edit live: LiveMap) {
-  address = @queue[@left % queue_size]
-  @left += 1
-
-  // All of an object's words are marked, so this test works for an interior reference too.
-  if live.is_live(address) { return }
-  object = space.object_at(address)
-  live.mark(object.start, object.end)
-  @unscanned.push(object)
+  words
 }

@@ -31,3 +31,16 @@ test "a second marking forgets the first" {
   expect roots.remove(root)
   expect mark_reachable(space, roots, edit live) == 0 and not live.is_live(0)
 }
+
+test "every reference is followed, however many an object has and wherever it starts" {
+  gap = each(1, 30, 63, 64)
+  size = each(1, 4, 5, 63, 64, 65, 5000)
+  var space = Space(20_000), roots = Roots(), live = LiveMap(20_000)
+  _ = space.push(gap)
+  holder = space.push(size)
+  garbage = space.push(1)
+  space.put_reference(garbage, 0)
+  for offset in 0..size { space.put_reference(holder + offset, space.push(2) + 1) }
+  _ = roots.add(holder + size - 1)
+  expect mark_reachable(space, roots, edit live) == 3 * size
+}

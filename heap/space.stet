@@ -60,8 +60,8 @@ fn Space.prepare(edit self, size: Size) {
   for ahead in 0..batch_words / block_words by 2 { @blocks.prefetch(@blocks.size + ahead) }
 }
 
-// The top of a full heap needs a bit too, even if that takes another block.
-fn blocks_for(words: Size) -> Size { block_of(words) + 1 }
+// The top of a full heap needs a bit too, and `references_if_small` reads one block further.
+fn blocks_for(words: Size) -> Size { block_of(words) + 2 }
 
 // Adds an object of zeros at the top, and returns its address.
 pub inline fn Space.push(edit self, size: Int) -> Size {
@@ -152,23 +152,34 @@ pub fn Space.put_reference(edit self, address: Size, target: Size) {
   @blocks[block_of(address)].references |= bits.only(position_of(address))
 }
 
-// Visits the address that each of an object's references points at. It doesn't read its numbers.
-pub inline fn Space.each_target(self, object: Span, visit: fn(Size)) {
-  last = object.end - 1
-  var mask = ~bits.below(position_of(object.start))
-  for block in block_of(object.start)..block_of(last) + 1 {
-    if block == block_of(last) { mask &= bits.through(position_of(last)) }
-    var references = @blocks[block].references & mask
-    while references != 0 {
-      visit(Size(@words[block * block_words + bits.lowest(references)]))
-      references &= references - 1
-    }
+// The address that the reference in a word points at.
+pub fn Space.target(self, address: Size) -> Size { Size(@words[address]) }
 
+pub fn Space.starts_in(self, block: Size) -> u64 { @blocks[block].starts }
+
+// Returns a mask of an object's references, counting from its start, or none if it has more than 64
+// words.
+pub inline fn Space.references_if_small(self, start: Size) -> u64? {
+  (first, second) = (@blocks[block_of(start)], @blocks[block_of(start) + 1])
+  position = position_of(start)
+  last_words = ((first.starts >> 1) >> position) | (second.starts <<% (63 - position))
+  if last_words == 0 { return none }
+  references = (first.references >> position) | ((second.references <<% 1) <<% (63 - position))
+  references & (last_words ^ (last_words - 1))
+}
+
+// Visits each block that an object has words in, with the block's first address and a mask of the
+// object's references there.
+pub inline fn Space.each_block_of(self, start: Size, visit: fn(Size, u64)) {
+  last = @end_of(start) - 1
+  var mask = ~bits.below(position_of(start))
+  for block in block_of(start)..block_of(last) + 1 {
+    if block == block_of(last) { mask &= bits.through(position_of(last)) }
+    visit(block * block_words, @blocks[block].references & mask)
     mask = u64.max_value()
   }
 }
 
-pub fn Space.prefetch(self, address: Size) {
-  @blocks.prefetch(block_of(address))
-  @words.prefetch(address)
-}
+pub fn Space.prefetch_block(self, address: Size) { @blocks.prefetch(block_of(address)) }
+
+pub fn Space.prefetch_word(self, address: Size) { @words.prefetch(address) }
