@@ -10,6 +10,7 @@ import ./heap/dense_prefix
 import ./heap/live_map { LiveMap }
 import ./heap/marking { mark_reachable }
 import ./heap/roots { Roots }
+import ./heap/sharing { Sharing }
 import ./heap/space { Space }
 
 pub const word_bytes = 8
@@ -65,6 +66,7 @@ pub type ObjectHeap {
   roots: Roots,
   // This only means anything during a collection. It's kept to save allocating it for each one.
   live: LiveMap,
+  sharing: Sharing = Sharing {},
   pub readonly allowance: Size,
   // These three also cover the collections that `allocate` starts.
   pub readonly collections: Int = 0,
@@ -107,7 +109,7 @@ pub inline fn ObjectHeap.allocate(edit self, size: ObjectSize) -> Ref fails OutO
 pub fn ObjectHeap.collect(edit self, allowance: Size? = none) -> ignorable Report {
   tested claim result.dead_words <= (allowance else @allowance)
 
-  live_words = mark_reachable(@space, @roots, edit @live)
+  live_words = mark_reachable(@space, @roots, edit @live, @sharing)
   @compact(live_words, allowance else @allowance)
 }
 
@@ -172,7 +174,7 @@ pub inline fn ObjectHeap.release(edit self, root: Root) fails Misuse {
 
 fn ObjectHeap.make_room(edit self, size: ObjectSize) fails OutOfMemory {
   hint.no_inline()
-  live_words = mark_reachable(@space, @roots, edit @live)
+  live_words = mark_reachable(@space, @roots, edit @live, @sharing)
   available = @capacity() - live_words
   if size > available { fail OutOfMemory { requested: size, available } }
   _ = @compact(live_words, dense_prefix.allowance_for_request(@allowance, available - size))

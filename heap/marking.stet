@@ -1,27 +1,129 @@
 // Finds the objects that can be reached from the roots.
-import ./bits { block_of }
+//
+// Threads can't share a bitmap, so the heap is cut into regions. In each round, every region
+// follows its own references, and then those that lead elsewhere are delivered. A round costs too
+// much when there's little to follow, as along a list, so then one tracer takes the whole heap.
+import parallel
+import ./bits { block_of, block_words, position_of }
 import ./live_map { Block, LiveMap }
 import ./roots { Roots }
+import ./sharing { Sharing }
 import ./space { Space }
 import ./tracing { Tracer }
 
+// Each round visits every region, so a larger heap gets larger regions instead of more.
+const most_regions = 256
+
 // Marks every word of every reachable object, and returns how many words that is.
-pub simd fn mark_reachable(space: Space, roots: Roots, edit live: LiveMap) -> Size {
-  live.clear(space.top)
+pub fn mark_reachable(
+  space: Space,
+  roots: Roots,
+  edit live: LiveMap,
+  sharing: Sharing = Sharing {},
+) -> Size {
   edit marks = live.blocks[..block_of(space.top) + 1]
-  var tracer = Tracer(0, space.top)
-  roots.each(address => tracer.inbox.push(address))
-  tracer.trace(space, edit marks, _ => false)
-  spread_marks(space, edit marks)
+  region_blocks = max(sharing.region_blocks, 1 << u64(marks.size / most_regions).bit_width())
+  marks.parallel_chunks(region_blocks, (_, edit region) => region.fill(Block {}))
+
+  var whole = Tracer(0, space.top)
+  roots.each(address => whole.inbox.push(address))
+  most_alone = if marks.size > region_blocks { sharing.backlog } else { Int.max_value() }
+  while whole.backlog() > 0 {
+    trace_alone(edit whole, space, edit marks, most_alone)
+    if whole.backlog() > 0 {
+      trace_in_regions(edit whole, space, edit marks, region_blocks, sharing)
+    }
+  }
+
+  spread_marks(space, edit marks, region_blocks)
+}
+
+simd fn trace_alone(edit whole: Tracer, space: Space, edit marks: [Block], most_backlog: Int) {
+  whole.trace(space, edit marks, tracer => tracer.backlog() >= most_backlog)
+}
+
+simd fn trace_region(edit region: Tracer, space: Space, edit marks: [Block], most_outbox: Size) {
+  region.trace(space, edit marks, tracer => tracer.outbox.size >= most_outbox)
+}
+
+// Deals out the work of `whole`, and gives back what's left once that's too little to share.
+fn trace_in_regions(
+  edit whole: Tracer,
+  space: Space,
+  edit marks: [Block],
+  region_blocks: Size,
+  sharing: Sharing,
+) {
+  region_words = region_blocks * block_words
+  shift = region_words.trailing_zeros()
+  var regions = List.filled_by(
+    marks.size.ceil_div(region_blocks),
+    index => Tracer(index * region_words, (index + 1) * region_words),
+  )
+  for address in whole.inbox.take() { regions[address >> shift].inbox.push(address) }
+  while whole.take_group() is some(group) { regions[group.first >> shift].add_group(group) }
+
+  loop {
+    parallel.each_index(regions.size, index => {
+      trace_region(
+        edit regions[index],
+        space,
+        edit marks.chunk_up_to(index, region_blocks),
+        sharing.outbox,
+      )
+    })
+
+    for index in 0..regions.size {
+      var outbox = regions[index].outbox.take()
+      for address in outbox { regions[address >> shift].inbox.push(address) }
+      outbox.clear()
+      regions[index].outbox = outbox
+    }
+
+    if regions.sum(region => region.backlog()) <= sharing.backlog / 4 { break }
+  }
+
+  for edit region in regions {
+    whole.inbox.extend(region.inbox)
+    while region.take_group() is some(group) { whole.add_group(group) }
+  }
 }
 
 // Extends each mark from an object's first word to all of its words, and returns how many words are
 // then marked.
-inline fn spread_marks(space: Space, edit marks: [Block]) -> Size {
-  var words = 0, is_inside = false
+fn spread_marks(space: Space, edit marks: [Block], region_blocks: Size) -> Size {
+  var totals = List.filled(marks.size.ceil_div(region_blocks), 0)
+  begins_marked = List.filled_by(totals.size, index => {
+    first = index * region_blocks * block_words
+    first < space.top and is_marked(marks, space.start_of(first))
+  })
+
+  parallel.each_index(totals.size, index => {
+    totals[index] = spread_in_region(
+      space,
+      edit marks.chunk_up_to(index, region_blocks),
+      index * region_blocks,
+      begins_marked[index],
+    )
+  })
+
+  totals.sum()
+}
+
+fn is_marked(marks: [Block], start: Size) -> Bool {
+  bits.has(marks[block_of(start)].live, position_of(start))
+}
+
+simd fn spread_in_region(
+  space: Space,
+  edit marks: [Block],
+  first_block: Size,
+  begins_marked: Bool,
+) -> Size {
+  var words = 0, carry = u64(begins_marked)
   for index, edit block in marks {
-    block.live = bits.spread(block.live | u64(is_inside), space.starts_in(index) & ~block.live)
-    is_inside = bits.has(block.live, 63)
+    block.live = bits.spread(block.live | carry, space.starts_in(first_block + index) & ~block.live)
+    carry = block.live >> 63
     words += block.live.count_ones()
   }
 

@@ -15,7 +15,7 @@ const batch_size = 64
 const few_references = 4
 
 // References that haven't been followed. Bit n is for the word at `first + n`.
-data Group { first: Size = 0, references: u64 = 0 }
+pub data Group { first: Size = 0, references: u64 = 0 }
 
 pub type Tracer {
   // It marks only the objects that start from `low` up to `high`.
@@ -34,6 +34,19 @@ pub fn Tracer.new(low: Size, high: Size) -> Tracer { Tracer { low, high } }
 
 // How many addresses and groups it has yet to look at.
 pub fn Tracer.backlog(self) -> Int { @inbox.size + @waiting }
+
+// Any tracer can follow any group, whatever its range.
+pub fn Tracer.add_group(edit self, group: Group) {
+  @groups.grow_to(@waiting + 1, Group {})
+  @groups[@waiting] = group
+  @waiting += 1
+}
+
+pub fn Tracer.take_group(edit self) -> Group? {
+  if @waiting == 0 { return none }
+  @waiting -= 1
+  @groups[@waiting]
+}
 
 // Works until there's nothing left, or `should_pause` says so. `marks` starts with the block of
 // `low`.

@@ -3,13 +3,13 @@ import compactor { ObjectHeap, OutOfMemory, Ref, Root }
 import random
 import ./model { Model, Pointer }
 
-type ObjectSize = Int where 1 <= it <= 150
-type Words = Int where 0 <= it <= 700
+pub type ObjectSize = Int where 1 <= it <= 150
+pub type Words = Int where 0 <= it <= 700
 
 // Picks one of the roots, and a word of its object.
-data Pick { root: u8, offset: u8 }
+pub data Pick { root: u8, offset: u8 }
 
-type Step =
+pub type Step =
   | allocate(ObjectSize)
   | write_number(Pick, u64)
   | write_ref(Pick, Pick)
@@ -21,8 +21,8 @@ type Step =
 // The roots are in the same order as the model's.
 type Pair { heap: ObjectHeap, model: Model, roots: List<Root> = [] }
 
-fn Pair.new(capacity: Size, allowance: Size) -> Pair {
-  Pair { heap: ObjectHeap(capacity, allowance), model: Model { capacity, allowance } }
+fn Pair.new(take heap: ObjectHeap) -> Pair {
+  Pair { model: Model { capacity: heap.capacity(), allowance: heap.allowance }, heap }
 }
 
 fn Pair.index(self, pick: Pick) -> Int { Int(pick.root) % @roots.size }
@@ -114,14 +114,18 @@ fn Pair.expect_same_objects(self) {
   }
 }
 
-type Steps = List<Step> where it.size <= 60
+pub type Steps = List<Step> where it.size <= 60
 
-test "the heap agrees with the model" (capacity: Words, allowance: Words, steps: Steps) {
-  var pair = Pair(capacity, allowance)
+pub fn expect_agreement(take heap: ObjectHeap, steps: Steps) {
+  var pair = Pair(heap)
   for step in steps + [Step.collect(none)] {
     pair.step(step)
     pair.expect_same_objects()
   }
+}
+
+test "the heap agrees with the model" (capacity: Words, allowance: Words, steps: Steps) {
+  expect_agreement(ObjectHeap(capacity, allowance), steps)
 }
 
 fn random_pick(edit rng: random.Rng) -> Pick {
@@ -141,10 +145,8 @@ fn random_step(edit rng: random.Rng, largest: Int) -> Step {
 }
 
 // Generated lists of steps are too short to fill and fragment a heap again and again.
-test "the heap agrees with the model over a long run" {
-  set_time_limit(120s)
-  var rng = random.new(each(0..6)), pair = Pair(each(64, 333, 1024), each(0, 5, 1000))
-  largest = each(4, 150)
+pub fn expect_agreement_over_long_run(take heap: ObjectHeap, seed: Int, largest: Int) {
+  var rng = random.new(seed), pair = Pair(heap)
   for _ in 0..2000 {
     collections = pair.heap.collections
     pair.step(random_step(edit rng, largest))
@@ -153,4 +155,11 @@ test "the heap agrees with the model over a long run" {
 
   pair.expect_same_objects()
   expect pair.heap.collections > 5 and pair.heap.total_bytes_moved > 0
+}
+
+test "the heap agrees with the model over a long run" {
+  set_time_limit(120s)
+  seed = each(0..6)
+  heap = ObjectHeap(each(64, 333, 1024), each(0, 5, 1000))
+  expect_agreement_over_long_run(heap, seed, each(4, 150))
 }
