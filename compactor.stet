@@ -197,7 +197,7 @@ fn ObjectHeap.compact(edit self, live_words: Size, allowance: Size) -> Report {
 
   @live.add_up(old_top)
   @roots.relocate(address => @live.new_address(address))
-  @space.slide(@live, prefix.end)
+  @space.slide(@live, prefix.end, @sharing.chunk_blocks)
 
   report = Report {
     bytes_moved: (@space.top - prefix.end) * word_bytes,

@@ -3,7 +3,13 @@
 import ./tests/agreement { Steps, Words, expect_agreement, expect_agreement_over_long_run }
 
 fn finely_shared(capacity: Size, allowance: Size, scale: Size) -> ObjectHeap {
-  sharing = Sharing { region_blocks: scale, backlog: scale * scale, outbox: scale }
+  sharing = Sharing {
+    region_blocks: scale,
+    backlog: scale * scale,
+    outbox: scale,
+    chunk_blocks: scale,
+  }
+
   ObjectHeap { ..ObjectHeap(capacity, allowance), sharing }
 }
 

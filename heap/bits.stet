@@ -42,9 +42,10 @@ pub fn highest(bits: u64) -> Position {
   63 - bits.leading_zeros()
 }
 
-// Keeps only the lowest run of consecutive set bits. Adding the lowest bit carries through that run
-// and clears it.
-pub fn lowest_run(bits: u64) -> u64 { bits & ~(bits +% (bits & (0 -% bits))) }
+// The 64 bits from a position in one block, which run on into the next.
+pub fn window(bits: u64, next: u64, position: Position) -> u64 {
+  (bits >> position) | ((next <<% 1) <<% (63 - position))
+}
 
 // Sets every bit from each of the seeds up to, but not including, the next of the stops. Adding a
 // seed carries through the positions that aren't stops, and flips them.

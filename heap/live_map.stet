@@ -63,6 +63,14 @@ pub fn LiveMap.new_address(self, address: Size) -> Size {
   block.live_before + bits.count_below(block.live, position_of(address))
 }
 
+// Returns the live address below `top` that moves to this one.
+pub fn LiveMap.old_address(self, address: Size, top: Size) -> Size {
+  block = @blocks[..block_of(top) + 1].partition_point(block => block.live_before <= address) - 1
+  var live = @blocks[block].live
+  for _ in @blocks[block].live_before..address { live &= live - 1 }
+  block * block_words + bits.lowest(live)
+}
+
 pub fn LiveMap.block_bits(self, block: Size) -> u64 { @blocks[block].live }
 
 // Returns the first live address from `from` up, or top if there's none below that.

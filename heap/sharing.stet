@@ -7,4 +7,6 @@ pub data Sharing {
   backlog: Size = 512,
   // A region pauses once it has found this many references for others, which limits their memory.
   outbox: Size where it >= 1 = 32_768,
+  // What one thread fills at a time while sliding.
+  chunk_blocks: Size where it >= 1 = 256,
 }

@@ -1,5 +1,15 @@
-// Slides a Space's live words together, in one pass from the bottom of the heap to the top.
+// Slides a Space's live words together.
+//
+// The compacted heap is cut into chunks, and each is filled by one thread from wherever its words
+// are now. Chunks are filled in waves from the bottom up, so that no word is overwritten before it
+// has been read.
 part of space
+
+// How many chunks a wave has when it goes by way of a buffer.
+const buffered_chunks = 8
+
+// The words from `first` up, which is the start of a block, and the blocks that describe them.
+type Source { first: Size, words: [u64], blocks: [Block] }
 
 // Turns the references in dead words into numbers, up to the end of the block that has `end`. A
 // dead object that's left in place would otherwise refer to objects that no longer exist.
@@ -10,74 +20,184 @@ pub fn Space.drop_dead_references(edit self, live: LiveMap, end: Size) {
 // Moves each live word to its new address, and rewrites the references to match. Every word below
 // `settled` must be marked, and an object must start there unless it's the top. Those words stay
 // where they are.
-pub simd fn Space.slide(edit self, live: LiveMap, settled: Size) {
-  for block in 0..block_of(@top) + 1 {
-    @rewrite_references(live, block)
-    if block >= block_of(settled) { @move_block(live, block) }
+pub fn Space.slide(edit self, live: LiveMap, settled: Size, chunk_blocks: Size) {
+  new_top = live.new_address(@top)
+  first = settled - position_of(settled)
+  if new_top > settled {
+    blocks = @blocks[..]
+    @words[..first].parallel_chunks(chunk_blocks * block_words, (start, edit words) => {
+      rewrite_references(edit words, blocks[block_of(start)..], live)
+    })
+
+    @fill_in_waves(live, first, new_top, chunk_blocks)
   }
 
-  @top = live.new_address(@top)
-  @blocks[block_of(@top)].starts |= bits.only(position_of(@top))
-  @newest = @top
-  @relink_from(settled)
-  @words.truncate(@top)
-  @blocks.truncate(blocks_for(@top))
+  @cut_off(new_top)
+  @link_across_chunks(block_of(first), chunk_blocks)
+}
+
+// Fills the addresses from `first` up to `end` with the words that belong there.
+fn Space.fill_in_waves(edit self, live: LiveMap, first: Size, end: Size, chunk_blocks: Size) {
+  chunk_words = chunk_blocks * block_words
+  buffer_size = min(buffered_chunks * chunk_words, end - first)
+  var buffer_words = List.filled(buffer_size, u64(0))
+  var buffer_blocks = List.filled(buffer_size.ceil_div(block_words), Block {})
+
+  var to = first
+  while to < end {
+    from = live.old_address(to, @top).round_down(block_words)
+    vacant = (from - to).round_down(chunk_words)
+    size = min(max(vacant, buffer_size), end - to)
+    (low, high) = (block_of(to), (to + size).ceil_div(block_words))
+    top = @top
+
+    if size <= vacant {
+      // The wave lands wholly below the words that it reads.
+      @words.edit_split(from, (edit words_below, edit words) => {
+        @blocks.edit_split(block_of(from), (edit blocks_below, edit blocks) => {
+          source = Source { first: from, words, blocks }
+          fill_chunks(
+            edit words_below[to..to + size],
+            edit blocks_below[low..high],
+            to,
+            source,
+            live,
+            top,
+            chunk_blocks,
+          )
+        })
+      })
+    } else {
+      source = Source { first: 0, words: @words, blocks: @blocks }
+      fill_chunks(
+        edit buffer_words[..size],
+        edit buffer_blocks[..high - low],
+        to,
+        source,
+        live,
+        top,
+        chunk_blocks,
+      )
+      @words[to..to + size].parallel_chunks(chunk_words, (start, edit words) => {
+        words.copy_from(buffer_words[start..start + words.size])
+      })
+
+      @blocks[low..high].copy_from(buffer_blocks[..high - low])
+    }
+
+    to += size
+  }
+}
+
+fn fill_chunks(
+  edit words: [u64],
+  edit blocks: [Block],
+  to: Size,
+  source: Source,
+  live: LiveMap,
+  top: Size,
+  chunk_blocks: Size,
+) {
+  chunk_words = chunk_blocks * block_words
+  parallel.each_index(blocks.size.ceil_div(chunk_blocks), index => {
+    edit chunk = words.chunk_up_to(index, chunk_words)
+    edit its_blocks = blocks.chunk_up_to(index, chunk_blocks)
+    first = to + index * chunk_words
+    gather(edit chunk, edit its_blocks, source, live, live.old_address(first, top), top)
+    rewrite_references(edit chunk, its_blocks, live)
+    link_within(edit its_blocks, first)
+  })
+}
+
+// Fills a chunk with the live words from `from` up, and its blocks with their bits.
+simd fn gather(
+  edit words: [u64],
+  edit blocks: [Block],
+  source: Source,
+  live: LiveMap,
+  from: Size,
+  top: Size,
+) {
+  blocks.fill(Block {})
+  var to = 0, end = from
+  while to < words.size {
+    start = live.next_live(end, top)
+    end = live.next_dead(start, min(start + words.size - to, top))
+    words[to..to + end - start].copy_from(source.words[start - source.first..end - source.first])
+
+    var at = start
+    while at < end {
+      size = min(end - at, block_words - position_of(to))
+      block = block_of(at - source.first)
+      (one, two) = (source.blocks[block], source.blocks[block + 1])
+      mask = bits.through(size - 1)
+      edit target = blocks[block_of(to)]
+      target.starts |= (bits.window(one.starts, two.starts, position_of(at)) & mask)
+        <<% position_of(to)
+      target.references |= (bits.window(one.references, two.references, position_of(at)) & mask)
+        <<% position_of(to)
+      at += size
+      to += size
+    }
+  }
 }
 
 // New addresses come from the live map alone, so it doesn't matter whether a target has moved yet.
-inline fn Space.rewrite_references(edit self, live: LiveMap, block: Size) {
-  var references = @blocks[block].references & live.block_bits(block)
-  while references != 0 {
-    edit word = @words[block * block_words + bits.lowest(references)]
-    word = u64(live.new_address(Size(word)))
-    references &= references - 1
-  }
-}
-
-// Moves a block's live words, with their bits. They land in this block or in earlier ones, whose
-// own words have already left.
-inline fn Space.move_block(edit self, live: LiveMap, block: Size) {
-  base = block * block_words
-  to = live.new_address(base)
-  starts = replace(edit @blocks[block].starts, 0)
-  references = replace(edit @blocks[block].references, 0)
-
-  // Each run of live words is copied at once, and its bits are packed after those of the last run.
-  var remaining = live.block_bits(block), moved = 0
-  var packed_starts = u64(0), packed_references = u64(0)
-  while remaining != 0 {
-    first = bits.lowest(remaining)
-    run = bits.lowest_run(remaining)
-    size = run.count_ones()
-    @words.copy_items(base + first, to + moved, size)
-    packed_starts |= (starts & run) >> (first - moved)
-    packed_references |= (references & run) >> (first - moved)
-    moved += size
-    remaining ^= run
-  }
-
-  // The bits that are shifted out of one block belong in the next.
-  shift = position_of(to)
-  @blocks[block_of(to)].starts |= packed_starts <<% shift
-  @blocks[block_of(to)].references |= packed_references <<% shift
-  if shift + moved > block_words {
-    @blocks[block_of(to) + 1].starts |= packed_starts >> (block_words - shift)
-    @blocks[block_of(to) + 1].references |= packed_references >> (block_words - shift)
-  }
-}
-
-// Rebuilds the links between blocks, for the objects from `start` up.
-inline fn Space.relink_from(edit self, start: Size) {
-  var previous = start
-  for block in block_of(start)..block_of(@top) + 1 {
-    starts = @blocks[block].starts
-    if starts == 0 { continue }
-    next = block * block_words + bits.lowest(starts)
-    if block > block_of(previous) {
-      @blocks[block_of(previous)].link = next
-      link_covered_blocks(edit @blocks, previous, next)
+simd fn rewrite_references(edit words: [u64], blocks: [Block], live: LiveMap) {
+  for block in 0..words.size.ceil_div(block_words) {
+    var references = blocks[block].references
+    while references != 0 {
+      edit word = words[block * block_words + bits.lowest(references)]
+      word = u64(live.new_address(Size(word)))
+      references &= references - 1
     }
-
-    previous = block * block_words + bits.highest(starts)
   }
+}
+
+// Links the objects that both start and end in a chunk, whose first address is `first`.
+simd fn link_within(edit blocks: [Block], first: Size) {
+  var previous = blocks.find_where(block => block.starts != 0) else return
+  for block in previous + 1..blocks.size {
+    if blocks[block].starts == 0 { continue }
+    link_blocks(edit blocks, first, previous, block)
+    previous = block
+  }
+}
+
+// Links the objects that cross from one chunk into the next.
+fn Space.link_across_chunks(edit self, first_block: Size, chunk_blocks: Size) {
+  var linked = first_block
+  for edge in first_block + chunk_blocks..block_of(@top) + 1 by chunk_blocks {
+    if edge > linked { linked = @link_across(edge) }
+  }
+
+  if block_of(@top) > linked { _ = @link_across(block_of(@top)) }
+}
+
+// Links the object that has the last word before a block, and returns the block of the next start.
+fn Space.link_across(edit self, edge: Size) -> Size {
+  var previous = edge - 1, next = edge
+  while @blocks[previous].starts == 0 { previous -= 1 }
+  while @blocks[next].starts == 0 { next += 1 }
+  link_blocks(edit @blocks, 0, previous, next)
+  next
+}
+
+// Links the object that starts last in one block, given the next block that has a start.
+inline fn link_blocks(edit blocks: [Block], first: Size, previous: Size, next: Size) {
+  blocks[previous].link = first + next * block_words + bits.lowest(blocks[next].starts)
+  for block in previous + 1..next {
+    blocks[block].link = first + previous * block_words + bits.highest(blocks[previous].starts)
+  }
+}
+
+// Drops everything from a new top up.
+fn Space.cut_off(edit self, top: Size) {
+  @words.truncate(top)
+  @blocks.truncate(block_of(top) + 1)
+  edit last = @blocks[block_of(top)]
+  last.starts = (last.starts & bits.below(position_of(top))) | bits.only(position_of(top))
+  last.references &= bits.below(position_of(top))
+  @blocks.push(Block {})
+  (@top, @newest) = (top, top)
 }

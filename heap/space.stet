@@ -3,6 +3,7 @@
 part sliding
 
 import hint
+import parallel
 import ./bits { block_of, block_words, position_of }
 import ./live_map { LiveMap }
 
@@ -164,7 +165,7 @@ pub inline fn Space.references_if_small(self, start: Size) -> u64? {
   position = position_of(start)
   last_words = ((first.starts >> 1) >> position) | (second.starts <<% (63 - position))
   if last_words == 0 { return none }
-  references = (first.references >> position) | ((second.references <<% 1) <<% (63 - position))
+  references = bits.window(first.references, second.references, position)
   references & (last_words ^ (last_words - 1))
 }
 
