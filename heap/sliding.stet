@@ -8,6 +8,10 @@ part of space
 // How many chunks a wave has when it goes by way of a buffer.
 const buffered_chunks = 8
 
+// How far ahead the words that will be read and written are prefetched.
+const read_ahead = 512
+const write_ahead = 256
+
 // The words from `first` up, which is the start of a block, and the blocks that describe them.
 type Source { first: Size, words: [u64], blocks: [Block] }
 
@@ -26,7 +30,7 @@ pub fn Space.slide(edit self, live: LiveMap, settled: Size, chunk_blocks: Size) 
   if new_top > settled {
     blocks = @blocks[..]
     @words[..first].parallel_chunks(chunk_blocks * block_words, (start, edit words) => {
-      rewrite_references(edit words, blocks[block_of(start)..], live)
+      rewrite_in_place(edit words, blocks[block_of(start)..], live)
     })
 
     @fill_in_waves(live, first, new_top, chunk_blocks)
@@ -104,12 +108,12 @@ fn fill_chunks(
     edit its_blocks = blocks.chunk_up_to(index, chunk_blocks)
     first = to + index * chunk_words
     gather(edit chunk, edit its_blocks, source, live, live.old_address(first, top), top)
-    rewrite_references(edit chunk, its_blocks, live)
     link_within(edit its_blocks, first)
   })
 }
 
-// Fills a chunk with the live words from `from` up, and its blocks with their bits.
+// Fills a chunk with the live words from `from` up, and its blocks with their bits. Each block's
+// references are rewritten just after it's filled, while the words ahead are being fetched.
 simd fn gather(
   edit words: [u64],
   edit blocks: [Block],
@@ -119,38 +123,78 @@ simd fn gather(
   top: Size,
 ) {
   blocks.fill(Block {})
-  var to = 0, end = from
+  var to = 0, at = from, run_end = from
   while to < words.size {
-    start = live.next_live(end, top)
-    end = live.next_dead(start, min(start + words.size - to, top))
-    words[to..to + end - start].copy_from(source.words[start - source.first..end - source.first])
-
-    var at = start
-    while at < end {
-      size = min(end - at, block_words - position_of(to))
-      block = block_of(at - source.first)
-      (one, two) = (source.blocks[block], source.blocks[block + 1])
-      mask = bits.through(size - 1)
-      edit target = blocks[block_of(to)]
-      target.starts |= (bits.window(one.starts, two.starts, position_of(at)) & mask)
-        <<% position_of(to)
-      target.references |= (bits.window(one.references, two.references, position_of(at)) & mask)
-        <<% position_of(to)
-      at += size
-      to += size
+    if at == run_end {
+      at = live.next_live(at, top)
+      run_end = live.next_dead(at, min(at + words.size - to, top))
     }
+
+    size = min(run_end - at, block_words - position_of(to))
+    copy_words(source.words[at - source.first..], edit words[to..], size)
+    copy_bits(source.blocks, at - source.first, edit blocks[block_of(to)], position_of(to), size)
+    at += size
+    to += size
+
+    // This stays a block behind, since reading words straight after they're written is slow.
+    if position_of(to) == 0 and block_of(to) >= 2 {
+      rewrite_block(edit words, blocks, live, block_of(to) - 2)
+    }
+  }
+
+  for block in max(block_of(to) - 1, 0)..blocks.size {
+    rewrite_block(edit words, blocks, live, block)
+  }
+}
+
+// Copies up to a block of words. Where there's room it copies whole rows, which may overwrite some
+// more of `to`.
+inline fn copy_words(from: [u64], edit to: [u64], size: Size) {
+  require size <= block_words
+
+  for line in 0..block_words by 8 { from.prefetch(read_ahead + line) }
+  for line in 0..block_words by 8 { to.prefetch(write_ahead + line) }
+  if from.size < block_words or to.size < block_words {
+    to[..size].copy_from(from[..size])
+    return
+  }
+
+  for done in 0..size by 16 {
+    var row = [u64(0); 16]
+    for k in 0..16 { row[k] = from[done + k] }
+    for k in 0..16 { to[done + k] = row[k] }
+  }
+}
+
+// Adds the bits of some words to a block, at a position where they fit.
+inline fn copy_bits(
+  blocks: [Block],
+  from: Size,
+  edit to: Block,
+  position: bits.Position,
+  size: Size,
+) {
+  (one, two) = (blocks[block_of(from)], blocks[block_of(from) + 1])
+  mask = bits.through(size - 1)
+  to.starts |= (bits.window(one.starts, two.starts, position_of(from)) & mask) <<% position
+  to.references |= (bits.window(one.references, two.references, position_of(from)) & mask)
+    <<% position
+}
+
+simd fn rewrite_in_place(edit words: [u64], blocks: [Block], live: LiveMap) {
+  for block in 0..block_of(words.size) {
+    for line in 0..block_words by 8 { words.prefetch(block * block_words + read_ahead + line) }
+    rewrite_block(edit words, blocks, live, block)
   }
 }
 
 // New addresses come from the live map alone, so it doesn't matter whether a target has moved yet.
-simd fn rewrite_references(edit words: [u64], blocks: [Block], live: LiveMap) {
-  for block in 0..words.size.ceil_div(block_words) {
-    var references = blocks[block].references
-    while references != 0 {
-      edit word = words[block * block_words + bits.lowest(references)]
-      word = u64(live.new_address(Size(word)))
-      references &= references - 1
-    }
+inline fn rewrite_block(edit words: [u64], blocks: [Block], live: LiveMap, block: Size) {
+  var references = blocks[block].references
+  while references != 0 {
+    edit word = words[block * block_words + bits.lowest(references)]
+    word = u64(live.new_address(Size(word)))
+    references &= references - 1
   }
 }
 

@@ -181,6 +181,11 @@ pub inline fn Space.each_block_of(self, start: Size, visit: fn(Size, u64)) {
   }
 }
 
-pub fn Space.prefetch_block(self, address: Size) { @blocks.prefetch(block_of(address)) }
+// Fetches what `start_of` and `references_if_small` will read. The block between these two shares
+// their cache lines.
+pub fn Space.prefetch_blocks(self, address: Size) {
+  @blocks.prefetch(block_of(address) - 1)
+  @blocks.prefetch(block_of(address) + 1)
+}
 
 pub fn Space.prefetch_word(self, address: Size) { @words.prefetch(address) }

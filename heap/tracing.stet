@@ -104,7 +104,7 @@ inline fn Tracer.read_references(
 }
 
 inline fn prefetch_tables(space: Space, marks: [Block], low: Size, target: Size) {
-  space.prefetch_block(target)
+  space.prefetch_blocks(target)
   marks.prefetch(block_of(target) - block_of(low))
 }
 
