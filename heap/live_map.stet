@@ -1,28 +1,40 @@
 // A bit for each word that survives a collection, and a running total for each block. A word's new
-// address is the number of live words below it, which is one total plus a count of bits.
+// address is the number of live words below it, which is its block's total plus a count of bits.
 part live_map_proofs
 
+import parallel
 import ./bits { block_of, block_words, position_of }
 
-// The two are side by side so that finding a new address reads one cache line.
-pub data Block { live: u64 = 0, live_before: Size = 0 }
+// A block's total counts from the start of its page, so that it fits in 16 bits.
+const page_blocks = 1024
 
-pub type LiveMap { pub blocks: List<Block> }
+pub type LiveMap {
+  pub marks: List<u64> = [],
+  live_before_block: List<u16> = [],
+  live_before_page: List<Size> = [],
+}
 
 pub fn LiveMap.new(capacity: Size) -> LiveMap {
+  blocks = block_of(capacity) + 1
+  var map = LiveMap {
+    live_before_block: List.filled(blocks, u16(0)),
+    live_before_page: List.filled(blocks.ceil_div(page_blocks), Size(0)),
+  }
+
   // Unlike `List.filled`, this gets huge pages.
-  var blocks = List<Block>()
-  blocks.reserve_exact(block_of(capacity) + 1)
-  blocks.grow_to(block_of(capacity) + 1, Block {})
-  LiveMap { blocks }
+  map.marks.reserve_exact(blocks)
+  map.marks.grow_to(blocks, 0)
+  map
 }
 
 // Forgets the marks in the blocks up to the one that has `top`. Later blocks must not be read until
 // they've been cleared too.
-pub fn LiveMap.clear(edit self, top: Size) { @blocks[..block_of(top) + 1].fill(Block {}) }
+pub fn LiveMap.clear(edit self, top: Size) {
+  @marks[..block_of(top) + 1].parallel_chunks(8 * page_blocks, (_, edit marks) => marks.fill(0))
+}
 
 pub fn LiveMap.is_live(self, address: Size) -> Bool {
-  bits.has(@blocks[block_of(address)].live, position_of(address))
+  bits.has(@marks[block_of(address)], position_of(address))
 }
 
 // Marks the words from start up to end.
@@ -32,46 +44,63 @@ pub fn LiveMap.mark(edit self, start: Size, end: Size) {
   last = end - 1
   var mask = ~bits.below(position_of(start))
   for block in block_of(start)..block_of(last) {
-    @blocks[block].live |= mask
+    @marks[block] |= mask
     mask = u64.max_value()
   }
 
-  @blocks[block_of(last)].live |= mask & bits.through(position_of(last))
+  @marks[block_of(last)] |= mask & bits.through(position_of(last))
 }
 
 // Works out the totals that new_address needs, for the addresses up to `top`.
 pub fn LiveMap.add_up(edit self, top: Size) {
-  claim @is_added_up(top)
-  claim @blocks.size == old @blocks.size
-  claim every index, block in @blocks { block.live == (old @blocks)[index].live }
+  tested claim @is_added_up(top)
+  tested claim @marks == old @marks
+
+  marks = @marks[..block_of(top) + 1]
+  edit blocks = @live_before_block[..marks.size]
+  edit pages = @live_before_page[..marks.size.ceil_div(page_blocks)]
+  parallel.each_index(pages.size, page => {
+    pages[page] =
+      add_up_page(marks.chunk_up_to(page, page_blocks), edit blocks.chunk_up_to(page, page_blocks))
+  })
 
   var total = 0
-  for index in 0..block_of(top) + 1 {
-    invariant if index == 0 {
-      total == 0
-    } else {
-      @is_added_up(64 * (index - 1)) and total == @blocks[index - 1].total()
-    }
-
-    @blocks[index].live_before = total
-    total += @blocks[index].live.count_ones()
-  }
+  for edit page in pages { total += replace(edit page, total) }
 }
 
-pub fn LiveMap.new_address(self, address: Size) -> Size {
-  block = @blocks[block_of(address)]
-  block.live_before + bits.count_below(block.live, position_of(address))
+// Returns how many words of the page are live.
+fn add_up_page(marks: [u64], edit live_before: [u16]) -> Size {
+  var total = 0
+  for block, live in marks {
+    live_before[block] = u16(total)
+    total += live.count_ones()
+  }
+
+  total
+}
+
+fn LiveMap.live_before(self, block: Size) -> Int {
+  @live_before_page[block / page_blocks] + @live_before_block[block]
+}
+
+pub inline fn LiveMap.new_address(self, address: Size) -> Size {
+  block = block_of(address)
+  @live_before(block) + bits.count_below(@marks[block], position_of(address))
 }
 
 // Returns the live address below `top` that moves to this one.
 pub fn LiveMap.old_address(self, address: Size, top: Size) -> Size {
-  block = @blocks[..block_of(top) + 1].partition_point(block => block.live_before <= address) - 1
-  var live = @blocks[block].live
-  for _ in @blocks[block].live_before..address { live &= live - 1 }
+  blocks = @live_before_block[..block_of(top) + 1]
+  pages = @live_before_page[..blocks.size.ceil_div(page_blocks)]
+  page = pages.partition_point(before => before <= address) - 1
+  in_page =
+    blocks.chunk_up_to(page, page_blocks).partition_point(before => before <= address - pages[page])
+  block = page * page_blocks + in_page - 1
+
+  var live = @marks[block]
+  for _ in @live_before(block)..address { live &= live - 1 }
   block * block_words + bits.lowest(live)
 }
-
-pub fn LiveMap.block_bits(self, block: Size) -> u64 { @blocks[block].live }
 
 // Returns the first live address from `from` up, or top if there's none below that.
 pub fn LiveMap.next_live(self, from: Size, top: Size) -> Size {
@@ -97,7 +126,7 @@ inline fn LiveMap.next(self, from: Size, top: Size, is_live: Bool) -> Size {
 
     invariant every address in from..64 * block { @is_marked(address) != is_live }
 
-    found = mask & if is_live { @blocks[block].live } else { ~@blocks[block].live }
+    found = mask & if is_live { @marks[block] } else { ~@marks[block] }
 
     prove every address in 64 * block..64 * block + 64 {
       bits.has(found, address % 64) == (address >= from and @is_marked(address) == is_live)

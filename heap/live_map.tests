@@ -14,6 +14,7 @@ test "a new address is the number of marked words below the old one" (spans: [(A
   var below = 0
   for address, is_live in plain {
     expect map.is_live(address) == is_live and map.new_address(address) == below
+    if is_live { expect map.old_address(below, top) == address }
     below += Int(is_live)
   }
 }
@@ -27,4 +28,23 @@ test "a mark may start and end on either side of a block's edge" {
 
   map.clear(end - 1)
   for address in 0..=top { expect not map.is_live(address) }
+}
+
+test "totals run on from one page to the next, and old_address undoes new_address" {
+  page = page_blocks * block_words
+  end = 3 * page + each(0, 1)
+  var map = LiveMap(end)
+  map.mark(each(0, 100), page + 1)
+  map.mark(each(2 * page - 1, 3 * page - 1), end)
+  map.add_up(end)
+
+  var below = 0
+  for address in 0..end {
+    is_near_edge = (address + 2) % (page / 2) < 4
+    if is_near_edge { expect map.new_address(address) == below }
+    if is_near_edge and map.is_live(address) { expect map.old_address(below, end) == address }
+    below += Int(map.is_live(address))
+  }
+
+  expect map.new_address(end) == below
 }

@@ -2,7 +2,7 @@
 part of live_map
 
 pub spec fn LiveMap.is_marked(self, address: Int) -> Bool {
-  0 <= address < 64 * @blocks.size and bits.has(@blocks[address / 64].live, address % 64)
+  0 <= address < 64 * @marks.size and bits.has(@marks[address / 64], address % 64)
 }
 
 // How many words below this address are marked, counted one at a time.
@@ -17,13 +17,15 @@ pub spec fn LiveMap.is_next(self, from: Int, top: Int, wanted: Bool, found: Int)
     and every address in from..found { @is_marked(address) != wanted }
 }
 
-spec fn Block.total(self) -> Int { @live_before + @live.count_ones() }
-
 pub spec fn LiveMap.is_added_up(self, top: Int) -> Bool {
-  top / 64 < @blocks.size and @blocks[0].live_before == 0 and every index in 0..top / 64 {
-    @blocks[index + 1].live_before == @blocks[index].total()
-      and @blocks[index + 1].live_before <= 64 * (index + 1)
-  }
+  top / 64 < @marks.size
+    and top / 64 < @live_before_block.size
+    and top / 64 / page_blocks < @live_before_page.size
+    and @live_before(0) == 0
+    and every block in 0..top / 64 {
+      @live_before(block + 1) == @live_before(block) + @marks[block].count_ones()
+        and @live_before(block + 1) <= 64 * (block + 1)
+    }
 }
 
 // Counting bits gives the same address as counting the marked words one at a time.
@@ -31,10 +33,10 @@ pub proof fn new_address_counts_marks(map: LiveMap, top: Size, address: Size) {
   require map.is_added_up(top), address <= top
   claim map.new_address(address) == map.marked_below(address)
 
-  bits.count_takes_in_bit(map.blocks[address / 64].live, 0)
+  bits.count_takes_in_bit(map.marks[address / 64], 0)
   if address > 0 {
     new_address_counts_marks(map, top, address - 1)
-    bits.count_takes_in_bit(map.blocks[(address - 1) / 64].live, (address - 1) % 64)
+    bits.count_takes_in_bit(map.marks[(address - 1) / 64], (address - 1) % 64)
     prove map.new_address(address) == map.new_address(address - 1) + Int(map.is_marked(address - 1))
   }
 }

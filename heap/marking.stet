@@ -5,7 +5,7 @@
 // much when there's little to follow, as along a list, so then one tracer takes the whole heap.
 import parallel
 import ./bits { block_of, block_words, position_of }
-import ./live_map { Block, LiveMap }
+import ./live_map { LiveMap }
 import ./roots { Roots }
 import ./sharing { Sharing }
 import ./space { Space }
@@ -21,9 +21,9 @@ pub fn mark_reachable(
   edit live: LiveMap,
   sharing: Sharing = Sharing {},
 ) -> Size {
-  edit marks = live.blocks[..block_of(space.top) + 1]
+  live.clear(space.top)
+  edit marks = live.marks[..block_of(space.top) + 1]
   region_blocks = max(sharing.region_blocks, 1 << u64(marks.size / most_regions).bit_width())
-  marks.parallel_chunks(region_blocks, (_, edit region) => region.fill(Block {}))
 
   var whole = Tracer(0, space.top)
   roots.each(address => whole.inbox.push(address))
@@ -38,11 +38,11 @@ pub fn mark_reachable(
   spread_marks(space, edit marks, region_blocks)
 }
 
-simd fn trace_alone(edit whole: Tracer, space: Space, edit marks: [Block], most_backlog: Int) {
+simd fn trace_alone(edit whole: Tracer, space: Space, edit marks: [u64], most_backlog: Int) {
   whole.trace(space, edit marks, tracer => tracer.backlog() >= most_backlog)
 }
 
-simd fn trace_region(edit region: Tracer, space: Space, edit marks: [Block], most_outbox: Size) {
+simd fn trace_region(edit region: Tracer, space: Space, edit marks: [u64], most_outbox: Size) {
   region.trace(space, edit marks, tracer => tracer.outbox.size >= most_outbox)
 }
 
@@ -50,7 +50,7 @@ simd fn trace_region(edit region: Tracer, space: Space, edit marks: [Block], mos
 fn trace_in_regions(
   edit whole: Tracer,
   space: Space,
-  edit marks: [Block],
+  edit marks: [u64],
   region_blocks: Size,
   sharing: Sharing,
 ) {
@@ -91,7 +91,7 @@ fn trace_in_regions(
 
 // Extends each mark from an object's first word to all of its words, and returns how many words are
 // then marked.
-fn spread_marks(space: Space, edit marks: [Block], region_blocks: Size) -> Size {
+fn spread_marks(space: Space, edit marks: [u64], region_blocks: Size) -> Size {
   var totals = List.filled(marks.size.ceil_div(region_blocks), 0)
   begins_marked = List.filled_by(totals.size, index => {
     first = index * region_blocks * block_words
@@ -110,21 +110,21 @@ fn spread_marks(space: Space, edit marks: [Block], region_blocks: Size) -> Size 
   totals.sum()
 }
 
-fn is_marked(marks: [Block], start: Size) -> Bool {
-  bits.has(marks[block_of(start)].live, position_of(start))
+fn is_marked(marks: [u64], start: Size) -> Bool {
+  bits.has(marks[block_of(start)], position_of(start))
 }
 
 simd fn spread_in_region(
   space: Space,
-  edit marks: [Block],
+  edit marks: [u64],
   first_block: Size,
   begins_marked: Bool,
 ) -> Size {
   var words = 0, carry = u64(begins_marked)
   for index, edit block in marks {
-    block.live = bits.spread(block.live | carry, space.starts_in(first_block + index) & ~block.live)
-    carry = block.live >> 63
-    words += block.live.count_ones()
+    block = bits.spread(block | carry, space.starts_in(first_block + index) & ~block)
+    carry = block >> 63
+    words += block.count_ones()
   }
 
   words

@@ -18,7 +18,7 @@ type Source { first: Size, words: [u64], blocks: [Block] }
 // Turns the references in dead words into numbers, up to the end of the block that has `end`. A
 // dead object that's left in place would otherwise refer to objects that no longer exist.
 pub fn Space.drop_dead_references(edit self, live: LiveMap, end: Size) {
-  for block in 0..block_of(end) + 1 { @blocks[block].references &= live.block_bits(block) }
+  for block in 0..block_of(end) + 1 { @blocks[block].references &= live.marks[block] }
 }
 
 // Moves each live word to its new address, and rewrites the references to match. Every word below

@@ -6,7 +6,6 @@
 // has.
 import hint
 import ./bits { block_of, block_words, position_of }
-import ./live_map { Block }
 import ./space { Space }
 
 const batch_size = 64
@@ -53,7 +52,7 @@ pub fn Tracer.take_group(edit self) -> Group? {
 pub inline fn Tracer.trace(
   edit self,
   space: Space,
-  edit marks: [Block],
+  edit marks: [u64],
   should_pause: fn(Tracer) -> Bool,
 ) {
   var batch: [Size; batch_size] = [0; batch_size]
@@ -73,7 +72,7 @@ pub inline fn Tracer.trace(
 inline fn Tracer.read_references(
   edit self,
   space: Space,
-  marks: [Block],
+  marks: [u64],
   edit batch: [Size; batch_size],
 ) -> Size {
   bottom = max(@waiting - batch_size, 0)
@@ -103,12 +102,12 @@ inline fn Tracer.read_references(
   count
 }
 
-inline fn prefetch_tables(space: Space, marks: [Block], low: Size, target: Size) {
+inline fn prefetch_tables(space: Space, marks: [u64], low: Size, target: Size) {
   space.prefetch_blocks(target)
   marks.prefetch(block_of(target) - block_of(low))
 }
 
-inline fn Tracer.mark_targets(edit self, space: Space, edit marks: [Block], targets: [Size]) {
+inline fn Tracer.mark_targets(edit self, space: Space, edit marks: [u64], targets: [Size]) {
   (low, high) = (@low, @high)
   var waiting = @waiting
   if @groups.size < waiting + batch_size { @groups.grow_to(waiting + batch_size, Group {}) }
@@ -125,8 +124,8 @@ inline fn Tracer.mark_targets(edit self, space: Space, edit marks: [Block], targ
     }
 
     edit block = marks[block_of(start) - block_of(low)]
-    if bits.has(block.live, position_of(start)) { continue }
-    block.live |= bits.only(position_of(start))
+    if bits.has(block, position_of(start)) { continue }
+    block |= bits.only(position_of(start))
 
     references = space.references_if_small(start) else {
       waiting = push_large(edit @groups, waiting, space, start)
