@@ -6,11 +6,10 @@
 part of space
 
 // How many chunks a wave has when it goes by way of a buffer.
-const buffered_chunks = 8
+const buffered_chunks = 32
 
-// How far ahead the words that will be read and written are prefetched.
+// How far ahead of a copy its words are prefetched.
 const read_ahead = 512
-const write_ahead = 256
 
 // The words from `first` up, which is the start of a block, and the blocks that describe them.
 type Source { first: Size, words: [u64], blocks: [Block] }
@@ -153,7 +152,6 @@ inline fn copy_words(from: [u64], edit to: [u64], size: Size) {
   require size <= block_words
 
   for line in 0..block_words by 8 { from.prefetch(read_ahead + line) }
-  for line in 0..block_words by 8 { to.prefetch(write_ahead + line) }
   if from.size < block_words or to.size < block_words {
     to[..size].copy_from(from[..size])
     return
@@ -182,10 +180,7 @@ inline fn copy_bits(
 }
 
 simd fn rewrite_in_place(edit words: [u64], blocks: [Block], live: LiveMap) {
-  for block in 0..block_of(words.size) {
-    for line in 0..block_words by 8 { words.prefetch(block * block_words + read_ahead + line) }
-    rewrite_block(edit words, blocks, live, block)
-  }
+  for block in 0..block_of(words.size) { rewrite_block(edit words, blocks, live, block) }
 }
 
 // New addresses come from the live map alone, so it doesn't matter whether a target has moved yet.

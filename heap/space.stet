@@ -10,6 +10,9 @@ import ./live_map { LiveMap }
 // The addresses from start up to, but not including, end.
 pub data Span { start: Size, end: Size }
 
+// Bit n of `references` is set if the object's word n holds one.
+pub data SmallObject { start: Size, references: u64 }
+
 // Describes 64 words.
 type Block {
   // A bit is set at each object's first word, and at the top of the heap.
@@ -61,7 +64,7 @@ fn Space.prepare(edit self, size: Size) {
   for ahead in 0..batch_words / block_words by 2 { @blocks.prefetch(@blocks.size + ahead) }
 }
 
-// The top of a full heap needs a bit too, and `references_if_small` reads one block further.
+// The top of a full heap needs a bit too, and `small_object_at` reads one block further.
 fn blocks_for(words: Size) -> Size { block_of(words) + 2 }
 
 // Adds an object of zeros at the top, and returns its address.
@@ -158,15 +161,18 @@ pub fn Space.target(self, address: Size) -> Size { Size(@words[address]) }
 
 pub fn Space.starts_in(self, block: Size) -> u64 { @blocks[block].starts }
 
-// Returns a mask of an object's references, counting from its start, or none if it has more than 64
-// words.
-pub inline fn Space.references_if_small(self, start: Size) -> u64? {
-  (first, second) = (@blocks[block_of(start)], @blocks[block_of(start) + 1])
-  position = position_of(start)
-  last_words = ((first.starts >> 1) >> position) | (second.starts <<% (63 - position))
-  if last_words == 0 { return none }
-  references = bits.window(first.references, second.references, position)
-  references & (last_words ^ (last_words - 1))
+// Describes the object that an address is in, unless it reaches more than 32 words to either side.
+// One window of bits around the address then has all that's needed.
+pub inline fn Space.small_object_at(self, address: Size) -> SmallObject? {
+  first = try Size.of(address - 31)
+  (one, two) = (@blocks[block_of(first)], @blocks[block_of(first) + 1])
+  starts = bits.window(one.starts, two.starts, position_of(first))
+  (before, after) = (u32.wrap(starts), starts & ~bits.below(32))
+  if before == 0 or after == 0 { return none }
+
+  skipped = bits.highest(before)
+  references = bits.window(one.references, two.references, position_of(first))
+  SmallObject { start: first + skipped, references: (references & (after - 1) & ~after) >> skipped }
 }
 
 // Visits each block that an object has words in, with the block's first address and a mask of the
@@ -181,11 +187,10 @@ pub inline fn Space.each_block_of(self, start: Size, visit: fn(Size, u64)) {
   }
 }
 
-// Fetches what `start_of` and `references_if_small` will read. The block between these two shares
-// their cache lines.
+// Fetches what `small_object_at` will read.
 pub fn Space.prefetch_blocks(self, address: Size) {
-  @blocks.prefetch(block_of(address) - 1)
-  @blocks.prefetch(block_of(address) + 1)
+  @blocks.prefetch((address - 31) >> 6)
+  @blocks.prefetch(((address - 31) >> 6) + 1)
 }
 
 pub fn Space.prefetch_word(self, address: Size) { @words.prefetch(address) }

@@ -117,7 +117,8 @@ inline fn Tracer.mark_targets(edit self, space: Space, edit marks: [u64], target
       continue
     }
 
-    start = space.start_of(target)
+    small = space.small_object_at(target)
+    start = if small is some(object) { object.start } else { space.start_of(target) }
     if start < low {
       @outbox.push(start)
       continue
@@ -127,7 +128,7 @@ inline fn Tracer.mark_targets(edit self, space: Space, edit marks: [u64], target
     if bits.has(block, position_of(start)) { continue }
     block |= bits.only(position_of(start))
 
-    references = space.references_if_small(start) else {
+    references = small?.references else {
       waiting = push_large(edit @groups, waiting, space, start)
       continue
     }
