@@ -92,6 +92,8 @@ fn trace_in_regions(
 // Extends each mark from an object's first word to all of its words, and returns how many words are
 // then marked.
 fn spread_marks(space: Space, edit marks: [u64], region_blocks: Size) -> Size {
+  if marks.size <= region_blocks { return spread_in_region(space, edit marks, 0, false) }
+
   var totals = List.filled(marks.size.ceil_div(region_blocks), 0)
   begins_marked = List.filled_by(totals.size, index => {
     first = index * region_blocks * block_words

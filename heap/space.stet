@@ -92,23 +92,17 @@ fn link_covered_blocks(edit blocks: [Block], start: Size, end: Size) {
   for block in block_of(start) + 1..block_of(end) { blocks[block].link = start }
 }
 
-// Returns the first address of the object that an address is in. Whether that's in this block or
-// the one before is hard to predict, so both are searched at once.
+// Returns the first address of the object that an address is in. Whether that's in this block, the
+// one before or further down is hard to predict, so all three are worked out without a branch.
 pub inline fn Space.start_of(self, address: Size) -> Size {
   require address < @top
 
-  (block, position) = (block_of(address), position_of(address))
-  previous = @blocks[max(block - 1, 0)].starts
-  starts = (@blocks[block].starts <<% (63 - position)) | ((previous >> 1) >> position)
-  if starts != 0 { address - starts.leading_zeros() } else { @distant_start_of(address) }
-}
-
-// The same, for an address that's at least 64 words into its object.
-fn Space.distant_start_of(self, address: Size) -> Size {
-  hint.no_inline()
-  block = block_of(address) - 1
-  starts = @blocks[block].starts
-  if starts == 0 { @blocks[block].link } else { block * block_words + bits.highest(starts) }
+  block = block_of(address)
+  previous = @blocks[max(block - 1, 0)]
+  here = @blocks[block].starts & bits.through(position_of(address))
+  starts = if here == 0 { previous.starts } else { here }
+  near = (block - Int(here == 0)) * block_words + bits.highest(starts | 1)
+  if starts == 0 { previous.link } else { near }
 }
 
 // Returns the address just past the object that an address is in.

@@ -9,6 +9,7 @@ import ./bits { block_of, block_words, position_of }
 import ./space { Space }
 
 const batch_size = 64
+const narrow_batch = 8
 
 // A group with more references than this has them all read at once, instead of one in each batch.
 const few_references = 4
@@ -84,6 +85,9 @@ inline fn Tracer.read_references(
     batch[index] = target
     prefetch_tables(space, marks, @low, target)
 
+    // With so little else to do, it's worth guessing that the target has references near there.
+    if groups.size <= narrow_batch { space.prefetch_word(target) }
+
     var rest = references & (references -% 1)
     if rest.count_ones() >= few_references {
       while rest != 0 {
@@ -110,7 +114,7 @@ inline fn prefetch_tables(space: Space, marks: [u64], low: Size, target: Size) {
 inline fn Tracer.mark_targets(edit self, space: Space, edit marks: [u64], targets: [Size]) {
   (low, high) = (@low, @high)
   var waiting = @waiting
-  if @groups.size < waiting + batch_size { @groups.grow_to(waiting + batch_size, Group {}) }
+  @groups.grow_to(waiting + targets.size, Group {})
   for target in targets {
     if not low <= target < high {
       @outbox.push(target)
@@ -143,13 +147,14 @@ inline fn Tracer.mark_targets(edit self, space: Space, edit marks: [u64], target
   @waiting = waiting
 }
 
-// Adds a group for each block of a large object, and returns how many groups are now waiting.
+// Adds a group for each block of a large object, and returns how many groups are now waiting. It
+// leaves room for the rest of the batch.
 fn push_large(edit groups: List<Group>, waiting: Size, space: Space, start: Size) -> Size {
   hint.no_inline()
   var count = waiting
   space.each_block_of(start, (first, references) => {
     if references == 0 { return }
-    if groups.size <= count + batch_size { groups.grow_by(batch_size, Group {}) }
+    groups.grow_to(count + batch_size, Group {})
     groups[count] = Group { first, references }
     count += 1
   })
