@@ -115,8 +115,8 @@ pub fn ObjectHeap.collect(edit self, allowance: Size? = none) -> ignorable Repor
 
 // The size of the whole object, wherever in it the reference points.
 pub inline fn ObjectHeap.size_of(self, ref: Ref) -> Int fails Misuse {
-  object = @space.object_at(@address_of(ref))
-  object.end - object.start
+  address = @address_of(ref)
+  @space.end_of(address) - @space.start_of(address)
 }
 
 // How far the reference points from the start of its object.

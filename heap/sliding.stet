@@ -11,6 +11,10 @@ const buffered_chunks = 32
 // How far ahead of a copy its words are prefetched.
 const read_ahead = 512
 
+type Plan { live: read LiveMap, old_top: Size, new_top: Size, chunk_blocks: Size }
+
+fn Plan.chunk_words(self) -> Size { @chunk_blocks * block_words }
+
 // The words from `first` up, which is the start of a block, and the blocks that describe them.
 type Source { first: Size, words: [u64], blocks: [Block] }
 
@@ -24,105 +28,77 @@ pub fn Space.drop_dead_references(edit self, live: LiveMap, end: Size) {
 // `settled` must be marked, and an object must start there unless it's the top. Those words stay
 // where they are.
 pub fn Space.slide(edit self, live: LiveMap, settled: Size, chunk_blocks: Size) {
-  new_top = live.new_address(@top)
+  plan = Plan { live, old_top: @top, new_top: live.new_address(@top), chunk_blocks }
   first = settled - position_of(settled)
-  if new_top > settled {
-    blocks = @blocks[..]
-    @words[..first].parallel_chunks(chunk_blocks * block_words, (start, edit words) => {
-      rewrite_in_place(edit words, blocks[block_of(start)..], live)
-    })
-
-    @fill_in_waves(live, first, new_top, chunk_blocks)
+  if plan.new_top > settled {
+    rewrite_prefix(edit @words[..first], @blocks, plan)
+    fill_in_waves(edit @words, edit @blocks, first, plan)
   }
 
-  @cut_off(new_top)
+  @cut_off(plan.new_top)
   @link_across_chunks(block_of(first), chunk_blocks)
 }
 
-// Fills the addresses from `first` up to `end` with the words that belong there.
-fn Space.fill_in_waves(edit self, live: LiveMap, first: Size, end: Size, chunk_blocks: Size) {
-  chunk_words = chunk_blocks * block_words
-  buffer_size = min(buffered_chunks * chunk_words, end - first)
-  var buffer_words = List.filled(buffer_size, u64(0))
-  var buffer_blocks = List.filled(buffer_size.ceil_div(block_words), Block {})
+fn rewrite_prefix(edit words: [u64], blocks: [Block], plan: Plan) {
+  words.parallel_chunks(plan.chunk_words(), (start, edit chunk) => {
+    rewrite_in_place(edit chunk, blocks[block_of(start)..], plan.live)
+  })
+}
+
+// Fills the addresses from `first` up with the words that belong there.
+fn fill_in_waves(edit words: [u64], edit blocks: [Block], first: Size, plan: Plan) {
+  buffer_size = min(buffered_chunks * plan.chunk_words(), plan.new_top - first)
+  var word_buffer = List.filled(buffer_size, u64(0))
+  var block_buffer = List.filled(buffer_size.ceil_div(block_words), Block {})
 
   var to = first
-  while to < end {
-    from = live.old_address(to, @top).round_down(block_words)
-    vacant = (from - to).round_down(chunk_words)
-    size = min(max(vacant, buffer_size), end - to)
-    (low, high) = (block_of(to), (to + size).ceil_div(block_words))
-    top = @top
+  while to < plan.new_top {
+    from = plan.live.old_address(to, plan.old_top).round_down(block_words)
+    vacant = (from - to).round_down(plan.chunk_words())
+    end = min(to + max(vacant, buffer_size), plan.new_top)
+    (low, high) = (block_of(to), end.ceil_div(block_words))
 
-    if size <= vacant {
+    if end - to <= vacant {
       // The wave lands wholly below the words that it reads.
-      @words.edit_split(from, (edit words_below, edit words) => {
-        @blocks.edit_split(block_of(from), (edit blocks_below, edit blocks) => {
-          source = Source { first: from, words, blocks }
-          fill_chunks(
-            edit words_below[to..to + size],
-            edit blocks_below[low..high],
-            to,
-            source,
-            live,
-            top,
-            chunk_blocks,
-          )
+      words.edit_split(from, (edit words_below, edit words_above) => {
+        blocks.edit_split(block_of(from), (edit blocks_below, edit blocks_above) => {
+          source = Source { first: from, words: words_above, blocks: blocks_above }
+          fill_chunks(edit words_below[to..end], edit blocks_below[low..high], to, source, plan)
         })
       })
     } else {
-      source = Source { first: 0, words: @words, blocks: @blocks }
-      fill_chunks(
-        edit buffer_words[..size],
-        edit buffer_blocks[..high - low],
-        to,
-        source,
-        live,
-        top,
-        chunk_blocks,
-      )
-      @words[to..to + size].parallel_chunks(chunk_words, (start, edit words) => {
-        words.copy_from(buffer_words[start..start + words.size])
+      source = Source { first: 0, words, blocks }
+      fill_chunks(edit word_buffer[..end - to], edit block_buffer[..high - low], to, source, plan)
+      blocks[low..high].copy_from(block_buffer[..high - low])
+      words[to..end].parallel_chunks(plan.chunk_words(), (start, edit chunk) => {
+        chunk.copy_from(word_buffer[start..start + chunk.size])
       })
-
-      @blocks[low..high].copy_from(buffer_blocks[..high - low])
     }
 
-    to += size
+    to = end
   }
 }
 
-fn fill_chunks(
-  edit words: [u64],
-  edit blocks: [Block],
-  to: Size,
-  source: Source,
-  live: LiveMap,
-  top: Size,
-  chunk_blocks: Size,
-) {
-  chunk_words = chunk_blocks * block_words
+// Fills the words and blocks whose first address is `to`.
+fn fill_chunks(edit words: [u64], edit blocks: [Block], to: Size, source: Source, plan: Plan) {
+  (chunk_words, chunk_blocks) = (plan.chunk_words(), plan.chunk_blocks)
   parallel.each_index(blocks.size.ceil_div(chunk_blocks), index => {
     edit chunk = words.chunk_up_to(index, chunk_words)
     edit its_blocks = blocks.chunk_up_to(index, chunk_blocks)
     first = to + index * chunk_words
-    gather(edit chunk, edit its_blocks, source, live, live.old_address(first, top), top)
+    gather(edit chunk, edit its_blocks, first, source, plan)
     link_within(edit its_blocks, first)
   })
 }
 
-// Fills a chunk with the live words from `from` up, and its blocks with their bits. Each block's
-// references are rewritten just after it's filled, while the words ahead are being fetched.
-simd fn gather(
-  edit words: [u64],
-  edit blocks: [Block],
-  source: Source,
-  live: LiveMap,
-  from: Size,
-  top: Size,
-) {
+// Fills the chunk whose first address is `first`, and its blocks' bits. Each block's references are
+// rewritten just after it's filled, while the words ahead are being fetched.
+simd fn gather(edit words: [u64], edit blocks: [Block], first: Size, source: Source, plan: Plan) {
+  live = plan.live
+  top = plan.old_top
   blocks.fill(Block {})
-  var to = 0, at = from, run_end = from
+  var to = 0, at = live.old_address(first, top)
+  var run_end = at
   while to < words.size {
     if at == run_end {
       at = live.next_live(at, top)
@@ -232,11 +208,11 @@ inline fn link_blocks(edit blocks: [Block], first: Size, previous: Size, next: S
 
 // Drops everything from a new top up.
 fn Space.cut_off(edit self, top: Size) {
+  (@top, @newest) = (top, top)
   @words.truncate(top)
-  @blocks.truncate(block_of(top) + 1)
+  @blocks.truncate(blocks_for(top))
+  @blocks[block_of(top) + 1] = Block {}
   edit last = @blocks[block_of(top)]
   last.starts = (last.starts & bits.below(position_of(top))) | bits.only(position_of(top))
   last.references &= bits.below(position_of(top))
-  @blocks.push(Block {})
-  (@top, @newest) = (top, top)
 }

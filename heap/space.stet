@@ -7,9 +7,6 @@ import parallel
 import ./bits { block_of, block_words, position_of }
 import ./live_map { LiveMap }
 
-// The addresses from start up to, but not including, end.
-pub data Span { start: Size, end: Size }
-
 // Bit n of `references` is set if the object's word n holds one.
 pub data SmallObject { start: Size, references: u64 }
 
@@ -92,33 +89,33 @@ fn link_covered_blocks(edit blocks: [Block], start: Size, end: Size) {
   for block in block_of(start) + 1..block_of(end) { blocks[block].link = start }
 }
 
-// Returns the first address of the object that an address is in. Whether that's in this block, the
-// one before or further down is hard to predict, so all three are worked out without a branch.
-pub inline fn Space.start_of(self, address: Size) -> Size {
+// Returns the first address of the object that an address is in. Whether that's in this block or
+// the one before is hard to predict, so both are read.
+pub inline fn Space.start_of(self, address: Size) -> Int {
   require address < @top
 
   block = block_of(address)
   previous = @blocks[max(block - 1, 0)]
   here = @blocks[block].starts & bits.through(position_of(address))
   starts = if here == 0 { previous.starts } else { here }
-  near = (block - Int(here == 0)) * block_words + bits.highest(starts | 1)
-  if starts == 0 { previous.link } else { near }
+  if starts == 0 { return previous.link }
+  (block - Int(here == 0)) * block_words + bits.highest(starts)
 }
 
 // Returns the address just past the object that an address is in.
-pub inline fn Space.end_of(self, address: Size) -> Size {
+pub inline fn Space.end_of(self, address: Size) -> Int {
   require address < @top
 
+  found = @end_or_start(address)
+  if found > address { found } else { @blocks[block_of(found)].link }
+}
+
+// The same, except that if the address's block has no start, it returns where the object starts.
+inline fn Space.end_or_start(self, address: Size) -> Int {
   block = @blocks[block_of(address)]
   later = (block.starts >> 1) >> position_of(address)
   near = address + 1 + later.trailing_zeros()
-  found = if later == 0 { block.link } else { near }
-  if block.starts != 0 { found } else { @blocks[block_of(found)].link }
-}
-
-// Returns the bounds of the object that an address is in.
-pub inline fn Space.object_at(self, address: Size) -> Span {
-  Span { start: @start_of(address), end: @end_of(address) }
+  if later == 0 { block.link } else { near }
 }
 
 // Whether the word at an offset from an address is in the same object.
@@ -130,8 +127,9 @@ pub inline fn Space.is_in_object(self, address: Size, offset: Int) -> Bool {
   // Programs mostly use the object that they've just made.
   if address >= @newest { return offset < @top - address }
 
-  // The `max` changes nothing, but lets the compiler drop all of this for an offset of 0.
-  offset <= max(@end_of(address) - address - 1, 0)
+  // The first test is nearly always enough. Its `max` lets the compiler drop both for an offset
+  // of 0.
+  offset <= max(@end_or_start(address) - address - 1, 0) or offset < @end_of(address) - address
 }
 
 pub fn Space.word(self, address: Size) -> u64 { @words[address] }
@@ -151,7 +149,11 @@ pub fn Space.put_reference(edit self, address: Size, target: Size) {
 }
 
 // The address that the reference in a word points at.
-pub fn Space.target(self, address: Size) -> Size { Size(@words[address]) }
+pub inline fn Space.target(self, address: Size) -> Size {
+  word = @words[address]
+  if word >= u64(@top) { panic("a reference points above the top of the heap") }
+  Size(word)
+}
 
 pub fn Space.starts_in(self, block: Size) -> u64 { @blocks[block].starts }
 

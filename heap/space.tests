@@ -11,7 +11,7 @@ fn expect_exact_bounds(sizes: [ObjectSize]) {
   for index, size in sizes {
     expect starts[index] == start
     for address in start..start + size {
-      expect space.object_at(address) == Span { start, end: start + size }
+      expect space.start_of(address) == start and space.end_of(address) == start + size
       (lowest, highest) = (start - address, start + size - 1 - address)
       expect space.is_in_object(address, lowest) and not space.is_in_object(address, lowest - 1)
       expect space.is_in_object(address, highest) and not space.is_in_object(address, highest + 1)
