@@ -1,6 +1,8 @@
 // A heap that's small enough to compare with the model is collected as one piece. These tests cut
 // it up as a large one would be.
-import ./tests/agreement { Steps, Words, expect_agreement, expect_agreement_over_long_run }
+import ./tests/agreement {
+  Steps, Words, expect_agreement, expect_agreement_over_long_run, expect_agreement_when_crowded,
+}
 
 fn finely_shared(capacity: Size, allowance: Size, scale: Size) -> ObjectHeap {
   sharing = Sharing {
@@ -22,4 +24,11 @@ test "shared work agrees with the model over a long run" {
   seed = each(0..2)
   heap = finely_shared(each(333, 1024, 3000), each(0, 1000), each(1, 2, 4))
   expect_agreement_over_long_run(heap, seed, each(20, 150))
+}
+
+test "shared work agrees with the model in a crowded heap" {
+  set_time_limit(120s)
+  seed = each(0..3)
+  heap = finely_shared(each(2048, 5000), each(0, 100), each(1, 2, 8))
+  expect_agreement_when_crowded(heap, seed, each(12, 150))
 }

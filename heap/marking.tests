@@ -1,3 +1,5 @@
+import random
+
 test "an interior reference marks all of its object, and garbage marks nothing" {
   var space = Space(300), roots = Roots(), live = LiveMap(300)
   held = space.push(70)
@@ -43,4 +45,23 @@ test "every reference is followed, however many an object has and wherever it st
   for offset in 0..size { space.put_reference(holder + offset, space.push(2) + 1) }
   _ = roots.add(holder + size - 1)
   expect mark_reachable(space, roots, edit live) == 3 * size
+}
+
+// In a tree each object has only one way to be reached, so a reference that's dropped as work
+// changes hands always shows.
+test "no reference is lost between regions" {
+  var rng = random.new(each(0..3)), space = Space(9000), roots = Roots(), live = LiveMap(9000)
+  size = each(2, 3, 40)
+  var nodes = List.filled_by(200, _ => space.push(size))
+  rng.shuffle(edit nodes)
+  for child in 1..nodes.size {
+    space.put_reference(
+      nodes[(child - 1) / size] + (child - 1) % size,
+      nodes[child] + rng.below(size),
+    )
+  }
+
+  _ = roots.add(nodes[0])
+  sharing = Sharing { region_blocks: each(1, 4), backlog: each(1, 8, 30), outbox: each(1, 1000) }
+  expect mark_reachable(space, roots, edit live, sharing) == 200 * size
 }

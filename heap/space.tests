@@ -26,7 +26,7 @@ test "every word leads to the bounds of its object" (sizes: ObjectSizes) {
 }
 
 test "objects may start and end on either side of a block's edge" {
-  expect_exact_bounds([each(1, 63, 64, 65, 128), each(1, 63, 64, 65, 128), each(1, 64)])
+  expect_exact_bounds([each(1, 63, 64, 65, 127, 128), each(1, 63, 64, 65, 128), each(1, 64)])
 }
 
 test "a word holds a reference until a number replaces it" {

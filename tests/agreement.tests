@@ -39,6 +39,11 @@ fn Pair.hold(edit self, ref: Ref, pointer: Pointer) {
   @model.roots.push(pointer)
 }
 
+fn Pair.release(edit self, index: Int) {
+  @heap.release(@roots.remove(index))
+  @model.roots.remove(index)
+}
+
 fn Pair.step(edit self, step: Step) {
   if @roots.is_empty() and step is not (:allocate(_) | :collect(_)) { return }
   match step {
@@ -69,11 +74,7 @@ fn Pair.step(edit self, step: Step) {
       @heap.set(@roots[@index(pick)], @heap.read_ref(ref, 0) else panic("a reference was lost"))
       @model.roots[@index(pick)] = target
     }
-    :release(pick) => {
-      index = @index(pick)
-      @heap.release(@roots.remove(index))
-      @model.roots.remove(index)
-    }
+    :release(pick) => @release(@index(pick))
     :collect(allowance) => {
       before = copy @model
       @model.collect(allowance else @model.allowance)
@@ -162,4 +163,25 @@ test "the heap agrees with the model over a long run" {
   seed = each(0..6)
   heap = ObjectHeap(each(64, 333, 1024), each(0, 5, 1000))
   expect_agreement_over_long_run(heap, seed, each(4, 150))
+}
+
+// Random steps release roots about as fast as they make them, so few objects survive. This fills
+// the heap with objects that refer to one another at random, and then thins them out.
+pub fn expect_agreement_when_crowded(take heap: ObjectHeap, seed: Int, largest: Int) {
+  var rng = random.new(seed), pair = Pair(heap)
+  for released_one_in in [50, 8, 2] {
+    while pair.heap.used() + largest <= pair.heap.capacity() {
+      pair.step(:allocate(rng.between(1, if rng.chance(0.05) { largest } else { 12 })))
+      for _ in 0..rng.below(2) * rng.below(8) {
+        pair.step(:write_ref(random_pick(edit rng), random_pick(edit rng)))
+      }
+    }
+
+    for index in reverse 0..pair.roots.size {
+      if rng.below(released_one_in) == 0 { pair.release(index) }
+    }
+
+    pair.step(:collect(none))
+    pair.expect_same_objects()
+  }
 }

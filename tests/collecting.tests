@@ -93,3 +93,13 @@ test "objects are zeros however many are made, and in a copy of the heap too" {
 
   expect twin.collections == 2 and heap.used() == 3
 }
+
+test "an offset can't reach a neighbor after a collection" {
+  var heap = ObjectHeap(20)
+  first = heap.hold(heap.allocate(2))
+  last = heap.hold(heap.allocate(2))
+  heap.collect()
+  newer = heap.allocate(9)
+  expect heap.read_number(heap.get(each(first, last)), 2) fails :outside_object
+  expect heap.read_number(newer, -1) fails :outside_object
+}
