@@ -89,13 +89,13 @@ pub fn ObjectHeap.used(self) -> Size { @space.top }
 // there's no room it collects first, so treat every earlier Ref as stale. It fails only if a full
 // compaction wouldn't make room, and then it has changed nothing.
 pub inline fn ObjectHeap.allocate(edit self, size: ObjectSize) -> Ref fails OutOfMemory {
-  tested claim if size <= (old self).capacity() - (old self).used() {
+  claim if size <= (old self).capacity() - (old self).used() {
     succeeds and @collections == old @collections
   }
 
   // A refusal leaves the objects and the roots alone, and makes no Ref stale.
-  tested claim if fails { identical(self, ObjectHeap { ..old self, live: @live }) }
-  tested claim if @collections != old @collections {
+  claim if fails { identical(self, ObjectHeap { ..old self, live: @live }) }
+  claim if @collections != old @collections {
     @last_report is some(report) and report.dead_words <= @allowance
   }
 
@@ -107,7 +107,7 @@ pub inline fn ObjectHeap.allocate(edit self, size: ObjectSize) -> Ref fails OutO
 // were allocated. Every Ref becomes stale. An allowance that's given here replaces the heap's own
 // for this one call, so `collect(allowance: 0)` is a full compaction.
 pub fn ObjectHeap.collect(edit self, allowance: Size? = none) -> ignorable Report {
-  tested claim result.dead_words <= (allowance else @allowance)
+  claim result.dead_words <= (allowance else @allowance)
 
   live_words = mark_reachable(@space, @roots, edit @live, @sharing)
   @compact(live_words, allowance else @allowance)
@@ -182,9 +182,7 @@ fn ObjectHeap.make_room(edit self, size: ObjectSize) fails OutOfMemory {
 
 // Finishes a collection, once the live words have been marked.
 fn ObjectHeap.compact(edit self, live_words: Size, allowance: Size) -> Report {
-  tested claim result.dead_words <= allowance
-    and @last_report == result
-    and @allowance == old @allowance
+  claim result.dead_words <= allowance and @last_report == result and @allowance == old @allowance
 
   old_top = @space.top
   prefix = dense_prefix.choose(@live, old_top, allowance)

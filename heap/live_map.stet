@@ -7,6 +7,7 @@ import ./bits { block_of, block_words, position_of }
 
 // A block's total counts from the start of its page, so that it fits in 16 bits.
 const page_blocks = 1024
+const page_words = page_blocks * block_words
 
 pub type LiveMap {
   pub marks: List<u64> = [],
@@ -53,30 +54,66 @@ pub fn LiveMap.mark(edit self, start: Size, end: Size) {
 
 // Works out the totals that new_address needs, for the addresses up to `top`.
 pub fn LiveMap.add_up(edit self, top: Size) {
-  tested claim @is_added_up(top)
-  tested claim @marks == old @marks
+  claim @is_added_up(top)
+  claim @marks == old @marks
 
-  marks = @marks[..block_of(top) + 1]
-  edit blocks = @live_before_block[..marks.size]
-  edit pages = @live_before_page[..marks.size.ceil_div(page_blocks)]
+  blocks = block_of(top) + 1
+  edit pages = @live_before_page[..blocks.ceil_div(page_blocks)]
+  add_up_pages(@marks[..blocks], edit @live_before_block[..blocks], edit pages)
+  sum_earlier(edit pages)
+}
+
+// Gives each block its total within its page, and each page its number of live words.
+fn add_up_pages(marks: [u64], edit blocks: [u16], edit pages: [Size]) {
+  require blocks.size == marks.size, pages.size == marks.size.ceil_div(page_blocks)
+  claim every page, words in pages { is_page_added_up(marks, blocks, page, words) }
+
   parallel.each_index(pages.size, page => {
+    invariant every done in 0..page { is_page_added_up(marks, blocks, done, pages[done]) }
+
     pages[page] =
       add_up_page(marks.chunk_up_to(page, page_blocks), edit blocks.chunk_up_to(page, page_blocks))
   })
-
-  var total = 0
-  for edit page in pages { total += replace(edit page, total) }
 }
 
-// Returns how many words of the page are live.
-fn add_up_page(marks: [u64], edit live_before: [u16]) -> Size {
+fn add_up_page(marks: [u64], edit blocks: [u16]) -> Size {
+  require 1 <= marks.size <= page_blocks, blocks.size == marks.size
+  claim is_page_added_up(marks, blocks, 0, result)
+
   var total = 0
   for block, live in marks {
-    live_before[block] = u16(total)
+    invariant total == if block == 0 { 0 } else { total_after(marks, blocks, block - 1) }
+    invariant total <= 64 * block and (block == 0 or blocks[0] == 0)
+    invariant every done in 1..block { blocks[done] == total_after(marks, blocks, done - 1) }
+    invariant every done in 0..block { blocks[done] <= 64 * done }
+
+    blocks[block] = u16(total)
     total += live.count_ones()
   }
 
   total
+}
+
+// Replaces each number with the sum of those before it.
+fn sum_earlier(edit numbers: [Size]) {
+  claim numbers.is_empty() or numbers[0] == 0
+  claim every at in 1..numbers.size { numbers[at] == numbers[at - 1] + (old numbers)[at - 1] }
+  claim if (every number in old numbers { number <= page_words }) {
+    every at, sum in numbers { sum <= page_words * at }
+  }
+
+  var total = 0
+  for at in 0..numbers.size {
+    invariant total == if at == 0 { 0 } else { numbers[at - 1] + (old numbers)[at - 1] }
+    invariant at == 0 or numbers[0] == 0
+    invariant every done in 1..at { numbers[done] == numbers[done - 1] + (old numbers)[done - 1] }
+    invariant every later in at..numbers.size { numbers[later] == (old numbers)[later] }
+    invariant if (every number in old numbers { number <= page_words }) {
+      total <= page_words * at and every done in 0..at { numbers[done] <= page_words * done }
+    }
+
+    total += replace(edit numbers[at], total)
+  }
 }
 
 fn LiveMap.live_before(self, block: Size) -> Int {

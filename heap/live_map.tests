@@ -31,16 +31,15 @@ test "a mark may start and end on either side of a block's edge" {
 }
 
 test "totals run on from one page to the next, and old_address undoes new_address" {
-  page = page_blocks * block_words
-  end = 3 * page + each(0, 1)
+  end = 3 * page_words + each(0, 1)
   var map = LiveMap(end)
-  map.mark(each(0, 100), page + 1)
-  map.mark(each(2 * page - 1, 3 * page - 1), end)
+  map.mark(each(0, 100), page_words + 1)
+  map.mark(each(2 * page_words - 1, 3 * page_words - 1), end)
   map.add_up(end)
 
   var below = 0
   for address in 0..end {
-    is_near_edge = (address + 2) % (page / 2) < 4
+    is_near_edge = (address + 2) % (page_words / 2) < 4
     if is_near_edge { expect map.new_address(address) == below }
     if is_near_edge and map.is_live(address) { expect map.old_address(below, end) == address }
     below += Int(map.is_live(address))

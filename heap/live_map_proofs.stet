@@ -17,6 +17,23 @@ pub spec fn LiveMap.is_next(self, from: Int, top: Int, wanted: Bool, found: Int)
     and every address in from..found { @is_marked(address) != wanted }
 }
 
+spec fn total_after(marks: [u64], blocks: [u16], block: Int) -> Int {
+  blocks[block] + marks[block].count_ones()
+}
+
+// Whether a page's blocks have the totals that count from its start, and it has this many live
+// words.
+spec fn is_page_added_up(marks: [u64], blocks: [u16], page: Int, words: Int) -> Bool {
+  first = page * page_blocks
+  end = min(first + page_blocks, marks.size)
+  0 <= first < end <= blocks.size
+    and blocks[first] == 0
+    and words == total_after(marks, blocks, end - 1)
+    and words <= page_words
+    and (every block in first..end { blocks[block] <= 64 * (block - first) })
+    and every block in first + 1..end { blocks[block] == total_after(marks, blocks, block - 1) }
+}
+
 pub spec fn LiveMap.is_added_up(self, top: Int) -> Bool {
   top / 64 < @marks.size
     and top / 64 < @live_before_block.size
