@@ -69,8 +69,6 @@ fn add_up_pages(marks: [u64], edit blocks: [u16], edit pages: [Size]) {
   claim every page, words in pages { is_page_added_up(marks, blocks, page, words) }
 
   parallel.each_index(pages.size, page => {
-    invariant every done in 0..page { is_page_added_up(marks, blocks, done, pages[done]) }
-
     pages[page] =
       add_up_page(marks.chunk_up_to(page, page_blocks), edit blocks.chunk_up_to(page, page_blocks))
   })
@@ -85,7 +83,6 @@ fn add_up_page(marks: [u64], edit blocks: [u16]) -> Size {
     invariant total == if block == 0 { 0 } else { total_after(marks, blocks, block - 1) }
     invariant total <= 64 * block and (block == 0 or blocks[0] == 0)
     invariant every done in 1..block { blocks[done] == total_after(marks, blocks, done - 1) }
-    invariant every done in 0..block { blocks[done] <= 64 * done }
 
     blocks[block] = u16(total)
     total += live.count_ones()

@@ -54,6 +54,8 @@ pub proof fn new_address_counts_marks(map: LiveMap, top: Size, address: Size) {
   if address > 0 {
     new_address_counts_marks(map, top, address - 1)
     bits.count_takes_in_bit(map.marks[(address - 1) / 64], (address - 1) % 64)
+
+    // One more word adds one if it is marked, within a block or from one block to the next.
     prove map.new_address(address) == map.new_address(address - 1) + Int(map.is_marked(address - 1))
   }
 }
