@@ -5,7 +5,6 @@
 
 pub module
 
-import hint
 import ./heap/dense_prefix
 import ./heap/live_map { LiveMap }
 import ./heap/marking { mark_reachable }
@@ -173,7 +172,6 @@ pub inline fn ObjectHeap.release(edit self, root: Root) fails Misuse {
 }
 
 fn ObjectHeap.make_room(edit self, size: ObjectSize) fails OutOfMemory {
-  hint.no_inline()
   live_words = mark_reachable(@space, @roots, edit @live, @sharing)
   available = @capacity() - live_words
   if size > available { fail OutOfMemory { requested: size, available } }

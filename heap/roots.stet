@@ -1,7 +1,5 @@
 // The addresses that the caller has asked to keep alive.
 
-import hint
-
 // Keeps an object alive until it's released, and follows it when it moves. Use it only with the
 // heap that it came from.
 pub type Root { index: Size, generation: Int }
@@ -28,7 +26,6 @@ pub inline fn Roots.add(edit self, address: Size) -> Root {
 }
 
 fn Roots.add_vacant_slot(edit self) {
-  hint.no_inline()
   @slots.push(Slot { generation: 0, address: @slots.size + 1 })
 }
 

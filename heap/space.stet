@@ -2,7 +2,6 @@
 // object has no header, so it takes exactly the words that were asked for.
 part sliding
 
-import hint
 import parallel
 import ./bits { block_of, block_words, position_of }
 import ./live_map { LiveMap }
@@ -49,8 +48,6 @@ pub fn Space.room(self) -> Int { @capacity - @top }
 
 // Zeroes the words for an object, and a batch after it.
 fn Space.prepare(edit self, size: Size) {
-  hint.no_inline()
-
   // These only do anything the first time, or in a copy of a heap.
   @words.reserve_exact(@capacity - @words.size)
   @blocks.reserve_exact(blocks_for(@capacity) - @blocks.size)
@@ -85,7 +82,6 @@ pub inline fn Space.push(edit self, size: Int) -> Size {
 
 // Links the blocks that lie wholly inside an object to its start.
 fn link_covered_blocks(edit blocks: [Block], start: Size, end: Size) {
-  hint.no_inline()
   for block in block_of(start) + 1..block_of(end) { blocks[block].link = start }
 }
 

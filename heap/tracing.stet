@@ -4,7 +4,6 @@
 // batch of references is read, and then the batch of their targets is marked. Each half prefetches
 // what the other will need, and neither branches on an object's size or on how many references it
 // has.
-import hint
 import ./bits { block_of, block_words, position_of }
 import ./space { Space }
 
@@ -150,7 +149,6 @@ inline fn Tracer.mark_targets(edit self, space: Space, edit marks: [u64], target
 // Adds a group for each block of a large object, and returns how many groups are now waiting. It
 // leaves room for the rest of the batch.
 fn push_large(edit groups: List<Group>, waiting: Size, space: Space, start: Size) -> Size {
-  hint.no_inline()
   var count = waiting
   space.each_block_of(start, (first, references) => {
     if references == 0 { return }
