@@ -30,7 +30,7 @@ Use a Ref or a Root only with the heap that it came from, since that mistake isn
 
 | Call | What it does |
 |-|-|
-| `ObjectHeap(capacity, allowance = 0)` | Makes a heap, and takes its memory at once. Sizes, offsets and the allowance count words. |
+| `ObjectHeap(capacity, allowance = 0)` | Makes a heap, and reserves its memory at once. Sizes, offsets and the allowance count words. |
 | `allocate(size)` | Returns a Ref to a new object of zeros, and collects first if it has to. It fails with `OutOfMemory` only if the object wouldn't fit after a full compaction. |
 | `read_number`, `write_number`, `read_ref`, `write_ref` | Use the word at an offset from a Ref. An offset outside the object fails. `read_ref` returns none for a number, and writing a number drops a reference. |
 | `interior(ref, offset)`, `offset_of(ref)`, `size_of(ref)` | Point at another word of an object, and find its bounds. |
@@ -47,29 +47,43 @@ demo/main.stet draws a small heap as it's compacted. Build and run it with
 
 ## How it works
 Objects have no header and no forwarding word. Tables beside the heap describe it in blocks of 64
-words, and add 9.4% to its size. A collection has four steps:
+words, and add 6.6% to its size. A collection has four steps:
 
-1. It sets a bit for every word of every reachable object (heap/marking.stet). Its work list takes
-   16 bytes for each object that's waiting to be scanned.
+1. It sets a bit for every word of every reachable object. Each thread takes a region of the heap
+   (heap/marking.stet), and follows its references in batches (heap/tracing.stet). The work lists
+   take 8 to 16 bytes for each reference that's waiting to be followed.
 2. It chooses a prefix to leave in place (heap/dense_prefix.stet). That takes in each stretch that's
    at least seven eighths live, as long as the dead words add up to no more than the allowance.
 3. It adds up the bits of each block. A word's new address is then its block's total plus a count
    of the bits below it, for an interior word as for any other (heap/live_map.stet).
-4. It rewrites the references and moves the words, in one pass (heap/sliding.stet).
+4. It moves the words and rewrites their references in one pass, with each thread filling a chunk of
+   the compacted heap (heap/sliding.stet). A buffer for that takes up to 1 MiB.
 
-These are times for one collection of a full 256 MiB heap, on one core of a 2 GHz Xeon. For your
-own, run `stet build test/large_heaps.stet -o tmp/large && tmp/large`.
+A collection uses the cores that are idle, and its results are the same on any number of them. Set
+`STET_CORES` to limit them.
 
-| Heap | Survivors | Moved | Time |
-|-|-:|-:|-:|
-| A chain or a tree of small objects, half dead | 4.2 million | 128 MiB | 0.2 s |
-| A random graph of small objects, half dead | 4.2 million | 128 MiB | 0.65 s |
-| Objects of 4 to 8 KB, half dead | 22,000 | 127 MiB | 0.05 s |
-| A tree, 1% dead | 1.1 million | 253 MiB | 0.14 s |
-| The same, with an allowance of 2% | 1.1 million | 0 | 0.13 s |
+## Speed
+These times are for a 256 MiB heap on a shared 2 GHz Xeon, where they vary by a quarter or more.
 
-A skipped prefix is still marked, and its references are still rewritten, so it saves far more in
-bytes moved than in time.
+bench/interpreter.stet keeps a third of the heap alive, and then makes and uses 100 million objects,
+with about 85 collections. With or without an allowance, that takes 8 to 10 s on four cores and 14 s
+on one, and 288 MiB. About two thirds of the time on four cores is spent between collections, and
+half of that in the benchmark's own code. Run it with
+`stet build bench/interpreter.stet -o tmp/interpreter && tmp/interpreter`.
+
+These are for one collection of a full heap. For your own, run
+`stet build test/large_heaps.stet -o tmp/large && tmp/large`.
+
+| Heap | Survivors | Moved | Four cores | One core |
+|-|-:|-:|-:|-:|
+| A chain or a tree of small objects, half dead | 4.2 million | 128 MiB | 0.16 s | 0.22 s |
+| A random graph of small objects, half dead | 4.2 million | 128 MiB | 0.16 s | 0.5 s |
+| Objects of 4 to 8 KB, half dead | 22,000 | 127 MiB | 0.015 s | 0.04 s |
+| A tree, 1% dead | 1.1 million | 253 MiB | 0.07 s | 0.14 s |
+| The same, with an allowance of 2% | 1.1 million | 0 | 0.05 s | 0.08 s |
+
+A skipped prefix is still marked, and if anything moves its references are still rewritten, so it
+saves far more in bytes moved than in time.
 
 ## What's proved
 These hold for every call that returns.
@@ -84,8 +98,10 @@ These hold for every call that returns.
 That marking finds exactly the reachable words, that sliding puts words and references at the
 computed addresses, that `bytes_moved` is right, and that a request is refused only if it wouldn't
 fit after a full compaction. The tests take generated steps and long random runs through both the
-package and a plain model (tests/model.tests), and compare every reachable address and word. A script
-checks every survivor of the large heaps above.
+package and a plain model (tests/model.tests), and compare every reachable address and word. They do
+that again with the work cut into tiny regions and chunks, as a large heap's would be. Real threads
+run only in the scripts, which check every survivor of the large heaps above, and that the benchmark
+gives the results that it did before the package was tuned.
 
 Offsets, stale Refs and released Roots are checked on every call, and those checks are tested by
 example. The package isn't proved free of panics. Asking for an object of less than one word, or for
