@@ -67,8 +67,9 @@ These times are for a 256 MiB heap on a shared 2 GHz Xeon, where they vary by a 
 
 bench/interpreter.stet keeps a third of the heap alive, and then makes and uses 100 million objects,
 with about 85 collections. With or without an allowance, that takes 8 to 10 s on four cores and 14 s
-on one, and 288 MiB. About two thirds of the time on four cores is spent between collections, and
-half of that in the benchmark's own code. Run it with
+on one. It peaks at 288 MiB, and a run three times as long levels off at up to 300 MiB. About two
+thirds of the time on four cores is spent between collections, and half of that in the benchmark's
+own code. Run it with
 `stet build bench/interpreter.stet -o tmp/interpreter && tmp/interpreter`.
 
 These are for one collection of a full heap. For your own, run
