@@ -12,7 +12,11 @@ pub fn position_of(address: Size) -> Position { address & 63 }
 
 pub fn has(bits: u64, position: Position) -> Bool { ((bits >> position) & 1) == 1 }
 
-pub fn only(position: Position) -> u64 { u64(1) << position }
+pub fn only(position: Position) -> u64 {
+  claim every other in 0..64 { has(result, other) == (other == position) }
+
+  u64(1) << position
+}
 
 // A mask of the positions before this one.
 pub fn below(position: Position) -> u64 {
@@ -44,12 +48,21 @@ pub fn highest(bits: u64) -> Position {
 
 // The 64 bits from a position in one block, which run on into the next.
 pub fn window(bits: u64, next: u64, position: Position) -> u64 {
+  claim every at in 0..64 {
+    has(result, at)
+      == if position + at < 64 { has(bits, position + at) } else { has(next, position + at - 64) }
+  }
+
   (bits >> position) | ((next <<% 1) <<% (63 - position))
 }
 
 // Sets every bit from each of the seeds up to, but not including, the next of the stops. Adding a
 // seed carries through the positions that aren't stops, and flips them.
 pub fn spread(seeds: u64, stops: u64) -> u64 {
+  claim every at in 0..64 {
+    has(result, at) == (not has(stops, at) and (has(seeds, at) or (at > 0 and has(result, at - 1))))
+  }
+
   open = ~stops
   (((open +% (seeds & open)) ^ open) | seeds) & open
 }
