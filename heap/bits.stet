@@ -12,6 +12,11 @@ pub fn position_of(address: Size) -> Position { address & 63 }
 
 pub fn has(bits: u64, position: Position) -> Bool { ((bits >> position) & 1) == 1 }
 
+// Whether an address's bit is set, in bits whose lowest is for the address `first`.
+pub spec fn has_at(bits: u64, first: Int, address: Int) -> Bool {
+  first <= address < first + 64 and has(bits, address - first)
+}
+
 pub fn only(position: Position) -> u64 {
   claim every other in 0..64 { has(result, other) == (other == position) }
 
@@ -46,6 +51,14 @@ pub fn highest(bits: u64) -> Position {
   63 - bits.leading_zeros()
 }
 
+// A mask of the positions before the lowest bit that's set.
+pub fn below_lowest(bits: u64) -> u64 {
+  require bits != 0
+  claim every other in 0..64 { has(result, other) == (other < lowest(bits)) }
+
+  (bits - 1) & ~bits
+}
+
 // The 64 bits from a position in one block, which run on into the next.
 pub fn window(bits: u64, next: u64, position: Position) -> u64 {
   claim every at in 0..64 {
@@ -74,4 +87,24 @@ pub proof fn count_takes_in_bit(bits: u64, position: Position) {
   spec next = if position == 63 { bits.count_ones() } else { count_below(bits, position + 1) }
   claim next == count_below(bits, position) + Int(has(bits, position))
   claim count_below(bits, 0) == 0
+}
+
+pub proof fn trailing_zeros_finds_lowest(bits: u64) {
+  claim if bits != 0 {
+    bits.trailing_zeros() < 64 and has(bits, bits.trailing_zeros())
+  }
+
+  claim every at in 0..64 {
+    if has(bits, at) { bits != 0 and at >= bits.trailing_zeros() }
+  }
+}
+
+pub proof fn shifting_moves_bits(bits: u64, count: Position) {
+  claim every at in 0..64 {
+    has(bits >> count, at) == (count + at < 64 and has(bits, count + at))
+  }
+
+  claim every at in 0..64 {
+    has(bits <<% count, at) == (at >= count and has(bits, at - count))
+  }
 }

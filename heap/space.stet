@@ -1,6 +1,6 @@
 // The heap's words, and the tables beside them that say where the objects and references are. An
 // object has no header, so it takes exactly the words that were asked for.
-part sliding
+part sliding, space_proofs
 
 import parallel
 import ./bits { block_of, block_words, position_of }
@@ -39,6 +39,8 @@ pub type Space {
 }
 
 pub fn Space.new(capacity: Size) -> Space {
+  claim result.is_valid() and result.top == 0 and result.capacity == capacity
+
   var space = Space { capacity }
   space.prepare(0)
   space
@@ -48,13 +50,27 @@ pub fn Space.room(self) -> Int { @capacity - @top }
 
 // Zeroes the words for an object, and a batch after it.
 fn Space.prepare(edit self, size: Size) {
+  proved require @words.size <= min(@top + size, @capacity) and @blocks.size <= @words.size / 64 + 2
+  claim min(@top + size, @capacity) <= @words.size <= @capacity
+    and @blocks.size == @words.size / 64 + 2
+  claim @words.size >= old @words.size
+  claim every at, word in @words {
+    word == if at < old @words.size { (old @words)[at] } else { 0 }
+  }
+
+  claim every at, block in @blocks {
+    block == if at < old @blocks.size { (old @blocks)[at] } else { Block {} }
+  }
+
   // These only do anything the first time, or in a copy of a heap.
   @words.reserve_exact(@capacity - @words.size)
   @blocks.reserve_exact(blocks_for(@capacity) - @blocks.size)
 
   end = min(@top + size + batch_words, @capacity)
+  prove @words == old @words and @blocks == old @blocks
   @words.grow_to(end, 0)
   @blocks.grow_to(blocks_for(end), Block {})
+  prove @blocks.size == @words.size / 64 + 2
   for ahead in 0..batch_words / block_words by 2 { @blocks.prefetch(@blocks.size + ahead) }
 }
 
@@ -64,10 +80,21 @@ fn blocks_for(words: Size) -> Size { block_of(words) + 2 }
 // Adds an object of zeros at the top, and returns its address.
 pub inline fn Space.push(edit self, size: Int) -> Size {
   require 1 <= size <= @room()
+  proved require @is_valid()
+  claim @is_valid() and @capacity == old @capacity
+  claim result == old @top and @top == result + size and @is_object(result, @top)
+  claim every at in result..@top { @value(at) == 0 and not @is_reference(at) }
+  claim every at in 0..result { @has_same_word(old self, at) }
 
   start = @top
   end = start + size
   if end > @words.size { @prepare(size) }
+  spec prepared = @blocks
+  prove every at in 0..64 * @blocks.size {
+    has_start(prepared, at) == has_start(old @blocks, at)
+      and has_reference(prepared, at) == has_reference(old @blocks, at)
+  }
+
   @words.prefetch(start + prefetch_words)
   @words.prefetch(start + prefetch_words + 8)
   @blocks[block_of(end)].starts |= bits.only(position_of(end))
@@ -77,11 +104,49 @@ pub inline fn Space.push(edit self, size: Int) -> Size {
   if size > block_words { link_covered_blocks(edit @blocks, start, end) }
   @newest = start
   @top = end
+  prove every block in 0..@blocks.size {
+    @blocks[block].references == prepared[block].references
+      and (block == end / 64 or @blocks[block].starts == prepared[block].starts)
+  }
+
+  prove every at in 0..64 {
+    bits.has(@blocks[end / 64].starts, at)
+      == (bits.has(prepared[end / 64].starts, at) or at == end % 64)
+  }
+
+  prove every at in 0..64 * @blocks.size { @is_start(at) == (at == end or (old self).is_start(at)) }
+  prove every at in 0..64 * @blocks.size { @is_reference(at) == (old self).is_reference(at) }
+  prove every block in 0..start / 64 { @blocks[block] == (old @blocks)[block] }
+  prove every block in 0..start / 64 { is_linked(@blocks, block) } by {
+    prove is_linked(old @blocks, block)
+  }
+
+  prove @is_object(start, end)
+  prove if start / 64 < end / 64 { is_linked(@blocks, start / 64) } by {
+    prove @blocks[start / 64].starts != 0
+  }
+
+  prove every block in start / 64 + 1..end / 64 { is_linked(@blocks, block) } by {
+    starts_in_block(@blocks, block)
+    prove @blocks[block].starts == 0 and @blocks[block].link == start
+  }
+
+  prove @has_shortcuts()
+  prove @is_blank_above_top()
+  prove @has_no_dangling_reference()
   start
 }
 
 // Links the blocks that lie wholly inside an object to its start.
 fn link_covered_blocks(edit blocks: [Block], start: Size, end: Size) {
+  proved require end / 64 <= blocks.size
+  claim every at, block in blocks {
+    was = (old blocks)[at]
+    block.starts == was.starts
+      and block.references == was.references
+      and block.link == if start / 64 < at < end / 64 { start } else { was.link }
+  }
+
   for block in block_of(start) + 1..block_of(end) { blocks[block].link = start }
 }
 
@@ -89,6 +154,8 @@ fn link_covered_blocks(edit blocks: [Block], start: Size, end: Size) {
 // the one before is hard to predict, so both are read.
 pub inline fn Space.start_of(self, address: Size) -> Int {
   require address < @top
+  proved require @is_valid()
+  claim result == @object_of(address)
 
   block = block_of(address)
   previous = @blocks[max(block - 1, 0)]
@@ -101,6 +168,8 @@ pub inline fn Space.start_of(self, address: Size) -> Int {
 // Returns the address just past the object that an address is in.
 pub inline fn Space.end_of(self, address: Size) -> Int {
   require address < @top
+  proved require @is_valid()
+  claim address < result and @is_object(@object_of(address), result)
 
   found = @end_or_start(address)
   if found > address { found } else { @blocks[block_of(found)].link }
@@ -108,15 +177,43 @@ pub inline fn Space.end_of(self, address: Size) -> Int {
 
 // The same, except that if the address's block has no start, it returns where the object starts.
 inline fn Space.end_or_start(self, address: Size) -> Int {
+  proved require @is_valid() and address < @top
+  claim if result > address {
+    @is_object(@object_of(address), result)
+  } else {
+    result == @object_of(address) and result / 64 < address / 64
+  }
+
   block = @blocks[block_of(address)]
   later = (block.starts >> 1) >> position_of(address)
   near = address + 1 + later.trailing_zeros()
+  prove every at in 0..64 {
+    bits.has(later, at)
+      == (address % 64 + 1 + at < 64 and bits.has(block.starts, address % 64 + 1 + at))
+  }
+
+  proof bits.trailing_zeros_finds_lowest(later)
+  prove every at in address + 1..address / 64 * 64 + 64 {
+    @is_start(at) == bits.has(later, at - address - 1)
+  }
+
+  prove if later != 0 {
+    @is_start(near) and near <= @top and every at in address + 1..near { not @is_start(at) }
+  }
+
+  prove if later == 0 {
+    address / 64 < @top / 64 and is_linked(@blocks, address / 64)
+  }
+
   if later == 0 { block.link } else { near }
 }
 
 // Whether the word at an offset from an address is in the same object.
 pub inline fn Space.is_in_object(self, address: Size, offset: Int) -> Bool {
   require address < @top
+  proved require @is_valid()
+  claim result
+    == (0 <= address + offset < @top and @object_of(address + offset) == @object_of(address))
 
   if offset < 0 { return offset >= @start_of(address) - address }
 
@@ -135,11 +232,19 @@ pub fn Space.holds_reference(self, address: Size) -> Bool {
 }
 
 pub fn Space.put_number(edit self, address: Size, number: u64) {
+  proved require @is_valid() and address < @top
+  claim @is_valid() and @is_only_written_at(old self, address)
+  claim @value(address) == number and not @is_reference(address)
+
   @words[address] = number
   @blocks[block_of(address)].references &= ~bits.only(position_of(address))
 }
 
 pub fn Space.put_reference(edit self, address: Size, target: Size) {
+  proved require @is_valid() and address < @top and target < @top
+  claim @is_valid() and @is_only_written_at(old self, address)
+  claim @value(address) == target and @is_reference(address)
+
   @words[address] = u64(target)
   @blocks[block_of(address)].references |= bits.only(position_of(address))
 }
@@ -156,6 +261,14 @@ pub fn Space.starts_in(self, block: Size) -> u64 { @blocks[block].starts }
 // Describes the object that an address is in, unless it reaches more than 32 words to either side.
 // One window of bits around the address then has all that's needed.
 pub inline fn Space.small_object_at(self, address: Size) -> SmallObject? {
+  proved require @is_valid() and address < @top
+  claim if result is some(object) {
+    object.start == @object_of(address) and every field: Int {
+      bits.has_at(object.references, object.start, field)
+        == (@is_reference(field) and @object_of(field) == object.start)
+    }
+  }
+
   first = try Size.of(address - 31)
   (one, two) = (@blocks[block_of(first)], @blocks[block_of(first) + 1])
   starts = bits.window(one.starts, two.starts, position_of(first))
@@ -164,7 +277,25 @@ pub inline fn Space.small_object_at(self, address: Size) -> SmallObject? {
 
   skipped = bits.highest(before)
   references = bits.window(one.references, two.references, position_of(first))
-  SmallObject { start: first + skipped, references: (references & (after - 1) & ~after) >> skipped }
+  own = (references & bits.below_lowest(after)) >> skipped
+  spec end = bits.lowest(after)
+  prove every at in first..first + 64 { @is_start(at) == bits.has(starts, at - first) }
+  prove every at in first..first + 64 { @is_reference(at) == bits.has(references, at - first) }
+  prove skipped < 32 <= end and bits.has(starts, skipped) and bits.has(starts, end) by bits
+  prove every at in 0..64 {
+    if skipped < at < end { not bits.has(starts, at) }
+  } by bits
+
+  prove every at in 0..64 {
+    bits.has(own, at) == (skipped + at < end and bits.has(references, skipped + at))
+  } by {
+    bits.shifting_moves_bits(references & bits.below_lowest(after), skipped)
+  }
+
+  prove @is_start(first + skipped) and @is_start(first + end)
+  prove @is_object(first + skipped, first + end)
+  proof object_is_its_words(self, first + skipped, first + end)
+  SmallObject { start: first + skipped, references: own }
 }
 
 // Visits each block that an object has words in, with the block's first address and a mask of the
