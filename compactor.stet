@@ -192,7 +192,7 @@ fn ObjectHeap.compact(edit self, live_words: Size, allowance: Size) -> Report {
   }
 
   @live.add_up(old_top)
-  @roots.relocate(address => @live.new_address(address))
+  @roots.relocate(@live, proof_only(old_top))
   @space.slide(@live, prefix.end, @sharing.chunk_blocks)
 
   report = Report {

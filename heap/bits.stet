@@ -80,7 +80,52 @@ pub fn spread(seeds: u64, stops: u64) -> u64 {
   (((open +% (seeds & open)) ^ open) | seeds) & open
 }
 
-pub fn count_below(bits: u64, position: Position) -> Int { (bits & below(position)).count_ones() }
+pub fn count_below(bits: u64, position: Position) -> Int {
+  claim 0 <= result <= bits.count_ones()
+
+  (bits & below(position)).count_ones()
+}
+
+// The position of the bit that's set, and has this many others set below it.
+pub fn select(bits: u64, rank: Size) -> Position {
+  proved require rank < bits.count_ones()
+  claim has(bits, result) and count_below(bits, result) == rank
+
+  var rest = bits
+  proof nothing_is_below_lowest(bits)
+  for dropped in 0..rank {
+    invariant rest != 0
+      and rest == bits & ~below(lowest(rest))
+      and count_below(bits, lowest(rest)) == dropped
+
+    proof dropping_lowest_counts_one(bits, lowest(rest))
+    rest &= rest - 1
+  }
+
+  lowest(rest)
+}
+
+proof fn nothing_is_below_lowest(bits: u64) {
+  require bits.count_ones() > 0
+  claim bits != 0 and bits == bits & ~below(lowest(bits)) and count_below(bits, lowest(bits)) == 0
+}
+
+proof fn dropping_lowest_counts_one(bits: u64, position: Position) {
+  require has(bits, position), count_below(bits, position) + 1 < bits.count_ones()
+
+  spec rest = bits & ~below(position)
+  spec next = rest & (rest -% 1)
+  claim next != 0
+    and next == bits & ~below(lowest(next))
+    and count_below(bits, lowest(next)) == count_below(bits, position) + 1
+
+  count_takes_in_bit(bits, position)
+  prove position < 63
+  prove if next == 0 { bits & below(position + 1) == bits } by bits
+  prove next != 0
+  prove bits & below(lowest(next)) == bits & below(position + 1) by bits
+  prove next == bits & ~below(lowest(next)) by bits
+}
 
 // Counting one position further adds that position's bit.
 pub proof fn count_takes_in_bit(bits: u64, position: Position) {

@@ -11,15 +11,24 @@ pub data Prefix { end: Size, dead_words: Size }
 // each further stretch that ends with a survivor and is nearly full, while the allowance lasts.
 // Judging each stretch by itself stops a full bottom from hiding a sparse part above it.
 pub fn choose(live: LiveMap, top: Size, allowance: Size) -> Prefix {
+  proved require live.covers(top)
   claim result.end <= top and result.dead_words == result.end - live.marked_below(result.end)
   claim result.dead_words <= allowance
   claim 8 * result.dead_words <= result.end
+
+  // It ends with a survivor, just before a hole, so every survivor above it has to move.
+  claim result.end == 0 or live.is_marked(result.end - 1)
+  claim result.end == top or not live.is_marked(result.end)
 
   var prefix = Prefix { end: live.next_dead(0, top), dead_words: 0 }
   var end = prefix.end, dead_words = 0
   proof live_map.marks_between(live, 0, end)
   while end < top {
     invariant prefix.end <= end <= top and dead_words == end - live.marked_below(end)
+    invariant prefix.end == 0 or live.is_marked(prefix.end - 1)
+    invariant prefix.end == top or not live.is_marked(prefix.end)
+    invariant end == top or not live.is_marked(end)
+    decreases top - end
 
     spec hole = end
     survivor = live.next_live(end, top)

@@ -16,6 +16,8 @@ pub type LiveMap {
 }
 
 pub fn LiveMap.new(capacity: Size) -> LiveMap {
+  claim result.covers(capacity)
+
   blocks = block_of(capacity) + 1
   var map = LiveMap {
     live_before_block: List.filled(blocks, u16(0)),
@@ -31,20 +33,39 @@ pub fn LiveMap.new(capacity: Size) -> LiveMap {
 // Forgets the marks in the blocks up to the one that has `top`. Later blocks must not be read until
 // they've been cleared too.
 pub fn LiveMap.clear(edit self, top: Size) {
+  proved require @covers(top)
+  claim @has_sizes_of(old self) and every block in 0..top / 64 + 1 { @marks[block] == 0 }
+
   @marks[..block_of(top) + 1].parallel_chunks(8 * page_blocks, (_, edit marks) => marks.fill(0))
 }
 
 pub fn LiveMap.is_live(self, address: Size) -> Bool {
+  proved require @covers(address)
+  claim result == @is_marked(address)
+
   bits.has(@marks[block_of(address)], position_of(address))
 }
 
 // Marks the words from start up to end.
 pub fn LiveMap.mark(edit self, start: Size, end: Size) {
   require start < end
+  proved require @covers(end)
+  claim @has_sizes_of(old self)
+  claim every at: Int {
+    @is_marked(at) == (start <= at < end or (old self).is_marked(at))
+  }
 
   last = end - 1
   var mask = ~bits.below(position_of(start))
   for block in block_of(start)..block_of(last) {
+    invariant every position in 0..64 {
+      bits.has(mask, position) == (64 * block + position >= start)
+    }
+
+    invariant every at: Int {
+      @is_marked(at) == (start <= at < 64 * block or (old self).is_marked(at))
+    }
+
     @marks[block] |= mask
     mask = u64.max_value()
   }
@@ -54,7 +75,8 @@ pub fn LiveMap.mark(edit self, start: Size, end: Size) {
 
 // Works out the totals that new_address needs, for the addresses up to `top`.
 pub fn LiveMap.add_up(edit self, top: Size) {
-  claim @is_added_up(top)
+  proved require @covers(top)
+  claim @is_added_up(top) and @has_sizes_of(old self)
   claim @marks == old @marks
 
   blocks = block_of(top) + 1
@@ -118,12 +140,19 @@ fn LiveMap.live_before(self, block: Size) -> Int {
 }
 
 pub inline fn LiveMap.new_address(self, address: Size) -> Size {
+  proved require @is_added_up(address)
+  claim result == @marked_below(address)
+
+  proof totals_count_marks(self, address)
   block = block_of(address)
   @live_before(block) + bits.count_below(@marks[block], position_of(address))
 }
 
 // Returns the live address below `top` that moves to this one.
 pub fn LiveMap.old_address(self, address: Size, top: Size) -> Size {
+  proved require @is_added_up(top) and address < @marked_below(top)
+  claim result == @origin(address, top)
+
   blocks = @live_before_block[..block_of(top) + 1]
   pages = @live_before_page[..blocks.size.ceil_div(page_blocks)]
   page = pages.partition_point(before => before <= address) - 1
@@ -131,25 +160,35 @@ pub fn LiveMap.old_address(self, address: Size, top: Size) -> Size {
     blocks.chunk_up_to(page, page_blocks).partition_point(before => before <= address - pages[page])
   block = page * page_blocks + in_page - 1
 
-  var live = @marks[block]
-  for _ in @live_before(block)..address { live &= live - 1 }
-  block * block_words + bits.lowest(live)
+  proof totals_count_marks(self, top)
+  prove 0 <= block <= top / 64 and @live_before(block) <= address
+  prove block == top / 64 or address < @live_before(block + 1)
+  prove address < @live_before(block) + @marks[block].count_ones()
+  found = block * block_words + bits.select(@marks[block], address - @live_before(block))
+  proof totals_count_marks(self, found)
+  proof if found >= top { marks_between(self, top, found) }
+  prove found < top and @is_marked(found) and @marked_below(found) == address
+  proof origin_undoes_count(self, top, found)
+  found
 }
 
 // Returns the first live address from `from` up, or top if there's none below that.
 pub fn LiveMap.next_live(self, from: Size, top: Size) -> Size {
+  proved require @covers(top)
   claim if from <= top { @is_next(from, top, true, result) }
 
   @next(from, top, true)
 }
 
 pub fn LiveMap.next_dead(self, from: Size, top: Size) -> Size {
+  proved require @covers(top)
   claim if from <= top { @is_next(from, top, false, result) }
 
   @next(from, top, false)
 }
 
 inline fn LiveMap.next(self, from: Size, top: Size, is_live: Bool) -> Size {
+  proved require @covers(top)
   claim if from <= top { @is_next(from, top, is_live, result) }
 
   var mask = ~bits.below(position_of(from))

@@ -10,6 +10,17 @@ pub spec fn LiveMap.marked_below(self, address: Int) -> Int {
   if address <= 0 { 0 } else { @marked_below(address - 1) + Int(@is_marked(address - 1)) }
 }
 
+// The marked address below `top` that has this many marked words below it, found by walking down.
+pub spec fn LiveMap.origin(self, address: Int, top: Int) -> Int {
+  opaque
+
+  claim if 0 <= address < @marked_below(top) {
+    0 <= result < top and @is_marked(result) and @marked_below(result) == address
+  }
+
+  if top <= 0 or @marked_below(top - 1) <= address { top - 1 } else { @origin(address, top - 1) }
+}
+
 // Whether `found` is the first address in from..top whose mark is as wanted, or else top.
 pub spec fn LiveMap.is_next(self, from: Int, top: Int, wanted: Bool, found: Int) -> Bool {
   from <= found <= top
@@ -34,10 +45,25 @@ spec fn is_page_added_up(marks: [u64], blocks: [u16], page: Int, words: Int) -> 
     and every block in first + 1..end { blocks[block] == total_after(marks, blocks, block - 1) }
 }
 
-pub spec fn LiveMap.is_added_up(self, top: Int) -> Bool {
-  top / 64 < @marks.size
+// Whether the tables have room for the addresses up to and including `top`.
+pub spec fn LiveMap.covers(self, top: Int) -> Bool {
+  top >= 0
+    and top / 64 < @marks.size
     and top / 64 < @live_before_block.size
     and top / 64 / page_blocks < @live_before_page.size
+}
+
+pub spec fn LiveMap.has_sizes_of(self, other: LiveMap) -> Bool {
+  @marks.size == other.marks.size
+    and @live_before_block.size == other.live_before_block.size
+    and @live_before_page.size == other.live_before_page.size
+}
+
+pub spec fn LiveMap.is_added_up(self, top: Int) -> Bool {
+  @covers(top)
+    and (every page in 0..top / 64 / page_blocks + 1 {
+      @live_before_block[page * page_blocks] == 0
+    })
     and @live_before(0) == 0
     and every block in 0..top / 64 {
       @live_before(block + 1) == @live_before(block) + @marks[block].count_ones()
@@ -46,17 +72,18 @@ pub spec fn LiveMap.is_added_up(self, top: Int) -> Bool {
 }
 
 // Counting bits gives the same address as counting the marked words one at a time.
-pub proof fn new_address_counts_marks(map: LiveMap, top: Size, address: Size) {
-  require map.is_added_up(top), address <= top
-  claim map.new_address(address) == map.marked_below(address)
+proof fn totals_count_marks(map: LiveMap, address: Size) {
+  require map.is_added_up(address)
+  claim map.live_before(address / 64) + bits.count_below(map.marks[address / 64], address % 64)
+    == map.marked_below(address)
+  claim 0 <= map.marked_below(address) <= address
 
   bits.count_takes_in_bit(map.marks[address / 64], 0)
   if address > 0 {
-    new_address_counts_marks(map, top, address - 1)
-    bits.count_takes_in_bit(map.marks[(address - 1) / 64], (address - 1) % 64)
+    totals_count_marks(map, address - 1)
 
     // One more word adds one if it is marked, within a block or from one block to the next.
-    prove map.new_address(address) == map.new_address(address - 1) + Int(map.is_marked(address - 1))
+    bits.count_takes_in_bit(map.marks[(address - 1) / 64], (address - 1) % 64)
   }
 }
 
@@ -66,8 +93,6 @@ pub proof fn order_is_kept(map: LiveMap, top: Size, low: Size, high: Size) {
   claim map.new_address(low) < map.new_address(high)
 
   // Both new addresses are counts of marks, and only the higher one counts the mark at `low`.
-  new_address_counts_marks(map, top, low)
-  new_address_counts_marks(map, top, high)
   marks_between(map, low + 1, high)
 }
 
@@ -78,9 +103,54 @@ pub proof fn offset_is_kept(map: LiveMap, top: Size, start: Size, word: Size) {
   claim map.new_address(word) - map.new_address(start) == word - start
 
   // Both new addresses are counts of marks, and every word between the two adds one.
-  new_address_counts_marks(map, top, start)
-  new_address_counts_marks(map, top, word)
   marks_between(map, start, word)
+}
+
+// Each of the two lookups undoes the other.
+pub proof fn old_address_undoes_new_address(map: LiveMap, top: Size, address: Size) {
+  require map.is_added_up(top), address < top
+  claim if map.is_marked(address) and map.new_address(address) returns moved {
+    moved < map.marked_below(top) and if map.old_address(moved, top) returns was { was == address }
+  }
+
+  claim if address < map.marked_below(top) and map.old_address(address, top) returns was {
+    map.new_address(was) == address
+  }
+
+  if map.is_marked(address) { origin_undoes_count(map, top, address) }
+}
+
+pub proof fn origin_undoes_count(map: LiveMap, top: Int, address: Int) {
+  require address < top, map.is_marked(address)
+  claim 0 <= map.marked_below(address) < map.marked_below(top)
+  claim map.origin(map.marked_below(address), top) == address
+
+  marks_between(map, 0, address)
+  marks_between(map, address + 1, top)
+  spec found = map.origin(map.marked_below(address), top)
+  if found < address { marks_between(map, found + 1, address) }
+  if found > address { marks_between(map, address + 1, found) }
+}
+
+// The count never falls, and no address above a marked one has the same count.
+pub proof fn counts_rise(map: LiveMap, address: Int) {
+  require address >= 0
+  claim 0 <= map.marked_below(address) <= address
+  claim every low in 0..address {
+    map.marked_below(low) + Int(map.is_marked(low)) <= map.marked_below(address)
+  } by {
+    marks_between(map, low + 1, address)
+  }
+
+  claim every high: Size {
+    if high > address {
+      map.marked_below(address) + Int(map.is_marked(address)) <= map.marked_below(high)
+    }
+  } by {
+    marks_between(map, address + 1, high)
+  }
+
+  marks_between(map, 0, address)
 }
 
 // The count rises by one over each marked word, and not at all over the others.

@@ -26,7 +26,7 @@ pub fn mark_reachable(
   region_blocks = max(sharing.region_blocks, 1 << u64(marks.size / most_regions).bit_width())
 
   var whole = Tracer(0, space.top)
-  roots.each(address => whole.inbox.push(address))
+  whole.inbox = roots.addresses()
   most_alone = if marks.size > region_blocks { sharing.backlog } else { Int.max_value() }
   while whole.backlog() > 0 {
     trace_alone(edit whole, space, edit marks, most_alone)

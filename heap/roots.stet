@@ -1,8 +1,10 @@
 // The addresses that the caller has asked to keep alive.
+import ./live_map { LiveMap }
 
 // Keeps an object alive until it's released, and follows it when it moves. Use it only with the
 // heap that it came from.
 pub type Root { index: Size, generation: Int }
+  claim @generation % 2 == 1
 
 Root is Equal
 
@@ -13,10 +15,48 @@ type Slot { generation: Int, address: Size }
 
 // The chain of vacant slots ends at the index just past the last slot.
 pub type Roots { slots: List<Slot> = [], first_vacant: Size = 0 }
+  claim every slot in @slots { slot.generation >= 0 }
+  // The chain never leads to a slot that's held, nor twice to the same place.
+  claim is_vacant(@slots, @first_vacant)
+  claim every slot in @slots {
+    slot.is_held() or (is_vacant(@slots, slot.address) and slot.address != @first_vacant)
+  }
+  claim every i in 0..@slots.size, j in 0..@slots.size {
+    i == j or @slots[i].is_held() or @slots[j].is_held() or @slots[i].address != @slots[j].address
+  }
+  claim every method {
+    every root: Root {
+      if (old self).has_released(root) { @has_released(root) }
+    }
+  }
+
+spec fn is_vacant(slots: [Slot], index: Int) -> Bool {
+  index == slots.size or (0 <= index < slots.size and not slots[index].is_held())
+}
+
+pub spec fn Roots.has_released(self, root: Root) -> Bool {
+  root.index < @slots.size and @slots[root.index].generation > root.generation
+}
+
+pub spec fn Roots.holds(self, address: Int) -> Bool {
+  any slot in @slots { slot.is_held() and slot.address == address }
+}
+
+pub spec fn Roots.are_below(self, top: Int) -> Bool {
+  every slot in @slots {
+    if slot.is_held() { slot.address < top }
+  }
+}
 
 pub fn Roots.new() -> Roots { Roots {} }
 
 pub inline fn Roots.add(edit self, address: Size) -> Root {
+  claim @get(result) == address and (old self).get(result) is none
+  claim every other: Root { other == result or @get(other) == (old self).get(other) }
+  claim every top: Size {
+    if (old self).are_below(top) and address < top { @are_below(top) }
+  }
+
   index = @first_vacant
   if index == @slots.size { @add_vacant_slot() }
   edit slot = @slots[index]
@@ -31,12 +71,21 @@ fn Roots.add_vacant_slot(edit self) {
 
 // Returns none if the root has been released.
 pub inline fn Roots.get(self, root: Root) -> Size? {
+  claim if result is some(address) { @holds(address) and not @has_released(root) }
+
   slot = try @slots.get(root.index)
   if slot.generation == root.generation { slot.address } else { none }
 }
 
 // Returns false if the root has been released.
 pub inline fn Roots.set(edit self, root: Root, address: Size) -> Bool {
+  claim result == ((old self).get(root) is not none)
+  claim if result { @get(root) == address } else { identical(self, old self) }
+  claim every other: Root { other == root or @get(other) == (old self).get(other) }
+  claim every top: Size {
+    if (old self).are_below(top) and address < top { @are_below(top) }
+  }
+
   if @get(root) is none { return false }
   @slots[root.index].address = address
   true
@@ -44,6 +93,13 @@ pub inline fn Roots.set(edit self, root: Root, address: Size) -> Bool {
 
 // Returns false if the root had already been released.
 pub inline fn Roots.remove(edit self, root: Root) -> Bool {
+  claim result == ((old self).get(root) is not none)
+  claim if result { @has_released(root) } else { identical(self, old self) }
+  claim every other: Root { other == root or @get(other) == (old self).get(other) }
+  claim every top: Size {
+    if (old self).are_below(top) { @are_below(top) }
+  }
+
   if @get(root) is none { return false }
   @slots[root.index] = Slot { generation: root.generation + 1, address: @first_vacant }
   @first_vacant = root.index
@@ -52,14 +108,62 @@ pub inline fn Roots.remove(edit self, root: Root) -> Bool {
 
 fn Slot.is_held(self) -> Bool { @generation & 1 == 1 }
 
-pub inline fn Roots.each(self, visit: fn(Size)) {
-  for slot in @slots {
-    if slot.is_held() { visit(slot.address) }
+pub fn Roots.addresses(self) -> List<Size> {
+  claim every address in result { @holds(address) }
+  claim every address: Size {
+    if @holds(address) { result.has(address) }
+  }
+
+  var addresses = List<Size>()
+  for index, slot in @slots {
+    invariant every address in addresses { @holds(address) }
+    invariant every done in 0..index {
+      if @slots[done].is_held() { addresses.has(@slots[done].address) }
+    }
+
+    if slot.is_held() { addresses.push(slot.address) }
+  }
+
+  addresses
+}
+
+pub fn Roots.relocate(edit self, live: LiveMap, top: ProofOnly<Size>) {
+  proved require @are_below(top) and live.is_added_up(top)
+  claim every root: Root {
+    if (old self).get(root) is some(was) {
+      @get(root) is some(now) and now == live.marked_below(was)
+    } else {
+      @get(root) is none
+    }
+  }
+
+  claim every limit: Size {
+    if (every was in 0..top {
+      if (old self).holds(was) { live.marked_below(was) < limit }
+    }) {
+      @are_below(limit)
+    }
+  }
+
+  for index, edit slot in @slots {
+    invariant @slots.size == old @slots.size
+    invariant every at, now in @slots {
+      was = (old @slots)[at]
+      now.generation == was.generation
+        and now.address
+          == if at < index and was.is_held() { live.marked_below(was.address) } else { was.address }
+    }
+
+    if slot.is_held() { slot.address = live.new_address(slot.address) }
   }
 }
 
-pub inline fn Roots.relocate(edit self, new_address: fn(Size) -> Size) {
-  for edit slot in @slots {
-    if slot.is_held() { slot.address = new_address(slot.address) }
+// Nothing is held but what some Root gives.
+pub proof fn held_address_has_a_root(roots: Roots, address: Size) {
+  require roots.holds(address)
+  claim any root: Root { roots.get(root) == address }
+
+  if roots.slots.find_where(slot => slot.is_held() and slot.address == address) is some(index) {
+    prove roots.get(Root { index, generation: roots.slots[index].generation }) == address
   }
 }
