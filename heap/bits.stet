@@ -59,6 +59,24 @@ pub fn below_lowest(bits: u64) -> u64 {
   (bits - 1) & ~bits
 }
 
+pub inline fn without_lowest(bits: u64) -> u64 {
+  require bits != 0
+  claim every at in 0..64 { has(result, at) == (has(bits, at) and at != lowest(bits)) }
+
+  bits & (bits - 1)
+}
+
+// Adds the lowest `size` bits of `run` at a position.
+pub inline fn add_run(bits: u64, run: u64, position: Position, size: Int) -> u64 {
+  require 1 <= size <= 64
+  claim every at in 0..64 {
+    has(result, at)
+      == (has(bits, at) or (position <= at < position + size and has(run, at - position)))
+  }
+
+  bits | ((run & through(size - 1)) <<% position)
+}
+
 // The 64 bits from a position in one block, which run on into the next.
 pub fn window(bits: u64, next: u64, position: Position) -> u64 {
   claim every at in 0..64 {

@@ -11,7 +11,16 @@ const buffered_chunks = 32
 // How far ahead of a copy its words are prefetched.
 const read_ahead = 512
 
-type Plan { live: read LiveMap, old_top: Size, new_top: Size, chunk_blocks: Size }
+type Plan {
+  live: read LiveMap,
+  old_top: Size,
+  new_top: Size,
+  chunk_blocks: Size,
+  goal: ProofOnly<Goal>,
+}
+  claim @goal.is_sound() and @live.is_added_up(@old_top) and identical(@goal.live, @live)
+  claim @old_top == @goal.before.top and @new_top == @goal.top() and @new_top <= @old_top
+  claim @chunk_blocks == @goal.chunk_blocks and @chunk_blocks >= 1
 
 fn Plan.chunk_words(self) -> Size { @chunk_blocks * block_words }
 
@@ -28,7 +37,9 @@ pub fn Space.drop_dead_references(edit self, live: LiveMap, end: Size) {
 // `settled` must be marked, and an object must start there unless it's the top. Those words stay
 // where they are.
 pub fn Space.slide(edit self, live: LiveMap, settled: Size, chunk_blocks: Size) {
-  plan = Plan { live, old_top: @top, new_top: live.new_address(@top), chunk_blocks }
+  spec goal = Goal { before: self, live, first_block: settled / 64, chunk_blocks }
+  new_top = live.new_address(@top)
+  plan = Plan { live, old_top: @top, new_top, chunk_blocks, goal: proof_only(goal) }
   first = settled - position_of(settled)
   if plan.new_top > settled {
     rewrite_prefix(edit @words[..first], @blocks, plan)
@@ -41,7 +52,7 @@ pub fn Space.slide(edit self, live: LiveMap, settled: Size, chunk_blocks: Size) 
 
 fn rewrite_prefix(edit words: [u64], blocks: [Block], plan: Plan) {
   words.parallel_chunks(plan.chunk_words(), (start, edit chunk) => {
-    rewrite_in_place(edit chunk, blocks[block_of(start)..], plan.live)
+    rewrite_in_place(edit chunk, blocks[block_of(start)..block_of(start + chunk.size)], plan, start)
   })
 }
 
@@ -94,38 +105,80 @@ fn fill_chunks(edit words: [u64], edit blocks: [Block], to: Size, source: Source
 // Fills the chunk whose first address is `first`, and its blocks' bits. Each block's references are
 // rewritten just after it's filled, while the words ahead are being fetched.
 simd fn gather(edit words: [u64], edit blocks: [Block], first: Size, source: Source, plan: Plan) {
+  spec goal = plan.goal
+  spec end = first + words.size
+  proved require first < end <= plan.new_top and blocks.size == (words.size + 63) / 64
+  proved require source.is_intact(goal.before, goal.origin(first))
+  claim goal.has_words(words, first, words.size, words.size)
+  claim goal.has_blocks(blocks, first, words.size)
+
   live = plan.live
   top = plan.old_top
   blocks.fill(Block {})
   var to = 0, at = live.old_address(first, top)
   var run_end = at
   while to < words.size {
+    invariant 0 <= to <= words.size and goal.origin(first) <= at <= run_end <= top
+    invariant run_end - at <= words.size - to and live.marked_below(at) == first + to
+    invariant every word in at..run_end { live.is_marked(word) }
+    invariant goal.has_words(words, first, 64 * max(to / 64 - 1, 0), to)
+    invariant goal.has_blocks(blocks, first, to)
+    decreases words.size - to
+
     if at == run_end {
       at = live.next_live(at, top)
+      proof live_map.marks_between(live, run_end, at)
       run_end = live.next_dead(at, min(at + words.size - to, top))
     }
 
     size = min(run_end - at, block_words - position_of(to))
-    copy_words(source.words[at - source.first..], edit words[to..], size)
-    copy_bits(source.blocks, at - source.first, edit blocks[block_of(to)], position_of(to), size)
+    proof run_moves_whole(goal, at, first + to, size)
+    proof source_has_run(goal, source, goal.origin(first), at, first + to, size)
+    copy_run(source, at, edit words, edit blocks, to, size, proof_only(goal), proof_only(first))
     at += size
     to += size
 
     // This stays a block behind, since reading words straight after they're written is slow.
     if position_of(to) == 0 and block_of(to) >= 2 {
-      rewrite_block(edit words, blocks, live, block_of(to) - 2)
+      rewrite_block(edit words, blocks, plan, block_of(to) - 2, proof_only(first), proof_only(to))
     }
   }
 
   for block in max(block_of(to) - 1, 0)..blocks.size {
-    rewrite_block(edit words, blocks, live, block)
+    invariant goal.has_words(words, first, min(64 * block, to), to)
+
+    rewrite_block(edit words, blocks, plan, block, proof_only(first), proof_only(to))
   }
+}
+
+// Adds to a chunk some marked words that all go in one block.
+inline fn copy_run(
+  source: Source,
+  from: Size,
+  edit words: [u64],
+  edit blocks: [Block],
+  to: Size,
+  size: Size,
+  goal: ProofOnly<Goal>,
+  first: ProofOnly<Size>,
+) {
+  spec rewritten = 64 * max(to / 64 - 1, 0)
+  proved require 1 <= size <= 64 - to % 64 and to + size <= words.size <= 64 * blocks.size
+  proved require source.has_run(goal, from, first + to, size)
+  proved require goal.has_words(words, first, rewritten, to) and goal.has_blocks(blocks, first, to)
+  claim goal.has_words(words, first, rewritten, to + size)
+  claim goal.has_blocks(blocks, first, to + size)
+
+  copy_words(source.words[from - source.first..], edit words[to..], size)
+  copy_bits(source.blocks, from - source.first, edit blocks[block_of(to)], position_of(to), size)
 }
 
 // Copies up to a block of words. Where there's room it copies whole rows, which may overwrite some
 // more of `to`.
 inline fn copy_words(from: [u64], edit to: [u64], size: Size) {
   require size <= block_words
+  proved require size <= from.size and size <= to.size
+  claim every at in 0..size { to[at] == from[at] }
 
   for line in 0..block_words by 8 { from.prefetch(read_ahead + line) }
   if from.size < block_words or to.size < block_words {
@@ -134,6 +187,8 @@ inline fn copy_words(from: [u64], edit to: [u64], size: Size) {
   }
 
   for done in 0..size by 16 {
+    invariant every at in 0..done { to[at] == from[at] }
+
     var row = [u64(0); 16]
     for k in 0..16 { row[k] = from[done + k] }
     for k in 0..16 { to[done + k] = row[k] }
@@ -148,25 +203,83 @@ inline fn copy_bits(
   position: bits.Position,
   size: Size,
 ) {
+  proved require 1 <= size <= 64 - position and from / 64 + 1 < blocks.size
+  claim every at in 0..64 {
+    is_added = position <= at < position + size
+    bits.has(to.starts, at)
+      == (bits.has(old to.starts, at) or (is_added and has_start(blocks, from + at - position)))
+  }
+
+  claim every at in 0..64 {
+    is_added = position <= at < position + size
+    bits.has(to.references, at)
+      == (bits.has(old to.references, at)
+        or (is_added and has_reference(blocks, from + at - position)))
+  }
+
   (one, two) = (blocks[block_of(from)], blocks[block_of(from) + 1])
-  mask = bits.through(size - 1)
-  to.starts |= (bits.window(one.starts, two.starts, position_of(from)) & mask) <<% position
-  to.references |= (bits.window(one.references, two.references, position_of(from)) & mask)
-    <<% position
+  starts = bits.window(one.starts, two.starts, position_of(from))
+  references = bits.window(one.references, two.references, position_of(from))
+  prove every at in 0..64 { bits.has(starts, at) == has_start(blocks, from + at) }
+  prove every at in 0..64 { bits.has(references, at) == has_reference(blocks, from + at) }
+  to.starts = bits.add_run(to.starts, starts, position, size)
+  to.references = bits.add_run(to.references, references, position, size)
 }
 
-simd fn rewrite_in_place(edit words: [u64], blocks: [Block], live: LiveMap) {
-  for block in 0..block_of(words.size) { rewrite_block(edit words, blocks, live, block) }
+simd fn rewrite_in_place(edit words: [u64], blocks: [Block], plan: Plan, first: Size) {
+  spec goal = plan.goal
+  proved require words.size % 64 == 0 and words.size <= 64 * blocks.size
+  proved require goal.has_words(words, first, 0, words.size)
+    and goal.has_blocks(blocks, first, words.size)
+  claim goal.has_words(words, first, words.size, words.size)
+
+  for block in 0..block_of(words.size) {
+    invariant goal.has_words(words, first, 64 * block, words.size)
+
+    rewrite_block(edit words, blocks, plan, block, proof_only(first), proof_only(words.size))
+  }
 }
 
 // New addresses come from the live map alone, so it doesn't matter whether a target has moved yet.
-inline fn rewrite_block(edit words: [u64], blocks: [Block], live: LiveMap, block: Size) {
+inline fn rewrite_block(
+  edit words: [u64],
+  blocks: [Block],
+  plan: Plan,
+  block: Size,
+  first: ProofOnly<Size>,
+  copied: ProofOnly<Size>,
+) {
+  spec goal = plan.goal
+  proved require block < blocks.size and 64 * block < copied <= words.size
+  proved require goal.has_words(words, first, 64 * block, copied)
+  proved require goal.has_blocks(blocks, first, copied)
+  claim goal.has_words(words, first, min(64 * block + 64, copied), copied)
+
   var references = blocks[block].references
+  spec var done = 0
   while references != 0 {
-    edit word = words[block * block_words + bits.lowest(references)]
-    word = u64(live.new_address(Size(word)))
-    references &= references - 1
+    invariant 0 <= done <= 64 and 64 * block + done <= copied
+    invariant every at in 0..64 {
+      bits.has(references, at)
+        == (at >= done and 64 * block + at < copied and goal.is_reference(first + 64 * block + at))
+    }
+
+    invariant goal.has_words(words, first, 64 * block + done, copied)
+    decreases 64 - done
+
+    at = block * block_words + bits.lowest(references)
+    proof skip_numbers(goal, words, first, 64 * block + done, at, copied)
+    spec was = words
+    proof target_survives(goal, first + at)
+    prove words[at] == goal.copied(first + at)
+    edit word = words[at]
+    word = u64(plan.live.new_address(Size(word)))
+    prove words[at] == goal.value(first + at)
+    spec done = bits.lowest(references) + 1
+    references = bits.without_lowest(references)
   }
+
+  proof skip_numbers(goal, words, first, 64 * block + done, min(64 * block + 64, copied), copied)
 }
 
 // Links the objects that both start and end in a chunk, whose first address is `first`.
