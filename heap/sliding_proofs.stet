@@ -14,6 +14,20 @@ pub spec fn Space.has_whole_objects(self, live: LiveMap) -> Bool {
   }
 }
 
+// Whether it has just the marked words of `before`. Each is at the address that counts the marks
+// below it, and so is the target of each reference.
+pub spec fn Space.is_compaction_of(self, before: Space, live: LiveMap) -> Bool {
+  @top == live.marked_below(before.top) and every from in 0..before.top {
+    to = live.marked_below(from)
+    value = before.value(from)
+    if live.is_marked(from) {
+      @is_start(to) == before.is_start(from)
+        and @is_reference(to) == before.is_reference(from)
+        and @value(to) == if before.is_reference(from) { live.marked_below(value) } else { value }
+    }
+  }
+}
+
 // The heap that a slide is to make. Addresses here are new ones, unless they're called `from`.
 spec data Goal { before: Space, live: LiveMap, first_block: Int, chunk_blocks: Int }
 
@@ -83,17 +97,85 @@ spec fn Source.has_run(self, goal: Goal, from: Int, to: Int, size: Int) -> Bool 
     }
 }
 
-// Whether the words and their bits are still as they were, from an old address up.
-spec fn Source.is_intact(self, before: Space, from: Int) -> Bool {
+// Whether the words and blocks from the address `first` are still as they were, from `from` up.
+spec fn is_intact(words: [u64], blocks: [Block], first: Int, before: Space, from: Int) -> Bool {
   opaque
-  @first % 64 == 0
-    and @first <= from
-    and before.top <= @first + @words.size
-    and before.top / 64 + 2 <= @first / 64 + @blocks.size
-    and (every at in from..before.top { @words[at - @first] == before.value(at) })
+  first % 64 == 0
+    and 0 <= first <= from
+    and before.top <= first + words.size
+    and before.top / 64 + 2 <= first / 64 + blocks.size
+    and (every at in from..before.top { words[at - first] == before.value(at) })
     and every block in from / 64..before.top / 64 + 2 {
-      before.blocks.get(block) == @blocks[block - @first / 64]
+      before.blocks.get(block) == blocks[block - first / 64]
     }
+}
+
+spec fn Source.is_intact(self, before: Space, from: Int) -> Bool {
+  is_intact(@words, @blocks, @first, before, from)
+}
+
+spec fn Goal.has_final_bits(self, block: Block, index: Int) -> Bool {
+  opaque
+  @has_bits(block, 64 * index, @top())
+}
+
+// Whether a block is as its chunk leaves it.
+spec fn Goal.is_filled(self, block: Block, index: Int) -> Bool {
+  @has_final_bits(block, index) and if @is_inside_chunk(index) { @is_link(index, block.link) }
+}
+
+// Whether the addresses in to..end are some whole chunks, or the last of them is cut off by the
+// top.
+spec fn Goal.can_fill(self, to: Int, end: Int) -> Bool {
+  0 <= to < end <= @top() and @starts_chunk(to) and (end == @top() or @starts_chunk(end))
+}
+
+// Whether the addresses in to..end have been filled, and nothing else has changed.
+spec fn Goal.is_wave(
+  self,
+  words: [u64],
+  blocks: [Block],
+  old_words: [u64],
+  old_blocks: [Block],
+  to: Int,
+  end: Int,
+) -> Bool {
+  opaque
+  words.size == old_words.size
+    and blocks.size == old_blocks.size
+    and (every at, word in words {
+      word == if to <= at < end { @value(at) } else { Int(old_words[at]) }
+    })
+    and every index, block in blocks {
+      if to / 64 <= index < (end + 63) / 64 {
+        @is_filled(block, index)
+      } else {
+        block == old_blocks[index]
+      }
+    }
+}
+
+// Whether the blocks below the first chunk need no change, and nor do their words but to be
+// rewritten.
+spec fn Goal.is_in_place(self, words: [u64], blocks: [Block]) -> Bool {
+  0 <= 64 * @first_block <= words.size
+    and @first_block <= blocks.size
+    and (every at in 0..64 * @first_block { words[at] == @copied(at) })
+    and every index in 0..@first_block {
+      @has_final_bits(blocks[index], index) and @is_link(index, blocks[index].link)
+    }
+}
+
+// Whether all that's left is to cut off the top, and to link across chunks.
+spec fn Goal.is_moved(self, words: [u64], blocks: [Block]) -> Bool {
+  opaque
+  0 <= @top() <= words.size
+    and @top() / 64 < blocks.size
+    and (every at in 0..@top() { words[at] == @value(at) })
+    and (every at in 0..@top() {
+      has_start(blocks, at) == @is_start(at) and has_reference(blocks, at) == @is_reference(at)
+    })
+    and @has_links(blocks, @first_block)
 }
 
 // Words keep their order, and never move up.
@@ -152,4 +234,143 @@ proof fn skip_numbers(goal: Goal, words: [u64], first: Int, low: Int, high: Int,
   require goal.has_words(words, first, low, copied), low <= high
   require every at in low..high { not goal.is_reference(first + at) }
   claim goal.has_words(words, first, high, copied)
+}
+
+proof fn upper_part_is_intact(
+  words: [u64],
+  blocks: [Block],
+  before: Space,
+  intact: Int,
+  first: Int,
+  from: Int,
+) {
+  require is_intact(words, blocks, 0, before, intact),
+    intact <= first <= from < before.top,
+    first % 64 == 0
+  claim first <= words.size and first / 64 <= blocks.size
+  claim is_intact(words[first..], blocks[first / 64..], first, before, from)
+}
+
+// A wave keeps what the earlier ones filled, and what the later ones will read.
+proof fn waves_add_up(
+  goal: Goal,
+  words: [u64],
+  blocks: [Block],
+  earlier_words: [u64],
+  earlier_blocks: [Block],
+  old_words: [u64],
+  old_blocks: [Block],
+  first: Int,
+  to: Int,
+  end: Int,
+) {
+  require 0 <= first <= to < end,
+    to % 64 == 0,
+    is_intact(earlier_words, earlier_blocks, 0, goal.before, to)
+  require goal.is_wave(earlier_words, earlier_blocks, old_words, old_blocks, first, to)
+  require goal.is_wave(words, blocks, earlier_words, earlier_blocks, to, end)
+  claim goal.is_wave(words, blocks, old_words, old_blocks, first, end)
+  claim if end % 64 == 0 { is_intact(words, blocks, 0, goal.before, end) }
+}
+
+proof fn filled_heap_is_moved(goal: Goal, words: [u64], blocks: [Block]) {
+  require 0 <= 64 * goal.first_block < goal.top() <= words.size, goal.top() / 64 < blocks.size
+  require every at in 0..goal.top() { words[at] == goal.value(at) }
+  require every index in 0..(goal.top() + 63) / 64 { goal.has_final_bits(blocks[index], index) }
+  require goal.has_links(blocks, goal.first_block)
+  claim goal.is_moved(words, blocks)
+
+  prove every at in 0..goal.top() {
+    has_start(blocks, at) == goal.is_start(at)
+      and has_reference(blocks, at) == goal.is_reference(at)
+  } by {
+    prove goal.has_bits(blocks[at / 64], at / 64 * 64, goal.top())
+  }
+}
+
+// Marked words at the very bottom are already where they belong.
+proof fn prefix_stays(goal: Goal, settled: Int) {
+  spec before = goal.before
+
+  require goal.is_sound(),
+    0 <= settled <= before.top,
+    before.is_start(settled),
+    goal.first_block == settled / 64
+  require every at in 0..settled { goal.live.is_marked(at) }
+
+  claim settled <= goal.top() <= before.top and goal.is_start(0) and goal.has_start_in(settled / 64)
+  claim goal.is_in_place(before.words, before.blocks)
+  claim if goal.top() == settled { goal.is_moved(before.words, before.blocks) }
+
+  prove before.is_valid() and before.is_closed(goal.live)
+  live_map.marks_between(goal.live, 0, before.top)
+  run_moves_whole(goal, 0, 0, settled)
+  prove every at in 0..settled {
+    goal.is_start(at) == before.is_start(at)
+      and goal.is_reference(at) == before.is_reference(at)
+      and goal.copied(at) == before.value(at)
+  }
+
+  // The next survivor either starts there, or follows a dead word.
+  if settled < goal.top() {
+    origins_rise(goal, settled, settled)
+    spec next = goal.origin(settled)
+    if next > settled { live_map.marks_between(goal.live, settled, next - 1) }
+    prove before.is_start(next)
+  }
+
+  prove goal.is_start(settled)
+  prove every index in 0..settled / 64 { goal.has_final_bits(before.blocks[index], index) }
+  prove every index in 0..settled / 64 { goal.is_link(index, before.blocks[index].link) } by {
+    old_link_stays(goal, before.blocks, settled, index)
+  }
+
+  prove if goal.top() == settled {
+    every at in 0..settled { goal.value(at) == goal.copied(at) }
+  } by {
+    prove every at in 0..settled {
+      if goal.is_reference(at) { goal.value(at) == goal.copied(at) }
+    } by {
+      target_survives(goal, at)
+      if goal.copied(at) >= settled {
+        live_map.marks_between(goal.live, settled, goal.copied(at))
+      } else {
+        live_map.marks_between(goal.live, 0, goal.copied(at))
+      }
+    }
+  }
+}
+
+proof fn goal_is_valid(goal: Goal, space: Space) {
+  require goal.is_sound(), goal.is_start(0), goal.is_linked_below(space, space.top / 64)
+  require space.is_sized(), space.words.size == space.top, space.newest == space.top
+  require every at, word in space.words { word == goal.value(at) }
+  claim space.is_valid()
+
+  cut_heap_has_bits(goal, space)
+  cut_heap_has_starts(goal, space)
+  prove every index in 0..space.top / 64 { is_linked(space.blocks, index) } by {
+    prove goal.is_link(index, space.blocks[index].link)
+    prove goal.has_start_in(index) == (space.blocks[index].starts != 0)
+  }
+
+  prove every at in 0..space.top {
+    if space.is_reference(at) { space.value(at) < space.top }
+  } by {
+    target_survives(goal, at)
+  }
+}
+
+proof fn goal_is_compaction(goal: Goal, space: Space) {
+  require goal.is_linked_below(space, space.top / 64), space.words.size == space.top
+  require every at, word in space.words { word == goal.value(at) }
+  claim space.is_compaction_of(goal.before, goal.live)
+
+  cut_heap_has_bits(goal, space)
+  prove every from in 0..goal.before.top {
+    to = goal.live.marked_below(from)
+    if goal.live.is_marked(from) { 0 <= to < goal.top() and goal.origin(to) == from }
+  } by {
+    live_map.origin_undoes_count(goal.live, goal.before.top, from)
+  }
 }

@@ -1,6 +1,6 @@
 // The heap's words, and the tables beside them that say where the objects and references are. An
 // object has no header, so it takes exactly the words that were asked for.
-part sliding, sliding_proofs, space_proofs
+part linking_proofs, sliding, sliding_proofs, space_proofs
 
 import parallel
 import ./bits { block_of, block_words, position_of }
