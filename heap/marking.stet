@@ -29,21 +29,39 @@ pub fn mark_reachable(
   whole.inbox = roots.addresses()
   most_alone = if marks.size > region_blocks { sharing.backlog } else { Int.max_value() }
   while whole.backlog() > 0 {
-    trace_alone(edit whole, space, edit marks, most_alone)
+    trace_alone(edit whole, space, edit marks, most_alone, proof_only(roots))
     if whole.backlog() > 0 {
-      trace_in_regions(edit whole, space, edit marks, region_blocks, sharing)
+      trace_in_regions(edit whole, space, edit marks, region_blocks, sharing, proof_only(roots))
     }
   }
 
   spread_marks(space, edit marks, region_blocks)
 }
 
-simd fn trace_alone(edit whole: Tracer, space: Space, edit marks: [u64], most_backlog: Int) {
-  whole.trace(space, edit marks, tracer => tracer.backlog() >= most_backlog)
+simd fn trace_alone(
+  edit whole: Tracer,
+  space: Space,
+  edit marks: [u64],
+  most_backlog: Int,
+  roots: ProofOnly<Roots>,
+) {
+  proved require space.is_valid() and whole.can_trace(space, roots, marks, [])
+  claim whole.has_traced(old whole, space, roots, marks, old marks)
+
+  whole.trace(space, edit marks, roots, tracer => tracer.backlog() >= most_backlog)
 }
 
-simd fn trace_region(edit region: Tracer, space: Space, edit marks: [u64], most_outbox: Size) {
-  region.trace(space, edit marks, tracer => tracer.outbox.size >= most_outbox)
+simd fn trace_region(
+  edit region: Tracer,
+  space: Space,
+  edit marks: [u64],
+  most_outbox: Size,
+  roots: ProofOnly<Roots>,
+) {
+  proved require space.is_valid() and region.can_trace(space, roots, marks, [])
+  claim region.has_traced(old region, space, roots, marks, old marks)
+
+  region.trace(space, edit marks, roots, tracer => tracer.outbox.size >= most_outbox)
 }
 
 // Deals out the work of `whole`, and gives back what's left once that's too little to share.
@@ -53,6 +71,7 @@ fn trace_in_regions(
   edit marks: [u64],
   region_blocks: Size,
   sharing: Sharing,
+  roots: ProofOnly<Roots>,
 ) {
   region_words = region_blocks * block_words
   shift = region_words.trailing_zeros()
@@ -70,6 +89,7 @@ fn trace_in_regions(
         space,
         edit marks.chunk_up_to(index, region_blocks),
         sharing.outbox,
+        roots,
       )
     })
 

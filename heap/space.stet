@@ -251,9 +251,10 @@ pub fn Space.put_reference(edit self, address: Size, target: Size) {
 
 // The address that the reference in a word points at.
 pub inline fn Space.target(self, address: Size) -> Size {
-  word = @words[address]
-  if word >= u64(@top) { panic("a reference points above the top of the heap") }
-  Size(word)
+  proved require @is_valid() and @is_reference(address)
+  claim result == @value(address) and result < @top
+
+  Size(@words[address])
 }
 
 pub fn Space.starts_in(self, block: Size) -> u64 { @blocks[block].starts }
@@ -294,20 +295,21 @@ pub inline fn Space.small_object_at(self, address: Size) -> SmallObject? {
 
   prove @is_start(first + skipped) and @is_start(first + end)
   prove @is_object(first + skipped, first + end)
-  proof object_is_its_words(self, first + skipped, first + end)
+  proof @has_words(first + skipped, first + end)
   SmallObject { start: first + skipped, references: own }
 }
 
-// Visits each block that an object has words in, with the block's first address and a mask of the
-// object's references there.
-pub inline fn Space.each_block_of(self, start: Size, visit: fn(Size, u64)) {
-  last = @end_of(start) - 1
-  var mask = ~bits.below(position_of(start))
-  for block in block_of(start)..block_of(last) + 1 {
-    if block == block_of(last) { mask &= bits.through(position_of(last)) }
-    visit(block * block_words, @blocks[block].references & mask)
-    mask = u64.max_value()
+// A mask of the references in the part of a block that's in start..end.
+pub inline fn Space.references_in(self, block: Size, start: Size, end: Size) -> u64 {
+  proved require @is_valid() and start < end <= @top and start / 64 <= block <= (end - 1) / 64
+  claim every at in 0..64 {
+    bits.has(result, at) == (start <= 64 * block + at < end and @is_reference(64 * block + at))
   }
+
+  var references = @blocks[block].references
+  if block == block_of(start) { references &= ~bits.below(position_of(start)) }
+  if block == block_of(end - 1) { references &= bits.through(position_of(end - 1)) }
+  references
 }
 
 // Fetches what `small_object_at` will read.

@@ -93,9 +93,10 @@ pub spec fn Space.is_only_written_at(self, before: Space, address: Int) -> Bool 
     and every other in 0..@top { other == address or @has_same_word(before, other) }
 }
 
-pub proof fn object_is_its_words(space: Space, start: Int, end: Int) {
-  require space.is_object(start, end)
-  claim every at: Int { (space.object_of(at) == start) == (start <= at < end) }
+// An object has the words from its start up to its end, and no others.
+pub proof fn Space.has_words(self, start: Int, end: Int) {
+  require @is_object(start, end)
+  claim every at: Int { (@object_of(at) == start) == (start <= at < end) }
 }
 
 // A block's lowest and highest start bits are its first and last starts.

@@ -4,7 +4,11 @@
 // batch of references is read, and then the batch of their targets is marked. Each half prefetches
 // what the other will need, and neither branches on an object's size or on how many references it
 // has.
+part tracing_proofs
+
 import ./bits { block_of, block_words, position_of }
+import ./reachability { is_reachable }
+import ./roots { Roots }
 import ./space { Space }
 
 const batch_size = 64
@@ -18,8 +22,8 @@ pub data Group { first: Size = 0, references: u64 = 0 }
 
 pub type Tracer {
   // It marks only the objects that start from `low` up to `high`.
-  low: Size,
-  high: Size,
+  pub readonly low: Size,
+  pub readonly high: Size,
   // Addresses that have been reached, and those that were found to be outside the range.
   pub inbox: List<Size> = [],
   pub outbox: List<Size> = [],
@@ -28,6 +32,7 @@ pub type Tracer {
   groups: List<Group> = [],
   waiting: Size = 0,
 }
+  claim @waiting <= @groups.size
 
 pub fn Tracer.new(low: Size, high: Size) -> Tracer { Tracer { low, high } }
 
@@ -36,12 +41,18 @@ pub fn Tracer.backlog(self) -> Int { @inbox.size + @waiting }
 
 // Any tracer can follow any group, whatever its range.
 pub fn Tracer.add_group(edit self, group: Group) {
+  claim @stack() == (old self).stack() + [group] and @has_addresses_of(old self)
+
   @groups.grow_to(@waiting + 1, Group {})
   @groups[@waiting] = group
   @waiting += 1
 }
 
 pub fn Tracer.take_group(edit self) -> Group? {
+  claim @has_addresses_of(old self)
+  claim (old self).stack() == if result is some(group) { @stack() + [group] } else { [] }
+  claim if result is none { @stack().is_empty() }
+
   if @waiting == 0 { return none }
   @waiting -= 1
   @groups[@waiting]
@@ -53,18 +64,27 @@ pub inline fn Tracer.trace(
   edit self,
   space: Space,
   edit marks: [u64],
+  roots: ProofOnly<Roots>,
   should_pause: fn(Tracer) -> Bool,
 ) {
-  var batch: [Size; batch_size] = [0; batch_size]
-  while @backlog() > 0 and not should_pause(self) {
-    var count = @read_references(space, marks, edit batch)
-    while count < batch_size and @inbox.pop() is some(address) {
-      batch[count] = address
-      prefetch_tables(space, marks, @low, address)
-      count += 1
-    }
+  proved require space.is_valid() and @can_trace(space, roots, marks, [])
+  claim @has_traced(old self, space, roots, marks, old marks)
 
-    @mark_targets(space, edit marks, batch[..count])
+  var batch: [Size; batch_size] = [0; batch_size]
+  spec start = @findings(marks, [])
+  proof follows_itself(start, space)
+  while @backlog() > 0 and not should_pause(self) {
+    invariant @has_traced(old self, space, roots, marks, old marks)
+
+    spec earlier = @findings(marks, [])
+    read = @read_references(space, marks, edit batch, roots)
+    proof follows_in_turn(start, earlier, @findings(marks, batch[..read]), space)
+    spec after_reading = @findings(marks, batch[..read])
+    count = @read_inbox(space, marks, edit batch, read, roots)
+    proof follows_in_turn(start, after_reading, @findings(marks, batch[..count]), space)
+    spec batched = @findings(marks, batch[..count])
+    @mark_targets(space, edit marks, batch[..count], roots)
+    proof follows_in_turn(start, batched, @findings(marks, []), space)
   }
 }
 
@@ -74,12 +94,34 @@ inline fn Tracer.read_references(
   space: Space,
   marks: [u64],
   edit batch: [Size; batch_size],
+  roots: ProofOnly<Roots>,
 ) -> Size {
+  proved require space.is_valid() and @can_trace(space, roots, marks, [])
+  claim result <= batch_size
+    and @has_range_of(old self)
+    and @can_trace(space, roots, marks, batch[..result])
+  claim @findings(marks, batch[..result]).follows((old self).findings(marks, []), space)
+
   bottom = max(@waiting - batch_size, 0)
   edit groups = @groups[bottom..@waiting]
+  spec unread = (old @groups)[bottom..old @waiting]
   var kept = 0
   for index in 0..groups.size {
+    invariant 0 <= kept <= index and every at in index..groups.size { groups[at] == unread[at] }
+    invariant every at in 0..kept { groups[at].is_sound(space, roots) }
+    invariant every at in 0..index { is_reachable(space, roots, batch[at]) }
+    invariant has_sorted(@inbox, @outbox, old @inbox, old @outbox, @low, @high, space, roots)
+    invariant every at in 0..index, field in 0..space.top {
+      if unread[at].has(field) {
+        has_field(groups[..kept], field)
+          or batch[at] == space.value(field)
+          or has_target(@inbox + @outbox, space, field)
+      }
+    }
+
     Group { first, references } = groups[index]
+    prove unread[index] == (old self).stack()[bottom + index]
+    proof group_splits(groups[index], space, roots)
     target = space.target(first + references.trailing_zeros())
     batch[index] = target
     prefetch_tables(space, marks, @low, target)
@@ -87,21 +129,102 @@ inline fn Tracer.read_references(
     // With so little else to do, it's worth guessing that the target has references near there.
     if groups.size <= narrow_batch { space.prefetch_word(target) }
 
-    var rest = references & (references -% 1)
-    if rest.count_ones() >= few_references {
-      while rest != 0 {
-        other = space.target(first + rest.trailing_zeros())
-        if @low <= other < @high { @inbox.push(other) } else { @outbox.push(other) }
-        rest &= rest - 1
-      }
+    spec earlier = @inbox + @outbox
+    spec earlier_groups = groups[..kept]
+    var rest = Group { first, references: references & (references -% 1) }
+    if rest.references.count_ones() >= few_references {
+      read_all(rest, space, @low, @high, edit @inbox, edit @outbox, roots)
+      rest.references = 0
     }
 
-    groups[kept] = Group { first, references: rest }
-    kept += Int(rest != 0)
+    prove every field in 0..space.top {
+      if has_target(earlier, space, field) { has_target(@inbox + @outbox, space, field) }
+    }
+
+    groups[kept] = rest
+    kept += Int(rest.references != 0)
+    prove groups[..kept]
+      == if rest.references != 0 { earlier_groups + [rest] } else { earlier_groups }
+    prove every field in 0..space.top {
+      if has_field(earlier_groups, field) { has_field(groups[..kept], field) }
+    }
+
+    prove every field in 0..space.top {
+      if rest.has(field) { has_field(groups[..kept], field) }
+    }
   }
 
   count = groups.size
+  spec kept_groups = groups[..kept]
   @waiting = bottom + kept
+  prove @stack() == (old @groups)[..bottom] + kept_groups
+  prove (old self).stack() == (old @groups)[..bottom] + unread
+  proof kept_work_follows((old self).findings(marks, []), @findings(marks, batch[..count]), space)
+  count
+}
+
+// Sorts the targets of all of a group's references by whether they're in a range.
+inline fn read_all(
+  group: Group,
+  space: Space,
+  low: Size,
+  high: Size,
+  edit inbox: List<Size>,
+  edit outbox: List<Size>,
+  roots: ProofOnly<Roots>,
+) {
+  proved require space.is_valid() and group.is_sound(space, roots)
+  claim has_sorted(inbox, outbox, old inbox, old outbox, low, high, space, roots)
+  claim every field in 0..space.top {
+    if group.has(field) { has_target(inbox + outbox, space, field) }
+  }
+
+  var rest = group
+  while rest.references != 0 {
+    invariant rest.references == 0 or rest.is_sound(space, roots)
+    invariant has_sorted(inbox, outbox, old inbox, old outbox, low, high, space, roots)
+    invariant every field in 0..space.top {
+      if group.has(field) { rest.has(field) or has_target(inbox + outbox, space, field) }
+    }
+
+    decreases rest.references
+
+    proof group_splits(rest, space, roots)
+    other = space.target(rest.first + rest.references.trailing_zeros())
+    if low <= other < high { inbox.push(other) } else { outbox.push(other) }
+    rest.references &= rest.references -% 1
+  }
+}
+
+// Fills the rest of the batch from the inbox, and returns how many addresses it then has.
+inline fn Tracer.read_inbox(
+  edit self,
+  space: Space,
+  marks: [u64],
+  edit batch: [Size; batch_size],
+  read: Size,
+  roots: ProofOnly<Roots>,
+) -> Size {
+  proved require read <= batch_size and @can_trace(space, roots, marks, batch[..read])
+  claim result <= batch_size
+    and @has_range_of(old self)
+    and @can_trace(space, roots, marks, batch[..result])
+  claim @findings(marks, batch[..result])
+    .follows((old self).findings(marks, (old batch)[..read]), space)
+
+  var count = read
+  while count < batch_size and @inbox.pop() is some(address) {
+    invariant read <= count <= batch_size and identical(self, Tracer { ..old self, inbox: @inbox })
+    invariant is_permutation(@inbox + batch[..count], old @inbox + (old batch)[..read])
+
+    batch[count] = address
+    prefetch_tables(space, marks, @low, address)
+    count += 1
+  }
+
+  spec earlier = (old self).findings(marks, (old batch)[..read])
+  prove is_permutation(@findings(marks, batch[..count]).addresses, earlier.addresses)
+  proof kept_work_follows(earlier, @findings(marks, batch[..count]), space)
   count
 }
 
@@ -110,52 +233,160 @@ inline fn prefetch_tables(space: Space, marks: [u64], low: Size, target: Size) {
   marks.prefetch(block_of(target) - block_of(low))
 }
 
-inline fn Tracer.mark_targets(edit self, space: Space, edit marks: [u64], targets: [Size]) {
+inline fn Tracer.mark_targets(
+  edit self,
+  space: Space,
+  edit marks: [u64],
+  targets: [Size],
+  roots: ProofOnly<Roots>,
+) {
+  proved require space.is_valid()
+    and targets.size <= batch_size
+    and @can_trace(space, roots, marks, targets)
+  claim @has_range_of(old self) and @can_trace(space, roots, marks, [])
+  claim @findings(marks, []).follows((old self).findings(old marks, targets), space)
+
   (low, high) = (@low, @high)
   var waiting = @waiting
   @groups.grow_to(waiting + targets.size, Group {})
-  for target in targets {
-    if not low <= target < high {
-      @outbox.push(target)
-      continue
+  spec start = (old self).findings(old marks, targets)
+  spec var now = start
+  proof follows_itself(start, space)
+  for index, target in targets {
+    invariant @waiting <= waiting and waiting + targets.size - index <= @groups.size
+    invariant every address in @outbox { not low <= address < high }
+    invariant now.low == low and now.marks == marks and now.groups == @groups[..waiting]
+    invariant now.addresses == @inbox + @outbox + targets[index..]
+    invariant now.is_sound(space, roots) and now.follows(start, space)
+
+    prove now.addresses.has(target)
+    spec earlier = now
+    waiting =
+      mark_target(target, space, low, high, edit marks, edit @outbox, edit @groups, waiting, roots)
+    spec now = Findings {
+      low,
+      marks,
+      addresses: @inbox + @outbox + targets[index + 1..],
+      groups: @groups[..waiting],
     }
 
-    small = space.small_object_at(target)
-    start = if small is some(object) { object.start } else { space.start_of(target) }
-    if start < low {
-      @outbox.push(start)
-      continue
-    }
-
-    edit block = marks[block_of(start) - block_of(low)]
-    if bits.has(block, position_of(start)) { continue }
-    block |= bits.only(position_of(start))
-
-    references = small?.references else {
-      waiting = push_large(edit @groups, waiting, space, start)
-      continue
-    }
-
-    // The group is always stored, but it only counts if it has a reference.
-    field = start + references.trailing_zeros()
-    space.prefetch_word(if references == 0 { 0 } else { field })
-    @groups[waiting] = Group { first: start, references }
-    waiting += Int(references != 0)
+    prove targets[index..] == [target] + targets[index + 1..]
+    proof marking_follows(earlier, now, space, roots, target)
+    proof follows_in_turn(start, earlier, now, space)
   }
 
   @waiting = waiting
+  prove identical(@findings(marks, []), now)
+}
+
+// Marks the object that an address is in, or sends it on, and returns how many groups are waiting.
+inline fn mark_target(
+  target: Size,
+  space: Space,
+  low: Size,
+  high: Size,
+  edit marks: [u64],
+  edit outbox: List<Size>,
+  edit groups: List<Group>,
+  waiting: Size,
+  roots: ProofOnly<Roots>,
+) -> Size {
+  spec object = space.object_of(target)
+  spec is_mine = low <= object and target < high
+  proved require space.is_valid() and is_reachable(space, roots, target) and waiting < groups.size
+  proved require low % 64 == 0 and min(high, space.top) <= low + 64 * marks.size
+  claim waiting <= result and groups.size - result >= min(old groups.size - waiting, batch_size) - 1
+  claim every at: Int {
+    has_mark(marks, low, at) == (has_mark(old marks, low, at) or (is_mine and at == object))
+  }
+
+  claim if is_mine {
+    outbox == old outbox
+  } else {
+    outbox.size == old outbox.size + 1
+      and (old outbox).is_prefix_of(outbox)
+      and outbox[outbox.size - 1] == if low <= target < high { object } else { Int(target) }
+  }
+
+  claim if is_mine and not has_mark(old marks, low, object) {
+    adds_object(groups[..result], (old groups)[..waiting], space, roots, object)
+  } else {
+    result == waiting and groups == old groups
+  }
+
+  if not low <= target < high {
+    outbox.push(target)
+    return waiting
+  }
+
+  small = space.small_object_at(target)
+  start = if small is some(found) { found.start } else { space.start_of(target) }
+  if start < low {
+    outbox.push(start)
+    return waiting
+  }
+
+  edit block = marks[block_of(start) - block_of(low)]
+  if bits.has(block, position_of(start)) { return waiting }
+  block |= bits.only(position_of(start))
+
+  proof reachability.object_is_reachable_whole(space, roots, target)
+  references = small?.references else return push_large(edit groups, waiting, space, start, roots)
+
+  // The group is always stored, but it only counts if it has a reference.
+  field = start + references.trailing_zeros()
+  space.prefetch_word(if references == 0 { 0 } else { field })
+  groups[waiting] = Group { first: start, references }
+  prove every at: Int {
+    groups[waiting].has(at) == (space.is_reference(at) and space.object_of(at) == start)
+  }
+
+  prove if references != 0 { groups[waiting].is_sound(space, roots) }
+  waiting + Int(references != 0)
 }
 
 // Adds a group for each block of a large object, and returns how many groups are now waiting. It
 // leaves room for the rest of the batch.
-fn push_large(edit groups: List<Group>, waiting: Size, space: Space, start: Size) -> Size {
+fn push_large(
+  edit groups: List<Group>,
+  waiting: Size,
+  space: Space,
+  start: Size,
+  roots: ProofOnly<Roots>,
+) -> Size {
+  proved require space.is_valid()
+    and is_reachable(space, roots, start)
+    and space.is_start(start)
+    and waiting < groups.size
+  claim waiting <= result and groups.size - result >= min(old groups.size - waiting, batch_size - 1)
+  claim adds_object(groups[..result], (old groups)[..waiting], space, roots, start)
+
+  end = space.end_of(start)
+  proof reachability.object_is_reachable_whole(space, roots, start)
+  proof space.has_words(start, end)
   var count = waiting
-  space.each_block_of(start, (first, references) => {
-    if references == 0 { return }
+  for block in block_of(start)..block_of(end - 1) + 1 {
+    invariant waiting <= count
+      and groups.size - count >= min(old groups.size - waiting, batch_size - 1)
+    invariant groups[..waiting] == (old groups)[..waiting]
+    invariant every at in waiting..count { groups[at].is_sound(space, roots) }
+    invariant every field in start..min(64 * block, end) {
+      if space.is_reference(field) { has_field(groups[..count], field) }
+    }
+
+    group = Group { first: block * block_words, references: space.references_in(block, start, end) }
+    prove every field: Int {
+      group.has(field)
+        == (field / 64 == block and start <= field < end and space.is_reference(field))
+    }
+
+    if group.references == 0 { continue }
+    spec earlier = groups[..count]
     groups.grow_to(count + batch_size, Group {})
-    groups[count] = Group { first, references }
+    groups[count] = group
     count += 1
-  })
+    prove groups[..count] == earlier + [group] and group.is_sound(space, roots)
+  }
 
   count
 }

@@ -1,0 +1,134 @@
+// What it means for a word to be reachable. This is written from SPEC.md, and only proofs use it.
+import ./live_map { LiveMap }
+import ./roots { Roots }
+import ./space { Space }
+
+spec data Steps { count: Int }
+
+// Whether a root and then this many references lead into the object that starts at an address.
+spec fn is_reached(space: Space, roots: Roots, object: Int, steps: Int) -> Bool {
+  decreases max(steps, 0)
+
+  if steps <= 0 {
+    return any held in 0..space.top { roots.holds(held) and space.object_of(held) == object }
+  }
+
+  any field in 0..space.top {
+    space.is_reference(field)
+      and space.object_of(space.value(field)) == object
+      and is_reached(space, roots, space.object_of(field), steps - 1)
+  }
+}
+
+pub spec fn is_reachable(space: Space, roots: Roots, address: Int) -> Bool {
+  opaque
+
+  claim if result { 0 <= address < space.top }
+
+  0 <= address < space.top and any steps: Steps {
+    is_reached(space, roots, space.object_of(address), steps.count)
+  }
+}
+
+// How many words below an address are reachable, counted one at a time.
+pub spec fn reachable_below(space: Space, roots: Roots, address: Int) -> Int {
+  if address <= 0 { return 0 }
+  reachable_below(space, roots, address - 1) + Int(is_reachable(space, roots, address - 1))
+}
+
+pub spec fn marks_the_reachable(space: Space, roots: Roots, live: LiveMap) -> Bool {
+  every at in 0..space.top { live.is_marked(at) == is_reachable(space, roots, at) }
+}
+
+pub proof fn root_is_reachable(space: Space, roots: Roots, held: Int) {
+  require roots.holds(held), roots.are_below(space.top)
+  claim is_reachable(space, roots, held)
+
+  prove 0 <= held < space.top
+  prove is_reached(space, roots, space.object_of(held), 0)
+
+  reached_is_reachable(space, roots, held, Steps { count: 0 })
+}
+
+pub proof fn target_is_reachable(space: Space, roots: Roots, field: Int) {
+  require space.has_no_dangling_reference(), space.is_reference(field)
+  require is_reachable(space, roots, field)
+  claim is_reachable(space, roots, space.value(field))
+
+  spec target = space.value(field)
+  prove every steps: Steps {
+    if is_reached(space, roots, space.object_of(field), steps.count) {
+      is_reachable(space, roots, target)
+    }
+  } by {
+    spec count = max(steps.count, 0)
+    prove is_reached(space, roots, space.object_of(field), count)
+    prove is_reached(space, roots, space.object_of(target), count + 1)
+    reached_is_reachable(space, roots, target, Steps { count: count + 1 })
+  }
+}
+
+pub proof fn object_is_reachable_whole(space: Space, roots: Roots, address: Int) {
+  require is_reachable(space, roots, address)
+  claim every other in 0..space.top {
+    if space.object_of(other) == space.object_of(address) { is_reachable(space, roots, other) }
+  }
+
+  claim is_reachable(space, roots, space.object_of(address)) by {
+    prove space.object_of(space.object_of(address)) == space.object_of(address)
+  }
+}
+
+proof fn reached_is_reachable(space: Space, roots: Roots, address: Int, steps: Steps) {
+  require 0 <= address < space.top, is_reached(space, roots, space.object_of(address), steps.count)
+  claim is_reachable(space, roots, address)
+}
+
+// Marks that take in the roots, and that no reference leads out of, have all that's reachable.
+pub proof fn closed_marks_have_all(space: Space, roots: Roots, live: LiveMap) {
+  require has_closed_marks(space, roots, live)
+  claim every at in 0..space.top {
+    if is_reachable(space, roots, at) { live.is_marked(space.object_of(at)) }
+  } by {
+    prove every steps: Steps {
+      if is_reached(space, roots, space.object_of(at), steps.count) {
+        live.is_marked(space.object_of(at))
+      }
+    } by {
+      reached_is_marked(space, roots, live, space.object_of(at), steps.count)
+    }
+  }
+}
+
+// An object counts as marked here if its first word is.
+pub spec fn has_closed_marks(space: Space, roots: Roots, live: LiveMap) -> Bool {
+  every at in 0..space.top {
+    (if roots.holds(at) { live.is_marked(space.object_of(at)) })
+      and if space.is_reference(at) and live.is_marked(space.object_of(at)) {
+        live.is_marked(space.object_of(space.value(at)))
+      }
+  }
+}
+
+proof fn reached_is_marked(space: Space, roots: Roots, live: LiveMap, object: Int, steps: Int) {
+  require has_closed_marks(space, roots, live), is_reached(space, roots, object, steps)
+  claim live.is_marked(object)
+  decreases max(steps, 0)
+
+  if steps > 0 {
+    prove every field in 0..space.top {
+      if is_reached(space, roots, space.object_of(field), steps - 1) {
+        live.is_marked(space.object_of(field))
+      }
+    } by {
+      reached_is_marked(space, roots, live, space.object_of(field), steps - 1)
+    }
+  }
+}
+
+pub proof fn marks_count_the_reachable(space: Space, roots: Roots, live: LiveMap, address: Int) {
+  require marks_the_reachable(space, roots, live), address <= space.top
+  claim live.marked_below(address) == reachable_below(space, roots, address)
+
+  if address > 0 { marks_count_the_reachable(space, roots, live, address - 1) }
+}
