@@ -164,3 +164,26 @@ pub proof fn marks_between(map: LiveMap, from: Int, to: Int) {
 
   if from < to { marks_between(map, from, to - 1) }
 }
+
+pub spec fn ones(marks: [u64]) -> Int { marks.sum(block => block.count_ones()) }
+
+// Counting the bits of whole blocks gives the same as counting their marked words one at a time.
+pub proof fn blocks_count_marks(map: LiveMap, blocks: Int) {
+  require 0 <= blocks <= map.marks.size
+  claim map.marked_below(64 * blocks) == ones(map.marks[..blocks])
+
+  if blocks > 0 {
+    blocks_count_marks(map, blocks - 1)
+    block_counts_marks(map, blocks - 1, 63)
+    bits.count_takes_in_bit(map.marks[blocks - 1], 63)
+  }
+}
+
+proof fn block_counts_marks(map: LiveMap, block: Int, position: bits.Position) {
+  require 0 <= block < map.marks.size
+  claim map.marked_below(64 * block + position)
+    == map.marked_below(64 * block) + bits.count_below(map.marks[block], position)
+
+  bits.count_takes_in_bit(map.marks[block], max(position - 1, 0))
+  if position > 0 { block_counts_marks(map, block, position - 1) }
+}

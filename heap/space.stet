@@ -257,7 +257,12 @@ pub inline fn Space.target(self, address: Size) -> Size {
   Size(@words[address])
 }
 
-pub fn Space.starts_in(self, block: Size) -> u64 { @blocks[block].starts }
+pub inline fn Space.starts_in(self, block: Size) -> u64 {
+  proved require @is_valid() and block <= @top / 64
+  claim every at in 0..64 { bits.has(result, at) == @is_start(64 * block + at) }
+
+  @blocks[block].starts
+}
 
 // Describes the object that an address is in, unless it reaches more than 32 words to either side.
 // One window of bits around the address then has all that's needed.

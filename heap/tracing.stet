@@ -48,6 +48,16 @@ pub fn Tracer.add_group(edit self, group: Group) {
   @waiting += 1
 }
 
+pub fn Tracer.add_work_of(edit self, other: Tracer) {
+  claim @inbox == old @inbox + other.inbox and @stack() == (old self).stack() + other.stack()
+  claim @outbox == old @outbox and @has_range_of(old self)
+
+  @inbox.extend(other.inbox)
+  @groups.truncate(@waiting)
+  @groups.extend(other.groups[..other.waiting])
+  @waiting = @groups.size
+}
+
 pub fn Tracer.take_group(edit self) -> Group? {
   claim @has_addresses_of(old self)
   claim (old self).stack() == if result is some(group) { @stack() + [group] } else { [] }
