@@ -5,9 +5,12 @@
 
 pub module
 
+part heap/collecting_proofs, rules
+
 import ./heap/dense_prefix
 import ./heap/live_map { LiveMap }
 import ./heap/marking { mark_reachable }
+import ./heap/reachability
 import ./heap/roots { Roots }
 import ./heap/sharing { Sharing }
 import ./heap/space { Space }
@@ -72,10 +75,14 @@ pub type ObjectHeap {
   pub readonly total_bytes_moved: Int = 0,
   pub readonly last_report: Report? = none,
 }
+  // Every root and every reference points into an object, and the tables say where those are.
+  claim @space.is_valid() and @roots.are_below(@space.top) and @live.covers(@space.capacity)
 
 // Makes an empty heap with room for `capacity` words of objects. A collection may leave up to
 // `allowance` dead words in a nearly full prefix of the heap, to save moving what's there.
 pub fn ObjectHeap.new(capacity: Size, allowance: Size = 0) -> ObjectHeap {
+  claim result.capacity() == capacity and result.allowance == allowance and result.used() == 0
+
   ObjectHeap { space: Space(capacity), roots: Roots(), live: LiveMap(capacity), allowance }
 }
 
@@ -88,28 +95,59 @@ pub fn ObjectHeap.used(self) -> Size { @space.top }
 // there's no room it collects first, so treat every earlier Ref as stale. It fails only if a full
 // compaction wouldn't make room, and then it has changed nothing.
 pub inline fn ObjectHeap.allocate(edit self, size: ObjectSize) -> Ref fails OutOfMemory {
-  claim if size <= (old self).capacity() - (old self).used() {
-    succeeds and @collections == old @collections
-  }
+  spec available = (old self).capacity() - (old self).live_words()
+  claim fails == (size > available)
+  claim if fails problem { problem.requested == size and problem.available == available }
 
   // A refusal leaves the objects and the roots alone, and makes no Ref stale.
   claim if fails { identical(self, ObjectHeap { ..old self, live: @live }) }
-  claim if @collections != old @collections {
-    @last_report is some(report) and report.dead_words <= @allowance
+
+  // The object is new, and at the top, so addresses are in the order of allocation.
+  claim if succeeds {
+    result.collections == @collections
+      and result.address + size == @used()
+      and @space.is_object(result.address, @used())
+      and every at in result.address..@used() {
+        @space.value(at) == 0 and not @space.is_reference(at)
+      }
+  }
+
+  // It collects only if it has to, and then leaves at most half of the spare words dead.
+  claim if size <= (old self).capacity() - (old self).used() {
+    succeeds
+      and result.address == (old self).used()
+      and identical(self, ObjectHeap { ..old self, space: @space })
+      and every at in 0..result.address { @space.has_same_word(old @space, at) }
+  } else if succeeds {
+    @last_report is some(report)
+      and @is_collected(old self, report)
+      and result.address == report.live_words + report.dead_words
+      and report.dead_words <= min(@allowance, (available - size) / 2)
   }
 
   if size > @space.room() { @make_room(size) }
-  @ref_to(@space.push(size))
+  spec collected = self
+  address = @space.push(size)
+  proof if @collections != old @collections and @last_report is some(report) {
+    pushing_keeps_survivors(self, collected, old self, report.prefix_words)
+  }
+
+  @ref_to(address)
 }
 
 // Frees what can't be reached from a root, and slides the survivors together in the order that they
 // were allocated. Every Ref becomes stale. An allowance that's given here replaces the heap's own
 // for this one call, so `collect(allowance: 0)` is a full compaction.
 pub fn ObjectHeap.collect(edit self, allowance: Size? = none) -> ignorable Report {
+  claim @is_collected(old self, result)
+  claim @used() == result.live_words + result.dead_words
   claim result.dead_words <= (allowance else @allowance)
 
   live_words = mark_reachable(@space, @roots, edit @live, @sharing)
-  @compact(live_words, allowance else @allowance)
+  spec marked = self
+  report = @compact(live_words, allowance else @allowance)
+  proof marks_are_ignored(self, marked, old self, report)
+  report
 }
 
 // The size of the whole object, wherever in it the reference points.
@@ -172,18 +210,49 @@ pub inline fn ObjectHeap.release(edit self, root: Root) fails Misuse {
 }
 
 fn ObjectHeap.make_room(edit self, size: ObjectSize) fails OutOfMemory {
+  spec spare = (old self).capacity() - (old self).live_words() - size
+  claim fails == (spare < 0)
+    and @allowance == old @allowance
+    and @capacity() == (old self).capacity()
+  claim if fails problem {
+    problem.requested == size and problem.available == spare + size
+  }
+
+  claim if fails {
+    identical(self, ObjectHeap { ..old self, live: @live })
+  } else {
+    @last_report is some(report)
+      and @is_collected(old self, report)
+      and @used() == report.live_words + report.dead_words
+      and report.dead_words <= min(@allowance, spare / 2)
+  }
+
   live_words = mark_reachable(@space, @roots, edit @live, @sharing)
   available = @capacity() - live_words
   if size > available { fail OutOfMemory { requested: size, available } }
-  _ = @compact(live_words, dense_prefix.allowance_for_request(@allowance, available - size))
+  spec marked = self
+  report = @compact(live_words, dense_prefix.allowance_for_request(@allowance, available - size))
+  proof marks_are_ignored(self, marked, old self, report)
 }
 
 // Finishes a collection, once the live words have been marked.
 fn ObjectHeap.compact(edit self, live_words: Size, allowance: Size) -> Report {
-  claim result.dead_words <= allowance and @last_report == result and @allowance == old @allowance
+  proved require reachability.marks_the_reachable(@space, @roots, @live)
+    and live_words == @live_words()
+  claim @is_collected(old self, result) and @used() == live_words + result.dead_words
+  claim result.dead_words <= allowance
+    and @allowance == old @allowance
+    and @capacity() == (old self).capacity()
 
   old_top = @space.top
   prefix = dense_prefix.choose(@live, old_top, allowance)
+  proof reachability.marks_count_the_reachable(@space, @roots, @live, prefix.end)
+  proof reachability.count_between(@space, @roots, 0, prefix.end)
+  proof if 0 < prefix.end < old_top and not @space.is_start(prefix.end) {
+    neighbors_share_a_fate(self, prefix.end)
+  }
+
+  proof survivors_above_hole_move(self, prefix.end, old_top)
 
   // Once the prefix's holes count as live, each address in it is its own new address.
   if prefix.dead_words > 0 {
@@ -192,6 +261,12 @@ fn ObjectHeap.compact(edit self, live_words: Size, allowance: Size) -> Report {
   }
 
   @live.add_up(old_top)
+  spec cleared = @space
+  prove (old self).is_kept_by(@live, prefix.end)
+  prove (old self).is_cleared_in(cleared, prefix.end)
+  proof kept_words_are_closed(old self, cleared, @live, prefix.end)
+  proof held_words_stay_below_top(old self, @live, prefix.end)
+  proof marks_count_to_destination(old self, @live, prefix.end, old_top)
   @roots.relocate(@live, proof_only(old_top))
   @space.slide(@live, prefix.end, @sharing.chunk_blocks)
 
@@ -206,6 +281,7 @@ fn ObjectHeap.compact(edit self, live_words: Size, allowance: Size) -> Report {
   @collections += 1
   @total_bytes_moved += report.bytes_moved
   @last_report = report
+  proof slide_keeps_survivors(self, old self, cleared, prefix.end)
   report
 }
 

@@ -32,6 +32,8 @@ pub spec fn is_reachable(space: Space, roots: Roots, address: Int) -> Bool {
 
 // How many words below an address are reachable, counted one at a time.
 pub spec fn reachable_below(space: Space, roots: Roots, address: Int) -> Int {
+  claim 0 <= result <= max(address, 0)
+
   if address <= 0 { return 0 }
   reachable_below(space, roots, address - 1) + Int(is_reachable(space, roots, address - 1))
 }
@@ -131,4 +133,17 @@ pub proof fn marks_count_the_reachable(space: Space, roots: Roots, live: LiveMap
   claim live.marked_below(address) == reachable_below(space, roots, address)
 
   if address > 0 { marks_count_the_reachable(space, roots, live, address - 1) }
+}
+
+// The count rises by at most one for each word, and by that much only if all are reachable.
+pub proof fn count_between(space: Space, roots: Roots, from: Int, to: Int) {
+  require 0 <= from <= to
+
+  spec count = reachable_below(space, roots, to) - reachable_below(space, roots, from)
+  claim 0 <= count <= to - from
+  claim if count == to - from {
+    every at in from..to { is_reachable(space, roots, at) }
+  }
+
+  if from < to { count_between(space, roots, from, to - 1) }
 }

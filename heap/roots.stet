@@ -48,6 +48,16 @@ pub spec fn Roots.are_below(self, top: Int) -> Bool {
   }
 }
 
+pub spec fn Roots.are_relocated(self, before: Roots, live: LiveMap) -> Bool {
+  every root: Root {
+    if before.get(root) is some(was) {
+      @get(root) is some(now) and now == live.marked_below(was)
+    } else {
+      @get(root) is none
+    }
+  }
+}
+
 pub fn Roots.new() -> Roots { Roots {} }
 
 pub inline fn Roots.add(edit self, address: Size) -> Root {
@@ -129,14 +139,7 @@ pub fn Roots.addresses(self) -> List<Size> {
 
 pub fn Roots.relocate(edit self, live: LiveMap, top: ProofOnly<Size>) {
   proved require @are_below(top) and live.is_added_up(top)
-  claim every root: Root {
-    if (old self).get(root) is some(was) {
-      @get(root) is some(now) and now == live.marked_below(was)
-    } else {
-      @get(root) is none
-    }
-  }
-
+  claim @are_relocated(old self, live)
   claim every limit: Size {
     if (every was in 0..top {
       if (old self).holds(was) { live.marked_below(was) < limit }

@@ -1,0 +1,160 @@
+// Why marking, choosing a prefix and sliding add up to the collection that rules.stet describes.
+part of compactor
+
+// Whether just the prefix and the reachable words are marked.
+spec fn ObjectHeap.is_kept_by(self, live: LiveMap, prefix: Int) -> Bool {
+  0 <= prefix <= @used()
+    and @space.is_start(prefix)
+    and every at in 0..@used() { live.is_marked(at) == (at < prefix or @is_reachable(at)) }
+}
+
+// Whether a Space is this heap's, but for the references in dead words, and has none of those in
+// the prefix.
+spec fn ObjectHeap.is_cleared_in(self, space: Space, prefix: Int) -> Bool {
+  space.top == @used()
+    and (every at in 0..@used() + 1 { space.is_start(at) == @space.is_start(at) })
+    and every at in 0..@used() {
+      space.value(at) == @space.value(at)
+        and if @is_reachable(at) {
+          space.is_reference(at) == @space.is_reference(at)
+        } else {
+          at >= prefix or not space.is_reference(at)
+        }
+    }
+}
+
+proof fn neighbors_share_a_fate(heap: ObjectHeap, at: Int) {
+  require 1 <= at < heap.used(), not heap.space.is_start(at)
+  claim heap.is_reachable(at) == heap.is_reachable(at - 1)
+
+  if heap.is_reachable(at) {
+    reachability.object_is_reachable_whole(heap.space, heap.roots, at)
+  }
+
+  if heap.is_reachable(at - 1) {
+    reachability.object_is_reachable_whole(heap.space, heap.roots, at - 1)
+  }
+}
+
+proof fn kept_words_are_closed(heap: ObjectHeap, space: Space, live: LiveMap, prefix: Int) {
+  require heap.is_kept_by(live, prefix), heap.is_cleared_in(space, prefix)
+  claim space.is_closed(live)
+
+  prove every at in 1..space.top {
+    if not space.is_start(at) { live.is_marked(at) == live.is_marked(at - 1) }
+  } by {
+    neighbors_share_a_fate(heap, at)
+  }
+
+  prove every at in 0..space.top {
+    if live.is_marked(at) and space.is_reference(at) { live.is_marked(space.value(at)) }
+  } by {
+    reachability.target_is_reachable(heap.space, heap.roots, at)
+  }
+}
+
+proof fn marks_count_to_destination(heap: ObjectHeap, live: LiveMap, prefix: Int, address: Int) {
+  require heap.is_kept_by(live, prefix), 0 <= address <= heap.used()
+  claim live.marked_below(address) == heap.destination(address, prefix)
+
+  if address > 0 { marks_count_to_destination(heap, live, prefix, address - 1) }
+}
+
+// Above a prefix that's followed by a hole, every survivor moves.
+proof fn survivors_above_hole_move(heap: ObjectHeap, prefix: Int, address: Int) {
+  require prefix >= 0, not heap.is_reachable(prefix)
+  claim heap.moved_below(address, prefix)
+    == if address <= prefix { 0 } else { heap.live_below(address) - heap.live_below(prefix) }
+  decreases max(address, 0)
+
+  if address > 0 { survivors_above_hole_move(heap, prefix, address - 1) }
+  if address > prefix + 1 {
+    reachability.count_between(heap.space, heap.roots, prefix + 1, address - 1)
+  }
+}
+
+proof fn held_words_stay_below_top(heap: ObjectHeap, live: LiveMap, prefix: Int) {
+  require heap.is_kept_by(live, prefix)
+  claim every held in 0..heap.used() {
+    if heap.roots.holds(held) { live.marked_below(held) < live.marked_below(heap.used()) }
+  } by {
+    reachability.root_is_reachable(heap.space, heap.roots, held)
+    live_map.origin_undoes_count(live, heap.used(), held)
+  }
+
+  claim 0 <= live.marked_below(heap.used()) <= heap.used() by {
+    live_map.marks_between(live, 0, heap.used())
+  }
+}
+
+// An object that ended at a word still does, since the next word that's kept starts another.
+proof fn end_is_kept(space: Space, before: Space, live: LiveMap, from: Int) {
+  require space.is_compaction_of(before, live),
+    before.has_whole_objects(live),
+    space.is_start(space.top)
+  require 0 <= from < before.top, live.is_marked(from), before.is_start(before.top)
+  claim space.is_start(live.marked_below(from) + 1) == before.is_start(from + 1)
+
+  spec to = live.marked_below(from + 1)
+  live_map.origin_undoes_count(live, before.top, from)
+  if from + 1 < before.top and live.is_marked(from + 1) {
+    prove space.is_start(to) == before.is_start(from + 1)
+  } else if to < space.top {
+    spec next = live.origin(to, before.top)
+    if next <= from { live_map.marks_between(live, next + 1, from + 1) }
+    prove next > from + 1
+    live_map.marks_between(live, from + 1, next - 1)
+    prove before.is_start(next)
+  }
+}
+
+proof fn slide_keeps_survivors(heap: ObjectHeap, before: ObjectHeap, cleared: Space, prefix: Int) {
+  spec live = heap.live
+
+  require before.is_kept_by(live, prefix), before.is_cleared_in(cleared, prefix)
+  require cleared.is_closed(live), heap.space.is_compaction_of(cleared, live)
+  require heap.roots.are_relocated(before.roots, live)
+
+  claim heap.has_survivors_of(before, prefix)
+
+  prove every at in 0..before.used() + 1 {
+    live.marked_below(at) == before.destination(at, prefix)
+  } by {
+    marks_count_to_destination(before, live, prefix, at)
+  }
+
+  prove every from in 0..before.used() {
+    if before.is_reachable(from) { heap.has_word_of(before, from, prefix) }
+  } by {
+    live_map.origin_undoes_count(live, before.used(), from)
+    end_is_kept(heap.space, cleared, live, from)
+  }
+}
+
+proof fn pushing_keeps_survivors(
+  heap: ObjectHeap,
+  collected: ObjectHeap,
+  before: ObjectHeap,
+  prefix: Int,
+) {
+  require collected.has_survivors_of(before, prefix), identical(heap.roots, collected.roots)
+  require heap.used() >= collected.used(), heap.space.is_start(collected.used())
+  require every at in 0..collected.used() { heap.space.has_same_word(collected.space, at) }
+  claim heap.has_survivors_of(before, prefix)
+}
+
+// What a collection has to do doesn't depend on the marks that were left from the last one.
+proof fn marks_are_ignored(
+  heap: ObjectHeap,
+  marked: ObjectHeap,
+  before: ObjectHeap,
+  report: Report,
+) {
+  require heap.is_collected(marked, report),
+    identical(marked, ObjectHeap { ..before, live: marked.live })
+  claim heap.is_collected(before, report)
+
+  prove every at in 0..before.used() + 1 {
+    marked.moved_below(at, report.prefix_words) == before.moved_below(at, report.prefix_words)
+  }
+}

@@ -1,0 +1,121 @@
+// The terms in which compactor.stet claims the rules of NOTES.md. None of them depends on a
+// bitmap's totals, a link or a thread. They look at one word at a time.
+part of compactor
+
+spec fn ObjectHeap.is_reachable(self, address: Int) -> Bool {
+  reachability.is_reachable(@space, @roots, address)
+}
+
+spec fn ObjectHeap.live_below(self, address: Int) -> Int {
+  reachability.reachable_below(@space, @roots, address)
+}
+
+spec fn ObjectHeap.live_words(self) -> Int { @live_below(@used()) }
+
+// Where a word goes in a collection that leaves a prefix of this size where it is.
+spec fn ObjectHeap.destination(self, address: Int, prefix: Int) -> Int {
+  if address < prefix { address } else { prefix + @live_below(address) - @live_below(prefix) }
+}
+
+// How many reachable words below an address such a collection moves.
+spec fn ObjectHeap.moved_below(self, address: Int, prefix: Int) -> Int {
+  if address <= 0 { return 0 }
+  last = address - 1
+  @moved_below(last, prefix) + Int(@is_reachable(last) and @destination(last, prefix) != last)
+}
+
+// Whether every word that was reachable is at its destination, and every root has followed.
+spec fn ObjectHeap.has_survivors_of(self, before: ObjectHeap, prefix: Int) -> Bool {
+  opaque
+  0 <= prefix <= before.used()
+    and (every from in 0..before.used() {
+      if before.is_reachable(from) { @has_word_of(before, from, prefix) }
+    })
+    and every root: Root {
+      if before.roots.get(root) is some(was) {
+        @roots.get(root) is some(now) and now == before.destination(was, prefix)
+      } else {
+        @roots.get(root) is none
+      }
+    }
+}
+
+// Whether a word is at its destination, and starts or ends an object only if it did. A number must
+// be the same, and a reference must point at its target's destination.
+spec fn ObjectHeap.has_word_of(self, before: ObjectHeap, from: Int, prefix: Int) -> Bool {
+  to = before.destination(from, prefix)
+  was = before.space
+  0 <= to < @used()
+    and @space.is_start(to) == was.is_start(from)
+    and @space.is_start(to + 1) == was.is_start(from + 1)
+    and @space.is_reference(to) == was.is_reference(from)
+    and @space.value(to)
+      == if was.is_reference(from) {
+        before.destination(was.value(from), prefix)
+      } else {
+        was.value(from)
+      }
+}
+
+// Whether a report tells the truth about collecting this heap.
+spec fn ObjectHeap.is_reported_by(self, report: Report) -> Bool {
+  report.live_words == @live_words()
+    and report.dead_words == report.prefix_words - @live_below(report.prefix_words)
+    and report.reclaimed_words == @used() - report.live_words - report.dead_words
+    and report.bytes_moved == 8 * @moved_below(@used(), report.prefix_words)
+}
+
+// Whether there has been one collection since `before`, which this report describes.
+spec fn ObjectHeap.is_collected(self, before: ObjectHeap, report: Report) -> Bool {
+  @has_survivors_of(before, report.prefix_words)
+    and before.is_reported_by(report)
+    and 8 * report.dead_words <= report.prefix_words
+    and @collections == before.collections + 1
+    and @total_bytes_moved == before.total_bytes_moved + report.bytes_moved
+    and @last_report == report
+}
+
+// Survivors keep their order, never collide and never move up.
+pub proof fn survivors_keep_their_order(heap: ObjectHeap, low: Size, high: Size, prefix: Size) {
+  require heap.is_reachable(low), low < high
+  claim heap.destination(low, prefix) < heap.destination(high, prefix)
+  claim heap.destination(low, prefix) <= low
+
+  reachability.count_between(heap.space, heap.roots, low + 1, high)
+  if prefix <= low {
+    reachability.count_between(heap.space, heap.roots, prefix, low)
+  }
+
+  if prefix <= high {
+    reachability.count_between(heap.space, heap.roots, prefix, high)
+  }
+}
+
+// An object that's reached at any word survives whole, with each word at the offset that it had.
+pub proof fn objects_move_whole(
+  heap: ObjectHeap,
+  before: ObjectHeap,
+  prefix: Int,
+  start: Int,
+  end: Int,
+  reached: Int,
+) {
+  require heap.has_survivors_of(before, prefix), before.space.is_object(start, end)
+  require start <= reached < end, before.is_reachable(reached)
+
+  spec moved = before.destination(start, prefix)
+  claim heap.space.is_object(moved, moved + end - start)
+  claim every from in start..end {
+    before.is_reachable(from) and before.destination(from, prefix) == moved + from - start
+  }
+
+  before.space.has_words(start, end)
+  reachability.object_is_reachable_whole(before.space, before.roots, reached)
+  prove every from in start..end { before.is_reachable(from) }
+  prove every from in start..end { before.destination(from, prefix) == moved + from - start }
+  prove every to in moved..moved + end - start {
+    heap.has_word_of(before, start + to - moved, prefix)
+  }
+
+  prove heap.has_word_of(before, start, prefix) and heap.has_word_of(before, end - 1, prefix)
+}
