@@ -77,6 +77,17 @@ pub type ObjectHeap {
 }
   // Every root and every reference points into an object, and the tables say where those are.
   claim @space.is_valid() and @roots.are_below(@space.top) and @live.covers(@space.capacity)
+  claim every pub method {
+    // A stale Ref stays stale, and any other stays in its object, which stays where it is.
+    @collections >= old @collections
+      and if @collections == old @collections { @has_objects_of(old self) }
+  }
+  claim every pub method {
+    // A released Root stays released, whatever takes its place.
+    every root: Root {
+      if (old self).roots.has_released(root) { @roots.has_released(root) }
+    }
+  }
 
 // Makes an empty heap with room for `capacity` words of objects. A collection may leave up to
 // `allowance` dead words in a nearly full prefix of the heap, to save moving what's there.
@@ -104,7 +115,7 @@ pub inline fn ObjectHeap.allocate(edit self, size: ObjectSize) -> Ref fails OutO
 
   // The object is new, and at the top, so addresses are in the order of allocation.
   claim if succeeds {
-    result.collections == @collections
+    not @is_stale(result)
       and result.address + size == @used()
       and @space.is_object(result.address, @used())
       and every at in result.address..@used() {
@@ -139,7 +150,7 @@ pub inline fn ObjectHeap.allocate(edit self, size: ObjectSize) -> Ref fails OutO
 // were allocated. Every Ref becomes stale. An allowance that's given here replaces the heap's own
 // for this one call, so `collect(allowance: 0)` is a full compaction.
 pub fn ObjectHeap.collect(edit self, allowance: Size? = none) -> ignorable Report {
-  claim @is_collected(old self, result)
+  claim @is_collected(old self, result) and @capacity() == (old self).capacity()
   claim @used() == result.live_words + result.dead_words
   claim result.dead_words <= (allowance else @allowance)
 
@@ -152,12 +163,25 @@ pub fn ObjectHeap.collect(edit self, allowance: Size? = none) -> ignorable Repor
 
 // The size of the whole object, wherever in it the reference points.
 pub inline fn ObjectHeap.size_of(self, ref: Ref) -> Int fails Misuse {
+  claim if @is_stale(ref) {
+    fails :stale_reference
+  } else {
+    succeeds
+      and @space.is_object(@space.object_of(ref.address), @space.object_of(ref.address) + result)
+  }
+
   address = @address_of(ref)
   @space.end_of(address) - @space.start_of(address)
 }
 
 // How far the reference points from the start of its object.
 pub inline fn ObjectHeap.offset_of(self, ref: Ref) -> Int fails Misuse {
+  claim if @is_stale(ref) {
+    fails :stale_reference
+  } else {
+    succeeds and result == ref.address - @space.object_of(ref.address)
+  }
+
   address = @address_of(ref)
   address - @space.start_of(address)
 }
@@ -165,10 +189,25 @@ pub inline fn ObjectHeap.offset_of(self, ref: Ref) -> Int fails Misuse {
 // Returns a reference to another word of the same object. Here and below, the offset counts from
 // the word that `ref` points at, so it may be negative.
 pub inline fn ObjectHeap.interior(self, ref: Ref, offset: Int) -> Ref fails Misuse {
+  claim if @misuse(ref, offset) is some(misuse) {
+    fails misuse
+  } else {
+    succeeds and @points_at(result, ref.address + offset)
+  }
+
   @ref_to(@field(ref, offset))
 }
 
 pub inline fn ObjectHeap.read_number(self, ref: Ref, offset: Int) -> u64 fails Misuse {
+  spec at = ref.address + offset
+  claim if @misuse(ref, offset) is some(misuse) {
+    fails misuse
+  } else if @space.is_reference(at) {
+    fails :not_a_number
+  } else {
+    succeeds and result == @space.value(at)
+  }
+
   field = @field(ref, offset)
   if @space.holds_reference(field) { fail :not_a_number }
   @space.word(field)
@@ -176,36 +215,100 @@ pub inline fn ObjectHeap.read_number(self, ref: Ref, offset: Int) -> u64 fails M
 
 // Returns none if the word holds a number, so a new object's words serve as null references.
 pub inline fn ObjectHeap.read_ref(self, ref: Ref, offset: Int) -> Ref? fails Misuse {
+  spec at = ref.address + offset
+  claim if @misuse(ref, offset) is some(misuse) {
+    fails misuse
+  } else if @space.is_reference(at) {
+    succeeds and result is some(target) and @points_at(target, @space.value(at))
+  } else {
+    succeeds and result is none
+  }
+
   field = @field(ref, offset)
   if @space.holds_reference(field) { @ref_to(@space.target(field)) } else { none }
 }
 
 // Stores a number, and so drops any reference that the word held.
 pub inline fn ObjectHeap.write_number(edit self, ref: Ref, offset: Int, number: u64) fails Misuse {
+  spec at = ref.address + offset
+  claim if (old self).misuse(ref, offset) is some(misuse) {
+    fails misuse and identical(self, old self)
+  } else {
+    succeeds
+      and @is_only_written_at(old self, at)
+      and @space.value(at) == number
+      and not @space.is_reference(at)
+  }
+
   @space.put_number(@field(ref, offset), number)
 }
 
 pub inline fn ObjectHeap.write_ref(edit self, ref: Ref, offset: Int, target: Ref) fails Misuse {
+  spec at = ref.address + offset
+  claim if fails { identical(self, old self) }
+  claim if (old self).misuse(ref, offset) is some(misuse) {
+    fails misuse
+  } else if (old self).is_stale(target) {
+    fails :stale_reference
+  } else {
+    succeeds
+      and @is_only_written_at(old self, at)
+      and @space.value(at) == target.address
+      and @space.is_reference(at)
+  }
+
   @space.put_reference(@field(ref, offset), @address_of(target))
 }
 
 // Keeps the whole object that `ref` points into alive, with all that it refers to.
 pub inline fn ObjectHeap.hold(edit self, ref: Ref) -> Root fails Misuse {
+  claim if (old self).is_stale(ref) {
+    fails :stale_reference and identical(self, old self)
+  } else {
+    succeeds
+      and @changes_only_root(old self, result)
+      and (old @roots).get(result) is none
+      and @roots.get(result) == ref.address
+  }
+
   @roots.add(@address_of(ref))
 }
 
 // Returns a reference to where the root's word is now.
 pub inline fn ObjectHeap.get(self, root: Root) -> Ref fails Misuse {
+  claim if @roots.get(root) is some(address) {
+    succeeds and @points_at(result, address)
+  } else {
+    fails :released_root
+  }
+
+  claim if @roots.has_released(root) { fails :released_root }
+
   address = @roots.get(root) else fail :released_root
   @ref_to(address)
 }
 
 // Makes a root hold something else.
 pub inline fn ObjectHeap.set(edit self, root: Root, ref: Ref) fails Misuse {
+  claim if fails { identical(self, old self) }
+  claim if (old self).is_stale(ref) {
+    fails :stale_reference
+  } else if (old @roots).get(root) is none {
+    fails :released_root
+  } else {
+    succeeds and @changes_only_root(old self, root) and @roots.get(root) == ref.address
+  }
+
   if not @roots.set(root, @address_of(ref)) { fail :released_root }
 }
 
 pub inline fn ObjectHeap.release(edit self, root: Root) fails Misuse {
+  claim if (old @roots).get(root) is none {
+    fails :released_root and identical(self, old self)
+  } else {
+    succeeds and @changes_only_root(old self, root) and @roots.has_released(root)
+  }
+
   if not @roots.remove(root) { fail :released_root }
 }
 

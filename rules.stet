@@ -75,6 +75,40 @@ spec fn ObjectHeap.is_collected(self, before: ObjectHeap, report: Report) -> Boo
     and @last_report == report
 }
 
+// Whether a Ref is from before the last collection. One from another heap may not look it.
+spec fn ObjectHeap.is_stale(self, ref: Ref) -> Bool {
+  ref.collections != @collections or ref.address >= @used()
+}
+
+spec fn ObjectHeap.points_at(self, ref: Ref, address: Int) -> Bool {
+  not @is_stale(ref) and ref.address == address
+}
+
+// What's wrong with using the word at an offset from a Ref, if anything.
+spec fn ObjectHeap.misuse(self, ref: Ref, offset: Int) -> Misuse? {
+  if @is_stale(ref) { return :stale_reference }
+  at = ref.address + offset
+  if 0 <= at < @used() and @space.object_of(at) == @space.object_of(ref.address) { return none }
+  :outside_object
+}
+
+// Whether every object of `before` has the bounds that it had.
+spec fn ObjectHeap.has_objects_of(self, before: ObjectHeap) -> Bool {
+  before.used() <= @used()
+    and every at in 0..before.used() + 1 { @space.is_start(at) == before.space.is_start(at) }
+}
+
+spec fn ObjectHeap.is_only_written_at(self, before: ObjectHeap, address: Int) -> Bool {
+  @space.is_only_written_at(before.space, address)
+    and identical(self, ObjectHeap { ..before, space: @space })
+}
+
+spec fn ObjectHeap.changes_only_root(self, before: ObjectHeap, root: Root) -> Bool {
+  identical(self, ObjectHeap { ..before, roots: @roots }) and every other: Root {
+    other == root or @roots.get(other) == before.roots.get(other)
+  }
+}
+
 // Survivors keep their order, never collide and never move up.
 pub proof fn survivors_keep_their_order(heap: ObjectHeap, low: Size, high: Size, prefix: Size) {
   require heap.is_reachable(low), low < high
