@@ -5,7 +5,7 @@
 
 pub module
 
-part heap/collecting_proofs, rules
+part heap/collecting_proofs, heap/surviving_proofs, rules
 
 import ./heap/dense_prefix
 import ./heap/live_map { LiveMap }
@@ -123,6 +123,11 @@ pub inline fn ObjectHeap.allocate(edit self, size: ObjectSize) -> Ref fails OutO
       }
   }
 
+  // What isn't reachable afterward is the new object, and the dead words that were reported.
+  claim if @collections != old @collections and @last_report is some(report) {
+    @used() - @live_words() == size + report.dead_words
+  }
+
   // It collects only if it has to, and then leaves at most half of the spare words dead.
   claim if size <= (old self).capacity() - (old self).used() {
     succeeds
@@ -141,6 +146,7 @@ pub inline fn ObjectHeap.allocate(edit self, size: ObjectSize) -> Ref fails OutO
   address = @space.push(size)
   proof if @collections != old @collections and @last_report is some(report) {
     pushing_keeps_survivors(self, collected, old self, report.prefix_words)
+    live_words_stay(self, old self, report.prefix_words)
   }
 
   @ref_to(address)
@@ -151,13 +157,16 @@ pub inline fn ObjectHeap.allocate(edit self, size: ObjectSize) -> Ref fails OutO
 // for this one call, so `collect(allowance: 0)` is a full compaction.
 pub fn ObjectHeap.collect(edit self, allowance: Size? = none) -> ignorable Report {
   claim @is_collected(old self, result) and @capacity() == (old self).capacity()
-  claim @used() == result.live_words + result.dead_words
-  claim result.dead_words <= (allowance else @allowance)
+
+  // The dead space that's really left is what's reported, and is within the allowance.
+  claim @live_words() == result.live_words and @used() - @live_words() == result.dead_words
+  claim @used() - @live_words() <= (allowance else @allowance)
 
   live_words = mark_reachable(@space, @roots, edit @live, @sharing)
   spec marked = self
   report = @compact(live_words, allowance else @allowance)
   proof marks_are_ignored(self, marked, old self, report)
+  proof live_words_stay(self, old self, report.prefix_words)
   report
 }
 

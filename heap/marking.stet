@@ -36,7 +36,6 @@ pub fn mark_reachable(
     Findings { low: 0, marks: live.marks[..blocks], addresses: [], groups: [] },
     space,
     roots,
-    live,
   )
 
   spec seeds = live.marks[..blocks]

@@ -90,15 +90,10 @@ proof fn same_work_stays_on_course(earlier: Findings, later: Findings, space: Sp
 }
 
 // With no work left, just the reachable objects have their first words marked.
-proof fn course_ends_with_the_reachable(
-  findings: Findings,
-  space: Space,
-  roots: Roots,
-  live: LiveMap,
-) {
+proof fn course_ends_with_the_reachable(findings: Findings, space: Space, roots: Roots) {
   require space.is_valid(), is_on_course(findings, space, roots), findings.low == 0
   require findings.addresses.is_empty(), findings.groups.is_empty()
-  require space.top / 64 < live.marks.size, findings.marks == live.marks[..space.top / 64 + 1]
+  require findings.marks.size == space.top / 64 + 1
   claim marks_only_starts(findings.marks, space)
   claim every at in 0..space.top {
     findings.is_marked(space.object_of(at)) == is_reachable(space, roots, at)
@@ -109,9 +104,11 @@ proof fn course_ends_with_the_reachable(
     }
   }
 
-  prove every at in 0..space.top { live.is_marked(at) == findings.is_marked(at) }
-
-  reachability.closed_marks_have_all(space, roots, live)
+  reachability.closed_set_has_all(
+    space,
+    roots,
+    range_list(0, space.top).map(at => findings.is_marked(at)),
+  )
 }
 
 // The whole heap gains and loses just the work that one region does.

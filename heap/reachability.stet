@@ -86,44 +86,41 @@ proof fn reached_is_reachable(space: Space, roots: Roots, address: Int, steps: S
   claim is_reachable(space, roots, address)
 }
 
-// Marks that take in the roots, and that no reference leads out of, have all that's reachable.
-pub proof fn closed_marks_have_all(space: Space, roots: Roots, live: LiveMap) {
-  require has_closed_marks(space, roots, live)
+// A set of objects that takes in the roots, and that no reference leads out of, has all that's
+// reachable.
+pub proof fn closed_set_has_all(space: Space, roots: Roots, set: [Bool]) {
+  require is_closed_set(space, roots, set)
   claim every at in 0..space.top {
-    if is_reachable(space, roots, at) { live.is_marked(space.object_of(at)) }
+    if is_reachable(space, roots, at) { set[space.object_of(at)] }
   } by {
     prove every steps: Steps {
-      if is_reached(space, roots, space.object_of(at), steps.count) {
-        live.is_marked(space.object_of(at))
-      }
+      if is_reached(space, roots, space.object_of(at), steps.count) { set[space.object_of(at)] }
     } by {
-      reached_is_marked(space, roots, live, space.object_of(at), steps.count)
+      reached_is_in_set(space, roots, set, space.object_of(at), steps.count)
     }
   }
 }
 
-// An object counts as marked here if its first word is.
-pub spec fn has_closed_marks(space: Space, roots: Roots, live: LiveMap) -> Bool {
-  every at in 0..space.top {
-    (if roots.holds(at) { live.is_marked(space.object_of(at)) })
-      and if space.is_reference(at) and live.is_marked(space.object_of(at)) {
-        live.is_marked(space.object_of(space.value(at)))
+// An object is in the set if its first word is.
+pub spec fn is_closed_set(space: Space, roots: Roots, set: [Bool]) -> Bool {
+  set.size == space.top and every at in 0..space.top {
+    (if roots.holds(at) { set[space.object_of(at)] })
+      and if space.is_reference(at) and set[space.object_of(at)] {
+        0 <= space.value(at) < space.top and set[space.object_of(space.value(at))]
       }
   }
 }
 
-proof fn reached_is_marked(space: Space, roots: Roots, live: LiveMap, object: Int, steps: Int) {
-  require has_closed_marks(space, roots, live), is_reached(space, roots, object, steps)
-  claim live.is_marked(object)
+proof fn reached_is_in_set(space: Space, roots: Roots, set: [Bool], object: Int, steps: Int) {
+  require is_closed_set(space, roots, set), is_reached(space, roots, object, steps)
+  claim 0 <= object < space.top and set[object]
   decreases max(steps, 0)
 
   if steps > 0 {
     prove every field in 0..space.top {
-      if is_reached(space, roots, space.object_of(field), steps - 1) {
-        live.is_marked(space.object_of(field))
-      }
+      if is_reached(space, roots, space.object_of(field), steps - 1) { set[space.object_of(field)] }
     } by {
-      reached_is_marked(space, roots, live, space.object_of(field), steps - 1)
+      reached_is_in_set(space, roots, set, space.object_of(field), steps - 1)
     }
   }
 }
