@@ -5,6 +5,9 @@
 
 pub module
 
+// Every index, sum and shift in the package has to be proved safe.
+must only panic explicitly
+
 part heap/collecting_proofs, heap/surviving_proofs, rules
 
 import ./heap/dense_prefix
@@ -391,7 +394,8 @@ fn ObjectHeap.compact(edit self, live_words: Size, allowance: Size) -> Report {
   }
 
   @collections += 1
-  @total_bytes_moved += report.bytes_moved
+  @total_bytes_moved = @total_bytes_moved.checked_add(report.bytes_moved)
+    else panic("the heap has moved 2^63 bytes in all")
   @last_report = report
   proof slide_keeps_survivors(self, old self, cleared, prefix.end)
   report

@@ -115,11 +115,10 @@ fn add_up_page(marks: [u64], edit blocks: [u16]) -> Size {
 
 // Replaces each number with the sum of those before it.
 fn sum_earlier(edit numbers: [Size]) {
+  proved require numbers.size <= 1 << 40 and every number in numbers { number <= page_words }
   claim numbers.is_empty() or numbers[0] == 0
   claim every at in 1..numbers.size { numbers[at] == numbers[at - 1] + (old numbers)[at - 1] }
-  claim if (every number in old numbers { number <= page_words }) {
-    every at, sum in numbers { sum <= page_words * at }
-  }
+  claim every at, sum in numbers { sum <= page_words * at }
 
   var total = 0
   for at in 0..numbers.size {
@@ -127,15 +126,17 @@ fn sum_earlier(edit numbers: [Size]) {
     invariant at == 0 or numbers[0] == 0
     invariant every done in 1..at { numbers[done] == numbers[done - 1] + (old numbers)[done - 1] }
     invariant every later in at..numbers.size { numbers[later] == (old numbers)[later] }
-    invariant if (every number in old numbers { number <= page_words }) {
-      total <= page_words * at and every done in 0..at { numbers[done] <= page_words * done }
-    }
+    invariant total <= page_words * at
+      and every done in 0..at { numbers[done] <= page_words * done }
 
     total += replace(edit numbers[at], total)
   }
 }
 
-fn LiveMap.live_before(self, block: Size) -> Int {
+inline fn LiveMap.live_before(self, block: Size) -> Int {
+  proved require @covers(64 * block)
+  claim result == @total_before(block)
+
   @live_before_page[block / page_blocks] + @live_before_block[block]
 }
 
@@ -161,9 +162,9 @@ pub fn LiveMap.old_address(self, address: Size, top: Size) -> Size {
   block = page * page_blocks + in_page - 1
 
   proof totals_count_marks(self, top)
-  prove 0 <= block <= top / 64 and @live_before(block) <= address
-  prove block == top / 64 or address < @live_before(block + 1)
-  prove address < @live_before(block) + @marks[block].count_ones()
+  prove 0 <= block <= top / 64 and @total_before(block) <= address
+  prove block == top / 64 or address < @total_before(block + 1)
+  prove address < @total_before(block) + @marks[block].count_ones()
   found = block * block_words + bits.select(@marks[block], address - @live_before(block))
   proof totals_count_marks(self, found)
   proof if found >= top { marks_between(self, top, found) }

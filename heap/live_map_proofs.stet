@@ -28,6 +28,11 @@ pub spec fn LiveMap.is_next(self, from: Int, top: Int, wanted: Bool, found: Int)
     and every address in from..found { @is_marked(address) != wanted }
 }
 
+// What the tables give as the number of marked words before a block.
+spec fn LiveMap.total_before(self, block: Int) -> Int {
+  (@live_before_page.get(block / page_blocks) else 0) + (@live_before_block.get(block) else 0)
+}
+
 spec fn total_after(marks: [u64], blocks: [u16], block: Int) -> Int {
   blocks[block] + marks[block].count_ones()
 }
@@ -64,17 +69,17 @@ pub spec fn LiveMap.is_added_up(self, top: Int) -> Bool {
     and (every page in 0..top / 64 / page_blocks + 1 {
       @live_before_block[page * page_blocks] == 0
     })
-    and @live_before(0) == 0
+    and @total_before(0) == 0
     and every block in 0..top / 64 {
-      @live_before(block + 1) == @live_before(block) + @marks[block].count_ones()
-        and @live_before(block + 1) <= 64 * (block + 1)
+      @total_before(block + 1) == @total_before(block) + @marks[block].count_ones()
+        and @total_before(block + 1) <= 64 * (block + 1)
     }
 }
 
 // Counting bits gives the same address as counting the marked words one at a time.
 proof fn totals_count_marks(map: LiveMap, address: Size) {
   require map.is_added_up(address)
-  claim map.live_before(address / 64) + bits.count_below(map.marks[address / 64], address % 64)
+  claim map.total_before(address / 64) + bits.count_below(map.marks[address / 64], address % 64)
     == map.marked_below(address)
   claim 0 <= map.marked_below(address) <= address
 

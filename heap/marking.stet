@@ -10,7 +10,7 @@ import ./bits { block_of, block_words, position_of }
 import ./live_map { LiveMap, ones }
 import ./reachability { is_reachable, marks_the_reachable, reachable_below }
 import ./roots { Roots }
-import ./sharing { Sharing }
+import ./sharing { Sharing, most_blocks }
 import ./space { Space }
 import ./tracing { Findings, Tracer, has_field, has_mark }
 
@@ -61,7 +61,9 @@ fn mark_starts(
   region_blocks: Size,
   sharing: Sharing,
 ) {
-  proved require space.is_valid() and roots.are_below(space.top) and region_blocks.is_power_of_two()
+  proved require space.is_valid()
+    and roots.are_below(space.top)
+    and is_region_size(region_blocks, marks.size)
   proved require marks.size == space.top / 64 + 1 and every block in marks { block == 0 }
   claim is_on_course(Findings { low: 0, marks, addresses: [], groups: [] }, space, roots)
 
@@ -125,7 +127,7 @@ fn trace_in_regions(
 ) {
   proved require space.is_valid()
     and marks.size == space.top / 64 + 1
-    and region_blocks.is_power_of_two()
+    and is_region_size(region_blocks, marks.size)
   proved require whole.low == 0
     and whole.outbox.is_empty()
     and is_on_course(whole.findings(marks, []), space, roots)
@@ -139,21 +141,25 @@ fn trace_in_regions(
     index => Tracer(index * region_words, (index + 1) * region_words),
   )
 
-  prove are_regions(regions, marks.size, region_blocks)
+  prove are_regions(regions, marks.size, region_blocks) and regions.size <= most_regions
+  proof shift_finds_region(regions, marks.size, region_blocks, space.top)
+  proof work_is_in_heap(whole.findings(marks, []), space, roots)
   spec start = whole.findings(marks, [])
-  deal_out(edit whole, edit regions, shift, proof_only(marks))
+  deal_out(edit whole, edit regions, shift, proof_only(marks), proof_only(space.top))
   proof same_work_stays_on_course(start, findings_of(regions, marks), space, roots)
 
   loop {
     invariant are_regions(regions, marks.size, region_blocks)
       and every region in regions { region.outbox.is_empty() }
     invariant is_on_course(findings_of(regions, marks), space, roots)
+    invariant regions.size <= most_regions and are_found_by(regions, shift, space.top)
 
     spec earlier = findings_of(regions, marks)
     trace_round(edit regions, space, edit marks, region_blocks, sharing.outbox, roots)
     spec traced = findings_of(regions, marks)
     proof stays_complete(earlier, traced, space, roots)
-    deliver(edit regions, shift, proof_only(marks))
+    proof work_is_in_heap(traced, space, roots)
+    deliver(edit regions, shift, proof_only(marks), proof_only(space.top))
     proof same_work_stays_on_course(traced, findings_of(regions, marks), space, roots)
     if regions.sum(region => region.backlog()) <= sharing.backlog / 4 { break }
   }
@@ -163,7 +169,14 @@ fn trace_in_regions(
   proof same_work_stays_on_course(left, whole.findings(marks, []), space, roots)
 }
 
-fn deal_out(edit whole: Tracer, edit regions: [Tracer], shift: Size, marks: ProofOnly<List<u64>>) {
+fn deal_out(
+  edit whole: Tracer,
+  edit regions: [Tracer],
+  shift: Size,
+  marks: ProofOnly<List<u64>>,
+  top: ProofOnly<Size>,
+) {
+  proved require are_found_by(regions, shift, top) and is_below(whole.findings(marks, []), top)
   proved require whole.low == 0 and whole.outbox.is_empty()
   proved require every region in regions { region.backlog() == 0 and region.outbox.is_empty() }
   claim whole.has_range_of(old whole) and whole.backlog() == 0 and whole.outbox.is_empty()
@@ -174,7 +187,7 @@ fn deal_out(edit whole: Tracer, edit regions: [Tracer], shift: Size, marks: Proo
   addresses = whole.inbox.take()
   prove findings_of(regions, marks).addresses.is_empty()
     and findings_of(regions, marks).groups.is_empty()
-  post(addresses, edit regions, shift, marks)
+  post(addresses, edit regions, shift, marks, top)
   spec posted = findings_of(regions, marks).addresses
   while whole.take_group() is some(group) {
     invariant whole.has_range_of(old whole) and whole.inbox.is_empty() and whole.outbox.is_empty()
@@ -185,6 +198,7 @@ fn deal_out(edit whole: Tracer, edit regions: [Tracer], shift: Size, marks: Proo
       findings_of(regions, marks).groups + whole.stack(),
       (old whole).stack(),
     )
+    invariant whole.stack().is_prefix_of((old whole).stack())
     decreases whole.stack().size
 
     spec was = regions
@@ -199,8 +213,10 @@ inline fn post(
   edit regions: [Tracer],
   shift: Size,
   marks: ProofOnly<List<u64>>,
+  top: ProofOnly<Size>,
 ) {
   spec earlier = findings_of(old regions, marks)
+  proved require are_found_by(regions, shift, top) and every address in addresses { address < top }
   claim have_ranges_of(regions, old regions)
     and every at, region in regions { region.outbox == (old regions)[at].outbox }
   claim findings_of(regions, marks).groups == earlier.groups
@@ -236,7 +252,8 @@ fn trace_round(
     and are_regions(regions, marks.size, region_blocks)
   proved require findings_of(regions, marks).is_sound(space, roots)
     and every region in regions { region.outbox.is_empty() }
-  claim are_regions(regions, marks.size, region_blocks)
+  claim have_ranges_of(regions, old regions)
+    and are_regions(regions, marks.size, region_blocks)
     and findings_of(regions, marks).is_sound(space, roots)
   claim findings_of(regions, marks).follows(findings_of(old regions, old marks), space)
 
@@ -268,7 +285,8 @@ fn trace_round(
 }
 
 // Empties each outbox into the inboxes.
-fn deliver(edit regions: [Tracer], shift: Size, marks: ProofOnly<List<u64>>) {
+fn deliver(edit regions: [Tracer], shift: Size, marks: ProofOnly<List<u64>>, top: ProofOnly<Size>) {
+  proved require are_found_by(regions, shift, top) and is_below(findings_of(regions, marks), top)
   claim have_ranges_of(regions, old regions)
     and every region in regions { region.outbox.is_empty() }
   claim has_same_work(findings_of(regions, marks), findings_of(old regions, marks))
@@ -279,9 +297,13 @@ fn deliver(edit regions: [Tracer], shift: Size, marks: ProofOnly<List<u64>>) {
     invariant has_same_work(findings_of(regions, marks), findings_of(old regions, marks))
 
     spec was = regions
+    prove every address in regions[index].outbox {
+      findings_of(regions, marks).addresses.has(address)
+    }
+
     var outbox = regions[index].outbox.take()
     proof one_region_changes(regions, was, index, marks)
-    post(outbox, edit regions, shift, marks)
+    post(outbox, edit regions, shift, marks, top)
     prove has_same_work(findings_of(regions, marks), findings_of(was, marks))
     spec posted = regions
     outbox.clear()
@@ -315,7 +337,7 @@ fn spread_marks(space: Space, edit marks: [u64], region_blocks: Size) -> Size {
   seeds: ProofOnly<List<u64>> = proof_only(marks)
   if marks.size <= region_blocks { return spread_in_region(space, edit marks, 0, false, seeds) }
 
-  var totals = List.filled(marks.size.ceil_div(region_blocks), 0)
+  var totals = List.filled(marks.size.ceil_div(region_blocks), Size(0))
   begins_marked = List.filled_by(totals.size, index => {
     first = index * region_blocks * block_words
     first < space.top and is_marked(marks, space.start_of(first))
@@ -340,10 +362,21 @@ fn spread_marks(space: Space, edit marks: [u64], region_blocks: Size) -> Size {
   })
 
   proof chunks_add_up(marks, totals, region_blocks)
-  totals.sum()
+  prove totals.sum() == ones(marks) and ones(marks) <= 64 * marks.size
+  var words: Size = 0
+  for index, total in totals {
+    invariant words == totals[..index].sum()
+
+    prove totals[..index + 1].sum() <= totals.sum()
+    words += total
+  }
+
+  words
 }
 
-fn is_marked(marks: [u64], start: Size) -> Bool {
+inline fn is_marked(marks: [u64], start: Size) -> Bool {
+  proved require start < 64 * marks.size
+
   bits.has(marks[block_of(start)], position_of(start))
 }
 

@@ -19,6 +19,25 @@ spec fn are_regions(regions: [Tracer], blocks: Int, region_blocks: Int) -> Bool 
     }
 }
 
+spec fn is_region_size(region_blocks: Size, blocks: Int) -> Bool {
+  region_blocks.is_power_of_two()
+    and region_blocks <= most_blocks
+    and blocks <= most_regions * region_blocks
+}
+
+// Whether shifting an address gives the index of its region.
+spec fn are_found_by(regions: [Tracer], shift: Int, top: Int) -> Bool {
+  0 <= shift < 64 and every address in 0..top {
+    index = address >> shift
+    0 <= index < regions.size and regions[index].low <= address < regions[index].high
+  }
+}
+
+spec fn is_below(findings: Findings, top: Int) -> Bool {
+  (every address in findings.addresses { address < top })
+    and every group in findings.groups { group.first < top }
+}
+
 spec fn part_of(marks: [u64], region: Tracer) -> [u64] {
   marks[
     min(region.low / 64, marks.size)..max(
@@ -151,6 +170,33 @@ proof fn region_of_address(regions: [Tracer], blocks: Int, region_blocks: Int, a
 
   spec index = address / (64 * region_blocks)
   claim 0 <= index < regions.size and regions[index].low <= address < regions[index].high
+}
+
+proof fn shift_finds_region(regions: [Tracer], blocks: Int, region_blocks: Size, top: Int) {
+  require are_regions(regions, blocks, region_blocks),
+    is_region_size(region_blocks, blocks),
+    top <= 64 * blocks
+
+  spec shift = (region_blocks * 64).trailing_zeros()
+  claim are_found_by(regions, shift, top)
+
+  prove shift < 63 and 1 << shift == region_blocks * 64
+  prove every address in 0..top {
+    index = address >> shift
+    0 <= index < regions.size and regions[index].low <= address < regions[index].high
+  } by {
+    prove address >> shift == address / (64 * region_blocks)
+    region_of_address(regions, blocks, region_blocks, address)
+  }
+}
+
+proof fn work_is_in_heap(findings: Findings, space: Space, roots: Roots) {
+  require space.is_valid(), findings.is_sound(space, roots)
+  claim is_below(findings, space.top)
+
+  prove every group in findings.groups { group.first < space.top } by {
+    tracing.group_splits(group, space, roots)
+  }
 }
 
 // What a region has waiting, the whole heap has.

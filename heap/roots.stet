@@ -111,7 +111,9 @@ pub inline fn Roots.remove(edit self, root: Root) -> Bool {
   }
 
   if @get(root) is none { return false }
-  @slots[root.index] = Slot { generation: root.generation + 1, address: @first_vacant }
+  edit slot = @slots[root.index]
+  slot.generation += 1
+  slot.address = @first_vacant
   @first_vacant = root.index
   true
 }

@@ -20,7 +20,7 @@ type Plan {
 }
   claim @goal.is_sound() and @live.is_added_up(@old_top) and identical(@goal.live, @live)
   claim @old_top == @goal.before.top and @new_top == @goal.top() and @new_top <= @old_top
-  claim @chunk_blocks == @goal.chunk_blocks and @chunk_blocks >= 1
+  claim @chunk_blocks == @goal.chunk_blocks and 1 <= @chunk_blocks <= most_blocks
 
 fn Plan.chunk_words(self) -> Size { @chunk_blocks * block_words }
 
@@ -61,7 +61,10 @@ pub fn Space.drop_dead_references(edit self, live: LiveMap, end: Size) {
 // Moves each live word to its new address, and rewrites the references to match. The words below
 // `settled` stay where they are.
 pub fn Space.slide(edit self, live: LiveMap, settled: Size, chunk_blocks: Size) {
-  proved require @is_valid() and @is_closed(live) and live.is_added_up(@top) and chunk_blocks >= 1
+  proved require @is_valid()
+    and @is_closed(live)
+    and live.is_added_up(@top)
+    and 1 <= chunk_blocks <= most_blocks
   proved require settled <= @top
     and @is_start(settled)
     and every at in 0..settled { live.is_marked(at) }

@@ -5,6 +5,7 @@ part linking_proofs, sliding, sliding_proofs, space_proofs
 import parallel
 import ./bits { block_of, block_words, position_of }
 import ./live_map { LiveMap }
+import ./sharing { most_blocks }
 
 // Bit n of `references` is set if the object's word n holds one.
 pub data SmallObject { start: Size, references: u64 }
@@ -225,9 +226,15 @@ pub inline fn Space.is_in_object(self, address: Size, offset: Int) -> Bool {
   offset <= max(@end_or_start(address) - address - 1, 0) or offset < @end_of(address) - address
 }
 
-pub fn Space.word(self, address: Size) -> u64 { @words[address] }
+pub inline fn Space.word(self, address: Size) -> u64 {
+  proved require @is_valid() and address < @top
 
-pub fn Space.holds_reference(self, address: Size) -> Bool {
+  @words[address]
+}
+
+pub inline fn Space.holds_reference(self, address: Size) -> Bool {
+  proved require @is_valid() and address < @top
+
   bits.has(@blocks[block_of(address)].references, position_of(address))
 }
 

@@ -163,7 +163,7 @@ pub spec fn has_target(addresses: [Size], space: Space, field: Int) -> Bool {
 }
 
 // The first reference of a group leads to something reachable, and the rest are a sound group too.
-proof fn group_splits(group: Group, space: Space, roots: Roots) {
+pub proof fn group_splits(group: Group, space: Space, roots: Roots) {
   require space.is_valid(), group.is_sound(space, roots)
 
   spec field = group.first + group.references.trailing_zeros()
