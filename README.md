@@ -87,23 +87,44 @@ A skipped prefix is still marked, and if anything moves its references are still
 saves far more in bytes moved than in time.
 
 ## What's proved
-These hold for every call that returns.
-- The prefix that's chosen has no more unmarked words than the allowance, and at least seven
-  eighths of it is marked. No collection reports more dead words than the allowance.
-- The address that's computed from the bits and totals is the number of marked words below the old
-  one. So those addresses keep marked words in order, and keep the offsets within a run of them.
-- A request that fits in the free space succeeds without a collection. A refused request leaves the
-  objects and roots as they were, and makes no Ref stale.
+These hold for every heap, however its work is cut into regions and chunks, and for every call that
+returns. The claims are in compactor.stet. rules.stet and heap/reachability.stet define their terms,
+one word at a time.
+
+- **Survivors are unchanged.** After a collection, every word that could be reached from a root holds
+  the number that it did, or refers to the word that it did, and every root has followed its word.
+  Marking finds just those words, and as many can be reached afterward as before.
+- **They keep their order and their offsets.** A new object goes at the top, and a collection never
+  swaps two survivors. An object that's reached at any word survives whole, at the size that it had.
+- **The dead space is within the allowance.** That's `used()` less the words that can be reached
+  afterward, and it's what the `Report` says. It's at most an eighth of the skipped prefix. If a
+  request started the collection, it's also at most half of the words that would be spare.
+- **A request is refused if and only if** it's larger than the capacity less the reachable words. A
+  refusal leaves the objects and roots as they were, and makes no Ref stale. A request that fits in
+  the free space doesn't collect. A new object is all zeros.
+- **`bytes_moved` is eight times the number of reachable words whose address changed.**
+- **A mistake can't reach another object.** An offset is refused if and only if it's outside the
+  Ref's object. A Ref from before a collection is refused from then on, and so is a released Root. A
+  refused call changes nothing, and a write changes only its one word.
+- **No index, sum or shift can fail** inside the package, apart from the counts below. A build still
+  tests many of them as it runs, since the proofs don't remove those tests.
+
+## Where the proofs stop
+- A Ref or a Root from another heap is taken for one of this heap's if its numbers happen to fit.
+- Asking for an object of less than one word, or for a negative capacity or allowance, is a panic.
+  So is a capacity that the machine can't reserve, or a count of collections, of a root's reuses or
+  of bytes moved that reaches 2^63.
+- Threads are proved as if they ran in turn. That they keep to their own parts is checked by the
+  compiler.
 
 ## What's only tested
-That marking finds exactly the reachable words, that sliding puts words and references at the
-computed addresses, that `bytes_moved` is right, and that a request is refused only if it wouldn't
-fit after a full compaction. The tests take generated steps and long random runs through both the
-package and a plain model (tests/model.tests), and compare every reachable address and word. They do
-that again with the work cut into tiny regions and chunks, as a large heap's would be. Real threads
-run only in the scripts, which check every survivor of the large heaps above, and that the benchmark
-gives the results that it did before the package was tuned.
+- That marking ends. Its loops in heap/marking.stet and heap/tracing.stet have no proof of that.
+- That the prefix is as long as it could be. A collector that skipped only the words below the first
+  hole would meet the claims.
+- Time and memory.
 
-Offsets, stale Refs and released Roots are checked on every call, and those checks are tested by
-example. The package isn't proved free of panics. Asking for an object of less than one word, or for
-a negative capacity or allowance, is a panic.
+The tests take generated steps and long random runs through both the package and a plain model
+(tests/model.tests), and compare every reachable address and word. They do that again with the work
+cut into tiny regions and chunks, as a large heap's would be. Real threads run only in the scripts,
+which check every survivor of the large heaps above, and that the benchmark gives the results that
+it did before the package was tuned.
