@@ -107,7 +107,8 @@ one word at a time.
   Ref's object. A Ref from before a collection is refused from then on, and so is a released Root. A
   refused call changes nothing, and a write changes only its one word.
 - **No index, sum or shift can fail** inside the package, apart from the counts below. A build still
-  tests many of them as it runs, since the proofs don't remove those tests.
+  tests many of them as it runs, since the proofs don't remove those tests. `stet add` proves this
+  again on your machine, which takes two or three minutes the first time.
 
 ## Where the proofs stop
 - A Ref or a Root from another heap is taken for one of this heap's if its numbers happen to fit.
