@@ -145,10 +145,8 @@ pub inline fn ObjectHeap.allocate(edit self, size: ObjectSize) -> Ref fails OutO
   }
 
   if size > @space.room() { @make_room(size) }
-  spec collected = self
   address = @space.push(size)
   proof if @collections != old @collections and @last_report is some(report) {
-    pushing_keeps_survivors(self, collected, old self, report.prefix_words)
     live_words_stay(self, old self, report.prefix_words)
   }
 
@@ -166,9 +164,7 @@ pub fn ObjectHeap.collect(edit self, allowance: Size? = none) -> ignorable Repor
   claim @used() - @live_words() <= (allowance else @allowance)
 
   live_words = mark_reachable(@space, @roots, edit @live, @sharing)
-  spec marked = self
   report = @compact(live_words, allowance else @allowance)
-  proof marks_are_ignored(self, marked, old self, report)
   proof live_words_stay(self, old self, report.prefix_words)
   report
 }
@@ -378,7 +374,6 @@ fn ObjectHeap.compact(edit self, live_words: Size, allowance: Size) -> Report {
   @live.add_up(old_top)
   spec cleared = @space
   prove (old self).is_kept_by(@live, prefix.end)
-  prove (old self).is_cleared_in(cleared, prefix.end)
   proof kept_words_are_closed(old self, cleared, @live, prefix.end)
   proof held_words_stay_below_top(old self, @live, prefix.end)
   proof marks_count_to_destination(old self, @live, prefix.end, old_top)

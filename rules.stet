@@ -115,13 +115,8 @@ pub proof fn survivors_keep_their_order(heap: ObjectHeap, low: Size, high: Size,
   claim heap.destination(low, prefix) < heap.destination(high, prefix)
   claim heap.destination(low, prefix) <= low
 
-  reachability.count_between(heap.space, heap.roots, low + 1, high)
   if prefix <= low {
     reachability.count_between(heap.space, heap.roots, prefix, low)
-  }
-
-  if prefix <= high {
-    reachability.count_between(heap.space, heap.roots, prefix, high)
   }
 }
 
@@ -143,9 +138,6 @@ pub proof fn objects_move_whole(
     before.is_reachable(from) and before.destination(from, prefix) == moved + from - start
   }
 
-  before.space.has_words(start, end)
-  reachability.object_is_reachable_whole(before.space, before.roots, reached)
-  prove every from in start..end { before.is_reachable(from) }
   prove every from in start..end { before.destination(from, prefix) == moved + from - start }
   prove every to in moved..moved + end - start {
     heap.has_word_of(before, start + to - moved, prefix)

@@ -26,14 +26,6 @@ spec fn ObjectHeap.is_cleared_in(self, space: Space, prefix: Int) -> Bool {
 proof fn neighbors_share_a_fate(heap: ObjectHeap, at: Int) {
   require 1 <= at < heap.used(), not heap.space.is_start(at)
   claim heap.is_reachable(at) == heap.is_reachable(at - 1)
-
-  if heap.is_reachable(at) {
-    reachability.object_is_reachable_whole(heap.space, heap.roots, at)
-  }
-
-  if heap.is_reachable(at - 1) {
-    reachability.object_is_reachable_whole(heap.space, heap.roots, at - 1)
-  }
 }
 
 proof fn kept_words_are_closed(heap: ObjectHeap, space: Space, live: LiveMap, prefix: Int) {
@@ -42,8 +34,6 @@ proof fn kept_words_are_closed(heap: ObjectHeap, space: Space, live: LiveMap, pr
 
   prove every at in 1..space.top {
     if not space.is_start(at) { live.is_marked(at) == live.is_marked(at - 1) }
-  } by {
-    neighbors_share_a_fate(heap, at)
   }
 
   prove every at in 0..space.top {
@@ -82,9 +72,7 @@ proof fn held_words_stay_below_top(heap: ObjectHeap, live: LiveMap, prefix: Int)
     live_map.origin_undoes_count(live, heap.used(), held)
   }
 
-  claim 0 <= live.marked_below(heap.used()) <= heap.used() by {
-    live_map.marks_between(live, 0, heap.used())
-  }
+  claim 0 <= live.marked_below(heap.used()) <= heap.used()
 }
 
 // An object that ended at a word still does, since the next word that's kept starts another.
@@ -97,14 +85,10 @@ proof fn end_is_kept(space: Space, before: Space, live: LiveMap, from: Int) {
 
   spec to = live.marked_below(from + 1)
   live_map.origin_undoes_count(live, before.top, from)
-  if from + 1 < before.top and live.is_marked(from + 1) {
-    prove space.is_start(to) == before.is_start(from + 1)
-  } else if to < space.top {
+  if from + 1 < before.top and live.is_marked(from + 1) {} else if to < space.top {
     spec next = live.origin(to, before.top)
     if next <= from { live_map.marks_between(live, next + 1, from + 1) }
-    prove next > from + 1
     live_map.marks_between(live, from + 1, next - 1)
-    prove before.is_start(next)
   }
 }
 
@@ -117,11 +101,7 @@ proof fn slide_keeps_survivors(heap: ObjectHeap, before: ObjectHeap, cleared: Sp
 
   claim heap.has_survivors_of(before, prefix)
 
-  prove every at in 0..before.used() + 1 {
-    live.marked_below(at) == before.destination(at, prefix)
-  } by {
-    marks_count_to_destination(before, live, prefix, at)
-  }
+  prove every at in 0..before.used() + 1 { live.marked_below(at) == before.destination(at, prefix) }
 
   prove every from in 0..before.used() {
     if before.is_reachable(from) { heap.has_word_of(before, from, prefix) }
@@ -129,18 +109,6 @@ proof fn slide_keeps_survivors(heap: ObjectHeap, before: ObjectHeap, cleared: Sp
     live_map.origin_undoes_count(live, before.used(), from)
     end_is_kept(heap.space, cleared, live, from)
   }
-}
-
-proof fn pushing_keeps_survivors(
-  heap: ObjectHeap,
-  collected: ObjectHeap,
-  before: ObjectHeap,
-  prefix: Int,
-) {
-  require collected.has_survivors_of(before, prefix), identical(heap.roots, collected.roots)
-  require heap.used() >= collected.used(), heap.space.is_start(collected.used())
-  require every at in 0..collected.used() { heap.space.has_same_word(collected.space, at) }
-  claim heap.has_survivors_of(before, prefix)
 }
 
 // What a collection has to do doesn't depend on the marks that were left from the last one.

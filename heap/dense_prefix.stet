@@ -25,9 +25,6 @@ pub fn choose(live: LiveMap, top: Size, allowance: Size) -> Prefix {
   proof live_map.marks_between(live, 0, end)
   while end < top {
     invariant prefix.end <= end <= top and dead_words == end - live.marked_below(end)
-    invariant prefix.end == 0 or live.is_marked(prefix.end - 1)
-    invariant prefix.end == top or not live.is_marked(prefix.end)
-    invariant end == top or not live.is_marked(end)
     decreases top - end
 
     spec hole = end

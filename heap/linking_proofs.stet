@@ -79,20 +79,9 @@ proof fn chunk_is_shared(goal: Goal, chunk: Int, index: Int) {
   claim if chunk <= index < chunk + goal.chunk_blocks { goal.chunk_of(index) == chunk }
 }
 
-proof fn final_bits_have_starts(goal: Goal, block: Block, index: Int) {
-  require goal.has_final_bits(block, index)
-  claim goal.has_starts(block.starts, index)
-}
-
 proof fn starts_show(goal: Goal, starts: u64, index: Int) {
   require goal.has_starts(starts, index), index < goal.top() / 64, index >= 0
   claim goal.has_start_in(index) == (starts != 0)
-
-  bits.trailing_zeros_finds_lowest(starts)
-  if starts != 0 { prove goal.is_start(64 * index + starts.trailing_zeros()) }
-  prove every at in 64 * index..64 * index + 64 {
-    goal.is_start(at) == bits.has(starts, at - 64 * index)
-  }
 }
 
 proof fn same_bits_are_final(goal: Goal, blocks: [Block], others: [Block]) {
@@ -105,8 +94,6 @@ proof fn cut_heap_has_bits(goal: Goal, space: Space) {
   require goal.has_blocks(space.blocks, 0, space.top + 1)
   claim every at in 0..64 * space.blocks.size {
     space.is_start(at) == goal.is_start(at) and space.is_reference(at) == goal.is_reference(at)
-  } by {
-    prove goal.has_bits(space.blocks[at / 64], at / 64 * 64, space.top + 1)
   }
 }
 
@@ -117,13 +104,7 @@ proof fn cut_heap_has_starts(goal: Goal, space: Space) {
     goal.has_starts(space.blocks[index].starts, index)
       and goal.has_start_in(index) == (space.blocks[index].starts != 0)
   } by {
-    prove goal.has_bits(space.blocks[index], 64 * index, space.top + 1)
-    prove goal.has_starts(space.blocks[index].starts, index)
-    if index < space.top / 64 {
-      starts_show(goal, space.blocks[index].starts, index)
-    } else {
-      prove goal.is_start(space.top) and bits.has(space.blocks[index].starts, space.top % 64)
-    }
+    if index < space.top / 64 { starts_show(goal, space.blocks[index].starts, index) }
   }
 
   claim goal.has_start_in(space.top / 64) by { prove goal.is_start(space.top) }
@@ -149,21 +130,8 @@ proof fn object_between(goal: Goal, blocks: [Block], first: Int, previous: Int, 
   spec end = 64 * (first + next) + bits.lowest(blocks[next].starts)
   claim goal.is_object(start, end)
 
-  prove goal.has_starts(blocks[next].starts, first + next)
-    and goal.has_starts(blocks[previous].starts, first + previous)
-  prove goal.is_start(end) and end <= goal.top()
-  prove goal.is_start(start)
   prove every at in start + 1..end { not goal.is_start(at) } by {
     prove goal.has_starts(blocks[at / 64 - first].starts, at / 64)
-    prove goal.is_start(at) == bits.has(blocks[at / 64 - first].starts, at % 64)
-  }
-}
-
-proof fn object_gives_links(goal: Goal, start: Int, end: Int) {
-  require goal.is_object(start, end), start / 64 < end / 64
-  claim goal.is_link(start / 64, end) by { prove goal.has_start_in(start / 64) }
-  claim every index in start / 64 + 1..end / 64 { goal.is_link(index, start) } by {
-    prove not goal.has_start_in(index)
   }
 }
 
@@ -174,5 +142,4 @@ proof fn old_link_stays(goal: Goal, blocks: [Block], settled: Int, index: Int) {
   claim goal.is_link(index, blocks[index].link)
 
   starts_in_block(blocks, index)
-  prove goal.has_start_in(index) == (blocks[index].starts != 0)
 }

@@ -104,7 +104,6 @@ fn add_up_page(marks: [u64], edit blocks: [u16]) -> Size {
   for block, live in marks {
     invariant total == if block == 0 { 0 } else { total_after(marks, blocks, block - 1) }
     invariant total <= 64 * block and (block == 0 or blocks[0] == 0)
-    invariant every done in 1..block { blocks[done] == total_after(marks, blocks, done - 1) }
 
     blocks[block] = u16(total)
     total += live.count_ones()
@@ -163,12 +162,9 @@ pub fn LiveMap.old_address(self, address: Size, top: Size) -> Size {
 
   proof totals_count_marks(self, top)
   prove 0 <= block <= top / 64 and @total_before(block) <= address
-  prove block == top / 64 or address < @total_before(block + 1)
-  prove address < @total_before(block) + @marks[block].count_ones()
   found = block * block_words + bits.select(@marks[block], address - @live_before(block))
   proof totals_count_marks(self, found)
   proof if found >= top { marks_between(self, top, found) }
-  prove found < top and @is_marked(found) and @marked_below(found) == address
   proof origin_undoes_count(self, top, found)
   found
 }

@@ -129,12 +129,6 @@ pub proof fn origin_undoes_count(map: LiveMap, top: Int, address: Int) {
   require address < top, map.is_marked(address)
   claim 0 <= map.marked_below(address) < map.marked_below(top)
   claim map.origin(map.marked_below(address), top) == address
-
-  marks_between(map, 0, address)
-  marks_between(map, address + 1, top)
-  spec found = map.origin(map.marked_below(address), top)
-  if found < address { marks_between(map, found + 1, address) }
-  if found > address { marks_between(map, address + 1, found) }
 }
 
 // The count never falls, and no address above a marked one has the same count.
@@ -143,19 +137,13 @@ pub proof fn counts_rise(map: LiveMap, address: Int) {
   claim 0 <= map.marked_below(address) <= address
   claim every low in 0..address {
     map.marked_below(low) + Int(map.is_marked(low)) <= map.marked_below(address)
-  } by {
-    marks_between(map, low + 1, address)
   }
 
   claim every high: Size {
     if high > address {
       map.marked_below(address) + Int(map.is_marked(address)) <= map.marked_below(high)
     }
-  } by {
-    marks_between(map, address + 1, high)
   }
-
-  marks_between(map, 0, address)
 }
 
 // The count rises by one over each marked word, and not at all over the others.

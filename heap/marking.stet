@@ -73,7 +73,6 @@ fn mark_starts(
   most_alone = if marks.size > region_blocks { sharing.backlog } else { Int.max_value() }
   while whole.backlog() > 0 {
     invariant whole.low == 0 and whole.high == space.top and whole.outbox.is_empty()
-    invariant is_on_course(whole.findings(marks, []), space, roots)
 
     spec earlier = whole.findings(marks, [])
     trace_alone(edit whole, space, edit marks, most_alone, proof_only(roots))
@@ -86,8 +85,6 @@ fn mark_starts(
       trace_in_regions(edit whole, space, edit marks, region_blocks, sharing, proof_only(roots))
     }
   }
-
-  prove identical(whole.findings(marks, []), Findings { low: 0, marks, addresses: [], groups: [] })
 }
 
 simd fn trace_alone(
@@ -149,24 +146,16 @@ fn trace_in_regions(
   proof same_work_stays_on_course(start, findings_of(regions, marks), space, roots)
 
   loop {
-    invariant are_regions(regions, marks.size, region_blocks)
-      and every region in regions { region.outbox.is_empty() }
-    invariant is_on_course(findings_of(regions, marks), space, roots)
-    invariant regions.size <= most_regions and are_found_by(regions, shift, space.top)
-
     spec earlier = findings_of(regions, marks)
     trace_round(edit regions, space, edit marks, region_blocks, sharing.outbox, roots)
     spec traced = findings_of(regions, marks)
     proof stays_complete(earlier, traced, space, roots)
-    proof work_is_in_heap(traced, space, roots)
     deliver(edit regions, shift, proof_only(marks), proof_only(space.top))
     proof same_work_stays_on_course(traced, findings_of(regions, marks), space, roots)
     if regions.sum(region => region.backlog()) <= sharing.backlog / 4 { break }
   }
 
-  spec left = findings_of(regions, marks)
   give_back(regions, edit whole, proof_only(marks))
-  proof same_work_stays_on_course(left, whole.findings(marks, []), space, roots)
 }
 
 fn deal_out(
@@ -259,7 +248,6 @@ fn trace_round(
 
   proof regions_can_trace(regions, marks, region_blocks, space, roots)
   parallel.each_index(regions.size, index => {
-    invariant every at in index..regions.size { identical(regions[at], (old regions)[at]) }
     invariant every at in index * region_blocks..marks.size { marks[at] == (old marks)[at] }
     invariant every at in 0..index {
       regions[at].has_traced(
@@ -277,7 +265,6 @@ fn trace_round(
     prove every at, block in its_marks { block == (old marks)[index * region_blocks + at] }
     prove its_marks == part_of(old marks, (old regions)[index])
     prove (old regions)[index].can_trace(space, roots, part_of(old marks, (old regions)[index]), [])
-    prove region.can_trace(space, roots, its_marks, [])
     trace_region(edit region, space, edit its_marks, most_outbox, roots)
   })
 
@@ -292,8 +279,6 @@ fn deliver(edit regions: [Tracer], shift: Size, marks: ProofOnly<List<u64>>, top
   claim has_same_work(findings_of(regions, marks), findings_of(old regions, marks))
 
   for index in 0..regions.size {
-    invariant have_ranges_of(regions, old regions)
-      and every at in 0..index { regions[at].outbox.is_empty() }
     invariant has_same_work(findings_of(regions, marks), findings_of(old regions, marks))
 
     spec was = regions
@@ -319,7 +304,6 @@ fn give_back(regions: [Tracer], edit whole: Tracer, marks: ProofOnly<List<u64>>)
   claim has_same_work(whole.findings(marks, []), findings_of(regions, marks))
 
   for index, region in regions {
-    invariant whole.has_range_of(old whole) and whole.outbox.is_empty()
     invariant identical(whole.findings(marks, []), findings_of(regions[..index], marks))
 
     whole.add_work_of(region)
@@ -399,7 +383,6 @@ simd fn spread_in_region(
 
   var words = 0, carry = u64(begins_marked)
   for index, edit block in marks {
-    invariant words == ones(marks[..index]) and carry <= 1
     invariant every at in 0..index { is_spread(marks[at], first_block + at, seeds, space) }
     invariant every at in index..marks.size { marks[at] == seeds[first_block + at] }
     invariant space.is_start(64 * (first_block + index))
@@ -409,7 +392,6 @@ simd fn spread_in_region(
     proof block_spreads(seeds, first_block + index, carry, starts, space)
     block = bits.spread(block | carry, starts & ~block)
     carry = block >> 63
-    prove (carry == 1) == bits.has(block, 63)
     words += block.count_ones()
   }
 

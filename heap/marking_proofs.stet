@@ -85,10 +85,6 @@ proof fn roots_start_the_course(findings: Findings, space: Space, roots: Roots) 
   }
 
   claim is_on_course(findings, space, roots)
-
-  prove every address in findings.addresses { is_reachable(space, roots, address) } by {
-    reachability.root_is_reachable(space, roots, address)
-  }
 }
 
 proof fn stays_complete(earlier: Findings, later: Findings, space: Space, roots: Roots) {
@@ -105,7 +101,6 @@ proof fn same_work_stays_on_course(earlier: Findings, later: Findings, space: Sp
   claim is_on_course(later, space, roots)
 
   tracing.kept_work_follows(earlier, later, space)
-  stays_complete(earlier, later, space, roots)
 }
 
 // With no work left, just the reachable objects have their first words marked.
@@ -116,11 +111,6 @@ proof fn course_ends_with_the_reachable(findings: Findings, space: Space, roots:
   claim marks_only_starts(findings.marks, space)
   claim every at in 0..space.top {
     findings.is_marked(space.object_of(at)) == is_reachable(space, roots, at)
-  } by {
-    if findings.is_marked(space.object_of(at)) {
-      prove space.object_of(space.object_of(at)) == space.object_of(at)
-      reachability.object_is_reachable_whole(space, roots, space.object_of(at))
-    }
   }
 
   reachability.closed_set_has_all(
@@ -181,22 +171,11 @@ proof fn shift_finds_region(regions: [Tracer], blocks: Int, region_blocks: Size,
   claim are_found_by(regions, shift, top)
 
   prove shift < 63 and 1 << shift == region_blocks * 64
-  prove every address in 0..top {
-    index = address >> shift
-    0 <= index < regions.size and regions[index].low <= address < regions[index].high
-  } by {
-    prove address >> shift == address / (64 * region_blocks)
-    region_of_address(regions, blocks, region_blocks, address)
-  }
 }
 
 proof fn work_is_in_heap(findings: Findings, space: Space, roots: Roots) {
   require space.is_valid(), findings.is_sound(space, roots)
   claim is_below(findings, space.top)
-
-  prove every group in findings.groups { group.first < space.top } by {
-    tracing.group_splits(group, space, roots)
-  }
 }
 
 // What a region has waiting, the whole heap has.
@@ -237,7 +216,6 @@ proof fn regions_can_trace(
   claim every index, region in regions {
     region.can_trace(space, roots, part_of(marks, region), [])
   } by {
-    part_has_marks(regions, marks, region_blocks, index)
     part_has_work(regions, marks, region_blocks, index, space)
   }
 }
@@ -277,8 +255,6 @@ proof fn regions_add_up(
       and if later.is_marked(start) { space.is_start(start) and is_reachable(space, roots, start) }
   } by {
     region_of_address(regions, marks.size, region_blocks, start)
-    part_has_marks(regions, marks, region_blocks, start / (64 * region_blocks))
-    part_has_marks(old_regions, old_marks, region_blocks, start / (64 * region_blocks))
   }
 
   prove later.is_sound(space, roots)
@@ -302,19 +278,9 @@ proof fn regions_add_up(
     if address < space.top { later.has_found(space, space.object_of(address)) }
   }
 
-  prove every object in 0..space.top {
-    if earlier.has_found(space, object) { later.has_found(space, object) }
-  }
-
   prove every group in earlier.groups {
     every field in 0..space.top {
       if space.is_reference(field) and group.has(field) { later.has_seen(space, field) }
-    }
-  }
-
-  prove every field in 0..space.top {
-    if space.is_reference(field) and has_field(earlier.groups, field) {
-      later.has_seen(space, field)
     }
   }
 
@@ -325,8 +291,6 @@ proof fn regions_add_up(
     }
   } by {
     spec index = space.object_of(field) / (64 * region_blocks)
-    region_of_address(regions, marks.size, region_blocks, space.object_of(field))
-    part_has_marks(regions, marks, region_blocks, index)
     part_has_marks(old_regions, old_marks, region_blocks, index)
     part_has_work(regions, marks, region_blocks, index, space)
   }
@@ -358,10 +322,6 @@ proof fn block_spreads(seeds: [u64], index: Int, carry: u64, starts: u64, space:
   claim is_spread(block, index, seeds, space)
 
   prove every at in 0..64 {
-    bits.has(seeds[index], at) == has_mark(seeds, 0, 64 * index + at)
-  }
-
-  prove every at in 0..64 {
     bits.has(block, at)
       == if bits.has(starts, at) {
         bits.has(seeds[index], at)
@@ -370,10 +330,6 @@ proof fn block_spreads(seeds: [u64], index: Int, carry: u64, starts: u64, space:
       } else {
         bits.has(block, at - 1)
       }
-  }
-
-  prove every at in 0..64 {
-    bits.has(block, at) == has_mark(seeds, 0, space.object_of(64 * index + at))
   }
 }
 

@@ -45,11 +45,6 @@ pub spec fn marks_the_reachable(space: Space, roots: Roots, live: LiveMap) -> Bo
 pub proof fn root_is_reachable(space: Space, roots: Roots, held: Int) {
   require roots.holds(held), roots.are_below(space.top)
   claim is_reachable(space, roots, held)
-
-  prove 0 <= held < space.top
-  prove is_reached(space, roots, space.object_of(held), 0)
-
-  reached_is_reachable(space, roots, held, Steps { count: 0 })
 }
 
 pub proof fn target_is_reachable(space: Space, roots: Roots, field: Int) {
@@ -76,9 +71,7 @@ pub proof fn object_is_reachable_whole(space: Space, roots: Roots, address: Int)
     if space.object_of(other) == space.object_of(address) { is_reachable(space, roots, other) }
   }
 
-  claim is_reachable(space, roots, space.object_of(address)) by {
-    prove space.object_of(space.object_of(address)) == space.object_of(address)
-  }
+  claim is_reachable(space, roots, space.object_of(address))
 }
 
 proof fn reached_is_reachable(space: Space, roots: Roots, address: Int, steps: Steps) {

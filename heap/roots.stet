@@ -127,12 +127,7 @@ pub fn Roots.addresses(self) -> List<Size> {
   }
 
   var addresses = List<Size>()
-  for index, slot in @slots {
-    invariant every address in addresses { @holds(address) }
-    invariant every done in 0..index {
-      if @slots[done].is_held() { addresses.has(@slots[done].address) }
-    }
-
+  for slot in @slots {
     if slot.is_held() { addresses.push(slot.address) }
   }
 

@@ -42,14 +42,6 @@ pub fn Space.drop_dead_references(edit self, live: LiveMap, end: Size) {
   }
 
   for block in 0..block_of(end) + 1 { @blocks[block].references &= live.marks[block] }
-  prove @blocks.size == old @blocks.size
-  prove every index, block in @blocks {
-    was = (old @blocks)[index]
-    block.starts == was.starts
-      and block.link == was.link
-      and block.references
-        == if index <= end / 64 { was.references & live.marks[index] } else { was.references }
-  }
 
   prove every at: Int { @is_start(at) == (old self).is_start(at) }
   prove every at: Int {
@@ -71,14 +63,12 @@ pub fn Space.slide(edit self, live: LiveMap, settled: Size, chunk_blocks: Size) 
   claim @is_valid() and @capacity == old @capacity and @is_compaction_of(old self, live)
 
   spec goal = Goal { before: self, live, first_block: settled / 64, chunk_blocks }
-  prove goal.is_sound()
   proof prefix_stays(goal, settled)
   new_top = live.new_address(@top)
   plan = Plan { live, old_top: @top, new_top, chunk_blocks, goal: proof_only(goal) }
   first = settled - position_of(settled)
   if plan.new_top > settled { @move_words(first, plan) }
 
-  prove goal.is_moved(@words, @blocks)
   @cut_off(plan.new_top, proof_only(goal))
   @link_across_chunks(block_of(first), chunk_blocks, proof_only(goal))
   proof goal_is_valid(goal, self)
@@ -96,7 +86,6 @@ inline fn Space.move_words(edit self, first: Size, plan: Plan) {
   claim @words.size == old @words.size and @blocks.size == old @blocks.size
 
   rewrite_prefix(edit @words[..first], @blocks, plan)
-  prove is_intact(@words, @blocks, 0, goal.before, first)
   fill_in_waves(edit @words, edit @blocks, first, plan)
   proof filled_heap_is_moved(goal, @words, @blocks)
 }
@@ -112,8 +101,6 @@ fn rewrite_prefix(edit words: [u64], blocks: [Block], plan: Plan) {
 
   chunk_words = plan.chunk_words()
   parallel.each_index(words.size.ceil_div(chunk_words), index => {
-    invariant every at in 0..min(index * chunk_words, words.size) { words[at] == goal.value(at) }
-
     edit chunk = words.chunk_up_to(index, chunk_words)
     prove every at, word in chunk { word == goal.copied(index * chunk_words + at) }
     rewrite_in_place(edit chunk, blocks, index * chunk_words, plan)
@@ -132,13 +119,9 @@ fn fill_in_waves(edit words: [u64], edit blocks: [Block], first: Size, plan: Pla
   var block_buffer = List.filled(buffer_size.ceil_div(block_words), Block {})
 
   var to = first
-  proof chunks_follow(goal, goal.first_block, 0)
   while to < plan.new_top {
-    invariant first <= to <= plan.new_top
-    invariant word_buffer.size == buffer_size and block_buffer.size == (buffer_size + 63) / 64
     invariant to == plan.new_top
       or (goal.starts_chunk(to) and is_intact(words, blocks, 0, goal.before, to))
-    invariant goal.is_wave(words, blocks, old words, old blocks, first, to)
     decreases plan.new_top - to
 
     proof origins_rise(goal, to, to)
@@ -222,7 +205,6 @@ inline fn fill_by_buffer(
 
   proof origins_rise(goal, to, to)
   prove is_intact(words, blocks, 0, goal.before, goal.origin(to))
-  prove plan.old_top <= words.size and plan.old_top / 64 + 2 <= blocks.size
   fill_chunks(edit word_buffer, edit block_buffer, to, Source { first: 0, words, blocks }, plan)
   blocks[block_of(to)..block_of(to) + block_buffer.size].copy_from(block_buffer)
   copy_in_chunks(word_buffer, edit words[to..to + word_buffer.size], plan.chunk_words())
@@ -247,14 +229,6 @@ fn fill_chunks(edit words: [u64], edit blocks: [Block], to: Size, source: Source
 
   (chunk_words, chunk_blocks) = (plan.chunk_words(), plan.chunk_blocks)
   parallel.each_index(blocks.size.ceil_div(chunk_blocks), index => {
-    invariant every at in 0..min(64 * (index * chunk_blocks), words.size) {
-      words[at] == goal.value(to + at)
-    }
-
-    invariant every at in 0..min(index * chunk_blocks, blocks.size) {
-      goal.is_filled(blocks[at], to / 64 + at)
-    }
-
     edit chunk = words.chunk_up_to(index, chunk_words)
     edit its_blocks = blocks.chunk_up_to(index, chunk_blocks)
     first = to + index * chunk_words
@@ -286,7 +260,6 @@ inline fn fill_chunk(
 
   proof origins_rise(goal, wave, first)
   gather(edit words, edit blocks, first, source, plan)
-  prove every at, block in blocks { goal.has_final_bits(block, first / 64 + at) }
   link_within(edit blocks, first, proof_only(goal))
 }
 
@@ -309,13 +282,10 @@ simd fn gather(edit words: [u64], edit blocks: [Block], first: Size, source: Sou
     invariant 0 <= to <= words.size and goal.origin(first) <= at <= run_end <= top
     invariant run_end - at <= words.size - to and live.marked_below(at) == first + to
     invariant every word in at..run_end { live.is_marked(word) }
-    invariant goal.has_words(words, first, 64 * max(to / 64 - 1, 0), to)
-    invariant goal.has_blocks(blocks, first, to)
     decreases words.size - to
 
     if at == run_end {
       at = live.next_live(at, top)
-      proof live_map.marks_between(live, run_end, at)
       run_end = live.next_dead(at, min(at + words.size - to, top))
     }
 
@@ -333,8 +303,6 @@ simd fn gather(edit words: [u64], edit blocks: [Block], first: Size, source: Sou
   }
 
   for block in max(block_of(to) - 1, 0)..blocks.size {
-    invariant goal.has_words(words, first, min(64 * block, to), to)
-
     rewrite_block(edit words, blocks, plan, block, proof_only(first), proof_only(to))
   }
 }
@@ -375,8 +343,6 @@ inline fn copy_words(from: [u64], edit to: [u64], size: Size) {
   }
 
   for done in 0..size by 16 {
-    invariant every at in 0..done { to[at] == from[at] }
-
     var row = [u64(0); 16]
     for k in 0..16 { row[k] = from[done + k] }
     for k in 0..16 { to[done + k] = row[k] }
@@ -408,8 +374,6 @@ inline fn copy_bits(
   (one, two) = (blocks[block_of(from)], blocks[block_of(from) + 1])
   starts = bits.window(one.starts, two.starts, position_of(from))
   references = bits.window(one.references, two.references, position_of(from))
-  prove every at in 0..64 { bits.has(starts, at) == has_start(blocks, from + at) }
-  prove every at in 0..64 { bits.has(references, at) == has_reference(blocks, from + at) }
   to.starts = bits.add_run(to.starts, starts, position, size)
   to.references = bits.add_run(to.references, references, position, size)
 }
@@ -427,11 +391,8 @@ simd fn rewrite_in_place(edit words: [u64], blocks: [Block], first: Size, plan: 
   claim every at, word in words { word == goal.value(first + at) }
 
   its_blocks = blocks[block_of(first)..block_of(first + words.size)]
-  prove every at, block in its_blocks { goal.has_final_bits(block, first / 64 + at) }
   prove goal.has_blocks(its_blocks, first, words.size)
   for block in 0..its_blocks.size {
-    invariant goal.has_words(words, first, 64 * block, words.size)
-
     rewrite_block(edit words, its_blocks, plan, block, proof_only(first), proof_only(words.size))
   }
 }
@@ -467,15 +428,11 @@ inline fn rewrite_block(
     proof skip_numbers(goal, words, first, 64 * block + done, at, copied)
     spec was = words
     proof target_survives(goal, first + at)
-    prove words[at] == goal.copied(first + at)
     edit word = words[at]
     word = u64(plan.live.new_address(Size(word)))
-    prove words[at] == goal.value(first + at)
     spec done = bits.lowest(references) + 1
     references = bits.without_lowest(references)
   }
-
-  proof skip_numbers(goal, words, first, 64 * block + done, min(64 * block + 64, copied), copied)
 }
 
 // Links the objects that both start and end in a chunk, whose first address is `first`.
@@ -487,9 +444,6 @@ simd fn link_within(edit blocks: [Block], first: Size, goal: ProofOnly<Goal>) {
 
   prove every at, block in blocks {
     goal.has_starts(block.starts, first / 64 + at) and goal.chunk_of(first / 64 + at) == first / 64
-  } by {
-    final_bits_have_starts(goal, block, first / 64 + at)
-    chunk_is_shared(goal, first / 64, first / 64 + at)
   }
 
   prove every index in first / 64..min(first / 64 + blocks.size, goal.top() / 64) {
@@ -511,13 +465,7 @@ simd fn link_within(edit blocks: [Block], first: Size, goal: ProofOnly<Goal>) {
     previous = block
   }
 
-  prove every at in 0..blocks.size {
-    if goal.is_inside_chunk(first / 64 + at) { lowest <= at < previous }
-  }
-
-  prove every at, block in blocks { goal.has_final_bits(block, first / 64 + at) } by {
-    prove goal.has_final_bits((old blocks)[at], first / 64 + at)
-  }
+  prove every at, block in blocks { goal.has_final_bits(block, first / 64 + at) }
 }
 
 // Links the objects that cross from one chunk into the next.
@@ -537,15 +485,9 @@ fn Space.link_across_chunks(
 
   var linked = first_block
   var edge = first_block + chunk_blocks
-  proof chunks_follow(goal, first_block, 0)
   while edge <= block_of(@top) {
-    invariant identical(self, Space { ..old self, blocks: @blocks })
-    invariant edge - chunk_blocks <= linked <= @top / 64
-      and goal.chunk_of(edge - chunk_blocks) == edge - chunk_blocks
-    invariant goal.has_start_in(linked) and goal.is_linked_below(self, linked)
     decreases @top / 64 + chunk_blocks - edge
 
-    proof chunks_follow(goal, edge - chunk_blocks, 1)
     if edge > linked {
       linked = @link_across(edge, proof_only(linked), proof_only(edge - chunk_blocks), goal)
     }
@@ -585,7 +527,6 @@ fn Space.link_across(
   }
 
   while @blocks[next].starts == 0 {
-    invariant edge <= next <= @top / 64 and every at in edge..next { @blocks[at].starts == 0 }
     decreases @top - next
 
     next += 1
@@ -593,7 +534,6 @@ fn Space.link_across(
 
   prove every at in linked..previous { goal.is_inside_chunk(at) } by {
     chunk_is_shared(goal, chunk, at)
-    prove goal.has_start_in(previous)
   }
 
   link_blocks(edit @blocks, 0, previous, next, goal)
@@ -627,7 +567,6 @@ inline fn link_blocks(
   start = first + previous * block_words + bits.highest(blocks[previous].starts)
   end = first + next * block_words + bits.lowest(blocks[next].starts)
   proof object_between(goal, blocks, first / 64, previous, next)
-  proof object_gives_links(goal, start, end)
   blocks[previous].link = end
   for block in previous + 1..next { blocks[block].link = start }
 }
@@ -650,9 +589,6 @@ fn Space.cut_off(edit self, top: Size, goal: ProofOnly<Goal>) {
   last.starts = (last.starts & bits.below(position_of(top))) | bits.only(position_of(top))
   last.references &= bits.below(position_of(top))
 
-  prove every index in 0..top / 64 { @blocks[index] == (old @blocks)[index] }
   prove every index in 0..top / 64 { goal.has_bits(@blocks[index], 64 * index, top + 1) }
   prove goal.has_bits(@blocks[top / 64], top / 64 * 64, top + 1)
-  prove goal.has_bits(@blocks[top / 64 + 1], top / 64 * 64 + 64, top + 1)
-  prove goal.has_blocks(@blocks, 0, top + 1)
 }

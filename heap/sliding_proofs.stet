@@ -186,8 +186,6 @@ proof fn origins_rise(goal: Goal, low: Int, high: Int) {
   live_map.marks_between(goal.live, 0, goal.origin(low))
   if goal.origin(low) <= goal.origin(high) {
     live_map.marks_between(goal.live, goal.origin(low), goal.origin(high))
-  } else {
-    live_map.marks_between(goal.live, goal.origin(high) + 1, goal.origin(low))
   }
 }
 
@@ -197,13 +195,10 @@ proof fn run_moves_whole(goal: Goal, from: Int, to: Int, size: Int) {
   require every at in from..from + size { goal.live.is_marked(at) }
   claim goal.live.marked_below(from + size) == to + size and 0 <= to and to + size <= goal.top()
   claim every at in to..to + size { goal.origin(at) == from + at - to } by {
-    live_map.marks_between(goal.live, from, from + at - to)
     live_map.origin_undoes_count(goal.live, goal.before.top, from + at - to)
   }
 
-  live_map.marks_between(goal.live, 0, from)
   live_map.marks_between(goal.live, from, from + size)
-  live_map.marks_between(goal.live, from + size, goal.before.top)
 }
 
 // A survivor's reference points at a survivor.
@@ -220,13 +215,6 @@ proof fn source_has_run(goal: Goal, source: Source, intact: Int, from: Int, to: 
   require from + size <= goal.before.top, 0 <= to, to + size <= goal.top()
   require every at in to..to + size { goal.origin(at) == from + at - to }
   claim source.has_run(goal, from, to, size)
-
-  prove every at in from..from + size {
-    has_start(source.blocks, at - source.first) == goal.before.is_start(at)
-      and has_reference(source.blocks, at - source.first) == goal.before.is_reference(at)
-  } by {
-    prove goal.before.blocks.get(at / 64) == source.blocks[at / 64 - source.first / 64]
-  }
 }
 
 // A number needs no rewriting.
@@ -279,13 +267,6 @@ proof fn filled_heap_is_moved(goal: Goal, words: [u64], blocks: [Block]) {
   require every index in 0..(goal.top() + 63) / 64 { goal.has_final_bits(blocks[index], index) }
   require goal.has_links(blocks, goal.first_block)
   claim goal.is_moved(words, blocks)
-
-  prove every at in 0..goal.top() {
-    has_start(blocks, at) == goal.is_start(at)
-      and has_reference(blocks, at) == goal.is_reference(at)
-  } by {
-    prove goal.has_bits(blocks[at / 64], at / 64 * 64, goal.top())
-  }
 }
 
 // Marked words at the very bottom are already where they belong.
@@ -320,7 +301,6 @@ proof fn prefix_stays(goal: Goal, settled: Int) {
   }
 
   prove goal.is_start(settled)
-  prove every index in 0..settled / 64 { goal.has_final_bits(before.blocks[index], index) }
   prove every index in 0..settled / 64 { goal.is_link(index, before.blocks[index].link) } by {
     old_link_stays(goal, before.blocks, settled, index)
   }
@@ -349,10 +329,6 @@ proof fn goal_is_valid(goal: Goal, space: Space) {
 
   cut_heap_has_bits(goal, space)
   cut_heap_has_starts(goal, space)
-  prove every index in 0..space.top / 64 { is_linked(space.blocks, index) } by {
-    prove goal.is_link(index, space.blocks[index].link)
-    prove goal.has_start_in(index) == (space.blocks[index].starts != 0)
-  }
 
   prove every at in 0..space.top {
     if space.is_reference(at) { space.value(at) < space.top }

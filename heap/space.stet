@@ -68,10 +68,8 @@ fn Space.prepare(edit self, size: Size) {
   @blocks.reserve_exact(blocks_for(@capacity) - @blocks.size)
 
   end = min(@top + size + batch_words, @capacity)
-  prove @words == old @words and @blocks == old @blocks
   @words.grow_to(end, 0)
   @blocks.grow_to(blocks_for(end), Block {})
-  prove @blocks.size == @words.size / 64 + 2
   for ahead in 0..batch_words / block_words by 2 { @blocks.prefetch(@blocks.size + ahead) }
 }
 
@@ -105,10 +103,6 @@ pub inline fn Space.push(edit self, size: Int) -> Size {
   if size > block_words { link_covered_blocks(edit @blocks, start, end) }
   @newest = start
   @top = end
-  prove every block in 0..@blocks.size {
-    @blocks[block].references == prepared[block].references
-      and (block == end / 64 or @blocks[block].starts == prepared[block].starts)
-  }
 
   prove every at in 0..64 {
     bits.has(@blocks[end / 64].starts, at)
@@ -116,11 +110,7 @@ pub inline fn Space.push(edit self, size: Int) -> Size {
   }
 
   prove every at in 0..64 * @blocks.size { @is_start(at) == (at == end or (old self).is_start(at)) }
-  prove every at in 0..64 * @blocks.size { @is_reference(at) == (old self).is_reference(at) }
-  prove every block in 0..start / 64 { @blocks[block] == (old @blocks)[block] }
-  prove every block in 0..start / 64 { is_linked(@blocks, block) } by {
-    prove is_linked(old @blocks, block)
-  }
+  prove every block in 0..start / 64 { is_linked(@blocks, block) }
 
   prove @is_object(start, end)
   prove if start / 64 < end / 64 { is_linked(@blocks, start / 64) } by {
@@ -129,12 +119,9 @@ pub inline fn Space.push(edit self, size: Int) -> Size {
 
   prove every block in start / 64 + 1..end / 64 { is_linked(@blocks, block) } by {
     starts_in_block(@blocks, block)
-    prove @blocks[block].starts == 0 and @blocks[block].link == start
   }
 
-  prove @has_shortcuts()
   prove @is_blank_above_top()
-  prove @has_no_dangling_reference()
   start
 }
 
@@ -188,22 +175,10 @@ inline fn Space.end_or_start(self, address: Size) -> Int {
   block = @blocks[block_of(address)]
   later = (block.starts >> 1) >> position_of(address)
   near = address + 1 + later.trailing_zeros()
-  prove every at in 0..64 {
-    bits.has(later, at)
-      == (address % 64 + 1 + at < 64 and bits.has(block.starts, address % 64 + 1 + at))
-  }
 
   proof bits.trailing_zeros_finds_lowest(later)
   prove every at in address + 1..address / 64 * 64 + 64 {
     @is_start(at) == bits.has(later, at - address - 1)
-  }
-
-  prove if later != 0 {
-    @is_start(near) and near <= @top and every at in address + 1..near { not @is_start(at) }
-  }
-
-  prove if later == 0 {
-    address / 64 < @top / 64 and is_linked(@blocks, address / 64)
   }
 
   if later == 0 { block.link } else { near }
@@ -293,21 +268,11 @@ pub inline fn Space.small_object_at(self, address: Size) -> SmallObject? {
   own = (references & bits.below_lowest(after)) >> skipped
   spec end = bits.lowest(after)
   prove every at in first..first + 64 { @is_start(at) == bits.has(starts, at - first) }
-  prove every at in first..first + 64 { @is_reference(at) == bits.has(references, at - first) }
-  prove skipped < 32 <= end and bits.has(starts, skipped) and bits.has(starts, end) by bits
   prove every at in 0..64 {
     if skipped < at < end { not bits.has(starts, at) }
   } by bits
 
-  prove every at in 0..64 {
-    bits.has(own, at) == (skipped + at < end and bits.has(references, skipped + at))
-  } by {
-    bits.shifting_moves_bits(references & bits.below_lowest(after), skipped)
-  }
-
   prove @is_start(first + skipped) and @is_start(first + end)
-  prove @is_object(first + skipped, first + end)
-  proof @has_words(first + skipped, first + end)
   SmallObject { start: first + skipped, references: own }
 }
 

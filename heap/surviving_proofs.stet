@@ -15,12 +15,7 @@ proof fn start_follows_word(heap: ObjectHeap, before: ObjectHeap, prefix: Int, f
 
   decreases from
 
-  prove heap.has_word_of(before, from, prefix)
-  if not before.space.is_start(from) {
-    neighbors_share_a_fate(before, from)
-    start_follows_word(heap, before, prefix, from - 1)
-    prove before.destination(from, prefix) == before.destination(from - 1, prefix) + 1
-  }
+  if not before.space.is_start(from) { start_follows_word(heap, before, prefix, from - 1) }
 }
 
 proof fn roots_follow(heap: ObjectHeap, before: ObjectHeap, prefix: Int) {
@@ -45,22 +40,6 @@ proof fn roots_follow(heap: ObjectHeap, before: ObjectHeap, prefix: Int) {
   }
 }
 
-// A word is reachable if and only if the first word of its object is.
-proof fn start_shares_fate(heap: ObjectHeap, at: Int) {
-  require 0 <= at < heap.used()
-  claim heap.is_reachable(at) == heap.is_reachable(heap.space.object_of(at))
-
-  spec start = heap.space.object_of(at)
-  prove heap.space.object_of(start) == start
-  if heap.is_reachable(at) {
-    reachability.object_is_reachable_whole(heap.space, heap.roots, at)
-  }
-
-  if heap.is_reachable(start) {
-    reachability.object_is_reachable_whole(heap.space, heap.roots, start)
-  }
-}
-
 proof fn survivors_stay_reachable(heap: ObjectHeap, before: ObjectHeap, prefix: Int) {
   require heap.has_survivors_of(before, prefix)
   claim every from in 0..before.used() {
@@ -70,11 +49,7 @@ proof fn survivors_stay_reachable(heap: ObjectHeap, before: ObjectHeap, prefix: 
   spec set = range_list(0, before.used())
     .map(from => before.is_reachable(from) and heap.is_reachable(before.destination(from, prefix)))
   prove every from in 0..before.used() { set[before.space.object_of(from)] == set[from] } by {
-    start_shares_fate(before, from)
-    if before.is_reachable(from) {
-      start_follows_word(heap, before, prefix, from)
-      start_shares_fate(heap, before.destination(from, prefix))
-    }
+    if before.is_reachable(from) { start_follows_word(heap, before, prefix, from) }
   }
 
   roots_follow(heap, before, prefix)
@@ -82,15 +57,12 @@ proof fn survivors_stay_reachable(heap: ObjectHeap, before: ObjectHeap, prefix: 
     if before.roots.holds(from) { set[from] }
   } by {
     reachability.root_is_reachable(before.space, before.roots, from)
-    reachability.root_is_reachable(heap.space, heap.roots, before.destination(from, prefix))
   }
 
   prove every from in 0..before.used() {
     if before.space.is_reference(from) and set[from] { set[before.space.value(from)] }
   } by {
-    prove heap.has_word_of(before, from, prefix)
     reachability.target_is_reachable(before.space, before.roots, from)
-    reachability.target_is_reachable(heap.space, heap.roots, before.destination(from, prefix))
   }
 
   reachability.closed_set_has_all(before.space, before.roots, set)
@@ -162,7 +134,6 @@ proof fn live_words_stay(heap: ObjectHeap, before: ObjectHeap, prefix: Int) {
 
   survivors_stay_reachable(heap, before, prefix)
   only_survivors_are_reachable(heap, before, prefix)
-  reachability.count_between(before.space, before.roots, prefix, before.used())
   prove every from in 0..before.used() {
     if before.is_reachable(from) {
       before.destination(from, prefix) < end
@@ -170,30 +141,12 @@ proof fn live_words_stay(heap: ObjectHeap, before: ObjectHeap, prefix: Int) {
     }
   } by {
     survivors_keep_their_order(before, from, before.used(), prefix)
-    if from >= prefix {
-      reachability.count_between(before.space, before.roots, prefix, from)
-    }
   }
 
   prove every at in 0..prefix { heap.is_reachable(at) == before.is_reachable(at) }
   prove every from in 0..before.used() + 1 {
     heap.live_below(before.destination(from, prefix)) == before.live_below(from)
-  } by {
-    counts_follow(heap, before, prefix, from)
   }
 
-  prove every to in end..heap.used() { not heap.is_reachable(to) }
   prove every to in end..heap.used() + 1 { heap.live_below(to) == heap.live_below(end) }
-}
-
-proof fn counts_follow(heap: ObjectHeap, before: ObjectHeap, prefix: Int, address: Int) {
-  require 0 <= address <= before.used(), prefix >= 0
-  require every at in 0..prefix { heap.is_reachable(at) == before.is_reachable(at) }
-  require every from in 0..before.used() {
-    if before.is_reachable(from) { heap.is_reachable(before.destination(from, prefix)) }
-  }
-
-  claim heap.live_below(before.destination(address, prefix)) == before.live_below(address)
-
-  if address > 0 { counts_follow(heap, before, prefix, address - 1) }
 }

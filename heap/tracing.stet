@@ -82,19 +82,12 @@ pub inline fn Tracer.trace(
 
   var batch: [Size; batch_size] = [0; batch_size]
   spec start = @findings(marks, [])
-  proof follows_itself(start, space)
   while @backlog() > 0 and not should_pause(self) {
-    invariant @has_traced(old self, space, roots, marks, old marks)
-
     spec earlier = @findings(marks, [])
     read = @read_references(space, marks, edit batch, roots)
     proof follows_in_turn(start, earlier, @findings(marks, batch[..read]), space)
-    spec after_reading = @findings(marks, batch[..read])
     count = @read_inbox(space, marks, edit batch, read, roots)
-    proof follows_in_turn(start, after_reading, @findings(marks, batch[..count]), space)
-    spec batched = @findings(marks, batch[..count])
     @mark_targets(space, edit marks, batch[..count], roots)
-    proof follows_in_turn(start, batched, @findings(marks, []), space)
   }
 }
 
@@ -117,9 +110,6 @@ inline fn Tracer.read_references(
   spec unread = (old @groups)[bottom..old @waiting]
   var kept = 0
   for index in 0..groups.size {
-    invariant 0 <= kept <= index and every at in index..groups.size { groups[at] == unread[at] }
-    invariant every at in 0..kept { groups[at].is_sound(space, roots) }
-    invariant every at in 0..index { is_reachable(space, roots, batch[at]) }
     invariant has_sorted(@inbox, @outbox, old @inbox, old @outbox, @low, @high, space, roots)
     invariant every at in 0..index, field in 0..space.top {
       if unread[at].has(field) {
@@ -130,7 +120,6 @@ inline fn Tracer.read_references(
     }
 
     Group { first, references } = groups[index]
-    prove unread[index] == (old self).stack()[bottom + index]
     proof group_splits(groups[index], space, roots)
     target = space.target(first + references.trailing_zeros())
     batch[index] = target
@@ -153,14 +142,8 @@ inline fn Tracer.read_references(
 
     groups[kept] = rest
     kept += Int(rest.references != 0)
-    prove groups[..kept]
-      == if rest.references != 0 { earlier_groups + [rest] } else { earlier_groups }
     prove every field in 0..space.top {
       if has_field(earlier_groups, field) { has_field(groups[..kept], field) }
-    }
-
-    prove every field in 0..space.top {
-      if rest.has(field) { has_field(groups[..kept], field) }
     }
   }
 
@@ -191,8 +174,6 @@ inline fn read_all(
 
   var rest = group
   while rest.references != 0 {
-    invariant rest.references == 0 or rest.is_sound(space, roots)
-    invariant has_sorted(inbox, outbox, old inbox, old outbox, low, high, space, roots)
     invariant every field in 0..space.top {
       if group.has(field) { rest.has(field) or has_target(inbox + outbox, space, field) }
     }
@@ -224,16 +205,12 @@ inline fn Tracer.read_inbox(
 
   var count = read
   while count < batch_size and @inbox.pop() is some(address) {
-    invariant read <= count <= batch_size and identical(self, Tracer { ..old self, inbox: @inbox })
-    invariant is_permutation(@inbox + batch[..count], old @inbox + (old batch)[..read])
-
     batch[count] = address
     prefetch_tables(space, marks, @low, address)
     count += 1
   }
 
   spec earlier = (old self).findings(marks, (old batch)[..read])
-  prove is_permutation(@findings(marks, batch[..count]).addresses, earlier.addresses)
   proof kept_work_follows(earlier, @findings(marks, batch[..count]), space)
   count
 }
@@ -261,15 +238,12 @@ inline fn Tracer.mark_targets(
   @groups.grow_to(waiting + targets.size, Group {})
   spec start = (old self).findings(old marks, targets)
   spec var now = start
-  proof follows_itself(start, space)
   for index, target in targets {
     invariant @waiting <= waiting and waiting + targets.size - index <= @groups.size
-    invariant every address in @outbox { not low <= address < high }
     invariant now.low == low and now.marks == marks and now.groups == @groups[..waiting]
     invariant now.addresses == @inbox + @outbox + targets[index..]
     invariant now.is_sound(space, roots) and now.follows(start, space)
 
-    prove now.addresses.has(target)
     spec earlier = now
     waiting =
       mark_target(target, space, low, high, edit marks, edit @outbox, edit @groups, waiting, roots)
@@ -280,13 +254,11 @@ inline fn Tracer.mark_targets(
       groups: @groups[..waiting],
     }
 
-    prove targets[index..] == [target] + targets[index + 1..]
     proof marking_follows(earlier, now, space, roots, target)
     proof follows_in_turn(start, earlier, now, space)
   }
 
   @waiting = waiting
-  prove identical(@findings(marks, []), now)
 }
 
 // Marks the object that an address is in, or sends it on, and returns how many groups are waiting.
@@ -351,7 +323,6 @@ inline fn mark_target(
     groups[waiting].has(at) == (space.is_reference(at) and space.object_of(at) == start)
   }
 
-  prove if references != 0 { groups[waiting].is_sound(space, roots) }
   waiting + Int(references != 0)
 }
 
@@ -373,11 +344,8 @@ fn push_large(
 
   end = space.end_of(start)
   proof reachability.object_is_reachable_whole(space, roots, start)
-  proof space.has_words(start, end)
   var count = waiting
   for block in block_of(start)..block_of(end - 1) + 1 {
-    invariant waiting <= count
-      and groups.size - count >= min(old groups.size - waiting, batch_size - 1)
     invariant groups[..waiting] == (old groups)[..waiting]
     invariant every at in waiting..count { groups[at].is_sound(space, roots) }
     invariant every field in start..min(64 * block, end) {
@@ -391,11 +359,9 @@ fn push_large(
     }
 
     if group.references == 0 { continue }
-    spec earlier = groups[..count]
     groups.grow_to(count + batch_size, Group {})
     groups[count] = group
     count += 1
-    prove groups[..count] == earlier + [group] and group.is_sound(space, roots)
   }
 
   count

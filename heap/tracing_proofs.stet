@@ -177,13 +177,6 @@ pub proof fn group_splits(group: Group, space: Space, roots: Roots) {
     rest.is_sound(space, roots)
   }
 
-  prove group.references != 0
-  bits.trailing_zeros_finds_lowest(group.references)
-  prove every at in 0..64 {
-    bits.has(rest.references, at)
-      == (bits.has(group.references, at) and at != group.references.trailing_zeros())
-  } by bits
-
   prove group.has(field)
   reachability.target_is_reachable(space, roots, field)
 }
@@ -229,14 +222,4 @@ proof fn marking_follows(
   }
 
   claim later.is_sound(space, roots) and later.follows(earlier, space)
-
-  reachability.object_is_reachable_whole(space, roots, target)
-  prove space.is_start(start)
-  prove every field in 0..space.top {
-    if has_field(earlier.groups, field) { has_field(later.groups, field) }
-  }
-
-  prove every object in 0..space.top {
-    if earlier.has_found(space, object) { later.has_found(space, object) }
-  }
 }
