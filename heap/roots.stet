@@ -1,4 +1,5 @@
 // The addresses that the caller has asked to keep alive.
+import cost
 import ./live_map { LiveMap }
 
 // Keeps an object alive until it's released, and follows it when it moves. Use it only with the
@@ -37,6 +38,8 @@ spec fn is_vacant(slots: [Slot], index: Int) -> Bool {
 pub spec fn Roots.has_released(self, root: Root) -> Bool {
   root.index < @slots.size and @slots[root.index].generation > root.generation
 }
+
+spec fn Roots.count_held(self) -> Int { @slots.count(slot => slot.is_held()) }
 
 pub spec fn Roots.holds(self, address: Int) -> Bool {
   any slot in @slots { slot.is_held() and slot.address == address }
@@ -126,6 +129,9 @@ pub fn Roots.addresses(self) -> List<Size> {
     if @holds(address) { result.has(address) }
   }
 
+  // Every collection calls this and `relocate`, so a root that's been released must cost nothing.
+  claim cost.steps() <= 4 * @count_held() + 4
+
   var addresses = List<Size>()
   for slot in @slots {
     if slot.is_held() { addresses.push(slot.address) }
@@ -137,6 +143,7 @@ pub fn Roots.addresses(self) -> List<Size> {
 pub fn Roots.relocate(edit self, live: LiveMap, top: ProofOnly<Size>) {
   proved require @are_below(top) and live.is_added_up(top)
   claim @are_relocated(old self, live)
+  claim cost.steps() <= 4 * (old self).count_held() + 4
   claim every limit: Size {
     if (every was in 0..top {
       if (old self).holds(was) { live.marked_below(was) < limit }
