@@ -10,30 +10,26 @@ pub type Root { index: Size, generation: Int }
 Root is Equal
 
 // The generation counts the times that the slot has been taken or released. So it's odd while the
-// slot is held, and a released Root never matches it again. In a vacant slot, `address` is the
-// index of the next vacant one.
-type Slot { generation: Int, address: Size }
+// slot is held, and a released Root never matches it again. `position` is its place in `order`.
+type Slot { generation: Int, address: Size, position: Size }
 
-// The chain of vacant slots ends at the index just past the last slot.
-pub type Roots { slots: List<Slot> = [], first_vacant: Size = 0 }
-  claim every slot in @slots { slot.generation >= 0 }
-  // The chain never leads to a slot that's held, nor twice to the same place.
-  claim is_vacant(@slots, @first_vacant)
+// A slot has to be kept for good, for its generation. So `order` lists the `held` slots and then
+// the vacant ones, and a collection looks only at the first part.
+pub type Roots { slots: List<Slot> = [], order: List<Size> = [], held: Size = 0 }
+  claim @held <= @order.size == @slots.size and @held == @count_held()
   claim every slot in @slots {
-    slot.is_held() or (is_vacant(@slots, slot.address) and slot.address != @first_vacant)
+    slot.generation >= 0 and slot.is_held() == (slot.position < @held)
   }
-  claim every i in 0..@slots.size, j in 0..@slots.size {
-    i == j or @slots[i].is_held() or @slots[j].is_held() or @slots[i].address != @slots[j].address
+  // Each slot is listed once, where it says that it is.
+  claim every index, slot in @slots { @order.get(slot.position) == index }
+  claim every position, index in @order {
+    index < @slots.size and @slots[index].position == position
   }
   claim every method {
     every root: Root {
       if (old self).has_released(root) { @has_released(root) }
     }
   }
-
-spec fn is_vacant(slots: [Slot], index: Int) -> Bool {
-  index == slots.size or (0 <= index < slots.size and not slots[index].is_held())
-}
 
 pub spec fn Roots.has_released(self, root: Root) -> Bool {
   root.index < @slots.size and @slots[root.index].generation > root.generation
@@ -70,16 +66,19 @@ pub inline fn Roots.add(edit self, address: Size) -> Root {
     if (old self).are_below(top) and address < top { @are_below(top) }
   }
 
-  index = @first_vacant
-  if index == @slots.size { @add_vacant_slot() }
+  if @held == @slots.size { @add_vacant_slot() }
+  index = @order[@held]
+  @held += 1
   edit slot = @slots[index]
-  @first_vacant = slot.address
-  slot = Slot { generation: slot.generation + 1, address }
+  slot.generation += 1
+  slot.address = address
   Root { index, generation: slot.generation }
 }
 
 fn Roots.add_vacant_slot(edit self) {
-  @slots.push(Slot { generation: 0, address: @slots.size + 1 })
+  index = @slots.size
+  @slots.push(Slot { generation: 0, address: 0, position: index })
+  @order.push(index)
 }
 
 // Returns none if the root has been released.
@@ -114,10 +113,16 @@ pub inline fn Roots.remove(edit self, root: Root) -> Bool {
   }
 
   if @get(root) is none { return false }
-  edit slot = @slots[root.index]
-  slot.generation += 1
-  slot.address = @first_vacant
-  @first_vacant = root.index
+
+  // It changes places with the last slot that's held.
+  @held -= 1
+  position = @slots[root.index].position
+  last = @order[@held]
+  @order[position] = last
+  @order[@held] = root.index
+  @slots[last].position = position
+  @slots[root.index].position = @held
+  @slots[root.index].generation += 1
   true
 }
 
@@ -132,12 +137,7 @@ pub fn Roots.addresses(self) -> List<Size> {
   // Every collection calls this and `relocate`, so a root that's been released must cost nothing.
   claim cost.steps() <= 4 * @count_held() + 4
 
-  var addresses = List<Size>()
-  for slot in @slots {
-    if slot.is_held() { addresses.push(slot.address) }
-  }
-
-  addresses
+  @order[..@held].map(index => @slots[index].address)
 }
 
 pub fn Roots.relocate(edit self, live: LiveMap, top: ProofOnly<Size>) {
@@ -152,16 +152,18 @@ pub fn Roots.relocate(edit self, live: LiveMap, top: ProofOnly<Size>) {
     }
   }
 
-  for index, edit slot in @slots {
+  for position in 0..@held {
     invariant @slots.size == old @slots.size
     invariant every at, now in @slots {
       was = (old @slots)[at]
       now.generation == was.generation
+        and now.position == was.position
         and now.address
-          == if at < index and was.is_held() { live.marked_below(was.address) } else { was.address }
+          == if was.position < position { live.marked_below(was.address) } else { was.address }
     }
 
-    if slot.is_held() { slot.address = live.new_address(slot.address) }
+    edit slot = @slots[@order[position]]
+    slot.address = live.new_address(slot.address)
   }
 }
 
