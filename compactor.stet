@@ -80,6 +80,10 @@ pub type ObjectHeap {
 }
   // Every root and every reference points into an object, and the tables say where those are.
   claim @space.is_valid() and @roots.are_below(@space.top) and @live.covers(@space.capacity)
+  // The limits that the other claims speak of are the ones that the heap was made with.
+  claim every pub method {
+    @allowance == old @allowance and @capacity() == (old self).capacity()
+  }
   claim every pub method {
     // A stale Ref stays stale, and any other stays in its object, which stays where it is.
     @collections >= old @collections
@@ -157,7 +161,7 @@ pub inline fn ObjectHeap.allocate(edit self, size: ObjectSize) -> Ref fails OutO
 // were allocated. Every Ref becomes stale. An allowance that's given here replaces the heap's own
 // for this one call, so `collect(allowance: 0)` is a full compaction.
 pub fn ObjectHeap.collect(edit self, allowance: Size? = none) -> ignorable Report {
-  claim @is_collected(old self, result) and @capacity() == (old self).capacity()
+  claim @is_collected(old self, result)
 
   // The dead space that's really left is what's reported, and is within the allowance.
   claim @live_words() == result.live_words and @used() - @live_words() == result.dead_words
