@@ -99,6 +99,8 @@ one word at a time.
 - **The dead space is within the allowance.** That's `used()` less the words that can be reached
   afterward, and it's what the `Report` says. It's at most an eighth of the skipped prefix. If a
   request started the collection, it's also at most half of the words that would be spare.
+- **The skipped prefix is as long as it could be.** Any stretch that could be added to it is more
+  than an eighth dead, or would take the dead space past those limits.
 - **A request is refused if and only if** it's larger than the capacity less the reachable words. A
   refusal leaves the objects and roots as they were, and makes no Ref stale. A request that fits in
   the free space doesn't collect. A new object is all zeros.
@@ -120,8 +122,6 @@ one word at a time.
 
 ## What's only tested
 - That marking ends. Its loops in heap/marking.stet and heap/tracing.stet have no proof of that.
-- That the prefix is as long as it could be. A collector that skipped only the words below the first
-  hole would meet the claims.
 - Time and memory.
 
 The tests take generated steps and long random runs through both the package and a plain model

@@ -146,6 +146,7 @@ pub inline fn ObjectHeap.allocate(edit self, size: ObjectSize) -> Ref fails OutO
       and @is_collected(old self, report)
       and result.address == report.live_words + report.dead_words
       and report.dead_words <= min(@allowance, (available - size) / 2)
+      and (old self).has_longest_prefix_in(report, min(@allowance, (available - size) / 2))
   }
 
   if size > @space.room() { @make_room(size) }
@@ -166,6 +167,9 @@ pub fn ObjectHeap.collect(edit self, allowance: Size? = none) -> ignorable Repor
   // The dead space that's really left is what's reported, and is within the allowance.
   claim @live_words() == result.live_words and @used() - @live_words() == result.dead_words
   claim @used() - @live_words() <= (allowance else @allowance)
+
+  // It moves nothing that it could have skipped.
+  claim (old self).has_longest_prefix_in(result, allowance else @allowance)
 
   live_words = mark_reachable(@space, @roots, edit @live, @sharing)
   report = @compact(live_words, allowance else @allowance)
@@ -340,6 +344,7 @@ fn ObjectHeap.make_room(edit self, size: ObjectSize) fails OutOfMemory {
       and @is_collected(old self, report)
       and @used() == report.live_words + report.dead_words
       and report.dead_words <= min(@allowance, spare / 2)
+      and (old self).has_longest_prefix_in(report, min(@allowance, spare / 2))
   }
 
   live_words = mark_reachable(@space, @roots, edit @live, @sharing)
@@ -356,12 +361,17 @@ fn ObjectHeap.compact(edit self, live_words: Size, allowance: Size) -> Report {
     and live_words == @live_words()
   claim @is_collected(old self, result) and @used() == live_words + result.dead_words
   claim result.dead_words <= allowance
+    and (old self).has_longest_prefix_in(result, allowance)
     and @allowance == old @allowance
     and @capacity() == (old self).capacity()
 
   old_top = @space.top
   prefix = dense_prefix.choose(@live, old_top, allowance)
   proof reachability.marks_count_the_reachable(@space, @roots, @live, prefix.end)
+  prove every end in 0..old_top + 1 { @live.marked_below(end) == @live_below(end) } by {
+    reachability.marks_count_the_reachable(@space, @roots, @live, end)
+  }
+
   proof reachability.count_between(@space, @roots, 0, prefix.end)
   proof if 0 < prefix.end < old_top and not @space.is_start(prefix.end) {
     neighbors_share_a_fate(self, prefix.end)

@@ -65,6 +65,14 @@ spec fn ObjectHeap.is_reported_by(self, report: Report) -> Bool {
     and report.bytes_moved == 8 * @moved_below(@used(), report.prefix_words)
 }
 
+// Whether no stretch just above a report's prefix is both nearly full and within an allowance.
+spec fn ObjectHeap.has_longest_prefix_in(self, report: Report, allowance: Int) -> Bool {
+  every end in report.prefix_words + 1..@used() + 1 {
+    dead_words = end - @live_below(end)
+    dead_words > allowance or 8 * (dead_words - report.dead_words) > end - report.prefix_words
+  }
+}
+
 // Whether there has been one collection since `before`, which this report describes.
 spec fn ObjectHeap.is_collected(self, before: ObjectHeap, report: Report) -> Bool {
   @has_survivors_of(before, report.prefix_words)

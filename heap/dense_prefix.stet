@@ -20,27 +20,58 @@ pub fn choose(live: LiveMap, top: Size, allowance: Size) -> Prefix {
   claim result.end == 0 or live.is_marked(result.end - 1)
   claim result.end == top or not live.is_marked(result.end)
 
+  // No further stretch is both nearly full and within the allowance.
+  claim every later in result.end + 1..top + 1 { is_too_sparse(live, result, later, allowance) }
+
   var prefix = Prefix { end: live.next_dead(0, top), dead_words: 0 }
   var end = prefix.end, dead_words = 0
   proof live_map.marks_between(live, 0, end)
   while end < top {
     invariant prefix.end <= end <= top and dead_words == end - live.marked_below(end)
+    invariant every later in prefix.end + 1..end + 1 {
+      is_too_sparse(live, prefix, later, allowance)
+    }
+
     decreases top - end
 
     spec hole = end
     survivor = live.next_live(end, top)
     dead_words += survivor - end
+    proof counts_over_run(live, hole, survivor, top)
     if survivor == top or dead_words > allowance { break }
 
     end = live.next_dead(survivor, top)
     proof live_map.marks_between(live, hole, survivor)
     proof live_map.marks_between(live, survivor, end)
+    proof counts_over_run(live, survivor, end, top)
     if (dead_words - prefix.dead_words) * words_per_dead_word <= end - prefix.end {
       prefix = Prefix { end, dead_words }
     }
   }
 
   prefix
+}
+
+// Whether a prefix that went on up to `end` would leave too much dead, in all or for what it adds.
+spec fn is_too_sparse(live: LiveMap, prefix: Prefix, end: Int, allowance: Int) -> Bool {
+  dead_words = end - live.marked_below(end)
+  dead_words > allowance or 8 * (dead_words - prefix.dead_words) > end - prefix.end
+}
+
+// What `marks_between` says of every address after `from`, for a run of words that ends at `to`.
+proof fn counts_over_run(live: LiveMap, from: Size, to: Size, top: Size) {
+  require from <= to <= top
+  claim every at in from..to + 1 {
+    marks = live.marked_below(at) - live.marked_below(from)
+    (if (every address in from..to { live.is_marked(address) }) { marks == at - from })
+      and if (every address in from..to { not live.is_marked(address) }) { marks == 0 }
+  } by {
+    live_map.marks_between(live, from, at)
+  }
+
+  claim every at in to..top + 1 { live.marked_below(at) - live.marked_below(to) <= at - to } by {
+    live_map.marks_between(live, to, at)
+  }
 }
 
 // The allowance for a collection that a request started. `spare` is what a full compaction would
