@@ -368,10 +368,6 @@ fn ObjectHeap.compact(edit self, live_words: Size, allowance: Size) -> Report {
   old_top = @space.top
   prefix = dense_prefix.choose(@live, old_top, allowance)
   proof reachability.marks_count_the_reachable(@space, @roots, @live, prefix.end)
-  prove every end in 0..old_top + 1 { @live.marked_below(end) == @live_below(end) } by {
-    reachability.marks_count_the_reachable(@space, @roots, @live, end)
-  }
-
   proof reachability.count_between(@space, @roots, 0, prefix.end)
   proof if 0 < prefix.end < old_top and not @space.is_start(prefix.end) {
     neighbors_share_a_fate(self, prefix.end)

@@ -28,6 +28,8 @@ pub fn choose(live: LiveMap, top: Size, allowance: Size) -> Prefix {
   proof live_map.marks_between(live, 0, end)
   while end < top {
     invariant prefix.end <= end <= top and dead_words == end - live.marked_below(end)
+
+    // Every end that has been passed over would have left too much dead.
     invariant every later in prefix.end + 1..end + 1 {
       is_too_sparse(live, prefix, later, allowance)
     }
@@ -37,13 +39,11 @@ pub fn choose(live: LiveMap, top: Size, allowance: Size) -> Prefix {
     spec hole = end
     survivor = live.next_live(end, top)
     dead_words += survivor - end
-    proof counts_over_run(live, hole, survivor, top)
+    proof dead_words_rise(live, hole, survivor, top)
     if survivor == top or dead_words > allowance { break }
 
     end = live.next_dead(survivor, top)
-    proof live_map.marks_between(live, hole, survivor)
     proof live_map.marks_between(live, survivor, end)
-    proof counts_over_run(live, survivor, end, top)
     if (dead_words - prefix.dead_words) * words_per_dead_word <= end - prefix.end {
       prefix = Prefix { end, dead_words }
     }
@@ -58,19 +58,12 @@ spec fn is_too_sparse(live: LiveMap, prefix: Prefix, end: Int, allowance: Int) -
   dead_words > allowance or 8 * (dead_words - prefix.dead_words) > end - prefix.end
 }
 
-// What `marks_between` says of every address after `from`, for a run of words that ends at `to`.
-proof fn counts_over_run(live: LiveMap, from: Size, to: Size, top: Size) {
-  require from <= to <= top
-  claim every at in from..to + 1 {
-    marks = live.marked_below(at) - live.marked_below(from)
-    (if (every address in from..to { live.is_marked(address) }) { marks == at - from })
-      and if (every address in from..to { not live.is_marked(address) }) { marks == 0 }
-  } by {
-    live_map.marks_between(live, from, at)
-  }
-
-  claim every at in to..top + 1 { live.marked_below(at) - live.marked_below(to) <= at - to } by {
-    live_map.marks_between(live, to, at)
+// Every word of a hole adds to the dead words, and nothing above it takes any away.
+proof fn dead_words_rise(live: LiveMap, hole: Size, survivor: Size, top: Size) {
+  require hole <= survivor <= top, every at in hole..survivor { not live.is_marked(at) }
+  claim every at in hole..survivor + 1 { live.marked_below(at) == live.marked_below(hole) }
+  claim every at in survivor..top + 1 {
+    live.marked_below(at) - live.marked_below(survivor) <= at - survivor
   }
 }
 
