@@ -8,7 +8,13 @@ SPEC.md leaves these open. Each has the answer that the package gives today.
 - **What is the allowance measured in?** Words of eight bytes, like every size and offset. Only the
   amount moved is reported in bytes.
 - **Can an object be empty, or a reference point just past an object's end?** No. Either would have
-  the address of the next object, and would keep that one alive instead.
+  the address of the next object, and would keep that one alive instead. Asking for an empty object
+  is a panic, so a caller with an empty array has to ask for one word.
+- **Should a heap refuse a Ref or a Root from another heap?** It usually doesn't. Given two new
+  heaps, a write through the first one's Ref changes an object in the second, and releasing the
+  first one's Root frees one there. To refuse them, each heap would need a tag, which every Ref and
+  Root would carry. The caller would have to supply it or grant the package Random, and a copy of a
+  heap would still share it.
 
 ## Rules that must always hold
 1. Whatever I can reach from a root survives a collection, with its contents unchanged.

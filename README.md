@@ -26,7 +26,9 @@ fn main() {
 
 **A `Ref` is good until the next collection, and any `allocate` may collect.** So `hold` what you'll
 need again, and `get` it after you allocate, not before. A stale Ref fails with `:stale_reference`.
-Use a Ref or a Root only with the heap that it came from, since that mistake isn't always caught.
+
+**Use a Ref or a Root only with the heap that it came from.** Another heap may take it for one of its
+own, and then reads, writes or releases the wrong thing without failing.
 
 | Call | What it does |
 |-|-|
@@ -47,11 +49,13 @@ demo/main.stet draws a small heap as it's compacted. Build and run it with
 
 ## How it works
 Objects have no header and no forwarding word. Tables beside the heap describe it in blocks of 64
-words, and add 6.6% to its size. A collection has four steps:
+words, and add 6.6% to its size. Roots take 32 bytes each, for the most that have been held at once.
+A collection has four steps:
 
 1. It sets a bit for every word of every reachable object. Each thread takes a region of the heap
    (heap/marking.stet), and follows its references in batches (heap/tracing.stet). The work lists
-   take 8 to 16 bytes for each reference that's waiting to be followed.
+   take 8 to 16 bytes for each reference that's waiting to be followed. For a heap that's nothing
+   but references, that can be more than the heap itself.
 2. It chooses a prefix to leave in place (heap/dense_prefix.stet). That takes in each stretch that's
    at least seven eighths live, as long as the dead words add up to no more than the allowance.
 3. It adds up the bits of each block. A word's new address is then its block's total plus a count
@@ -96,9 +100,10 @@ one word at a time.
   Marking finds just those words, and as many can be reached afterward as before.
 - **They keep their order and their offsets.** A new object goes at the top, and a collection never
   swaps two survivors. An object that's reached at any word survives whole, at the size that it had.
-- **The dead space is within the allowance.** That's `used()` less the words that can be reached
-  afterward, and it's what the `Report` says. It's at most an eighth of the skipped prefix. If a
-  request started the collection, it's also at most half of the words that would be spare.
+- **The dead space is within the allowance.** That's what the collection leaves in use but out of
+  reach, and it's what the `Report` says. It's at most an eighth of the skipped prefix. If a request
+  started the collection, it's also at most half of the words that would be spare. No call changes
+  the heap's own allowance or its capacity.
 - **The skipped prefix is as long as it could be.** Any stretch that could be added to it is more
   than an eighth dead, or would take the dead space past those limits.
 - **A request is refused if and only if** it's larger than the capacity less the reachable words. A
@@ -108,12 +113,15 @@ one word at a time.
 - **A mistake can't reach another object.** An offset is refused if and only if it's outside the
   Ref's object. A Ref from before a collection is refused from then on, and so is a released Root. A
   refused call changes nothing, and a write changes only its one word.
+- **Released roots don't slow a collection.** The steps that it takes to list the roots and to move
+  them are in proportion to those still held. This claim is in heap/roots.stet.
 - **No index, sum or shift can fail** inside the package, apart from the counts below. A build still
   tests many of them as it runs, since the proofs don't remove those tests. `stet add` proves this
   again on your machine, which takes two or three minutes the first time.
 
 ## Where the proofs stop
-- A Ref or a Root from another heap is taken for one of this heap's if its numbers happen to fit.
+- A Ref or a Root from another heap is taken for one of this heap's if its numbers fit, as they
+  often do. A copy of a heap is another heap, for the Refs and Roots that are made after the copy.
 - Asking for an object of less than one word, or for a negative capacity or allowance, is a panic.
   So is a capacity that the machine can't reserve, or a count of collections, of a root's reuses or
   of bytes moved that reaches 2^63.
@@ -122,10 +130,11 @@ one word at a time.
 
 ## What's only tested
 - That marking ends. Its loops in heap/marking.stet and heap/tracing.stet have no proof of that.
-- Time and memory.
+- All other time, and memory.
 
 The tests take generated steps and long random runs through both the package and a plain model
 (tests/model.tests), and compare every reachable address and word. They do that again with the work
 cut into tiny regions and chunks, as a large heap's would be. Real threads run only in the scripts,
 which check every survivor of the large heaps above, and that the benchmark gives the results that
-it did before the package was tuned.
+it did before the package was tuned. Another script checks that a heap which was once full, with a
+million roots, is collected as quickly as a new one.
