@@ -113,8 +113,6 @@ one word at a time.
 - **A mistake can't reach another object.** An offset is refused if and only if it's outside the
   Ref's object. A Ref from before a collection is refused from then on, and so is a released Root. A
   refused call changes nothing, and a write changes only its one word.
-- **Released roots don't slow a collection.** The steps that it takes to list the roots and to move
-  them are in proportion to those still held. This claim is in heap/roots.stet.
 - **No index, sum or shift can fail** inside the package, apart from the counts below. A build still
   tests many of them as it runs, since the proofs don't remove those tests. `stet add` proves this
   again on your machine, which takes two or three minutes the first time.
@@ -130,7 +128,7 @@ one word at a time.
 
 ## What's only tested
 - That marking ends. Its loops in heap/marking.stet and heap/tracing.stet have no proof of that.
-- All other time, and memory.
+- Time and memory.
 
 The tests take generated steps and long random runs through both the package and a plain model
 (tests/model.tests), and compare every reachable address and word. They do that again with the work

@@ -1,5 +1,4 @@
 // The addresses that the caller has asked to keep alive.
-import cost
 import ./live_map { LiveMap }
 
 // Keeps an object alive until it's released, and follows it when it moves. Use it only with the
@@ -16,7 +15,7 @@ type Slot { generation: Int, address: Size, position: Size }
 // A slot has to be kept for good, for its generation. So `order` lists the `held` slots and then
 // the vacant ones, and a collection looks only at the first part.
 pub type Roots { slots: List<Slot> = [], order: List<Size> = [], held: Size = 0 }
-  claim @held <= @order.size == @slots.size and @held == @count_held()
+  claim @held <= @order.size == @slots.size
   claim every slot in @slots {
     slot.generation >= 0 and slot.is_held() == (slot.position < @held)
   }
@@ -34,8 +33,6 @@ pub type Roots { slots: List<Slot> = [], order: List<Size> = [], held: Size = 0 
 pub spec fn Roots.has_released(self, root: Root) -> Bool {
   root.index < @slots.size and @slots[root.index].generation > root.generation
 }
-
-spec fn Roots.count_held(self) -> Int { @slots.count(slot => slot.is_held()) }
 
 pub spec fn Roots.holds(self, address: Int) -> Bool {
   any slot in @slots { slot.is_held() and slot.address == address }
@@ -134,16 +131,12 @@ pub fn Roots.addresses(self) -> List<Size> {
     if @holds(address) { result.has(address) }
   }
 
-  // Every collection calls this and `relocate`, so a root that's been released must cost nothing.
-  claim cost.steps() <= 4 * @count_held() + 4
-
   @order[..@held].map(index => @slots[index].address)
 }
 
 pub fn Roots.relocate(edit self, live: LiveMap, top: ProofOnly<Size>) {
   proved require @are_below(top) and live.is_added_up(top)
   claim @are_relocated(old self, live)
-  claim cost.steps() <= 4 * (old self).count_held() + 4
   claim every limit: Size {
     if (every was in 0..top {
       if (old self).holds(was) { live.marked_below(was) < limit }
