@@ -67,8 +67,7 @@ pub inline fn Roots.add(edit self, address: Size) -> Root {
   index = @order[@held]
   @held += 1
   edit slot = @slots[index]
-  slot.generation += 1
-  slot.address = address
+  slot = Slot { ..slot, generation: slot.generation + 1, address }
   Root { index, generation: slot.generation }
 }
 
