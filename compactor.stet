@@ -1,7 +1,8 @@
 // A simulated heap of variable-sized objects, with a collector that slides the survivors together.
 //
 // An object is a row of 64-bit words, and each word holds either a number or a reference. A
-// reference may point at any word of any object. All sizes and offsets count words.
+// reference may point at any word of any object, and keeps that object alive unless it's weak. All
+// sizes and offsets count words.
 
 pub module
 
@@ -17,6 +18,7 @@ import ./heap/reachability
 import ./heap/roots { Roots }
 import ./heap/sharing { Sharing }
 import ./heap/space { Space }
+import ./heap/weak_words { WeakWords }
 
 pub const word_bytes = 8
 
@@ -41,6 +43,8 @@ pub data Report {
   // The size of the bottom of the heap that was left where it was, and how much of that is dead.
   prefix_words: Int,
   dead_words: Int,
+  // The weak references in survivors whose targets were dead.
+  weak_refs_cleared: Int = 0,
 }
 
 // A request that doesn't fit. No object larger than `available` words would.
@@ -69,6 +73,7 @@ Misuse is Shown {
 pub type ObjectHeap {
   space: Space,
   roots: Roots,
+  weak: WeakWords = WeakWords(),
   // This only means anything during a collection. It's kept to save allocating it for each one.
   live: LiveMap,
   sharing: Sharing = Sharing {},
@@ -225,11 +230,12 @@ pub inline fn ObjectHeap.read_number(self, ref: Ref, offset: Int) -> u64 fails M
   }
 
   field = @field(ref, offset)
-  if @space.holds_reference(field) { fail :not_a_number }
+  if @holds_any_reference(field) { fail :not_a_number }
   @space.word(field)
 }
 
-// Returns none if the word holds a number, so a new object's words serve as null references.
+// Returns none if the word holds a number, so a new object's words serve as null references. A weak
+// reference gives an ordinary Ref, which can be held or stored to keep its target alive.
 pub inline fn ObjectHeap.read_ref(self, ref: Ref, offset: Int) -> Ref? fails Misuse {
   spec at = ref.address + offset
   claim if @misuse(ref, offset) is some(misuse) {
@@ -241,7 +247,12 @@ pub inline fn ObjectHeap.read_ref(self, ref: Ref, offset: Int) -> Ref? fails Mis
   }
 
   field = @field(ref, offset)
-  if @space.holds_reference(field) { @ref_to(@space.target(field)) } else { none }
+  if @holds_any_reference(field) { @ref_to(Size(@space.word(field))) } else { none }
+}
+
+// Whether the word holds a weak reference. One that has been cleared is just the number 0.
+pub inline fn ObjectHeap.is_weak(self, ref: Ref, offset: Int) -> Bool fails Misuse {
+  @weak.has(@field(ref, offset))
 }
 
 // Stores a number, and so drops any reference that the word held.
@@ -256,7 +267,9 @@ pub inline fn ObjectHeap.write_number(edit self, ref: Ref, offset: Int, number: 
       and not @space.is_reference(at)
   }
 
-  @space.put_number(@field(ref, offset), number)
+  field = @field(ref, offset)
+  @space.put_number(field, number)
+  @weak.remove(field)
 }
 
 pub inline fn ObjectHeap.write_ref(edit self, ref: Ref, offset: Int, target: Ref) fails Misuse {
@@ -273,7 +286,18 @@ pub inline fn ObjectHeap.write_ref(edit self, ref: Ref, offset: Int, target: Ref
       and @space.is_reference(at)
   }
 
-  @space.put_reference(@field(ref, offset), @address_of(target))
+  field = @field(ref, offset)
+  @space.put_reference(field, @address_of(target))
+  @weak.remove(field)
+}
+
+// Stores a reference that keeps nothing alive. It follows its target until a collection finds that
+// dead, and is then replaced by the number 0.
+pub inline fn ObjectHeap.write_weak_ref(edit self, ref: Ref, offset: Int, target: Ref)
+    fails Misuse {
+  field = @field(ref, offset)
+  @space.put_number(field, u64(@address_of(target)))
+  @weak.add(field)
 }
 
 // Keeps the whole object that `ref` points into alive, with all that it refers to.
@@ -375,6 +399,9 @@ fn ObjectHeap.compact(edit self, live_words: Size, allowance: Size) -> Report {
 
   proof survivors_above_hole_move(self, prefix.end, old_top)
 
+  // This has to come while the marks still tell the dead in the prefix from the living.
+  weak_refs_cleared = @weak.clear_dead(edit @space, @live)
+
   // Once the prefix's holes count as live, each address in it is its own new address.
   if prefix.dead_words > 0 {
     @space.drop_dead_references(@live, prefix.end)
@@ -382,6 +409,7 @@ fn ObjectHeap.compact(edit self, live_words: Size, allowance: Size) -> Report {
   }
 
   @live.add_up(old_top)
+  @weak.relocate(edit @space, @live)
   spec cleared = @space
   prove (old self).is_kept_by(@live, prefix.end)
   proof kept_words_are_closed(old self, cleared, @live, prefix.end)
@@ -396,6 +424,7 @@ fn ObjectHeap.compact(edit self, live_words: Size, allowance: Size) -> Report {
     reclaimed_words: old_top - @space.top,
     prefix_words: prefix.end,
     dead_words: prefix.dead_words,
+    weak_refs_cleared,
   }
 
   @collections += 1
@@ -408,6 +437,12 @@ fn ObjectHeap.compact(edit self, live_words: Size, allowance: Size) -> Report {
 
 inline fn ObjectHeap.ref_to(self, address: Size) -> Ref {
   Ref { address, collections: @collections }
+}
+
+inline fn ObjectHeap.holds_any_reference(self, address: Size) -> Bool {
+  proved require address < @space.top
+
+  @space.holds_reference(address) or @weak.has(address)
 }
 
 // Every reference from a caller is checked here.
