@@ -13,6 +13,7 @@ pub type Step =
   | allocate(ObjectSize)
   | write_number(Pick, u64)
   | write_ref(Pick, Pick)
+  | write_weak_ref(Pick, Pick)
   | hold(Pick)
   | follow(Pick)
   | release(Pick)
@@ -64,13 +65,23 @@ fn Pair.step(edit self, step: Step) {
       @heap.write_ref(ref, 0, target_ref)
       @model.objects[at.id].words[at.offset] = :pointer(target)
     }
+    :write_weak_ref(pick, target_pick) => {
+      (ref, at) = @word(pick)
+      (target_ref, target) = @word(target_pick)
+      @heap.write_weak_ref(ref, 0, target_ref)
+      @model.objects[at.id].words[at.offset] = :weak(target)
+    }
     :hold(pick) => {
       (ref, pointer) = @word(pick)
       @hold(ref, pointer)
     }
     :follow(pick) => {
       (ref, at) = @word(pick)
-      :pointer(target) = @model.objects[at.id].words[at.offset] else return
+      target = match @model.objects[at.id].words[at.offset] {
+        :number(_) => return
+        :pointer(pointer) | :weak(pointer) => pointer
+      }
+
       @heap.set(@roots[@index(pick)], @heap.read_ref(ref, 0) else panic("a reference was lost"))
       @model.roots[@index(pick)] = target
     }
@@ -90,9 +101,13 @@ fn Pair.step(edit self, step: Step) {
 
   expect @heap.used() == @model.used and @heap.collections == @model.collections
   expect @heap.total_bytes_moved == @model.total_bytes_moved
+  if @heap.last_report is some(report) {
+    expect report.weak_refs_cleared == @model.weak_refs_cleared
+  }
 }
 
-// Walks from the roots in both, and compares every address, size, offset and word.
+// Walks from the roots in both, and compares every address, size, offset and word. It goes
+// through weak references too, and so sees the dead objects that could still be rescued.
 fn Pair.expect_same_objects(self) {
   var seen = Set<Int>()
   var pending = List.filled_by(@roots.size, i => (@heap.get(@roots[i]), @model.roots[i]))
@@ -105,9 +120,10 @@ fn Pair.expect_same_objects(self) {
 
     for index, word in object.words {
       offset = index - pointer.offset
+      expect @heap.is_weak(ref, offset) == (word is :weak(_))
       match word {
         :number(number) => expect @heap.read_number(ref, offset) == number
-        :pointer(target) => {
+        :pointer(target) | :weak(target) => {
           pending.push((@heap.read_ref(ref, offset) else panic("a reference was lost"), target))
         }
       }
@@ -134,13 +150,14 @@ fn random_pick(edit rng: random.Rng) -> Pick {
 }
 
 fn random_step(edit rng: random.Rng, largest: Int) -> Step {
-  match rng.below(100) {
+  match rng.below(115) {
     0..=29 => :allocate(rng.between(1, if rng.chance(0.1) { largest } else { 4 }))
     30..=39 => :write_number(random_pick(edit rng), rng.next() >> rng.below(64))
     40..=64 => :write_ref(random_pick(edit rng), random_pick(edit rng))
     65..=67 => :hold(random_pick(edit rng))
     68..=72 => :follow(random_pick(edit rng))
     73..=98 => :release(random_pick(edit rng))
+    99..=113 => :write_weak_ref(random_pick(edit rng), random_pick(edit rng))
     else => :collect(if rng.chance(0.3) { rng.below(10) } else { none })
   }
 }
@@ -175,6 +192,8 @@ pub fn expect_agreement_when_crowded(take heap: ObjectHeap, seed: Int, largest: 
       for _ in 0..rng.below(2) * rng.below(8) {
         pair.step(:write_ref(random_pick(edit rng), random_pick(edit rng)))
       }
+
+      pair.step(:write_weak_ref(random_pick(edit rng), random_pick(edit rng)))
     }
 
     for index in reverse 0..pair.roots.size {

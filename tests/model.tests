@@ -1,9 +1,9 @@
-// The plain version of the heap, written from SPEC.md. It has no bitmaps and shares no code with
-// the package. Its references name an object and an offset, so moving an object changes none of
-// them.
+// The plain version of the heap, written from SPEC.md and NOTES.md. It has no bitmaps and shares no
+// code with the package. Its references name an object and an offset, so moving an object changes
+// none of them.
 
 pub data Pointer { id: Int, offset: Int }
-pub type Word = number(u64) | pointer(Pointer)
+pub type Word = number(u64) | pointer(Pointer) | weak(Pointer)
 pub data Object { address: Int, words: List<Word> }
 
 pub data Model {
@@ -17,6 +17,8 @@ pub data Model {
   prefix_words: Int = 0,
   collections: Int = 0,
   total_bytes_moved: Int = 0,
+  // What the last collection did.
+  weak_refs_cleared: Int = 0,
 }
 
 pub fn Model.reachable(self) -> Set<Int> {
@@ -52,6 +54,7 @@ pub fn Model.allocate(edit self, size: Int) -> Int? {
 pub fn Model.collect(edit self, allowance: Int) {
   reachable = @reachable()
   @objects.retain((id, _) => reachable.has(id))
+  @clear_weak_refs(reachable)
   @prefix_words = @dense_prefix(allowance)
 
   @used = @prefix_words
@@ -63,6 +66,20 @@ pub fn Model.collect(edit self, allowance: Int) {
   }
 
   @collections += 1
+}
+
+fn Model.clear_weak_refs(edit self, reachable: Set<Int>) {
+  var cleared = 0
+  for _, edit object in @objects {
+    for edit word in object.words {
+      if word is :weak(target) and not reachable.has(target.id) {
+        word = :number(0)
+        cleared += 1
+      }
+    }
+  }
+
+  @weak_refs_cleared = cleared
 }
 
 // Of the prefixes that end with a survivor and are within the allowance, this picks the longest of
