@@ -18,6 +18,7 @@ import ./heap/reachability
 import ./heap/roots { Roots }
 import ./heap/sharing { Sharing }
 import ./heap/space { Space }
+import ./heap/watches { Watches }
 import ./heap/weak_words { WeakWords }
 
 pub const word_bytes = 8
@@ -34,6 +35,9 @@ Ref is Equal
 // Keeps an object alive until it's released, and follows it when it moves.
 pub type Root = roots.Root
 
+// Names a watch on an object, so that it can be cancelled.
+pub type Watch = watches.Watch
+
 // What one collection did.
 pub data Report {
   // The total size of the objects whose address changed.
@@ -45,6 +49,7 @@ pub data Report {
   dead_words: Int,
   // The weak references in survivors whose targets were dead.
   weak_refs_cleared: Int = 0,
+  notices_queued: Int = 0,
 }
 
 // A request that doesn't fit. No object larger than `available` words would.
@@ -57,7 +62,7 @@ OutOfMemory is Shown {
 }
 
 // A call that fails with one of these has changed nothing.
-pub type Misuse = stale_reference | released_root | outside_object | not_a_number
+pub type Misuse = stale_reference | released_root | outside_object | not_a_number | ended_watch
 
 Misuse is Shown {
   fn text(self) -> Text {
@@ -66,6 +71,7 @@ Misuse is Shown {
       :released_root => "the root has been released, or is from another heap"
       :outside_object => "the offset is outside the object"
       :not_a_number => "the word holds a reference, not a number"
+      :ended_watch => "the watch has already ended, or is from another heap"
     }
   }
 }
@@ -74,6 +80,7 @@ pub type ObjectHeap {
   space: Space,
   roots: Roots,
   weak: WeakWords = WeakWords(),
+  watches: Watches = Watches(),
   // This only means anything during a collection. It's kept to save allocating it for each one.
   live: LiveMap,
   sharing: Sharing = Sharing {},
@@ -352,6 +359,21 @@ pub inline fn ObjectHeap.release(edit self, root: Root) fails Misuse {
   if not @roots.remove(root) { fail :released_root }
 }
 
+// Asks for `tag` as a notice from the first collection that finds the object dead. The reference
+// may point at any of its words. A watch keeps nothing alive.
+pub fn ObjectHeap.watch(edit self, ref: Ref, tag: u64) -> ignorable Watch fails Misuse {
+  @watches.add(@space.start_of(@address_of(ref)), tag)
+}
+
+// Ends a watch with no notice. It's too late once the notice has been queued.
+pub fn ObjectHeap.cancel(edit self, watch: Watch) fails Misuse {
+  if not @watches.cancel(watch) { fail :ended_watch }
+}
+
+// Returns the tags of the watches whose objects have died, and empties the queue. They're in order
+// of the collection that found them, then of the objects' allocation, and then of the watches.
+pub fn ObjectHeap.take_notices(edit self) -> List<u64> { @watches.take_notices() }
+
 fn ObjectHeap.make_room(edit self, size: ObjectSize) fails OutOfMemory {
   spec spare = (old self).capacity() - (old self).live_words() - size
   claim fails == (spare < 0)
@@ -399,8 +421,9 @@ fn ObjectHeap.compact(edit self, live_words: Size, allowance: Size) -> Report {
 
   proof survivors_above_hole_move(self, prefix.end, old_top)
 
-  // This has to come while the marks still tell the dead in the prefix from the living.
+  // These have to come while the marks still tell the dead in the prefix from the living.
   weak_refs_cleared = @weak.clear_dead(edit @space, @live)
+  notices_queued = @watches.end_dead(@live)
 
   // Once the prefix's holes count as live, each address in it is its own new address.
   if prefix.dead_words > 0 {
@@ -416,6 +439,7 @@ fn ObjectHeap.compact(edit self, live_words: Size, allowance: Size) -> Report {
   proof held_words_stay_below_top(old self, @live, prefix.end)
   proof marks_count_to_destination(old self, @live, prefix.end, old_top)
   @roots.relocate(@live, proof_only(old_top))
+  @watches.relocate(@live)
   @space.slide(@live, prefix.end, @sharing.chunk_blocks)
 
   report = Report {
@@ -425,6 +449,7 @@ fn ObjectHeap.compact(edit self, live_words: Size, allowance: Size) -> Report {
     prefix_words: prefix.end,
     dead_words: prefix.dead_words,
     weak_refs_cleared,
+    notices_queued,
   }
 
   @collections += 1

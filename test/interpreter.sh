@@ -7,8 +7,8 @@ tmp/interpreter 20000000 > tmp/interpreter.out
 diff - tmp/interpreter.out <<'END'
 allowance 0: 1198341 long-lived objects, 14 collections
   2109514248 bytes moved, checksum d71ba0390aee21df
-  the last was Report { bytes_moved: 169655480, live_words: 21710007, reclaimed_words: 11844424, prefix_words: 503072, dead_words: 0, weak_refs_cleared: 0 }
+  the last was Report { bytes_moved: 169655480, live_words: 21710007, reclaimed_words: 11844424, prefix_words: 503072, dead_words: 0, weak_refs_cleared: 0, notices_queued: 0 }
 allowance 671088: 1198341 long-lived objects, 14 collections
   951820904 bytes moved, checksum 4fea91b81d4895df
-  the last was Report { bytes_moved: 81227936, live_words: 21704926, reclaimed_words: 11715501, prefix_words: 11685439, dead_words: 134005, weak_refs_cleared: 0 }
+  the last was Report { bytes_moved: 81227936, live_words: 21704926, reclaimed_words: 11715501, prefix_words: 11685439, dead_words: 134005, weak_refs_cleared: 0, notices_queued: 0 }
 END

@@ -23,7 +23,7 @@ test "a weak reference follows a survivor, and is cleared if its target is dead"
 
   report = heap.collect()
   expect report.bytes_moved == 48 and report.live_words == 6 and report.reclaimed_words == 8
-  expect report.weak_refs_cleared == 1
+  expect report.weak_refs_cleared == 1 and report.notices_queued == 0
 
   moved = heap.get(root)
   target = target_of(heap, moved, 0)
@@ -70,7 +70,7 @@ test "a weak reference to address 0 isn't taken for a cleared one" {
   expect heap.is_weak(heap.get(root), 0) and heap.read_ref(heap.get(root), 0) == heap.get(root)
 }
 
-test "a weak reference to a dead object in the skipped prefix is cleared" {
+test "an object in the skipped prefix is as dead as any other, and dies only once" {
   var heap = ObjectHeap(100, allowance: 4)
   holder = heap.allocate(16)
   dropped = heap.allocate(1)
@@ -78,28 +78,32 @@ test "a weak reference to a dead object in the skipped prefix is cleared" {
   root = heap.hold(holder)
   heap.write_weak_ref(holder, 0, dropped)
   heap.write_weak_ref(dropped, 0, dropped)
+  heap.watch(dropped, 7)
 
   report = heap.collect()
   expect report.bytes_moved == 0 and report.prefix_words == 33 and report.dead_words == 1
-  expect report.weak_refs_cleared == 1
+  expect report.weak_refs_cleared == 1 and report.notices_queued == 1
   expect_cleared(heap, heap.get(root), 0)
+  expect heap.take_notices() == [7]
 
   full = heap.collect(allowance: 0)
-  expect full.bytes_moved == 128 and full.weak_refs_cleared == 0
+  expect full.bytes_moved == 128 and full.weak_refs_cleared == 0 and full.notices_queued == 0
 }
 
-test "a request clears weak references only if it's met" {
+test "a request clears weak references and queues notices only if it's met" {
   var heap = ObjectHeap(10)
   holder = heap.allocate(2)
   dropped = heap.allocate(8)
   root = heap.hold(holder)
   heap.write_weak_ref(holder, 0, dropped)
+  heap.watch(dropped, 9)
 
   expect heap.allocate(9) fails OutOfMemory { requested: 9, available: 8 }
-  expect heap.read_ref(holder, 0) == dropped
+  expect heap.read_ref(holder, 0) == dropped and heap.take_notices().is_empty()
 
   expect heap.allocate(8).address == 2 and heap.last_report?.weak_refs_cleared == 1
   expect_cleared(heap, heap.get(root), 0)
+  expect heap.last_report?.notices_queued == 1 and heap.take_notices() == [9]
 }
 
 test "a target can be rescued until a collection finds it dead" {
@@ -111,14 +115,17 @@ test "a target can be rescued until a collection finds it dead" {
   heap.write_weak_ref(holder, 0, first)
   heap.write_ref(first, 0, second)
   heap.write_ref(second, 0, first)
+  heap.watch(first, 1)
+  heap.watch(second, 2)
 
   rescued = heap.hold(target_of(heap, holder, 0))
   report = heap.collect()
-  expect report.live_words == 6 and report.weak_refs_cleared == 0
+  expect report.live_words == 6 and report.weak_refs_cleared == 0 and report.notices_queued == 0
 
   heap.release(rescued)
   next = heap.collect()
-  expect next.live_words == 1 and next.weak_refs_cleared == 1
+  expect next.live_words == 1 and next.weak_refs_cleared == 1 and next.notices_queued == 2
+  expect heap.take_notices() == [1, 2]
   expect_cleared(heap, heap.get(root), 0)
 }
 
