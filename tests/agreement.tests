@@ -1,7 +1,7 @@
 // Takes the same steps in the package and in the plain model, and compares all that they hold.
-import compactor { ObjectHeap, OutOfMemory, Ref, Root }
+import compactor { ObjectHeap, OutOfMemory, Ref, Root, Watch }
 import random
-import ./model { Model, Pointer }
+import ./model { Model, Pointer, Watched }
 
 pub type ObjectSize = Int where 1 <= it <= 150
 pub type Words = Int where 0 <= it <= 700
@@ -17,10 +17,14 @@ pub type Step =
   | hold(Pick)
   | follow(Pick)
   | release(Pick)
+  | watch(Pick, u64)
+  // Counts back from the latest watch, whether or not they have ended.
+  | cancel(u8)
+  | take_notices
   | collect(Words?)
 
-// The roots are in the same order as the model's.
-type Pair { heap: ObjectHeap, model: Model, roots: List<Root> = [] }
+// The roots and watches are in the same order as the model's.
+type Pair { heap: ObjectHeap, model: Model, roots: List<Root> = [], watches: List<Watch> = [] }
 
 fn Pair.new(take heap: ObjectHeap) -> Pair {
   Pair { model: Model { capacity: heap.capacity(), allowance: heap.allowance }, heap }
@@ -45,8 +49,20 @@ fn Pair.release(edit self, index: Int) {
   @model.roots.remove(index)
 }
 
+fn Pair.cancel(edit self, index: Int) {
+  if @model.watches[index].has_ended {
+    expect @heap.cancel(@watches[index]) fails :ended_watch
+  } else {
+    @heap.cancel(@watches[index])
+    @model.watches[index].has_ended = true
+  }
+}
+
 fn Pair.step(edit self, step: Step) {
-  if @roots.is_empty() and step is not (:allocate(_) | :collect(_)) { return }
+  if @roots.is_empty() and step is not (:allocate(_) | :cancel(_) | :take_notices | :collect(_)) {
+    return
+  }
+
   match step {
     :allocate(size) => if @model.allocate(size) is some(id) {
       @hold(@heap.allocate(size), Pointer { id, offset: 0 })
@@ -86,6 +102,15 @@ fn Pair.step(edit self, step: Step) {
       @model.roots[@index(pick)] = target
     }
     :release(pick) => @release(@index(pick))
+    :watch(pick, tag) => {
+      (ref, at) = @word(pick)
+      @watches.push(@heap.watch(ref, tag))
+      @model.watches.push(Watched { id: at.id, tag })
+    }
+    :cancel(back) => if not @watches.is_empty() {
+      @cancel(@watches.size - 1 - Int(back) % @watches.size)
+    }
+    :take_notices => expect @heap.take_notices() == @model.notices.take()
     :collect(allowance) => {
       before = copy @model
       @model.collect(allowance else @model.allowance)
@@ -103,6 +128,7 @@ fn Pair.step(edit self, step: Step) {
   expect @heap.total_bytes_moved == @model.total_bytes_moved
   if @heap.last_report is some(report) {
     expect report.weak_refs_cleared == @model.weak_refs_cleared
+    expect report.notices_queued == @model.notices_queued
   }
 }
 
@@ -135,7 +161,7 @@ pub type Steps = List<Step> where it.size <= 60
 
 pub fn expect_agreement(take heap: ObjectHeap, steps: Steps) {
   var pair = Pair(heap)
-  for step in steps + [Step.collect(none)] {
+  for step in steps + [Step.collect(none), Step.take_notices] {
     pair.step(step)
     pair.expect_same_objects()
   }
@@ -150,7 +176,7 @@ fn random_pick(edit rng: random.Rng) -> Pick {
 }
 
 fn random_step(edit rng: random.Rng, largest: Int) -> Step {
-  match rng.below(115) {
+  match rng.below(140) {
     0..=29 => :allocate(rng.between(1, if rng.chance(0.1) { largest } else { 4 }))
     30..=39 => :write_number(random_pick(edit rng), rng.next() >> rng.below(64))
     40..=64 => :write_ref(random_pick(edit rng), random_pick(edit rng))
@@ -158,6 +184,9 @@ fn random_step(edit rng: random.Rng, largest: Int) -> Step {
     68..=72 => :follow(random_pick(edit rng))
     73..=98 => :release(random_pick(edit rng))
     99..=113 => :write_weak_ref(random_pick(edit rng), random_pick(edit rng))
+    114..=130 => :watch(random_pick(edit rng), rng.next())
+    131..=137 => :cancel(u8(rng.below(12)))
+    138 => :take_notices
     else => :collect(if rng.chance(0.3) { rng.below(10) } else { none })
   }
 }
@@ -165,12 +194,13 @@ fn random_step(edit rng: random.Rng, largest: Int) -> Step {
 // Generated lists of steps are too short to fill and fragment a heap again and again.
 pub fn expect_agreement_over_long_run(take heap: ObjectHeap, seed: Int, largest: Int) {
   var rng = random.new(seed), pair = Pair(heap)
-  for _ in 0..2000 {
+  for _ in 0..2800 {
     collections = pair.heap.collections
     pair.step(random_step(edit rng, largest))
     if pair.heap.collections > collections { pair.expect_same_objects() }
   }
 
+  pair.step(:take_notices)
   pair.expect_same_objects()
   expect pair.heap.collections > 5 and pair.heap.total_bytes_moved > 0
 }
@@ -194,6 +224,7 @@ pub fn expect_agreement_when_crowded(take heap: ObjectHeap, seed: Int, largest: 
       }
 
       pair.step(:write_weak_ref(random_pick(edit rng), random_pick(edit rng)))
+      pair.step(:watch(random_pick(edit rng), rng.next()))
     }
 
     for index in reverse 0..pair.roots.size {
@@ -201,6 +232,7 @@ pub fn expect_agreement_when_crowded(take heap: ObjectHeap, seed: Int, largest: 
     }
 
     pair.step(:collect(none))
+    pair.step(:take_notices)
     pair.expect_same_objects()
   }
 }

@@ -5,6 +5,7 @@
 pub data Pointer { id: Int, offset: Int }
 pub type Word = number(u64) | pointer(Pointer) | weak(Pointer)
 pub data Object { address: Int, words: List<Word> }
+pub data Watched { id: Int, tag: u64, has_ended: Bool = false }
 
 pub data Model {
   capacity: Int,
@@ -12,6 +13,9 @@ pub data Model {
   // By id, in the order that they were allocated.
   objects: Map<Int, Object> = Map(),
   roots: List<Pointer> = [],
+  // Every watch that was ever made, in order.
+  watches: List<Watched> = [],
+  notices: List<u64> = [],
   next_id: Int = 0,
   used: Int = 0,
   prefix_words: Int = 0,
@@ -19,6 +23,7 @@ pub data Model {
   total_bytes_moved: Int = 0,
   // What the last collection did.
   weak_refs_cleared: Int = 0,
+  notices_queued: Int = 0,
 }
 
 pub fn Model.reachable(self) -> Set<Int> {
@@ -53,6 +58,7 @@ pub fn Model.allocate(edit self, size: Int) -> Int? {
 
 pub fn Model.collect(edit self, allowance: Int) {
   reachable = @reachable()
+  @end_watches(reachable)
   @objects.retain((id, _) => reachable.has(id))
   @clear_weak_refs(reachable)
   @prefix_words = @dense_prefix(allowance)
@@ -66,6 +72,21 @@ pub fn Model.collect(edit self, allowance: Int) {
   }
 
   @collections += 1
+}
+
+fn Model.end_watches(edit self, reachable: Set<Int>) {
+  waiting = @notices.size
+  for id in @objects.keys() {
+    if reachable.has(id) { continue }
+    for edit watch in @watches {
+      if watch.id == id and not watch.has_ended {
+        watch.has_ended = true
+        @notices.push(watch.tag)
+      }
+    }
+  }
+
+  @notices_queued = @notices.size - waiting
 }
 
 fn Model.clear_weak_refs(edit self, reachable: Set<Int>) {
