@@ -92,6 +92,7 @@ pub type ObjectHeap {
 }
   // Every root and every reference points into an object, and the tables say where those are.
   claim @space.is_valid() and @roots.are_below(@space.top) and @live.covers(@space.capacity)
+  claim @weak.are_in(@space)
   // The limits that the other claims speak of are the ones that the heap was made with.
   claim every pub method {
     @allowance == old @allowance and @capacity() == (old self).capacity()
@@ -137,9 +138,7 @@ pub inline fn ObjectHeap.allocate(edit self, size: ObjectSize) -> Ref fails OutO
     not @is_stale(result)
       and result.address + size == @used()
       and @space.is_object(result.address, @used())
-      and every at in result.address..@used() {
-        @space.value(at) == 0 and not @space.is_reference(at)
-      }
+      and every at in result.address..@used() { @space.value(at) == 0 and @kind_of(at) == :number }
   }
 
   // What isn't reachable afterward is the new object, and the dead words that were reported.
@@ -230,7 +229,7 @@ pub inline fn ObjectHeap.read_number(self, ref: Ref, offset: Int) -> u64 fails M
   spec at = ref.address + offset
   claim if @misuse(ref, offset) is some(misuse) {
     fails misuse
-  } else if @space.is_reference(at) {
+  } else if @kind_of(at) != :number {
     fails :not_a_number
   } else {
     succeeds and result == @space.value(at)
@@ -247,7 +246,7 @@ pub inline fn ObjectHeap.read_ref(self, ref: Ref, offset: Int) -> Ref? fails Mis
   spec at = ref.address + offset
   claim if @misuse(ref, offset) is some(misuse) {
     fails misuse
-  } else if @space.is_reference(at) {
+  } else if @kind_of(at) != :number {
     succeeds and result is some(target) and @points_at(target, @space.value(at))
   } else {
     succeeds and result is none
@@ -259,6 +258,12 @@ pub inline fn ObjectHeap.read_ref(self, ref: Ref, offset: Int) -> Ref? fails Mis
 
 // Whether the word holds a weak reference. One that has been cleared is just the number 0.
 pub inline fn ObjectHeap.is_weak(self, ref: Ref, offset: Int) -> Bool fails Misuse {
+  claim if @misuse(ref, offset) is some(misuse) {
+    fails misuse
+  } else {
+    succeeds and result == (@kind_of(ref.address + offset) == :weak)
+  }
+
   @weak.has(@field(ref, offset))
 }
 
@@ -271,7 +276,7 @@ pub inline fn ObjectHeap.write_number(edit self, ref: Ref, offset: Int, number: 
     succeeds
       and @is_only_written_at(old self, at)
       and @space.value(at) == number
-      and not @space.is_reference(at)
+      and @kind_of(at) == :number
   }
 
   field = @field(ref, offset)
@@ -290,7 +295,7 @@ pub inline fn ObjectHeap.write_ref(edit self, ref: Ref, offset: Int, target: Ref
     succeeds
       and @is_only_written_at(old self, at)
       and @space.value(at) == target.address
-      and @space.is_reference(at)
+      and @kind_of(at) == :ordinary
   }
 
   field = @field(ref, offset)
@@ -302,6 +307,19 @@ pub inline fn ObjectHeap.write_ref(edit self, ref: Ref, offset: Int, target: Ref
 // dead, and is then replaced by the number 0.
 pub inline fn ObjectHeap.write_weak_ref(edit self, ref: Ref, offset: Int, target: Ref)
     fails Misuse {
+  spec at = ref.address + offset
+  claim if fails { identical(self, old self) }
+  claim if (old self).misuse(ref, offset) is some(misuse) {
+    fails misuse
+  } else if (old self).is_stale(target) {
+    fails :stale_reference
+  } else {
+    succeeds
+      and @is_only_written_at(old self, at)
+      and @space.value(at) == target.address
+      and @kind_of(at) == :weak
+  }
+
   field = @field(ref, offset)
   @space.put_number(field, u64(@address_of(target)))
   @weak.add(field)
@@ -422,6 +440,7 @@ fn ObjectHeap.compact(edit self, live_words: Size, allowance: Size) -> Report {
   proof survivors_above_hole_move(self, prefix.end, old_top)
 
   // These have to come while the marks still tell the dead in the prefix from the living.
+  proof broken_words_are_cleared(self, old_top)
   weak_refs_cleared = @weak.clear_dead(edit @space, @live)
   notices_queued = @watches.end_dead(@live)
 
@@ -432,15 +451,18 @@ fn ObjectHeap.compact(edit self, live_words: Size, allowance: Size) -> Report {
   }
 
   @live.add_up(old_top)
+  spec unbroken = @weak
   @weak.relocate(edit @space, @live)
   spec cleared = @space
   prove (old self).is_kept_by(@live, prefix.end)
+  proof marks_count_to_destinations(old self, @live, prefix.end)
+  prove (old self).is_cleared_in(cleared, prefix.end)
   proof kept_words_are_closed(old self, cleared, @live, prefix.end)
   proof held_words_stay_below_top(old self, @live, prefix.end)
-  proof marks_count_to_destination(old self, @live, prefix.end, old_top)
   @roots.relocate(@live, proof_only(old_top))
   @watches.relocate(@live)
   @space.slide(@live, prefix.end, @sharing.chunk_blocks)
+  proof weak_words_follow(old self, unbroken, cleared, @weak, @space, @live, prefix.end)
 
   report = Report {
     bytes_moved: (@space.top - prefix.end) * word_bytes,

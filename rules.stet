@@ -2,6 +2,20 @@
 // bitmap's totals, a link or a thread. They look at one word at a time.
 part of compactor
 
+// What a word holds: a number, or one of the two kinds of reference.
+spec type Kind = number | ordinary | weak
+
+spec fn ObjectHeap.kind_of(self, address: Int) -> Kind {
+  if @space.is_reference(address) {
+    :ordinary
+  } else if @weak.is_weak(address) {
+    :weak
+  } else {
+    :number
+  }
+}
+
+// Only roots and ordinary references count.
 spec fn ObjectHeap.is_reachable(self, address: Int) -> Bool {
   reachability.is_reachable(@space, @roots, address)
 }
@@ -24,6 +38,16 @@ spec fn ObjectHeap.moved_below(self, address: Int, prefix: Int) -> Int {
   @moved_below(last, prefix) + Int(@is_reachable(last) and @destination(last, prefix) != last)
 }
 
+// Whether a collection has to clear a word, as a survivor's weak reference to the dead.
+spec fn ObjectHeap.is_to_be_cleared(self, address: Int) -> Bool {
+  @kind_of(address) == :weak and @is_reachable(address) and not @is_reachable(@space.value(address))
+}
+
+spec fn ObjectHeap.cleared_below(self, address: Int) -> Int {
+  if address <= 0 { return 0 }
+  @cleared_below(address - 1) + Int(@is_to_be_cleared(address - 1))
+}
+
 // Whether every word that was reachable is at its destination, and every root has followed.
 spec fn ObjectHeap.has_survivors_of(self, before: ObjectHeap, prefix: Int) -> Bool {
   opaque
@@ -41,20 +65,22 @@ spec fn ObjectHeap.has_survivors_of(self, before: ObjectHeap, prefix: Int) -> Bo
 }
 
 // Whether a word is at its destination, and starts or ends an object only if it did. A number must
-// be the same, and a reference must point at its target's destination.
+// be the same, and a reference must point at its target's destination, unless it had to be
+// cleared.
 spec fn ObjectHeap.has_word_of(self, before: ObjectHeap, from: Int, prefix: Int) -> Bool {
   to = before.destination(from, prefix)
   was = before.space
   0 <= to < @used()
     and @space.is_start(to) == was.is_start(from)
     and @space.is_start(to + 1) == was.is_start(from + 1)
-    and @space.is_reference(to) == was.is_reference(from)
-    and @space.value(to)
-      == if was.is_reference(from) {
-        before.destination(was.value(from), prefix)
-      } else {
-        was.value(from)
-      }
+    and if before.is_to_be_cleared(from) {
+      @kind_of(to) == :number and @space.value(to) == 0
+    } else if before.kind_of(from) == :number {
+      @kind_of(to) == :number and @space.value(to) == was.value(from)
+    } else {
+      @kind_of(to) == before.kind_of(from)
+        and @space.value(to) == before.destination(was.value(from), prefix)
+    }
 }
 
 // Whether a report tells the truth about collecting this heap.
@@ -63,6 +89,7 @@ spec fn ObjectHeap.is_reported_by(self, report: Report) -> Bool {
     and report.dead_words == report.prefix_words - @live_below(report.prefix_words)
     and report.reclaimed_words == @used() - report.live_words - report.dead_words
     and report.bytes_moved == 8 * @moved_below(@used(), report.prefix_words)
+    and report.weak_refs_cleared == @cleared_below(@used())
 }
 
 // Whether no stretch just above a report's prefix is both nearly full and within an allowance.
@@ -108,7 +135,10 @@ spec fn ObjectHeap.has_objects_of(self, before: ObjectHeap) -> Bool {
 
 spec fn ObjectHeap.is_only_written_at(self, before: ObjectHeap, address: Int) -> Bool {
   @space.is_only_written_at(before.space, address)
-    and identical(self, ObjectHeap { ..before, space: @space })
+    and (every other: Int {
+      other == address or @weak.is_weak(other) == before.weak.is_weak(other)
+    })
+    and identical(self, ObjectHeap { ..before, space: @space, weak: @weak })
 }
 
 spec fn ObjectHeap.changes_only_root(self, before: ObjectHeap, root: Root) -> Bool {

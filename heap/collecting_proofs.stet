@@ -9,18 +9,79 @@ spec fn ObjectHeap.is_kept_by(self, live: LiveMap, prefix: Int) -> Bool {
 }
 
 // Whether a Space is this heap's, but for the references in dead words, and has none of those in
-// the prefix.
+// the prefix. Its weak references already hold what they will after the slide.
 spec fn ObjectHeap.is_cleared_in(self, space: Space, prefix: Int) -> Bool {
   space.top == @used()
     and (every at in 0..@used() + 1 { space.is_start(at) == @space.is_start(at) })
     and every at in 0..@used() {
-      space.value(at) == @space.value(at)
-        and if @is_reachable(at) {
-          space.is_reference(at) == @space.is_reference(at)
-        } else {
-          at >= prefix or not space.is_reference(at)
-        }
+      if @is_reachable(at) {
+        space.is_reference(at) == @space.is_reference(at)
+          and space.value(at) == @value_to_slide(at, prefix)
+      } else {
+        at >= prefix or not space.is_reference(at)
+      }
     }
+}
+
+spec fn ObjectHeap.value_to_slide(self, at: Int, prefix: Int) -> Int {
+  value = @space.value(at)
+  if not @weak.is_weak(at) { return value }
+  if @is_reachable(value) { @destination(value, prefix) } else { 0 }
+}
+
+// Whether a word holds a weak reference that a collection keeps.
+spec fn ObjectHeap.stays_weak(self, at: Int) -> Bool {
+  @weak.is_weak(at) and @is_reachable(at) and @is_reachable(@space.value(at))
+}
+
+proof fn broken_words_are_cleared(heap: ObjectHeap, address: Int) {
+  require reachability.marks_the_reachable(heap.space, heap.roots, heap.live),
+    address <= heap.used()
+  claim heap.weak.broken_below(heap.space, heap.live, address) == heap.cleared_below(address)
+
+  if address > 0 { broken_words_are_cleared(heap, address - 1) }
+}
+
+// The weak words that were kept end up where the slide puts their contents.
+proof fn weak_words_follow(
+  before: ObjectHeap,
+  unbroken: WeakWords,
+  cleared: Space,
+  weak: WeakWords,
+  space: Space,
+  live: LiveMap,
+  prefix: Int,
+) {
+  require before.is_kept_by(live, prefix), before.is_cleared_in(cleared, prefix)
+  require every at: Int { unbroken.is_weak(at) == before.stays_weak(at) }
+  require space.is_compaction_of(cleared, live), weak.are_relocated(unbroken, live, before.used())
+  claim weak.are_in(space)
+  claim before.has_weak_words_in(weak, live)
+
+  prove every from in 0..before.used() {
+    if live.is_marked(from) {
+      weak.is_weak(live.marked_below(from)) == before.stays_weak(from)
+    }
+  } by {
+    live_map.origin_undoes_count(live, before.used(), from)
+  }
+
+  prove every to: Int {
+    if weak.is_weak(to) {
+      to < space.top and space.value(to) < space.top and not space.is_reference(to)
+    }
+  } by {
+    spec from = live.origin(to, before.used())
+    prove before.stays_weak(from) and live.marked_below(from) == to
+    live_map.origin_undoes_count(live, before.used(), before.space.value(from))
+    marks_count_to_destination(before, live, prefix, before.space.value(from))
+  }
+}
+
+spec fn ObjectHeap.has_weak_words_in(self, weak: WeakWords, live: LiveMap) -> Bool {
+  every from in 0..@used() {
+    if live.is_marked(from) { weak.is_weak(live.marked_below(from)) == @stays_weak(from) }
+  }
 }
 
 proof fn neighbors_share_a_fate(heap: ObjectHeap, at: Int) {
@@ -48,6 +109,15 @@ proof fn marks_count_to_destination(heap: ObjectHeap, live: LiveMap, prefix: Int
   claim live.marked_below(address) == heap.destination(address, prefix)
 
   if address > 0 { marks_count_to_destination(heap, live, prefix, address - 1) }
+}
+
+proof fn marks_count_to_destinations(heap: ObjectHeap, live: LiveMap, prefix: Int) {
+  require heap.is_kept_by(live, prefix)
+  claim every at in 0..heap.used() + 1 {
+    live.marked_below(at) == heap.destination(at, prefix)
+  } by {
+    marks_count_to_destination(heap, live, prefix, at)
+  }
 }
 
 // Above a prefix that's followed by a hole, every survivor moves.
@@ -97,7 +167,7 @@ proof fn slide_keeps_survivors(heap: ObjectHeap, before: ObjectHeap, cleared: Sp
 
   require before.is_kept_by(live, prefix), before.is_cleared_in(cleared, prefix)
   require cleared.is_closed(live), heap.space.is_compaction_of(cleared, live)
-  require heap.roots.are_relocated(before.roots, live)
+  require heap.roots.are_relocated(before.roots, live), before.has_weak_words_in(heap.weak, live)
 
   claim heap.has_survivors_of(before, prefix)
 
@@ -125,4 +195,6 @@ proof fn marks_are_ignored(
   prove every at in 0..before.used() + 1 {
     marked.moved_below(at, report.prefix_words) == before.moved_below(at, report.prefix_words)
   }
+
+  prove every at in 0..before.used() + 1 { marked.cleared_below(at) == before.cleared_below(at) }
 }

@@ -93,6 +93,13 @@ pub spec fn Space.is_only_written_at(self, before: Space, address: Int) -> Bool 
     and every other in 0..@top { other == address or @has_same_word(before, other) }
 }
 
+// Whether it has the objects and references that it had before, whatever their words hold.
+pub spec fn Space.has_layout_of(self, before: Space) -> Bool {
+  @top == before.top and @capacity == before.capacity and every at in 0..@top + 1 {
+    @is_start(at) == before.is_start(at) and @is_reference(at) == before.is_reference(at)
+  }
+}
+
 // An object has the words from its start up to its end, and no others.
 pub proof fn Space.has_words(self, start: Int, end: Int) {
   require @is_object(start, end)

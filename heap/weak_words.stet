@@ -10,18 +10,56 @@ import ./space { Space }
 // has nothing to keep up or to search.
 pub type WeakWords { blocks: List<u64> = [] }
 
+pub spec fn WeakWords.is_weak(self, address: Int) -> Bool {
+  0 <= address < 64 * @blocks.size and bits.has(@blocks[address / 64], address % 64)
+}
+
+// Whether each weak word is in an object, points into one, and isn't an ordinary reference too.
+pub spec fn WeakWords.are_in(self, space: Space) -> Bool {
+  every at: Int {
+    if @is_weak(at) {
+      at < space.top and space.value(at) < space.top and not space.is_reference(at)
+    }
+  }
+}
+
+// Whether a marked word holds a weak reference to one that isn't marked.
+pub spec fn WeakWords.is_broken(self, space: Space, live: LiveMap, address: Int) -> Bool {
+  @is_weak(address) and live.is_marked(address) and not live.is_marked(space.value(address))
+}
+
+pub spec fn WeakWords.broken_below(self, space: Space, live: LiveMap, address: Int) -> Int {
+  claim 0 <= result <= max(address, 0)
+
+  if address <= 0 { return 0 }
+  @broken_below(space, live, address - 1) + Int(@is_broken(space, live, address - 1))
+}
+
+// Whether it has just the words of `before`, each at the address that counts the marks below it.
+pub spec fn WeakWords.are_relocated(self, before: WeakWords, live: LiveMap, top: Int) -> Bool {
+  every to: Int {
+    @is_weak(to) == (0 <= to < live.marked_below(top) and before.is_weak(live.origin(to, top)))
+  }
+}
+
 pub fn WeakWords.new() -> WeakWords { WeakWords {} }
 
 pub inline fn WeakWords.has(self, address: Size) -> Bool {
+  claim result == @is_weak(address)
+
   block_of(address) < @blocks.size and bits.has(@blocks[block_of(address)], position_of(address))
 }
 
 pub fn WeakWords.add(edit self, address: Size) {
+  claim every at: Int { @is_weak(at) == (at == address or (old self).is_weak(at)) }
+
   @blocks.grow_to(block_of(address) + 1, 0)
   @blocks[block_of(address)] |= bits.only(position_of(address))
 }
 
 pub inline fn WeakWords.remove(edit self, address: Size) {
+  claim every at: Int { @is_weak(at) == (at != address and (old self).is_weak(at)) }
+
   if @has(address) {
     @blocks[block_of(address)] &= ~bits.only(position_of(address))
   }
@@ -29,9 +67,25 @@ pub inline fn WeakWords.remove(edit self, address: Size) {
 
 // Returns the first weak word from an address up.
 inline fn WeakWords.next(self, from: Size) -> Size? {
+  claim if result is some(found) {
+    from <= found and @is_weak(found) and every at in from..found { not @is_weak(at) }
+  } else {
+    every at: Int { at < from or not @is_weak(at) }
+  }
+
   var mask = ~bits.below(position_of(from))
   for block in block_of(from)..@blocks.size {
+    invariant every position in 0..64 {
+      bits.has(mask, position) == (64 * block + position >= from)
+    }
+
+    invariant every at in from..64 * block { not @is_weak(at) }
+
     found = @blocks[block] & mask
+    prove every at in 64 * block..64 * block + 64 {
+      bits.has(found, at % 64) == (at >= from and @is_weak(at))
+    }
+
     if found != 0 { return block * block_words + bits.lowest(found) }
     mask = u64.max_value()
   }
@@ -42,8 +96,38 @@ inline fn WeakWords.next(self, from: Size) -> Size? {
 // Forgets the weak references in dead words, and turns those from a live word to a dead one into
 // the number 0. Returns how many it turned.
 pub fn WeakWords.clear_dead(edit self, edit space: Space, live: LiveMap) -> Size {
+  spec before = old self
+  spec was = old space
+  proved require space.is_valid() and @are_in(space) and live.covers(space.top)
+  claim space.is_valid() and space.has_layout_of(was)
+  claim every at: Int {
+    @is_weak(at) == (before.is_weak(at) and live.is_marked(at) and live.is_marked(was.value(at)))
+  }
+
+  claim every at in 0..was.top {
+    space.value(at) == if before.is_broken(was, live, at) { 0 } else { was.value(at) }
+  }
+
+  claim result == before.broken_below(was, live, was.top)
+
   var cleared = 0, from = 0
   while @next(from) is some(at) {
+    invariant 0 <= from <= was.top and space.is_valid() and space.has_layout_of(was)
+    invariant cleared == before.broken_below(was, live, from)
+    invariant every word: Int {
+      @is_weak(word)
+        == (before.is_weak(word)
+          and (word >= from or (live.is_marked(word) and live.is_marked(was.value(word)))))
+    }
+
+    invariant every word in 0..was.top {
+      space.value(word)
+        == if word < from and before.is_broken(was, live, word) { 0 } else { was.value(word) }
+    }
+
+    decreases was.top - from
+
+    proof none_is_broken(before, was, live, from, at)
     if not live.is_live(at) {
       @remove(at)
     } else if not live.is_live(Size(space.word(at))) {
@@ -55,14 +139,53 @@ pub fn WeakWords.clear_dead(edit self, edit space: Space, live: LiveMap) -> Size
     from = at + 1
   }
 
+  proof none_is_broken(before, was, live, from, was.top)
   cleared
+}
+
+proof fn none_is_broken(weak: WeakWords, space: Space, live: LiveMap, from: Int, to: Int) {
+  require 0 <= from <= to, every at in from..to { not weak.is_weak(at) }
+  claim weak.broken_below(space, live, to) == weak.broken_below(space, live, from)
+
+  if from < to { none_is_broken(weak, space, live, from, to - 1) }
 }
 
 // Gives each weak reference its target's new address, and moves its bit to where the slide will put
 // its word.
 pub fn WeakWords.relocate(edit self, edit space: Space, live: LiveMap) {
+  spec was = old space
+  proved require space.is_valid() and @are_in(space) and live.is_added_up(space.top)
+  proved require every at: Int {
+    if @is_weak(at) { live.is_marked(at) }
+  }
+
+  claim space.is_valid() and space.has_layout_of(was) and @are_relocated(old self, live, was.top)
+  claim every at in 0..was.top {
+    space.value(at)
+      == if (old self).is_weak(at) { live.marked_below(was.value(at)) } else { was.value(at) }
+  }
+
   var moved = WeakWords(), from = 0
   while @next(from) is some(at) {
+    invariant 0 <= from <= was.top and space.is_valid() and space.has_layout_of(was)
+    invariant every word in 0..was.top {
+      space.value(word)
+        == if word < from and @is_weak(word) {
+          live.marked_below(was.value(word))
+        } else {
+          was.value(word)
+        }
+    }
+
+    invariant every to: Int {
+      origin = live.origin(to, was.top)
+      moved.is_weak(to)
+        == (0 <= to < live.marked_below(was.top) and origin < from and @is_weak(origin))
+    }
+
+    decreases was.top - from
+
+    proof live_map.origin_undoes_count(live, was.top, at)
     space.put_number(at, u64(live.new_address(Size(space.word(at)))))
     moved.add(live.new_address(at))
     from = at + 1
