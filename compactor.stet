@@ -92,7 +92,7 @@ pub type ObjectHeap {
 }
   // Every root and every reference points into an object, and the tables say where those are.
   claim @space.is_valid() and @roots.are_below(@space.top) and @live.covers(@space.capacity)
-  claim @weak.are_in(@space)
+  claim @weak.are_in(@space) and @watches.are_below(@space.top)
   // The limits that the other claims speak of are the ones that the heap was made with.
   claim every pub method {
     @allowance == old @allowance and @capacity() == (old self).capacity()
@@ -106,6 +106,12 @@ pub type ObjectHeap {
     // A released Root stays released, whatever takes its place.
     every root: Root {
       if (old self).roots.has_released(root) { @roots.has_released(root) }
+    }
+  }
+  claim every pub method {
+    // A watch that has ended stays ended, so it can't give a second notice.
+    every watch: Watch {
+      if (old self).watches.has_ended(watch) { @watches.has_ended(watch) }
     }
   }
 
@@ -380,17 +386,46 @@ pub inline fn ObjectHeap.release(edit self, root: Root) fails Misuse {
 // Asks for `tag` as a notice from the first collection that finds the object dead. The reference
 // may point at any of its words. A watch keeps nothing alive.
 pub fn ObjectHeap.watch(edit self, ref: Ref, tag: u64) -> ignorable Watch fails Misuse {
+  claim if (old self).is_stale(ref) {
+    fails :stale_reference and identical(self, old self)
+  } else {
+    succeeds
+      and @changes_only_watch(old self, result)
+      and @watches.get(result) is some(entry)
+      and entry.object == @space.object_of(ref.address)
+      and entry.tag == tag
+  }
+
+  // The handle is a new one.
+  claim if succeeds {
+    @watches.has_made(result) and (old @watches).get(result) is none and every other: Watch {
+      if (old @watches).has_made(other) { other.is_older_than(result) }
+    }
+  }
+
   @watches.add(@space.start_of(@address_of(ref)), tag)
 }
 
 // Ends a watch with no notice. It's too late once the notice has been queued.
 pub fn ObjectHeap.cancel(edit self, watch: Watch) fails Misuse {
+  claim if (old @watches).get(watch) is none {
+    fails :ended_watch and identical(self, old self)
+  } else {
+    succeeds and @changes_only_watch(old self, watch) and @watches.has_ended(watch)
+  }
+
   if not @watches.cancel(watch) { fail :ended_watch }
 }
 
 // Returns the tags of the watches whose objects have died, and empties the queue. They're in order
 // of the collection that found them, then of the objects' allocation, and then of the watches.
-pub fn ObjectHeap.take_notices(edit self) -> List<u64> { @watches.take_notices() }
+pub fn ObjectHeap.take_notices(edit self) -> List<u64> {
+  claim result == (old @watches).queue.map(entry => entry.tag) and @watches.queue.is_empty()
+  claim @watches.has_watches_of(old @watches)
+  claim identical(self, ObjectHeap { ..old self, watches: @watches })
+
+  @watches.take_notices()
+}
 
 fn ObjectHeap.make_room(edit self, size: ObjectSize) fails OutOfMemory {
   spec spare = (old self).capacity() - (old self).live_words() - size
@@ -442,7 +477,9 @@ fn ObjectHeap.compact(edit self, live_words: Size, allowance: Size) -> Report {
   // These have to come while the marks still tell the dead in the prefix from the living.
   proof broken_words_are_cleared(self, old_top)
   weak_refs_cleared = @weak.clear_dead(edit @space, @live)
-  notices_queued = @watches.end_dead(@live)
+  notices_queued = @watches.end_dead(@live, proof_only(old_top))
+  spec marks = @live
+  spec surviving = @watches
 
   // Once the prefix's holes count as live, each address in it is its own new address.
   if prefix.dead_words > 0 {
@@ -460,7 +497,7 @@ fn ObjectHeap.compact(edit self, live_words: Size, allowance: Size) -> Report {
   proof kept_words_are_closed(old self, cleared, @live, prefix.end)
   proof held_words_stay_below_top(old self, @live, prefix.end)
   @roots.relocate(@live, proof_only(old_top))
-  @watches.relocate(@live)
+  @watches.relocate(@live, proof_only(old_top))
   @space.slide(@live, prefix.end, @sharing.chunk_blocks)
   proof weak_words_follow(old self, unbroken, cleared, @weak, @space, @live, prefix.end)
 
@@ -478,6 +515,7 @@ fn ObjectHeap.compact(edit self, live_words: Size, allowance: Size) -> Report {
   @total_bytes_moved = @total_bytes_moved.checked_add(report.bytes_moved)
     else panic("the heap has moved 2^63 bytes in all")
   @last_report = report
+  proof watches_follow(self, old self, surviving, marks, report)
   proof slide_keeps_survivors(self, old self, cleared, prefix.end)
   report
 }

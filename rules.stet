@@ -83,6 +83,29 @@ spec fn ObjectHeap.has_word_of(self, before: ObjectHeap, from: Int, prefix: Int)
     }
 }
 
+// Whether just the watches on the dead have ended, each with one notice that's queued in order
+// after the earlier ones, and the other watches have followed their objects.
+spec fn ObjectHeap.has_notices_for(self, before: ObjectHeap, report: Report) -> Bool {
+  opaque
+  if not before.watches.queue.is_prefix_of(@watches.queue) { return false }
+  queued = @watches.queue[before.watches.queue.size..]
+  report.notices_queued == queued.size
+    and watches.are_in_order(queued)
+    and (every entry in queued {
+      before.watches.get(entry.watch) == entry and not before.is_reachable(entry.object)
+    })
+    and every watch: Watch {
+      @watches.has_made(watch) == before.watches.has_made(watch)
+        and match before.watches.get(watch) {
+          some(was) if before.is_reachable(was.object) => @watches.get(watch) is some(now)
+            and now.tag == was.tag
+            and now.object == before.destination(was.object, report.prefix_words)
+          some(was) => @watches.has_ended(watch) and queued.has(was)
+          none => @watches.get(watch) is none
+        }
+    }
+}
+
 // Whether a report tells the truth about collecting this heap.
 spec fn ObjectHeap.is_reported_by(self, report: Report) -> Bool {
   report.live_words == @live_words()
@@ -103,6 +126,7 @@ spec fn ObjectHeap.has_longest_prefix_in(self, report: Report, allowance: Int) -
 // Whether there has been one collection since `before`, which this report describes.
 spec fn ObjectHeap.is_collected(self, before: ObjectHeap, report: Report) -> Bool {
   @has_survivors_of(before, report.prefix_words)
+    and @has_notices_for(before, report)
     and before.is_reported_by(report)
     and 8 * report.dead_words <= report.prefix_words
     and @collections == before.collections + 1
@@ -145,6 +169,14 @@ spec fn ObjectHeap.changes_only_root(self, before: ObjectHeap, root: Root) -> Bo
   identical(self, ObjectHeap { ..before, roots: @roots }) and every other: Root {
     other == root or @roots.get(other) == before.roots.get(other)
   }
+}
+
+spec fn ObjectHeap.changes_only_watch(self, before: ObjectHeap, watch: Watch) -> Bool {
+  identical(self, ObjectHeap { ..before, watches: @watches })
+    and @watches.queue == before.watches.queue
+    and every other: Watch {
+      other == watch or @watches.get(other) == before.watches.get(other)
+    }
 }
 
 // Survivors keep their order, never collide and never move up.

@@ -181,6 +181,23 @@ proof fn slide_keeps_survivors(heap: ObjectHeap, before: ObjectHeap, cleared: Sp
   }
 }
 
+proof fn watches_follow(
+  heap: ObjectHeap,
+  before: ObjectHeap,
+  surviving: Watches,
+  marks: LiveMap,
+  report: Report,
+) {
+  require reachability.marks_the_reachable(before.space, before.roots, marks)
+  require before.is_kept_by(heap.live, report.prefix_words)
+  require surviving.have_ended_for(before.watches, marks),
+    heap.watches.are_relocated(surviving, heap.live)
+  require report.notices_queued == surviving.queue.size - before.watches.queue.size
+  claim heap.has_notices_for(before, report)
+
+  marks_count_to_destinations(before, heap.live, report.prefix_words)
+}
+
 // What a collection has to do doesn't depend on the marks that were left from the last one.
 proof fn marks_are_ignored(
   heap: ObjectHeap,
