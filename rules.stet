@@ -215,3 +215,57 @@ pub proof fn objects_move_whole(
 
   prove heap.has_word_of(before, start, prefix) and heap.has_word_of(before, end - 1, prefix)
 }
+
+// A weak reference that a collection leaves can't lead to garbage, or to another survivor's word.
+pub proof fn weak_reference_stays_true(
+  heap: ObjectHeap,
+  before: ObjectHeap,
+  prefix: Int,
+  from: Int,
+) {
+  require heap.has_survivors_of(before, prefix), before.is_reachable(from)
+  require before.kind_of(from) == :weak, heap.kind_of(before.destination(from, prefix)) != :number
+
+  spec target = heap.space.value(before.destination(from, prefix))
+  claim heap.is_reachable(target)
+  claim every other in 0..before.used() {
+    if before.is_reachable(other) {
+      (before.destination(other, prefix) == target) == (other == before.space.value(from))
+    }
+  } by {
+    spec was = before.space.value(from)
+    if other < was { survivors_keep_their_order(before, other, was, prefix) }
+    if other > was { survivors_keep_their_order(before, was, other, prefix) }
+  }
+
+  prove heap.has_word_of(before, from, prefix)
+  survivors_stay_reachable(heap, before, prefix)
+}
+
+// Writing a weak reference brings nothing within reach, and so can't cause a request to be refused.
+pub proof fn weak_reference_keeps_nothing_alive(heap: ObjectHeap, before: ObjectHeap, at: Int) {
+  require heap.is_only_written_at(before, at), heap.kind_of(at) == :weak
+  claim every word in 0..heap.used() {
+    if heap.is_reachable(word) { before.is_reachable(word) }
+  }
+
+  claim heap.live_words() <= before.live_words()
+
+  spec set = range_list(0, heap.used()).map(word => before.is_reachable(word))
+  prove every word in 0..heap.used() { heap.space.object_of(word) == before.space.object_of(word) }
+  prove every word in 0..heap.used() { set[heap.space.object_of(word)] == set[word] }
+  prove every word in 0..heap.used() {
+    if heap.roots.holds(word) { set[word] }
+  } by {
+    reachability.root_is_reachable(before.space, before.roots, word)
+  }
+
+  prove every word in 0..heap.used() {
+    if heap.space.is_reference(word) and set[word] { set[heap.space.value(word)] }
+  } by {
+    reachability.target_is_reachable(before.space, before.roots, word)
+  }
+
+  reachability.closed_set_has_all(heap.space, heap.roots, set)
+  prove every word in 0..heap.used() + 1 { heap.live_below(word) <= before.live_below(word) }
+}
