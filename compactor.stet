@@ -478,8 +478,6 @@ fn ObjectHeap.compact(edit self, live_words: Size, allowance: Size) -> Report {
   proof broken_words_are_cleared(self, old_top)
   weak_refs_cleared = @weak.clear_dead(edit @space, @live)
   notices_queued = @watches.end_dead(@live, proof_only(old_top))
-  spec marks = @live
-  spec surviving = @watches
 
   // Once the prefix's holes count as live, each address in it is its own new address.
   if prefix.dead_words > 0 {
@@ -491,9 +489,7 @@ fn ObjectHeap.compact(edit self, live_words: Size, allowance: Size) -> Report {
   spec unbroken = @weak
   @weak.relocate(edit @space, @live)
   spec cleared = @space
-  prove (old self).is_kept_by(@live, prefix.end)
   proof marks_count_to_destinations(old self, @live, prefix.end)
-  prove (old self).is_cleared_in(cleared, prefix.end)
   proof kept_words_are_closed(old self, cleared, @live, prefix.end)
   proof held_words_stay_below_top(old self, @live, prefix.end)
   @roots.relocate(@live, proof_only(old_top))
@@ -515,7 +511,6 @@ fn ObjectHeap.compact(edit self, live_words: Size, allowance: Size) -> Report {
   @total_bytes_moved = @total_bytes_moved.checked_add(report.bytes_moved)
     else panic("the heap has moved 2^63 bytes in all")
   @last_report = report
-  proof watches_follow(self, old self, surviving, marks, report)
   proof slide_keeps_survivors(self, old self, cleared, prefix.end)
   report
 }

@@ -238,7 +238,6 @@ pub proof fn weak_reference_stays_true(
     if other > was { survivors_keep_their_order(before, was, other, prefix) }
   }
 
-  prove heap.has_word_of(before, from, prefix)
   survivors_stay_reachable(heap, before, prefix)
 }
 

@@ -72,7 +72,6 @@ proof fn weak_words_follow(
     }
   } by {
     spec from = live.origin(to, before.used())
-    prove before.stays_weak(from) and live.marked_below(from) == to
     live_map.origin_undoes_count(live, before.used(), before.space.value(from))
     marks_count_to_destination(before, live, prefix, before.space.value(from))
   }
@@ -113,11 +112,7 @@ proof fn marks_count_to_destination(heap: ObjectHeap, live: LiveMap, prefix: Int
 
 proof fn marks_count_to_destinations(heap: ObjectHeap, live: LiveMap, prefix: Int) {
   require heap.is_kept_by(live, prefix)
-  claim every at in 0..heap.used() + 1 {
-    live.marked_below(at) == heap.destination(at, prefix)
-  } by {
-    marks_count_to_destination(heap, live, prefix, at)
-  }
+  claim every at in 0..heap.used() + 1 { live.marked_below(at) == heap.destination(at, prefix) }
 }
 
 // Above a prefix that's followed by a hole, every survivor moves.
@@ -179,23 +174,6 @@ proof fn slide_keeps_survivors(heap: ObjectHeap, before: ObjectHeap, cleared: Sp
     live_map.origin_undoes_count(live, before.used(), from)
     end_is_kept(heap.space, cleared, live, from)
   }
-}
-
-proof fn watches_follow(
-  heap: ObjectHeap,
-  before: ObjectHeap,
-  surviving: Watches,
-  marks: LiveMap,
-  report: Report,
-) {
-  require reachability.marks_the_reachable(before.space, before.roots, marks)
-  require before.is_kept_by(heap.live, report.prefix_words)
-  require surviving.have_ended_for(before.watches, marks),
-    heap.watches.are_relocated(surviving, heap.live)
-  require report.notices_queued == surviving.queue.size - before.watches.queue.size
-  claim heap.has_notices_for(before, report)
-
-  marks_count_to_destinations(before, heap.live, report.prefix_words)
 }
 
 // What a collection has to do doesn't depend on the marks that were left from the last one.

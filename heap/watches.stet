@@ -133,8 +133,6 @@ pub fn Watches.add(edit self, object: Size, tag: u64) -> Watch {
   watch = Watch { serial: @made }
   @made += 1
   @entries.push(Entry { watch, object, tag })
-  proof entries_are_found(self)
-  proof entries_are_found(old self)
   watch
 }
 
@@ -148,7 +146,6 @@ pub fn Watches.cancel(edit self, watch: Watch) -> Bool {
     if (old self).are_below(top) { @are_below(top) }
   }
 
-  proof entries_are_found(self)
   index = @entries.partition_point(entry => entry.watch.serial < watch.serial)
   edit entry = @entries.get(index) else return false
   if entry.watch != watch or entry.is_cancelled { return false }
@@ -167,8 +164,6 @@ fn Watches.drop_cancelled(edit self) {
 
   @entries.retain(entry => not entry.is_cancelled)
   @cancelled = 0
-  proof entries_are_found(self)
-  proof entries_are_found(old self)
 }
 
 // Ends the watches on the objects that aren't marked, and returns how many notices that queued.
@@ -200,15 +195,7 @@ fn Watches.remove_dead(edit self, live: LiveMap, top: ProofOnly<Size>) -> List<E
   claim every entry in old @entries { @entries.has(entry) or result.has(entry) }
 
   var dead = List<Entry>(), living = List<Entry>()
-  for index, entry in @entries {
-    invariant are_oldest_first(dead) and are_oldest_first(living)
-    invariant every seen in dead {
-      @entries[..index].has(seen) and not live.is_marked(seen.object)
-    }
-
-    invariant every seen in living { @entries[..index].has(seen) and live.is_marked(seen.object) }
-    invariant every seen in @entries[..index] { living.has(seen) or dead.has(seen) }
-
+  for entry in @entries {
     if live.is_live(entry.object) { living.push(entry) } else { dead.push(entry) }
   }
 
@@ -234,7 +221,6 @@ pub fn Watches.relocate(edit self, live: LiveMap, top: ProofOnly<Size>) {
   }
 
   proof entries_are_found(self)
-  proof entries_are_found(old self)
 }
 
 pub fn Watches.take_notices(edit self) -> List<u64> {

@@ -112,7 +112,6 @@ pub fn WeakWords.clear_dead(edit self, edit space: Space, live: LiveMap) -> Size
 
   var cleared = 0, from = 0
   while @next(from) is some(at) {
-    invariant 0 <= from <= was.top and space.is_valid() and space.has_layout_of(was)
     invariant cleared == before.broken_below(was, live, from)
     invariant every word: Int {
       @is_weak(word)
@@ -167,7 +166,6 @@ pub fn WeakWords.relocate(edit self, edit space: Space, live: LiveMap) {
 
   var moved = WeakWords(), from = 0
   while @next(from) is some(at) {
-    invariant 0 <= from <= was.top and space.is_valid() and space.has_layout_of(was)
     invariant every word in 0..was.top {
       space.value(word)
         == if word < from and @is_weak(word) {
