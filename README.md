@@ -1,7 +1,8 @@
 # compactor
 A simulated heap of variable-sized objects, with a collector that slides the survivors together in
 the order that they were allocated. An object is a row of 64-bit words. Each word holds a number or
-a reference, and a reference may point into the middle of an object.
+a reference, and a reference may point into the middle of an object. A reference can be weak, and
+you can ask to be told when an object dies.
 
 Add it to your program with `stet add PATH-TO-THIS-FOLDER local/compactor`, and then:
 
@@ -27,17 +28,19 @@ fn main() {
 **A `Ref` is good until the next collection, and any `allocate` may collect.** So `hold` what you'll
 need again, and `get` it after you allocate, not before. A stale Ref fails with `:stale_reference`.
 
-**Use a Ref or a Root only with the heap that it came from.** Another heap may take it for one of its
-own, and then reads, writes or releases the wrong thing without failing.
+**Use a Ref, a Root or a Watch only with the heap that it came from.** Another heap may take it for
+one of its own, and then reads, writes, releases or cancels the wrong thing without failing.
 
 | Call | What it does |
 |-|-|
 | `ObjectHeap(capacity, allowance = 0)` | Makes a heap, and reserves its memory at once. Sizes, offsets and the allowance count words. |
 | `allocate(size)` | Returns a Ref to a new object of zeros, and collects first if it has to. It fails with `OutOfMemory` only if the object wouldn't fit after a full compaction. |
-| `read_number`, `write_number`, `read_ref`, `write_ref` | Use the word at an offset from a Ref. An offset outside the object fails. `read_ref` returns none for a number, and writing a number drops a reference. |
+| `read_number`, `write_number`, `read_ref`, `write_ref` | Use the word at an offset from a Ref. An offset outside the object fails. `read_ref` returns none for a number, and any write replaces what the word held. |
+| `write_weak_ref(ref, offset, target)`, `is_weak(ref, offset)` | Store a reference that keeps nothing alive, and ask whether a word holds one. |
+| `watch(ref, tag)`, `cancel(watch)`, `take_notices()` | Ask for a 64-bit tag as a notice when an object dies, call that off, and take the waiting notices. |
 | `interior(ref, offset)`, `offset_of(ref)`, `size_of(ref)` | Point at another word of an object, and find its bounds. |
 | `hold(ref)`, `get(root)`, `set(root, ref)`, `release(root)` | Manage the roots, which keep objects alive and follow them when they move. |
-| `collect()` | Collects now, and returns a `Report` with the bytes moved. `collect(allowance: 0)` compacts fully. |
+| `collect()` | Collects now, and returns a `Report` with the bytes moved, the weak references cleared in survivors and the notices queued. `collect(allowance: 0)` compacts fully. |
 | `capacity()`, `used()`, `collections`, `total_bytes_moved`, `last_report` | Describe the heap, and all its collections so far. |
 
 demo/main.stet draws a small heap as it's compacted. Build and run it with
@@ -47,10 +50,40 @@ demo/main.stet draws a small heap as it's compacted. Build and run it with
     AAAAAAAA.BBBBBBBBBBBBCCCCDDDDDEEEEEEEEEE________  E fits, with 72 bytes moved
     AAAAAAAABBBBBBBBBBBBCCCCDDDDDEEEEEEEEEEFFFFFFFFF  F fits, with 320 bytes moved in all
 
+## Weak references and notices of death
+An object is alive only if roots and ordinary references lead to it. The first collection that finds
+it dead turns each weak reference to it into the number 0, and ends each watch on it with a notice.
+That goes for a collection that `allocate` starts too, and for an object in a skipped prefix.
+
+```stet
+import local/compactor { ObjectHeap }
+
+fn main() {
+  var heap = ObjectHeap(capacity: 1000)
+  cache = heap.hold(heap.allocate(1))
+  file = heap.allocate(4)
+  heap.write_weak_ref(heap.get(cache), 0, file)
+  heap.watch(file, 3)
+
+  heap.collect()
+  if heap.read_ref(heap.get(cache), 0) is none { Console.print("it has left the cache") }
+  for descriptor in heap.take_notices() { Console.print("close {descriptor}") }  // close 3
+}
+```
+
+- Until it's cleared, `read_ref` gives an ordinary Ref for a weak reference, and `read_number`
+  fails. Holding that Ref, or storing it in a live object, rescues the target.
+- Earlier collections' notices come first. Those of one collection are in the order that their
+  objects were allocated, and those of one object in the order that its watches were made.
+- Cancelling a watch that has given its notice, or been cancelled, fails with `:ended_watch`.
+- Watches and notices take none of the capacity. Notices wait until you take them.
+
 ## How it works
 Objects have no header and no forwarding word. Tables beside the heap describe it in blocks of 64
 words, and add 6.6% to its size. Roots take 32 bytes each, for the most that have been held at once.
-A collection has four steps:
+Weak references add a bit for each word up to the highest of them, which is up to 1.6%. A watch or a
+waiting notice takes 32 bytes. Those lists may have as much again in spare room, and a collection
+makes new ones before it frees the old. A collection has four steps:
 
 1. It sets a bit for every word of every reachable object. Each thread takes a region of the heap
    (heap/marking.stet), and follows its references in batches (heap/tracing.stet). The work lists
@@ -62,6 +95,9 @@ A collection has four steps:
    of the bits below it, for an interior word as for any other (heap/live_map.stet).
 4. It moves the words and rewrites their references in one pass, with each thread filling a chunk of
    the compacted heap (heap/sliding.stet). A buffer for that takes up to 1 MiB.
+
+Marking and moving take a weak reference for a number. Separate passes on one thread clear it or
+rewrite it (heap/weak_words.stet), and end the watches or have them follow (heap/watches.stet).
 
 A collection uses the cores that are idle, and its results are the same on any number of them. Set
 `STET_CORES` to limit them.
@@ -90,14 +126,28 @@ These are for one collection of a full heap. For your own, run
 A skipped prefix is still marked, and if anything moves its references are still rewritten, so it
 saves far more in bytes moved than in time.
 
+Collecting a million objects that each have a weak reference and a watch, half of them dead, takes
+about 0.06 s (test/million_deaths.sh). If you use neither, each read or write pays for one more
+comparison, which is about 1% of the benchmark's time.
+
 ## What's proved
 These hold for every heap, however its work is cut into regions and chunks, and for every call that
 returns. The claims are in compactor.stet. rules.stet and heap/reachability.stet define their terms,
 one word at a time.
 
-- **Survivors are unchanged.** After a collection, every word that could be reached from a root holds
-  the number that it did, or refers to the word that it did, and every root has followed its word.
-  Marking finds just those words, and as many can be reached afterward as before.
+- **Survivors are unchanged.** After a collection, every word that could be reached from a root
+  holds the number that it did, or refers to the word that it did, unless that was a weak reference
+  to the dead. Every root has followed its word. Marking finds just those words, and as many can be
+  reached afterward as before.
+- **A weak reference never leads to another object.** After a collection, a survivor's weak
+  reference to a survivor is still weak, and points at the same word. One to a dead object is the
+  number 0, and the `Report` counts just those. Nothing else changes it but a write to its word.
+- **Each watch gives exactly one notice, unless it's cancelled.** A collection ends just the watches
+  whose objects are out of reach, queues one notice for each in the order given above, and reports
+  how many. Nothing else adds to the queue, and only `take_notices` takes from it. A watch that has
+  ended stays ended, and cancelling it fails and changes nothing.
+- **Neither keeps anything alive.** Here "reached" always means by roots and ordinary references.
+  Writing a weak reference brings nothing within reach, and a watch changes no word or root.
 - **They keep their order and their offsets.** A new object goes at the top, and a collection never
   swaps two survivors. An object that's reached at any word survives whole, at the size that it had.
 - **The dead space is within the allowance.** That's what the collection leaves in use but out of
@@ -107,8 +157,8 @@ one word at a time.
 - **The skipped prefix is as long as it could be.** Any stretch that could be added to it is more
   than an eighth dead, or would take the dead space past those limits.
 - **A request is refused if and only if** it's larger than the capacity less the reachable words. A
-  refusal leaves the objects and roots as they were, and makes no Ref stale. A request that fits in
-  the free space doesn't collect. A new object is all zeros.
+  refusal leaves the objects, roots, weak references, watches and notices as they were, and makes no
+  Ref stale. A request that fits in the free space doesn't collect. A new object is all zeros.
 - **`bytes_moved` is eight times the number of reachable words whose address changed.**
 - **A mistake can't reach another object.** An offset is refused if and only if it's outside the
   Ref's object. A Ref from before a collection is refused from then on, and so is a released Root. A
@@ -118,11 +168,11 @@ one word at a time.
   again on your machine, which takes two or three minutes the first time.
 
 ## Where the proofs stop
-- A Ref or a Root from another heap is taken for one of this heap's if its numbers fit, as they
-  often do. A copy of a heap is another heap, for the Refs and Roots that are made after the copy.
+- A Ref, a Root or a Watch from another heap is taken for one of this heap's if its numbers fit, as
+  they often do. A copy of a heap is another heap, for those that are made after the copy.
 - Asking for an object of less than one word, or for a negative capacity or allowance, is a panic.
-  So is a capacity that the machine can't reserve, or a count of collections, of a root's reuses or
-  of bytes moved that reaches 2^63.
+  So is a capacity that the machine can't reserve, or a count of collections, of a root's reuses,
+  of watches or of bytes moved that reaches 2^63.
 - Threads are proved as if they ran in turn. That they keep to their own parts is checked by the
   compiler.
 
@@ -131,8 +181,9 @@ one word at a time.
 - Time and memory.
 
 The tests take generated steps and long random runs through both the package and a plain model
-(tests/model.tests), and compare every reachable address and word. They do that again with the work
-cut into tiny regions and chunks, as a large heap's would be. Real threads run only in the scripts,
-which check every survivor of the large heaps above, and that the benchmark gives the results that
-it did before the package was tuned. Another script checks that a heap which was once full, with a
-million roots, is collected as quickly as a new one.
+(tests/model.tests), and compare every reachable address and word, and every notice. They do that
+again with the work cut into tiny regions and chunks, as a large heap's would be. Real threads run
+only in the scripts, which check every survivor of the large heaps above, that the benchmark gives
+the results that it did before the package was tuned, and that a million weak references and watches
+give the same answers on one core as on four. Another script checks that a heap which once had a
+million roots, or millions of watches, is collected as quickly as a new one.
