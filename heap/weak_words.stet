@@ -109,6 +109,7 @@ pub fn WeakWords.clear_dead(edit self, edit space: Space, live: LiveMap) -> Size
   }
 
   claim result == before.broken_below(was, live, was.top)
+  claim terminates
 
   var cleared = 0, from = 0
   while @next(from) is some(at) {
@@ -159,6 +160,7 @@ pub fn WeakWords.relocate(edit self, edit space: Space, live: LiveMap) {
   }
 
   claim space.is_valid() and space.has_layout_of(was) and @are_relocated(old self, live, was.top)
+  claim terminates
   claim every at in 0..was.top {
     space.value(at)
       == if (old self).is_weak(at) { live.marked_below(was.value(at)) } else { was.value(at) }
