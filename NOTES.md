@@ -1,7 +1,12 @@
 # Notes
 
 ## Open questions
-None.
+1. Should a copy that has to collect keep an original that nothing holds? The ticket doesn't say.
+   Keeping it would refuse copies that fit after a full compaction, against rule 5, so for now it
+   dies as it would in any other request, and the copy is still made. Only what the copy's ordinary
+   references lead to is kept, since they'd dangle otherwise.
+2. Is a stale Ref with a size of less than one word refused, or a panic? The ticket says both. For
+   now it's refused as stale, going by "whatever the size".
 
 ## Rules that must always hold
 1. Whatever I can reach from a root by ordinary references survives a collection. Its contents are
@@ -19,6 +24,10 @@ None.
 9. Each watch that I don't cancel gives exactly one notice, from the first collection that finds its
    object dead, and none before.
 10. Neither a weak reference nor a watch keeps anything alive, or causes a request to be refused.
+11. Each word of a copy holds what the original's word at that offset holds, and is of the same
+    kind. Any further words are the number 0. If the copy collects, rule 8 applies to its weak
+    references as it does to the original's.
+12. Writing to a copy never changes the original, or the other way round.
 
 ## Other rules
 - "Nearly full" is seven words in eight. A hole is left only if it fits in the allowance and at
@@ -41,3 +50,10 @@ None.
 - Cancelling a watch that has ended fails and changes nothing, whatever watches were made since.
 - A program that uses neither weak references nor watches isn't slowed by them, and watches that
   have ended don't slow later collections.
+- A copy is a request like any other. If it collects, the ordinary references that it takes count as
+  roots, both in the report and in what a refusal says is available. Those that don't fit in a
+  smaller copy don't count.
+- A copy comes after the collection that it starts, so that report counts neither its words nor its
+  cleared weak references.
+- A program that never copies isn't slowed by copying, and a large copy is no slower than one made
+  by hand.
