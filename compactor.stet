@@ -12,6 +12,7 @@ must only panic explicitly
 part heap/collecting_proofs, heap/surviving_proofs, rules
 
 import ./heap/dense_prefix
+import ./heap/draft { Draft, Word }
 import ./heap/live_map { LiveMap }
 import ./heap/marking { mark_reachable }
 import ./heap/reachability
@@ -85,7 +86,7 @@ pub type ObjectHeap {
   live: LiveMap,
   sharing: Sharing = Sharing {},
   pub readonly allowance: Size,
-  // These three also cover the collections that `allocate` starts.
+  // These three also cover the collections that `allocate` and `copy_object` start.
   pub readonly collections: Int = 0,
   pub readonly total_bytes_moved: Int = 0,
   pub readonly last_report: Report? = none,
@@ -173,6 +174,29 @@ pub inline fn ObjectHeap.allocate(edit self, size: ObjectSize) -> Ref fails OutO
   }
 
   @ref_to(address)
+}
+
+// Makes a new object from the first words of the one that `ref` points into, and returns a
+// reference to its first word. It has the original's size unless it's given another, and then ends
+// in zeros if it's larger. References keep their kind and their target.
+//
+// It may collect or be refused, as `allocate` does. The original needn't be held. That collection
+// keeps what the copy's ordinary references lead to, and clears its weak references to the dead.
+pub fn ObjectHeap.copy_object(edit self, ref: Ref, size: Int? = none) -> Ref
+    fails Misuse | OutOfMemory {
+  original = @space.start_of(@address_of(ref))
+  original_size = @space.end_of(original) - original
+  requested = ObjectSize.of(size else original_size) else panic("an object can't be empty")
+  taken = min(requested, original_size)
+
+  @roots.set_draft(Draft { words: List.filled_by(taken, offset => @word_at(original + offset)) })
+  made = @allocate(requested) catch problem {
+    _ = @roots.take_draft()
+    fail problem
+  }
+
+  for offset, word in @roots.take_draft().words { @put_word(made.address + offset, word) }
+  made
 }
 
 // Frees what can't be reached from a root, and slides the survivors together in the order that they
@@ -477,6 +501,7 @@ fn ObjectHeap.compact(edit self, live_words: Size, allowance: Size) -> Report {
   // These have to come while the marks still tell the dead in the prefix from the living.
   proof broken_words_are_cleared(self, old_top)
   weak_refs_cleared = @weak.clear_dead(edit @space, @live)
+  @roots.clear_dead(@live, proof_only(old_top))
   notices_queued = @watches.end_dead(@live, proof_only(old_top))
 
   // Once the prefix's holes count as live, each address in it is its own new address.
@@ -523,6 +548,29 @@ inline fn ObjectHeap.holds_any_reference(self, address: Size) -> Bool {
   proved require address < @space.top
 
   @space.holds_reference(address) or @weak.has(address)
+}
+
+inline fn ObjectHeap.word_at(self, address: Size) -> Word {
+  proved require address < @space.top
+
+  value = @space.word(address)
+  if @space.holds_reference(address) { return :ordinary(Size(value)) }
+  if @weak.has(address) { :weak(Size(value)) } else { :number(value) }
+}
+
+// Fills in a word of a new object, so there's no weak reference to remove.
+inline fn ObjectHeap.put_word(edit self, address: Size, word: Word) {
+  proved require address < @space.top and word.is_below(@space.top)
+  proved require not @weak.is_weak(address)
+
+  match word {
+    :number(number) => @space.put_number(address, number)
+    :ordinary(target) => @space.put_reference(address, target)
+    :weak(target) => {
+      @space.put_number(address, u64(target))
+      @weak.add(address)
+    }
+  }
 }
 
 // Every reference from a caller is checked here.

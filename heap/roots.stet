@@ -1,4 +1,5 @@
 // The addresses that the caller has asked to keep alive.
+import ./draft { Draft }
 import ./live_map { LiveMap }
 
 // Keeps an object alive until it's released, and follows it when it moves. Use it only with the
@@ -14,7 +15,13 @@ type Slot { generation: Int, address: Size, position: Size }
 
 // A slot has to be kept for good, for its generation. So `order` lists the `held` slots and then
 // the vacant ones, and a collection looks only at the first part.
-pub type Roots { slots: List<Slot> = [], order: List<Size> = [], held: Size = 0 }
+pub type Roots {
+  slots: List<Slot> = [],
+  order: List<Size> = [],
+  held: Size = 0,
+  // This is empty, except while a copy is waiting for room.
+  pub readonly draft: Draft = Draft {},
+}
   claim @held <= @order.size == @slots.size
   claim every slot in @slots {
     slot.generation >= 0 and slot.is_held() == (slot.position < @held)
@@ -35,11 +42,12 @@ pub spec fn Roots.has_released(self, root: Root) -> Bool {
 }
 
 pub spec fn Roots.holds(self, address: Int) -> Bool {
-  any slot in @slots { slot.is_held() and slot.address == address }
+  (any slot in @slots { slot.is_held() and slot.address == address })
+    or any word in @draft.words { word is :ordinary(target) and target == address }
 }
 
 pub spec fn Roots.are_below(self, top: Int) -> Bool {
-  every slot in @slots {
+  @draft.is_below(top) and every slot in @slots {
     if slot.is_held() { slot.address < top }
   }
 }
@@ -122,6 +130,16 @@ pub inline fn Roots.remove(edit self, root: Root) -> Bool {
   true
 }
 
+pub fn Roots.set_draft(edit self, take draft: Draft) { @draft = draft }
+
+pub fn Roots.take_draft(edit self) -> Draft { replace(edit @draft, Draft {}) }
+
+pub fn Roots.clear_dead(edit self, live: LiveMap, top: ProofOnly<Size>) {
+  proved require @are_below(top) and live.covers(top)
+
+  @draft.clear_dead(live, top)
+}
+
 fn Slot.is_held(self) -> Bool { @generation & 1 == 1 }
 
 pub fn Roots.addresses(self) -> List<Size> {
@@ -130,7 +148,9 @@ pub fn Roots.addresses(self) -> List<Size> {
     if @holds(address) { result.has(address) }
   }
 
-  @order[..@held].map(index => @slots[index].address)
+  var addresses = @order[..@held].map(index => @slots[index].address)
+  @draft.add_targets(edit addresses)
+  addresses
 }
 
 pub fn Roots.relocate(edit self, live: LiveMap, top: ProofOnly<Size>) {
@@ -157,6 +177,8 @@ pub fn Roots.relocate(edit self, live: LiveMap, top: ProofOnly<Size>) {
     edit slot = @slots[@order[position]]
     slot.address = live.new_address(slot.address)
   }
+
+  @draft.relocate(live, top)
 }
 
 // Nothing is held but what some Root gives.

@@ -1,0 +1,190 @@
+import compactor { ObjectHeap, OutOfMemory, Ref }
+import sim
+import tasks
+
+fn allocate_numbers(edit heap: ObjectHeap, numbers: [u64]) -> Ref {
+  object = heap.allocate(numbers.size)
+  for offset, number in numbers { heap.write_number(object, offset, number) }
+  object
+}
+
+fn expect_numbers(heap: ObjectHeap, object: Ref, numbers: [u64]) {
+  expect heap.size_of(object) == numbers.size
+  for offset, number in numbers { expect heap.read_number(object, offset) == number }
+}
+
+test "a copy starts from the original's first word, and is independent of it" {
+  var heap = ObjectHeap(100)
+  original = allocate_numbers(edit heap, [10, 20, 30])
+  twin = heap.copy_object(heap.interior(original, 2))
+  expect twin.address == 3 and heap.offset_of(twin) == 0
+  expect_numbers(heap, twin, [10, 20, 30])
+
+  heap.write_number(twin, 0, 99)
+  heap.write_number(original, 1, 77)
+  expect_numbers(heap, original, [10, 77, 30])
+  expect_numbers(heap, twin, [99, 20, 30])
+  expect heap.used() == 6 and heap.collections == 0
+}
+
+test "each word keeps its kind, and a larger copy ends in zeros" {
+  var heap = ObjectHeap(100)
+  kept = heap.allocate(4)
+  dropped = heap.allocate(2)
+  original = heap.allocate(3)
+  heap.write_ref(original, 0, heap.interior(kept, 2))
+  heap.write_weak_ref(original, 1, heap.interior(dropped, 1))
+  heap.write_number(original, 2, u64.max_value())
+
+  twin = heap.copy_object(original, size: 5)
+  expect twin.address == 9
+  expect not heap.is_weak(twin, 0) and heap.read_ref(twin, 0)?.address == 2
+  expect heap.is_weak(twin, 1) and heap.read_ref(twin, 1)?.address == 5
+  expect heap.read_number(twin, 2) == u64.max_value()
+  expect heap.read_number(twin, 3) == 0 and heap.read_number(twin, 4) == 0
+
+  _ = heap.hold(twin)
+  report = heap.collect()
+  expect report.bytes_moved == 40 and report.live_words == 9 and report.reclaimed_words == 5
+  expect report.weak_refs_cleared == 1
+}
+
+test "a smaller copy takes only the words that fit" {
+  var heap = ObjectHeap(100)
+  target = heap.allocate(2)
+  original = allocate_numbers(edit heap, [1, 2, 3, 0])
+  heap.write_ref(original, 3, target)
+
+  twin = heap.copy_object(heap.interior(original, 3), size: 2)
+  expect twin.address == 6
+  expect_numbers(heap, twin, [1, 2])
+  expect heap.read_number(twin, 2) fails :outside_object
+
+  _ = heap.hold(twin)
+  report = heap.collect()
+  expect report.bytes_moved == 16 and report.live_words == 2 and report.reclaimed_words == 6
+}
+
+test "a reference into the original still points there" {
+  var heap = ObjectHeap(100)
+  original = heap.allocate(2)
+  heap.write_ref(original, 0, heap.interior(original, 1))
+  twin = heap.copy_object(original)
+  expect twin.address == 2 and heap.read_ref(twin, 0)?.address == 1
+
+  _ = heap.hold(twin)
+  report = heap.collect()
+  expect report.bytes_moved == 0 and report.live_words == 4
+}
+
+test "a watch stays with the original" {
+  var heap = ObjectHeap(100)
+  original = heap.allocate(2)
+  heap.watch(original, 7)
+  root = heap.hold(heap.copy_object(original))
+  report = heap.collect()
+  expect report.bytes_moved == 16 and report.notices_queued == 1 and heap.take_notices() == [7]
+
+  heap.release(root)
+  expect heap.collect().notices_queued == 0
+}
+
+test "a copy that's refused leaves its Ref good" {
+  var heap = ObjectHeap(10)
+  original = heap.allocate(4)
+  _ = heap.hold(original)
+  requested = each(7, Int.max_value())
+  expect heap.copy_object(original, size: requested) fails OutOfMemory { requested, available: 6 }
+  expect heap.copy_object(original, size: 6).address == 4 and heap.collections == 0
+}
+
+test "a stale Ref is refused as stale, whatever the size" {
+  var heap = ObjectHeap(100)
+  stale = heap.allocate(1)
+  _ = heap.hold(stale)
+  heap.collect()
+  expect heap.copy_object(stale) fails :stale_reference
+  expect heap.copy_object(stale, size: each(200, 1, 0, -1)) fails :stale_reference
+  expect heap.used() == 1 and heap.collections == 1
+}
+
+test "a size of less than one word is a panic" {
+  sim.allow_panics(1)
+  size = each(0, -1)
+  expect tasks.isolated(() => {
+    var heap = ObjectHeap(100)
+    heap.copy_object(heap.allocate(1), size).address
+  }) fails tasks.StopReport { .. }
+}
+
+test "a copy that collects follows the original and its targets" {
+  var heap = ObjectHeap(12)
+  dropped = heap.allocate(5)
+  target = heap.allocate(2)
+  original = allocate_numbers(edit heap, [6, 0, 0, 0])
+  heap.write_ref(original, 1, heap.interior(target, 1))
+  heap.write_weak_ref(original, 2, target)
+  heap.write_weak_ref(original, 3, dropped)
+  root = heap.hold(original)
+
+  twin = heap.copy_object(original)
+  expect twin.address == 6 and heap.collections == 1 and heap.last_report?.weak_refs_cleared == 1
+  for object in [heap.get(root), twin] {
+    expect heap.read_number(object, 0) == 6 and heap.read_number(object, 3) == 0
+    expect not heap.is_weak(object, 1) and heap.read_ref(object, 1)?.address == 1
+    expect heap.is_weak(object, 2) and heap.read_ref(object, 2)?.address == 0
+  }
+}
+
+test "a copy can take the place of an original that nothing holds" {
+  var heap = ObjectHeap(10)
+  original = allocate_numbers(edit heap, [1, 2, 3, 4, 5, 0])
+  heap.write_weak_ref(original, 5, original)
+  heap.watch(original, 7)
+
+  twin = heap.copy_object(original, size: 10)
+  expect twin.address == 0 and heap.take_notices() == [7]
+  expect_numbers(heap, twin, [1, 2, 3, 4, 5, 0, 0, 0, 0, 0])
+}
+
+test "a copy needs room for what its own references lead to, and for no more" {
+  var heap = ObjectHeap(10)
+  cut_off = heap.allocate(4)
+  target = allocate_numbers(edit heap, [8, 9])
+  original = heap.allocate(4)
+  heap.write_ref(original, 0, target)
+  heap.write_ref(original, 3, cut_off)
+  expect heap.copy_object(original, size: 5) fails OutOfMemory { requested: 5, available: 4 }
+
+  twin = heap.copy_object(original, size: 3)
+  expect twin.address == 2 and heap.last_report?.live_words == 2
+  expect_numbers(heap, heap.read_ref(twin, 0) else panic("the reference was lost"), [8, 9])
+}
+
+test "a copy keeps nothing alive once the call is over" {
+  var heap = ObjectHeap(4)
+  original = heap.allocate(2)
+  heap.write_ref(original, 0, original)
+  _ = heap.allocate(1)
+  if each(false, true) {
+    expect heap.copy_object(original, size: 3) fails OutOfMemory { requested: 3, available: 2 }
+  } else {
+    expect heap.copy_object(original).address == 2
+  }
+
+  expect heap.collect().live_words == 0
+}
+
+test "a copy's weak reference to the dead in a skipped prefix is cleared" {
+  var heap = ObjectHeap(40, allowance: 4)
+  original = heap.allocate(16)
+  dropped = heap.allocate(1)
+  _ = heap.hold(heap.allocate(16))
+  _ = heap.allocate(7)
+  _ = heap.hold(original)
+  heap.write_weak_ref(original, 0, dropped)
+
+  twin = heap.copy_object(original, size: 1)
+  expect twin.address == 33 and heap.last_report?.dead_words == 1
+  expect_numbers(heap, twin, [0])
+}
