@@ -11,6 +11,8 @@ pub data Pick { root: u8, offset: u8 }
 
 pub type Step =
   | allocate(ObjectSize)
+  // If the Bool is true, the original's root is released first.
+  | copy_object(Pick, ObjectSize?, Bool)
   | write_number(Pick, u64)
   | write_ref(Pick, Pick)
   | write_weak_ref(Pick, Pick)
@@ -69,6 +71,17 @@ fn Pair.step(edit self, step: Step) {
     } else {
       available = @model.capacity - @model.live_words()
       expect @heap.allocate(size) fails OutOfMemory { requested: size, available }
+    }
+    :copy_object(pick, size, is_released) => {
+      (ref, at) = @word(pick)
+      if is_released { @release(@index(pick)) }
+      requested = size else @model.objects[at.id].words.size
+      match @model.copy_object(at.id, requested) {
+        :made(id) => @hold(@heap.copy_object(ref, size), Pointer { id, offset: 0 })
+        :refused(available) => {
+          expect @heap.copy_object(ref, size) fails OutOfMemory { requested, available }
+        }
+      }
     }
     :write_number(pick, number) => {
       (ref, at) = @word(pick)
@@ -175,8 +188,13 @@ fn random_pick(edit rng: random.Rng) -> Pick {
   Pick { root: u8(rng.below(256)), offset: u8(rng.below(256)) }
 }
 
+fn random_copy(edit rng: random.Rng, largest: Int) -> Step {
+  size: ObjectSize? = if rng.chance(0.5) { rng.between(1, largest) } else { none }
+  :copy_object(random_pick(edit rng), size, rng.chance(0.7))
+}
+
 fn random_step(edit rng: random.Rng, largest: Int) -> Step {
-  match rng.below(140) {
+  match rng.below(155) {
     0..=29 => :allocate(rng.between(1, if rng.chance(0.1) { largest } else { 4 }))
     30..=39 => :write_number(random_pick(edit rng), rng.next() >> rng.below(64))
     40..=64 => :write_ref(random_pick(edit rng), random_pick(edit rng))
@@ -187,6 +205,7 @@ fn random_step(edit rng: random.Rng, largest: Int) -> Step {
     114..=130 => :watch(random_pick(edit rng), rng.next())
     131..=137 => :cancel(u8(rng.below(12)))
     138 => :take_notices
+    139..=153 => random_copy(edit rng, largest)
     else => :collect(if rng.chance(0.3) { rng.below(10) } else { none })
   }
 }
@@ -194,7 +213,7 @@ fn random_step(edit rng: random.Rng, largest: Int) -> Step {
 // Generated lists of steps are too short to fill and fragment a heap again and again.
 pub fn expect_agreement_over_long_run(take heap: ObjectHeap, seed: Int, largest: Int) {
   var rng = random.new(seed), pair = Pair(heap)
-  for _ in 0..2800 {
+  for _ in 0..3100 {
     collections = pair.heap.collections
     pair.step(random_step(edit rng, largest))
     if pair.heap.collections > collections { pair.expect_same_objects() }
@@ -235,4 +254,9 @@ pub fn expect_agreement_when_crowded(take heap: ObjectHeap, seed: Int, largest: 
     pair.step(:take_notices)
     pair.expect_same_objects()
   }
+
+  // These fill the heap again, so that some of them collect and some are refused.
+  for _ in 0..40 { pair.step(random_copy(edit rng, largest)) }
+  pair.step(:take_notices)
+  pair.expect_same_objects()
 }

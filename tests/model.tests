@@ -5,6 +5,7 @@
 pub data Pointer { id: Int, offset: Int }
 pub type Word = number(u64) | pointer(Pointer) | weak(Pointer)
 pub data Object { address: Int, words: List<Word> }
+pub type Copied = made(Int) | refused(Int)
 pub data Watched { id: Int, tag: u64, has_ended: Bool = false }
 
 pub data Model {
@@ -54,6 +55,27 @@ pub fn Model.allocate(edit self, size: Int) -> Int? {
   @next_id += 1
   @used += size
   id
+}
+
+// Returns the copy's id, or how many words are available if it's refused.
+pub fn Model.copy_object(edit self, original: Int, size: Int) -> Copied {
+  words = copy @objects[original].words.first_items(size)
+  held = @roots.size
+  for word in words {
+    if word is :pointer(target) { @roots.push(target) }
+  }
+
+  available = @capacity - @live_words()
+  made = @allocate(size)
+  @roots.truncate(held)
+  id = made else return :refused(available)
+
+  for offset, word in words {
+    if word is :weak(target) and not @objects.has(target.id) { continue }
+    @objects[id].words[offset] = word
+  }
+
+  :made(id)
 }
 
 pub fn Model.collect(edit self, allowance: Int) {
