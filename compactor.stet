@@ -11,10 +11,11 @@ must only panic explicitly
 
 part heap/collecting_proofs, heap/surviving_proofs, rules
 
+import ./heap/bits { block_words }
 import ./heap/dense_prefix
-import ./heap/draft { Draft, Word }
+import ./heap/draft { Draft, Kinds }
 import ./heap/live_map { LiveMap }
-import ./heap/marking { mark_reachable }
+import ./heap/marking { mark_more, mark_reachable }
 import ./heap/reachability
 import ./heap/roots { Roots }
 import ./heap/sharing { Sharing }
@@ -189,14 +190,13 @@ pub fn ObjectHeap.copy_object(edit self, ref: Ref, size: Int? = none) -> Ref
   requested = ObjectSize.of(size else original_size) else panic("an object can't be empty")
   taken = min(requested, original_size)
 
-  @roots.set_draft(Draft { words: List.filled_by(taken, offset => @word_at(original + offset)) })
-  made = @allocate(requested) catch problem {
-    _ = @roots.take_draft()
-    fail problem
-  }
+  if requested <= @space.room() { return @push_copy(original, original + taken, requested) }
 
-  for offset, word in @roots.take_draft().words { @put_word(made.address + offset, word) }
-  made
+  live_words = mark_reachable(@space, @roots, edit @live, @sharing)
+  if not @live.is_live(original) { return @copy_dead(original, original + taken, requested) }
+  @compact_for(requested, live_words)
+  moved = @live.new_address(original)
+  @push_copy(moved, moved + taken, requested)
 }
 
 // Frees what can't be reached from a root, and slides the survivors together in the order that they
@@ -471,11 +471,55 @@ fn ObjectHeap.make_room(edit self, size: ObjectSize) fails OutOfMemory {
   }
 
   live_words = mark_reachable(@space, @roots, edit @live, @sharing)
+  spec marked = self
+  @compact_for(size, live_words)
+  proof if @last_report is some(report) { marks_are_ignored(self, marked, old self, report) }
+}
+
+// Finishes a collection for a request, once the live words have been marked, or else refuses it.
+fn ObjectHeap.compact_for(edit self, size: ObjectSize, live_words: Size) fails OutOfMemory {
   available = @capacity() - live_words
   if size > available { fail OutOfMemory { requested: size, available } }
-  spec marked = self
-  report = @compact(live_words, dense_prefix.allowance_for_request(@allowance, available - size))
-  proof marks_are_ignored(self, marked, old self, report)
+  _ = @compact(live_words, dense_prefix.allowance_for_request(@allowance, available - size))
+}
+
+// Adds an object that starts with the words in start..end.
+fn ObjectHeap.push_copy(edit self, start: Size, end: Size, size: ObjectSize) -> Ref {
+  address = @space.push(size)
+  @space.copy_numbers(start, end, address)
+  for row in 0..(end - start).ceil_div(block_words) {
+    @put_kinds(address + row * block_words, @kinds_in(start + row * block_words, end))
+  }
+
+  @ref_to(address)
+}
+
+// The same, once marking has found those words dead, and so about to be overwritten.
+fn ObjectHeap.copy_dead(edit self, start: Size, end: Size, size: ObjectSize) -> Ref
+    fails OutOfMemory {
+  @roots.set_draft(@draft_of(start, end))
+  live_words = mark_more(@space, @roots, edit @live, @sharing)
+  @compact_for(size, live_words) catch problem {
+    _ = @roots.take_draft()
+    fail problem
+  }
+
+  @push_draft(@roots.take_draft(), size)
+}
+
+fn ObjectHeap.draft_of(self, start: Size, end: Size) -> Draft {
+  rows = (end - start).ceil_div(block_words)
+  Draft {
+    values: @space.words_in(start, end),
+    kinds: List.filled_by(rows, row => @kinds_in(start + row * block_words, end)),
+  }
+}
+
+fn ObjectHeap.push_draft(edit self, draft: Draft, size: ObjectSize) -> Ref {
+  address = @space.push(size)
+  @space.put_numbers(address, draft.values)
+  for row, kinds in draft.kinds { @put_kinds(address + row * block_words, kinds) }
+  @ref_to(address)
 }
 
 // Finishes a collection, once the live words have been marked.
@@ -550,27 +594,21 @@ inline fn ObjectHeap.holds_any_reference(self, address: Size) -> Bool {
   @space.holds_reference(address) or @weak.has(address)
 }
 
-inline fn ObjectHeap.word_at(self, address: Size) -> Word {
-  proved require address < @space.top
+// The kinds of the 64 words from an address, but for those from `end` on.
+inline fn ObjectHeap.kinds_in(self, address: Size, end: Size) -> Kinds {
+  proved require address < end <= @space.top
 
-  value = @space.word(address)
-  if @space.holds_reference(address) { return :ordinary(Size(value)) }
-  if @weak.has(address) { :weak(Size(value)) } else { :number(value) }
+  wanted = bits.through(min(end - address, block_words) - 1)
+  Kinds {
+    ordinary: @space.references_from(address) & wanted,
+    weak: @weak.bits_from(address) & wanted,
+  }
 }
 
-// Fills in a word of a new object, so there's no weak reference to remove.
-inline fn ObjectHeap.put_word(edit self, address: Size, word: Word) {
-  proved require address < @space.top and word.is_below(@space.top)
-  proved require not @weak.is_weak(address)
-
-  match word {
-    :number(number) => @space.put_number(address, number)
-    :ordinary(target) => @space.put_reference(address, target)
-    :weak(target) => {
-      @space.put_number(address, u64(target))
-      @weak.add(address)
-    }
-  }
+// Turns numbers into references to the addresses that they hold.
+inline fn ObjectHeap.put_kinds(edit self, address: Size, kinds: Kinds) {
+  @space.add_references(address, kinds.ordinary)
+  @weak.add_bits(address, kinds.weak)
 }
 
 // Every reference from a caller is checked here.

@@ -87,6 +87,11 @@ pub fn window(bits: u64, next: u64, position: Position) -> u64 {
   (bits >> position) | ((next <<% 1) <<% (63 - position))
 }
 
+// The reverse of `window`: the parts of 64 bits from a position that are in each of the two blocks.
+pub fn split(bits: u64, position: Position) -> (u64, u64) {
+  (bits <<% position, (bits >> 1) >> (63 - position))
+}
+
 // Sets every bit from each of the seeds up to, but not including, the next of the stops. Adding a
 // seed carries through the positions that aren't stops, and flips them.
 pub fn spread(seeds: u64, stops: u64) -> u64 {

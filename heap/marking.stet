@@ -29,6 +29,16 @@ pub fn mark_reachable(
   claim result == reachable_below(space, roots, space.top)
 
   live.clear(space.top)
+  finish_marking(space, roots, edit live, sharing)
+}
+
+// The same, after a marking from fewer roots. It doesn't trace again what that one found.
+pub fn mark_more(space: Space, roots: Roots, edit live: LiveMap, sharing: Sharing) -> Size {
+  for block in 0..block_of(space.top) + 1 { live.marks[block] &= space.starts_in(block) }
+  finish_marking(space, roots, edit live, sharing)
+}
+
+fn finish_marking(space: Space, roots: Roots, edit live: LiveMap, sharing: Sharing) -> Size {
   blocks = block_of(space.top) + 1
   region_blocks = max(sharing.region_blocks, 1 << u64(blocks / most_regions).bit_width())
   mark_starts(space, roots, edit live.marks[..blocks], region_blocks, sharing)
@@ -68,7 +78,7 @@ fn mark_starts(
   claim is_on_course(Findings { low: 0, marks, addresses: [], groups: [] }, space, roots)
 
   var whole = Tracer(0, space.top)
-  whole.inbox = roots.addresses()
+  whole.inbox = roots.addresses(proof_only(space.top))
   proof roots_start_the_course(whole.findings(marks, []), space, roots)
   most_alone = if marks.size > region_blocks { sharing.backlog } else { Int.max_value() }
   while whole.backlog() > 0 {

@@ -42,8 +42,7 @@ pub spec fn Roots.has_released(self, root: Root) -> Bool {
 }
 
 pub spec fn Roots.holds(self, address: Int) -> Bool {
-  (any slot in @slots { slot.is_held() and slot.address == address })
-    or any word in @draft.words { word is :ordinary(target) and target == address }
+  (any slot in @slots { slot.is_held() and slot.address == address }) or @draft.holds(address)
 }
 
 pub spec fn Roots.are_below(self, top: Int) -> Bool {
@@ -142,14 +141,15 @@ pub fn Roots.clear_dead(edit self, live: LiveMap, top: ProofOnly<Size>) {
 
 fn Slot.is_held(self) -> Bool { @generation & 1 == 1 }
 
-pub fn Roots.addresses(self) -> List<Size> {
+pub fn Roots.addresses(self, top: ProofOnly<Size>) -> List<Size> {
+  proved require @are_below(top)
   claim every address in result { @holds(address) }
   claim every address: Size {
     if @holds(address) { result.has(address) }
   }
 
   var addresses = @order[..@held].map(index => @slots[index].address)
-  @draft.add_targets(edit addresses)
+  @draft.add_targets(edit addresses, top)
   addresses
 }
 

@@ -207,6 +207,16 @@ pub inline fn Space.word(self, address: Size) -> u64 {
   @words[address]
 }
 
+pub fn Space.words_in(self, start: Size, end: Size) -> List<u64> {
+  proved require @is_valid() and start <= end <= @top
+
+  // Unlike `copy`, this gets huge pages.
+  var words = List<u64>()
+  words.reserve_exact(end - start)
+  words.extend(@words[start..end])
+  words
+}
+
 pub inline fn Space.holds_reference(self, address: Size) -> Bool {
   proved require @is_valid() and address < @top
 
@@ -229,6 +239,31 @@ pub fn Space.put_reference(edit self, address: Size, target: Size) {
 
   @words[address] = u64(target)
   @blocks[block_of(address)].references |= bits.only(position_of(address))
+}
+
+// Writes numbers over a row of numbers.
+pub fn Space.put_numbers(edit self, address: Size, numbers: [u64]) {
+  @words[address..address + numbers.size].copy_from(numbers)
+}
+
+// The same, with what the words in start..end hold, even if that's a reference's address.
+pub fn Space.copy_numbers(edit self, start: Size, end: Size, address: Size) {
+  proved require start <= end <= address
+
+  @words.copy_items(start, address, end - start)
+}
+
+// A mask of the references in the 64 words from an address.
+pub inline fn Space.references_from(self, address: Size) -> u64 {
+  block = block_of(address)
+  bits.window(@blocks[block].references, @blocks[block + 1].references, position_of(address))
+}
+
+// Turns the numbers that such a mask picks into references to the addresses that they hold.
+pub inline fn Space.add_references(edit self, address: Size, mask: u64) {
+  (here, next) = bits.split(mask, position_of(address))
+  @blocks[block_of(address)].references |= here
+  @blocks[block_of(address) + 1].references |= next
 }
 
 // The address that the reference in a word points at.

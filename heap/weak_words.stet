@@ -65,6 +65,21 @@ pub inline fn WeakWords.remove(edit self, address: Size) {
   }
 }
 
+// A mask of the weak references in the 64 words from an address.
+pub inline fn WeakWords.bits_from(self, address: Size) -> u64 {
+  block = block_of(address)
+  bits.window(@blocks.get(block) else 0, @blocks.get(block + 1) else 0, position_of(address))
+}
+
+// Adds the words that such a mask picks.
+pub inline fn WeakWords.add_bits(edit self, address: Size, mask: u64) {
+  if mask == 0 { return }
+  (here, next) = bits.split(mask, position_of(address))
+  @blocks.grow_to(block_of(address) + 2, 0)
+  @blocks[block_of(address)] |= here
+  @blocks[block_of(address) + 1] |= next
+}
+
 // Returns the first weak word from an address up.
 inline fn WeakWords.next(self, from: Size) -> Size? {
   claim if result is some(found) {

@@ -188,3 +188,43 @@ test "a copy's weak reference to the dead in a skipped prefix is cleared" {
   expect twin.address == 33 and heap.last_report?.dead_words == 1
   expect_numbers(heap, twin, [0])
 }
+
+// Of every three words, the first is an ordinary reference, and the second a weak one.
+fn allocate_mixed(edit heap: ObjectHeap, size: Int, target: Ref) -> Ref {
+  object = heap.allocate(size)
+  for offset in 0..size {
+    match offset % 3 {
+      0 => heap.write_ref(object, offset, target)
+      1 => heap.write_weak_ref(object, offset, target)
+      else => heap.write_number(object, offset, u64(offset))
+    }
+  }
+
+  object
+}
+
+test "a copy takes none of a neighbor's references, wherever the edges of the blocks fall" {
+  gap = each(1, 63, 64)
+  original_size = each(1, 63, 64, 65, 129)
+  size = each(1, 64, 65, 130)
+  var heap = ObjectHeap(1000)
+  target = heap.allocate(gap)
+  original = allocate_mixed(edit heap, original_size, target)
+  _ = allocate_mixed(edit heap, 66, target)
+  if each(false, true) { _ = heap.hold(original) }
+  if each(false, true) { _ = heap.allocate(heap.capacity() - heap.used()) }
+
+  twin = heap.copy_object(original, size)
+  for offset in 0..size {
+    is_taken = offset < original_size
+    expect heap.is_weak(twin, offset) == (is_taken and offset % 3 == 1)
+    if is_taken and offset % 3 != 2 {
+      expect heap.read_ref(twin, offset)?.address == 0
+    } else {
+      expect heap.read_number(twin, offset) == if is_taken { u64(offset) } else { 0 }
+    }
+  }
+
+  next = heap.allocate(70)
+  expect_numbers(heap, next, List.filled(70, u64(0)))
+}
