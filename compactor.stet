@@ -9,7 +9,7 @@ pub module
 // Every index, sum and shift in the package has to be proved safe.
 must only panic explicitly
 
-part heap/collecting_proofs, heap/surviving_proofs, rules
+part heap/collecting_proofs, heap/copying_proofs, heap/surviving_proofs, rules
 
 import ./heap/bits { block_words }
 import ./heap/dense_prefix
@@ -116,11 +116,16 @@ pub type ObjectHeap {
       if (old self).watches.has_ended(watch) { @watches.has_ended(watch) }
     }
   }
+  claim every pub method {
+    // A copy keeps nothing alive once its call is over.
+    if (old self).roots.draft.is_empty() { @roots.draft.is_empty() }
+  }
 
 // Makes an empty heap with room for `capacity` words of objects. A collection may leave up to
 // `allowance` dead words in a nearly full prefix of the heap, to save moving what's there.
 pub fn ObjectHeap.new(capacity: Size, allowance: Size = 0) -> ObjectHeap {
   claim result.capacity() == capacity and result.allowance == allowance and result.used() == 0
+  claim result.roots.draft.is_empty()
 
   ObjectHeap { space: Space(capacity), roots: Roots(), live: LiveMap(capacity), allowance }
 }
@@ -185,18 +190,64 @@ pub inline fn ObjectHeap.allocate(edit self, size: ObjectSize) -> Ref fails OutO
 // keeps what the copy's ordinary references lead to, and clears its weak references to the dead.
 pub fn ObjectHeap.copy_object(edit self, ref: Ref, size: Int? = none) -> Ref
     fails Misuse | OutOfMemory {
-  original = @space.start_of(@address_of(ref))
-  original_size = @space.end_of(original) - original
-  requested = ObjectSize.of(size else original_size) else panic("an object can't be empty")
-  taken = min(requested, original_size)
+  claim if (old self).is_stale(ref) {
+    fails :stale_reference and identical(self, old self)
+  } else {
+    start = (old @space).object_of(ref.address)
+    whole = (old @space).end_of(ref.address) - start
+    requested = size else whole
+    end = start + min(requested, whole)
 
-  if requested <= @space.room() { return @push_copy(original, original + taken, requested) }
+    // If the original is dead, a collection has the copy's ordinary references as roots too.
+    draft = Draft(old @space, old @weak, start, end)
+    before = if (old self).is_reachable(start) { old self } else { (old self).with_draft(draft) }
+    available = before.capacity() - before.live_words()
+
+    fails == (requested > available)
+      and if fails {
+        fails OutOfMemory { requested, available }
+          and identical(self, ObjectHeap { ..old self, live: @live })
+      } else if requested <= (old self).capacity() - (old self).used() {
+        @is_new_object(result, requested)
+          and @has_only_added_to(old self, result.address)
+          and @has_copy_at(result.address, old self, start, end)
+      } else {
+        @is_new_object(result, requested)
+          and @has_collected_for(before, requested, result.address)
+          and @has_collected_copy_at(result.address, before, start, end)
+      }
+  }
+
+  start = @space.start_of(@address_of(ref))
+  whole = @space.end_of(ref.address) - start
+  requested = ObjectSize.of(size else whole) else panic("an object can't be empty")
+  taken = min(requested, whole)
+  if requested <= @space.room() { return @push_copy(start, start + taken, requested) }
 
   live_words = mark_reachable(@space, @roots, edit @live, @sharing)
-  if not @live.is_live(original) { return @copy_dead(original, original + taken, requested) }
-  @compact_for(requested, live_words)
-  moved = @live.new_address(original)
-  @push_copy(moved, moved + taken, requested)
+  spec marked = self
+  made = if @live.is_live(start) {
+    @copy_survivor(start, start + taken, requested, live_words)
+  } else {
+    @copy_dead(start, start + taken, requested)
+  }
+
+  proof if marked.is_reachable(start) {
+    copy_ignores_marks(self, marked, old self, requested, made.address, start, start + taken)
+  } else {
+    spec draft = Draft(old @space, old @weak, start, start + taken)
+    copy_ignores_marks(
+      self,
+      marked.with_draft(draft),
+      (old self).with_draft(draft),
+      requested,
+      made.address,
+      start,
+      start + taken,
+    )
+  }
+
+  made
 }
 
 // Frees what can't be reached from a root, and slides the survivors together in the order that they
@@ -465,6 +516,7 @@ fn ObjectHeap.make_room(edit self, size: ObjectSize) fails OutOfMemory {
   } else {
     @last_report is some(report)
       and @is_collected(old self, report)
+      and @has_draft_of(old self, report.prefix_words)
       and @used() == report.live_words + report.dead_words
       and report.dead_words <= min(@allowance, spare / 2)
       and (old self).has_longest_prefix_in(report, min(@allowance, spare / 2))
@@ -478,6 +530,23 @@ fn ObjectHeap.make_room(edit self, size: ObjectSize) fails OutOfMemory {
 
 // Finishes a collection for a request, once the live words have been marked, or else refuses it.
 fn ObjectHeap.compact_for(edit self, size: ObjectSize, live_words: Size) fails OutOfMemory {
+  proved require reachability.marks_the_reachable(@space, @roots, @live)
+    and live_words == @live_words()
+  claim fails == (size > @capacity() - live_words)
+    and @allowance == old @allowance
+    and @capacity() == (old self).capacity()
+  claim if fails problem {
+    problem.requested == size
+      and problem.available == @capacity() - live_words
+      and identical(self, old self)
+  } else {
+    @has_collected_for(old self, size, @used())
+      and size <= @capacity() - @used()
+      and @last_report is some(report)
+      and @has_draft_of(old self, report.prefix_words)
+      and (old self).is_forwarded_by(@live, report.prefix_words)
+  }
+
   available = @capacity() - live_words
   if size > available { fail OutOfMemory { requested: size, available } }
   _ = @compact(live_words, dense_prefix.allowance_for_request(@allowance, available - size))
@@ -485,40 +554,136 @@ fn ObjectHeap.compact_for(edit self, size: ObjectSize, live_words: Size) fails O
 
 // Adds an object that starts with the words in start..end.
 fn ObjectHeap.push_copy(edit self, start: Size, end: Size, size: ObjectSize) -> Ref {
+  proved require start < end <= @used() and end - start <= size <= @capacity() - @used()
+  claim @is_new_object(result, size) and @has_only_added_to(old self, result.address)
+  claim @has_copy_at(result.address, old self, start, end)
+
   address = @space.push(size)
   @space.copy_numbers(start, end, address)
+  spec filled = self
   for row in 0..(end - start).ceil_div(block_words) {
-    @put_kinds(address + row * block_words, @kinds_in(start + row * block_words, end))
+    invariant @has_values_of(filled) and every at: Int {
+      from = if address <= at < address + min(64 * row, end - start) {
+        at - address + start
+      } else {
+        at
+      }
+
+      @space.is_reference(at) == filled.space.is_reference(from)
+        and @weak.is_weak(at) == filled.weak.is_weak(from)
+    }
+
+    offset = row * block_words
+    @put_kinds(address + offset, Kinds(@space, @weak, start + offset, end))
   }
 
   @ref_to(address)
 }
 
-// The same, once marking has found those words dead, and so about to be overwritten.
+// Finishes a collection and then a copy, once marking has found the original alive.
+fn ObjectHeap.copy_survivor(
+  edit self,
+  start: Size,
+  end: Size,
+  size: ObjectSize,
+  live_words: Size,
+) -> Ref fails OutOfMemory {
+  proved require reachability.marks_the_reachable(@space, @roots, @live)
+    and live_words == @live_words()
+  proved require start < end <= @used() and end - start <= size and @is_reachable(start)
+  proved require every at in start + 1..end { not @space.is_start(at) }
+  claim fails == (size > @capacity() - live_words)
+    and @allowance == old @allowance
+    and @capacity() == (old self).capacity()
+  claim if fails problem {
+    problem.requested == size
+      and problem.available == @capacity() - live_words
+      and identical(self, old self)
+  } else {
+    succeeds
+      and @is_new_object(result, size)
+      and @has_collected_for(old self, size, result.address)
+      and @has_collected_copy_at(result.address, old self, start, end)
+      and @roots.draft.has_size_of(old @roots.draft)
+  }
+
+  @compact_for(size, live_words)
+  moved = @live.new_address(start)
+  spec collected = self
+  proof words_move_together(self, old self, @last_prefix(), start, end)
+  made = @push_copy(moved, moved + end - start, size)
+  proof adding_keeps_the_collection(self, collected, old self, size, made.address)
+  made
+}
+
+// The same for an original that's dead, and so may be overwritten.
 fn ObjectHeap.copy_dead(edit self, start: Size, end: Size, size: ObjectSize) -> Ref
     fails OutOfMemory {
-  @roots.set_draft(@draft_of(start, end))
-  live_words = mark_more(@space, @roots, edit @live, @sharing)
+  proved require reachability.marks_the_reachable(@space, @roots, @live)
+    and not @live.is_marked(@used())
+  proved require start < end <= @used() and end - start <= size
+
+  spec before = (old self).with_draft(Draft(old @space, old @weak, start, end))
+  spec available = before.capacity() - before.live_words()
+  claim fails == (size > available)
+    and @allowance == old @allowance
+    and @capacity() == (old self).capacity()
+    and @roots.draft.is_empty()
+  claim if fails problem {
+    problem.requested == size
+      and problem.available == available
+      and identical(self, ObjectHeap { ..old self, live: @live })
+  } else {
+    succeeds
+      and @is_new_object(result, size)
+      and @has_collected_for(before, size, result.address)
+      and @has_collected_copy_at(result.address, before, start, end)
+  }
+
+  if not @roots.draft.is_empty() { panic("an earlier copy has left its draft") }
+  spec fewer = @roots
+  @roots.set_draft(Draft(@space, @weak, start, end))
+  live_words = mark_more(@space, @roots, edit @live, @sharing, proof_only(fewer))
+  spec marked = self
   @compact_for(size, live_words) catch problem {
     _ = @roots.take_draft()
     fail problem
   }
 
-  @push_draft(@roots.take_draft(), size)
-}
-
-fn ObjectHeap.draft_of(self, start: Size, end: Size) -> Draft {
-  rows = (end - start).ceil_div(block_words)
-  Draft {
-    values: @space.words_in(start, end),
-    kinds: List.filled_by(rows, row => @kinds_in(start + row * block_words, end)),
-  }
+  spec collected = self
+  draft = @roots.take_draft()
+  made = @push_draft(draft, size)
+  proof adding_keeps_the_collection(self, collected, marked, size, made.address)
+  proof copy_ignores_marks(self, marked, before, size, made.address, start, end)
+  made
 }
 
 fn ObjectHeap.push_draft(edit self, draft: Draft, size: ObjectSize) -> Ref {
+  proved require draft.is_below(@used()) and 64 * draft.kinds.size < draft.values.size + 64
+  proved require draft.values.size <= size <= @capacity() - @used()
+  claim @is_new_object(result, size) and @has_only_added_to(old self, result.address)
+  claim every at in result.address..@used() {
+    offset = at - result.address
+    @space.value(at) == draft.value(offset)
+      and @space.is_reference(at) == draft.is_ordinary(offset)
+      and @weak.is_weak(at) == draft.is_weak(offset)
+  }
+
   address = @space.push(size)
   @space.put_numbers(address, draft.values)
-  for row, kinds in draft.kinds { @put_kinds(address + row * block_words, kinds) }
+  spec filled = self
+  for row, kinds in draft.kinds {
+    invariant @has_values_of(filled) and every at: Int {
+      is_done = at < address + 64 * row
+      @space.is_reference(at)
+          == (filled.space.is_reference(at) or (is_done and draft.is_ordinary(at - address)))
+        and @weak.is_weak(at)
+          == (filled.weak.is_weak(at) or (is_done and draft.is_weak(at - address)))
+    }
+
+    @put_kinds(address + row * block_words, kinds)
+  }
+
   @ref_to(address)
 }
 
@@ -527,6 +692,8 @@ fn ObjectHeap.compact(edit self, live_words: Size, allowance: Size) -> Report {
   proved require reachability.marks_the_reachable(@space, @roots, @live)
     and live_words == @live_words()
   claim @is_collected(old self, result) and @used() == live_words + result.dead_words
+  claim @has_draft_of(old self, result.prefix_words)
+    and (old self).is_forwarded_by(@live, result.prefix_words)
   claim result.dead_words <= allowance
     and (old self).has_longest_prefix_in(result, allowance)
     and @allowance == old @allowance
@@ -561,7 +728,9 @@ fn ObjectHeap.compact(edit self, live_words: Size, allowance: Size) -> Report {
   proof marks_count_to_destinations(old self, @live, prefix.end)
   proof kept_words_are_closed(old self, cleared, @live, prefix.end)
   proof held_words_stay_below_top(old self, @live, prefix.end)
+  spec unmoved = @roots.draft
   @roots.relocate(@live, proof_only(old_top))
+  proof draft_follows(old self, unmoved, @roots.draft, @live, prefix.end)
   @watches.relocate(@live, proof_only(old_top))
   @space.slide(@live, prefix.end, @sharing.chunk_blocks)
   proof weak_words_follow(old self, unbroken, cleared, @weak, @space, @live, prefix.end)
@@ -594,19 +763,25 @@ inline fn ObjectHeap.holds_any_reference(self, address: Size) -> Bool {
   @space.holds_reference(address) or @weak.has(address)
 }
 
-// The kinds of the 64 words from an address, but for those from `end` on.
-inline fn ObjectHeap.kinds_in(self, address: Size, end: Size) -> Kinds {
-  proved require address < end <= @space.top
-
-  wanted = bits.through(min(end - address, block_words) - 1)
-  Kinds {
-    ordinary: @space.references_from(address) & wanted,
-    weak: @weak.bits_from(address) & wanted,
-  }
-}
-
 // Turns numbers into references to the addresses that they hold.
 inline fn ObjectHeap.put_kinds(edit self, address: Size, kinds: Kinds) {
+  proved require address < @used() and every at: Int {
+    is_ordinary = bits.has_at(kinds.ordinary, address, at)
+    is_weak = bits.has_at(kinds.weak, address, at)
+    if is_ordinary or is_weak {
+      is_ordinary != is_weak
+        and at < @used()
+        and @space.value(at) < @used()
+        and @kind_of(at) == :number
+    }
+  }
+
+  claim @has_values_of(old self) and every at: Int {
+    @space.is_reference(at)
+        == ((old @space).is_reference(at) or bits.has_at(kinds.ordinary, address, at))
+      and @weak.is_weak(at) == ((old @weak).is_weak(at) or bits.has_at(kinds.weak, address, at))
+  }
+
   @space.add_references(address, kinds.ordinary)
   @weak.add_bits(address, kinds.weak)
 }

@@ -134,6 +134,83 @@ spec fn ObjectHeap.is_collected(self, before: ObjectHeap, report: Report) -> Boo
     and @last_report == report
 }
 
+// Whether there has been one collection since `before`, which made room at an address for a request
+// and left no more dead space than a request may.
+spec fn ObjectHeap.has_collected_for(self, before: ObjectHeap, size: Int, address: Int) -> Bool {
+  allowance = min(before.allowance, (before.capacity() - before.live_words() - size) / 2)
+  @last_report is some(report)
+    and @is_collected(before, report)
+    and address == report.live_words + report.dead_words
+    and report.dead_words <= allowance
+    and before.has_longest_prefix_in(report, allowance)
+}
+
+spec fn ObjectHeap.last_prefix(self) -> Int { @last_report?.prefix_words else 0 }
+
+// The heap with a draft, whose ordinary references count as roots.
+spec fn ObjectHeap.with_draft(self, draft: Draft) -> ObjectHeap {
+  require draft.is_below(@used())
+
+  ObjectHeap { ..self, roots: @roots.with_draft(draft) }
+}
+
+// Whether a Ref points at the first word of an object of this size, at the top of the heap.
+spec fn ObjectHeap.is_new_object(self, ref: Ref, size: Int) -> Bool {
+  not @is_stale(ref) and ref.address + size == @used() and @space.is_object(ref.address, @used())
+}
+
+// Whether it's `before`, with more words from an address on.
+spec fn ObjectHeap.has_only_added_to(self, before: ObjectHeap, address: Int) -> Bool {
+  address == before.used()
+    and @capacity() == before.capacity()
+    and identical(self, ObjectHeap { ..before, space: @space, weak: @weak })
+    and every at in 0..address {
+      @space.has_same_word(before.space, at) and @kind_of(at) == before.kind_of(at)
+    }
+}
+
+// Whether the words from an address on are those that were in start..end, and then zeros.
+spec fn ObjectHeap.has_copy_at(
+  self,
+  address: Int,
+  before: ObjectHeap,
+  start: Int,
+  end: Int,
+) -> Bool {
+  every to in address..@used() {
+    from = to - address + start
+    if from < end {
+      @kind_of(to) == before.kind_of(from) and @space.value(to) == before.space.value(from)
+    } else {
+      @kind_of(to) == :number and @space.value(to) == 0
+    }
+  }
+}
+
+// The same after a collection, so each reference has followed its target, unless it was a weak one
+// to the dead.
+spec fn ObjectHeap.has_collected_copy_at(
+  self,
+  address: Int,
+  before: ObjectHeap,
+  start: Int,
+  end: Int,
+) -> Bool {
+  every to in address..@used() {
+    from = to - address + start
+    was = before.space.value(from)
+    if from >= end or (before.kind_of(from) == :weak and not before.is_reachable(was)) {
+      @kind_of(to) == :number and @space.value(to) == 0
+    } else if before.kind_of(from) == :number {
+      @kind_of(to) == :number and @space.value(to) == was
+    } else {
+      @kind_of(to) == before.kind_of(from)
+        and before.is_reachable(was)
+        and @space.value(to) == before.destination(was, @last_prefix())
+    }
+  }
+}
+
 // Whether a Ref is from before the last collection. One from another heap may not look it.
 spec fn ObjectHeap.is_stale(self, ref: Ref) -> Bool {
   ref.collections != @collections or ref.address >= @used()
@@ -166,9 +243,11 @@ spec fn ObjectHeap.is_only_written_at(self, before: ObjectHeap, address: Int) ->
 }
 
 spec fn ObjectHeap.changes_only_root(self, before: ObjectHeap, root: Root) -> Bool {
-  identical(self, ObjectHeap { ..before, roots: @roots }) and every other: Root {
-    other == root or @roots.get(other) == before.roots.get(other)
-  }
+  identical(self, ObjectHeap { ..before, roots: @roots })
+    and @roots.draft == before.roots.draft
+    and every other: Root {
+      other == root or @roots.get(other) == before.roots.get(other)
+    }
 }
 
 spec fn ObjectHeap.changes_only_watch(self, before: ObjectHeap, watch: Watch) -> Bool {
@@ -224,6 +303,7 @@ pub proof fn weak_reference_stays_true(
   from: Int,
 ) {
   require heap.has_survivors_of(before, prefix), before.is_reachable(from)
+  require heap.roots.draft.is_empty(), before.roots.draft.is_empty()
   require before.kind_of(from) == :weak, heap.kind_of(before.destination(from, prefix)) != :number
 
   spec target = heap.space.value(before.destination(from, prefix))

@@ -89,6 +89,14 @@ pub fn window(bits: u64, next: u64, position: Position) -> u64 {
 
 // The reverse of `window`: the parts of 64 bits from a position that are in each of the two blocks.
 pub fn split(bits: u64, position: Position) -> (u64, u64) {
+  claim every at in 0..64 {
+    has(result.0, at) == (at >= position and has(bits, at - position))
+  }
+
+  claim every at in 0..64 {
+    has(result.1, at) == (at < position and has(bits, at + 64 - position))
+  }
+
   (bits <<% position, (bits >> 1) >> (63 - position))
 }
 

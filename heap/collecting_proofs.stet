@@ -34,6 +34,12 @@ spec fn ObjectHeap.stays_weak(self, at: Int) -> Bool {
   @weak.is_weak(at) and @is_reachable(at) and @is_reachable(@space.value(at))
 }
 
+// Whether the marks give the new address of each word that was in the heap.
+spec fn ObjectHeap.is_forwarded_by(self, live: LiveMap, prefix: Int) -> Bool {
+  live.is_added_up(@used())
+    and every at in 0..@used() + 1 { live.marked_below(at) == @destination(at, prefix) }
+}
+
 proof fn broken_words_are_cleared(heap: ObjectHeap, address: Int) {
   require reachability.marks_the_reachable(heap.space, heap.roots, heap.live),
     address <= heap.used()

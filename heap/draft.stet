@@ -4,9 +4,26 @@
 // survivor's words are: ordinary references keep their targets alive, and weak ones don't.
 import ./bits { block_words }
 import ./live_map { LiveMap }
+import ./space { Space }
+import ./weak_words { WeakWords }
 
 // Which of 64 words in a row hold each kind of reference.
 pub data Kinds { ordinary: u64, weak: u64 }
+
+// Describes the words from an address, and leaves out any from `end` on.
+pub inline fn Kinds.new(space: Space, weak: WeakWords, address: Size, end: Size) -> Kinds {
+  proved require space.is_valid() and address < end <= space.top
+  claim every at in 0..64 {
+    bits.has(result.ordinary, at) == (address + at < end and space.is_reference(address + at))
+      and bits.has(result.weak, at) == (address + at < end and weak.is_weak(address + at))
+  }
+
+  wanted = bits.through(min(end - address, block_words) - 1)
+  Kinds {
+    ordinary: space.references_from(address) & wanted,
+    weak: weak.bits_from(address) & wanted,
+  }
+}
 
 // A reference's value is the address that it points at.
 pub data Draft { values: List<u64> = [], kinds: List<Kinds> = [] }
@@ -19,6 +36,10 @@ pub spec fn Draft.is_weak(self, offset: Int) -> Bool {
   0 <= offset < 64 * @kinds.size and bits.has(@kinds[offset / 64].weak, offset % 64)
 }
 
+pub spec fn Draft.is_reference(self, offset: Int) -> Bool {
+  @is_ordinary(offset) or @is_weak(offset)
+}
+
 pub spec fn Draft.value(self, offset: Int) -> Int {
   if 0 <= offset < @values.size { Int(@values[offset]) } else { 0 }
 }
@@ -26,7 +47,7 @@ pub spec fn Draft.value(self, offset: Int) -> Int {
 // Whether each reference is one of the words, is of one kind, and points below `top`.
 pub spec fn Draft.is_below(self, top: Int) -> Bool {
   every offset: Int {
-    if @is_ordinary(offset) or @is_weak(offset) {
+    if @is_reference(offset) {
       offset < @values.size and @value(offset) < top and @is_ordinary(offset) != @is_weak(offset)
     }
   }
@@ -36,14 +57,84 @@ pub spec fn Draft.holds(self, address: Int) -> Bool {
   any offset in 0..@values.size { @is_ordinary(offset) and @value(offset) == address }
 }
 
+// Whether it's `before`, with the number 0 for each weak reference to a word that isn't marked.
+pub spec fn Draft.is_cleared(self, before: Draft, live: LiveMap) -> Bool {
+  @has_size_of(before) and every offset: Int {
+    @has_word_of(before, offset, not live.is_marked(before.value(offset)))
+  }
+}
+
+spec fn Draft.has_word_of(self, before: Draft, offset: Int, drops_weak: Bool) -> Bool {
+  @is_ordinary(offset) == before.is_ordinary(offset)
+    and @is_weak(offset) == (before.is_weak(offset) and not drops_weak)
+    and @value(offset)
+      == if before.is_weak(offset) and drops_weak { 0 } else { before.value(offset) }
+}
+
+// Whether it's `before`, with each reference changed to the count of the marks below its target.
+pub spec fn Draft.is_relocated(self, before: Draft, live: LiveMap) -> Bool {
+  @kinds == before.kinds and @has_size_of(before) and every offset in 0..@values.size {
+    was = before.value(offset)
+    @value(offset) == if before.is_reference(offset) { live.marked_below(was) } else { was }
+  }
+}
+
+pub spec fn Draft.has_size_of(self, other: Draft) -> Bool {
+  @values.size == other.values.size and @kinds.size == other.kinds.size
+}
+
+// Takes the words in start..end.
+pub fn Draft.new(space: Space, weak: WeakWords, start: Size, end: Size) -> Draft {
+  proved require space.is_valid() and start <= end <= space.top
+  claim result.values.size == end - start and result.kinds.size == (end - start + 63) / 64
+  claim every offset: Int {
+    is_taken = 0 <= offset < end - start
+    result.is_ordinary(offset) == (is_taken and space.is_reference(start + offset))
+      and result.is_weak(offset) == (is_taken and weak.is_weak(start + offset))
+      and (not is_taken or result.value(offset) == space.value(start + offset))
+  }
+
+  rows = (end - start).ceil_div(block_words)
+  Draft {
+    values: space.words_in(start, end),
+    kinds: List.filled_by(rows, row => Kinds(space, weak, start + row * block_words, end)),
+  }
+}
+
+pub fn Draft.is_empty(self) -> Bool { @values.is_empty() and @kinds.is_empty() }
+
 // Adds the addresses that the draft keeps alive to a list.
 pub fn Draft.add_targets(self, edit addresses: List<Size>, top: ProofOnly<Size>) {
   proved require @is_below(top)
+  claim every address: Size {
+    addresses.has(address) == ((old addresses).has(address) or @holds(address))
+  }
 
   addresses.reserve_exact(@kinds.sum(kinds => kinds.ordinary.count_ones()))
   for row, kinds in @kinds {
+    invariant every address: Size {
+      addresses.has(address)
+        == ((old addresses).has(address)
+          or any offset in 0..64 * row { @is_ordinary(offset) and @value(offset) == address })
+    }
+
     var rest = kinds.ordinary
     while rest != 0 {
+      invariant every position in 0..64 {
+        if bits.has(rest, position) { @is_ordinary(64 * row + position) }
+      }
+
+      invariant every address: Size {
+        addresses.has(address)
+          == ((old addresses).has(address) or any offset in 0..64 * row + 64 {
+            @is_ordinary(offset)
+              and not bits.has_at(rest, 64 * row, offset)
+              and @value(offset) == address
+          })
+      }
+
+      decreases rest
+
       addresses.push(Size(@values[row * block_words + bits.lowest(rest)]))
       rest = bits.without_lowest(rest)
     }
@@ -53,10 +144,30 @@ pub fn Draft.add_targets(self, edit addresses: List<Size>, top: ProofOnly<Size>)
 // Turns the weak references to the dead into the number 0.
 pub fn Draft.clear_dead(edit self, live: LiveMap, top: ProofOnly<Size>) {
   proved require @is_below(top) and live.covers(top)
+  claim @is_cleared(old self, live) and @is_below(top)
 
   for row in 0..@kinds.size {
+    invariant @has_size_of(old self) and every offset: Int {
+      @has_word_of(
+        old self,
+        offset,
+        offset < 64 * row and not live.is_marked((old self).value(offset)),
+      )
+    }
+
     var rest = @kinds[row].weak
     while rest != 0 {
+      invariant every at in 0..64 {
+        if bits.has(rest, at) { (old self).is_weak(64 * row + at) }
+      }
+
+      invariant @has_size_of(old self) and every offset: Int {
+        is_done = offset < 64 * row + 64 and not bits.has_at(rest, 64 * row, offset)
+        @has_word_of(old self, offset, is_done and not live.is_marked((old self).value(offset)))
+      }
+
+      decreases rest
+
       position = bits.lowest(rest)
       edit value = @values[row * block_words + position]
       if not live.is_live(Size(value)) {
@@ -71,10 +182,31 @@ pub fn Draft.clear_dead(edit self, live: LiveMap, top: ProofOnly<Size>) {
 
 pub fn Draft.relocate(edit self, live: LiveMap, top: ProofOnly<Size>) {
   proved require @is_below(top) and live.is_added_up(top)
+  claim @is_relocated(old self, live)
 
   for row, kinds in @kinds {
+    invariant @has_size_of(old self) and every offset in 0..@values.size {
+      was = (old self).value(offset)
+      is_done = offset < 64 * row and (old self).is_reference(offset)
+      @value(offset) == if is_done { live.marked_below(was) } else { was }
+    }
+
     var rest = kinds.ordinary | kinds.weak
     while rest != 0 {
+      invariant every position in 0..64 {
+        if bits.has(rest, position) { (old self).is_reference(64 * row + position) }
+      }
+
+      invariant @has_size_of(old self) and every offset in 0..@values.size {
+        was = (old self).value(offset)
+        is_done = offset < 64 * row + 64
+          and (old self).is_reference(offset)
+          and not bits.has_at(rest, 64 * row, offset)
+        @value(offset) == if is_done { live.marked_below(was) } else { was }
+      }
+
+      decreases rest
+
       edit value = @values[row * block_words + bits.lowest(rest)]
       value = u64(live.new_address(Size(value)))
       rest = bits.without_lowest(rest)

@@ -26,19 +26,47 @@ pub fn mark_reachable(
 ) -> Size {
   proved require space.is_valid() and roots.are_below(space.top) and live.covers(space.top)
   claim marks_the_reachable(space, roots, live) and live.has_sizes_of(old live)
-  claim result == reachable_below(space, roots, space.top)
+  claim result == reachable_below(space, roots, space.top) and not live.is_marked(space.top)
 
   live.clear(space.top)
   finish_marking(space, roots, edit live, sharing)
 }
 
 // The same, after a marking from fewer roots. It doesn't trace again what that one found.
-pub fn mark_more(space: Space, roots: Roots, edit live: LiveMap, sharing: Sharing) -> Size {
-  for block in 0..block_of(space.top) + 1 { live.marks[block] &= space.starts_in(block) }
+pub fn mark_more(
+  space: Space,
+  roots: Roots,
+  edit live: LiveMap,
+  sharing: Sharing,
+  fewer: ProofOnly<Roots>,
+) -> Size {
+  proved require space.is_valid() and roots.are_below(space.top) and live.covers(space.top)
+  proved require marks_the_reachable(space, fewer, live) and not live.is_marked(space.top)
+  proved require every at in 0..space.top {
+    if fewer.holds(at) { roots.holds(at) }
+  }
+
+  claim marks_the_reachable(space, roots, live) and live.has_sizes_of(old live)
+  claim result == reachable_below(space, roots, space.top)
+
+  for block in 0..block_of(space.top) + 1 {
+    invariant live.has_sizes_of(old live) and every at: Int {
+      live.is_marked(at) == ((old live).is_marked(at) and (at >= 64 * block or space.is_start(at)))
+    }
+
+    live.marks[block] &= space.starts_in(block)
+  }
+
+  proof earlier_marks_are_a_start(live.marks[..space.top / 64 + 1], space, fewer, roots)
   finish_marking(space, roots, edit live, sharing)
 }
 
 fn finish_marking(space: Space, roots: Roots, edit live: LiveMap, sharing: Sharing) -> Size {
+  proved require space.is_valid() and roots.are_below(space.top) and live.covers(space.top)
+  proved require is_traced(live.marks[..space.top / 64 + 1], space, roots)
+  claim marks_the_reachable(space, roots, live) and live.has_sizes_of(old live)
+  claim result == reachable_below(space, roots, space.top) and not live.is_marked(space.top)
+
   blocks = block_of(space.top) + 1
   region_blocks = max(sharing.region_blocks, 1 << u64(blocks / most_regions).bit_width())
   mark_starts(space, roots, edit live.marks[..blocks], region_blocks, sharing)
@@ -74,7 +102,7 @@ fn mark_starts(
   proved require space.is_valid()
     and roots.are_below(space.top)
     and is_region_size(region_blocks, marks.size)
-  proved require marks.size == space.top / 64 + 1 and every block in marks { block == 0 }
+  proved require marks.size == space.top / 64 + 1 and is_traced(marks, space, roots)
   claim is_on_course(Findings { low: 0, marks, addresses: [], groups: [] }, space, roots)
 
   var whole = Tracer(0, space.top)

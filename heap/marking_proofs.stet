@@ -75,10 +75,46 @@ spec fn is_on_course(findings: Findings, space: Space, roots: Roots) -> Bool {
   findings.is_sound(space, roots) and is_complete(findings, space, roots)
 }
 
+// Whether only the first words of reachable objects are marked, and so is all that they refer to.
+spec fn is_traced(marks: [u64], space: Space, roots: Roots) -> Bool {
+  tracing.has_sound_marks(marks, 0, space, roots) and every at in 0..space.top {
+    if space.is_reference(at) and has_mark(marks, 0, space.object_of(at)) {
+      has_mark(marks, 0, space.object_of(space.value(at)))
+    }
+  }
+}
+
+proof fn earlier_marks_are_a_start(marks: [u64], space: Space, fewer: Roots, roots: Roots) {
+  require space.is_valid(), roots.are_below(space.top)
+  require every at in 0..space.top {
+    if fewer.holds(at) { roots.holds(at) }
+  }
+
+  require every at: Int {
+    has_mark(marks, 0, at) == (space.is_start(at) and is_reachable(space, fewer, at))
+  }
+
+  claim is_traced(marks, space, roots)
+
+  reachability.more_roots_reach_more(space, fewer, roots)
+  prove every at in 0..space.top {
+    has_mark(marks, 0, space.object_of(at)) == is_reachable(space, fewer, at)
+  }
+
+  prove every at in 0..space.top {
+    if space.is_reference(at) and is_reachable(space, fewer, at) {
+      is_reachable(space, fewer, space.value(at))
+    }
+  } by {
+    reachability.target_is_reachable(space, fewer, at)
+  }
+}
+
 proof fn roots_start_the_course(findings: Findings, space: Space, roots: Roots) {
   require roots.are_below(space.top),
     findings.groups.is_empty(),
-    every block in findings.marks { block == 0 }
+    findings.low == 0,
+    is_traced(findings.marks, space, roots)
   require every address in findings.addresses { roots.holds(address) }
   require every address: Size {
     if roots.holds(address) { findings.addresses.has(address) }

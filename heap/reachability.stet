@@ -94,6 +94,33 @@ pub proof fn closed_set_has_all(space: Space, roots: Roots, set: [Bool]) {
   }
 }
 
+pub proof fn more_roots_reach_more(space: Space, fewer: Roots, roots: Roots) {
+  require space.has_no_dangling_reference(), roots.are_below(space.top)
+  require every at in 0..space.top {
+    if fewer.holds(at) { roots.holds(at) }
+  }
+
+  claim every at in 0..space.top {
+    if is_reachable(space, fewer, at) { is_reachable(space, roots, at) }
+  }
+
+  spec set = range_list(0, space.top).map(at => is_reachable(space, roots, at))
+  prove every at in 0..space.top { set[space.object_of(at)] == set[at] }
+  prove every at in 0..space.top {
+    if fewer.holds(at) { set[at] }
+  } by {
+    root_is_reachable(space, roots, at)
+  }
+
+  prove every at in 0..space.top {
+    if space.is_reference(at) and set[at] { set[space.value(at)] }
+  } by {
+    target_is_reachable(space, roots, at)
+  }
+
+  closed_set_has_all(space, fewer, set)
+}
+
 // An object is in the set if its first word is.
 pub spec fn is_closed_set(space: Space, roots: Roots, set: [Bool]) -> Bool {
   set.size == space.top and every at in 0..space.top {

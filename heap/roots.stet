@@ -61,6 +61,8 @@ pub spec fn Roots.are_relocated(self, before: Roots, live: LiveMap) -> Bool {
   }
 }
 
+pub spec fn Roots.with_draft(self, draft: Draft) -> Roots { Roots { ..self, draft } }
+
 pub fn Roots.new() -> Roots { Roots {} }
 
 pub inline fn Roots.add(edit self, address: Size) -> Root {
@@ -135,6 +137,8 @@ pub fn Roots.take_draft(edit self) -> Draft { replace(edit @draft, Draft {}) }
 
 pub fn Roots.clear_dead(edit self, live: LiveMap, top: ProofOnly<Size>) {
   proved require @are_below(top) and live.covers(top)
+  claim @draft.is_cleared(old @draft, live) and @are_below(top)
+  claim identical(self, (old self).with_draft(@draft))
 
   @draft.clear_dead(live, top)
 }
@@ -155,11 +159,12 @@ pub fn Roots.addresses(self, top: ProofOnly<Size>) -> List<Size> {
 
 pub fn Roots.relocate(edit self, live: LiveMap, top: ProofOnly<Size>) {
   proved require @are_below(top) and live.is_added_up(top)
-  claim @are_relocated(old self, live)
+  claim @are_relocated(old self, live) and @draft.is_relocated(old @draft, live)
   claim every limit: Size {
-    if (every was in 0..top {
-      if (old self).holds(was) { live.marked_below(was) < limit }
-    }) {
+    if @draft.is_below(limit)
+        and (every was in 0..top {
+          if (old self).holds(was) { live.marked_below(was) < limit }
+        }) {
       @are_below(limit)
     }
   }
@@ -181,10 +186,10 @@ pub fn Roots.relocate(edit self, live: LiveMap, top: ProofOnly<Size>) {
   @draft.relocate(live, top)
 }
 
-// Nothing is held but what some Root gives.
+// Nothing is held but what some Root gives, or the draft refers to.
 pub proof fn held_address_has_a_root(roots: Roots, address: Size) {
   require roots.holds(address)
-  claim any root: Root { roots.get(root) == address }
+  claim roots.draft.holds(address) or any root: Root { roots.get(root) == address }
 
   if roots.slots.find_where(slot => slot.is_held() and slot.address == address) is some(index) {
     prove roots.get(Root { index, generation: roots.slots[index].generation }) == address

@@ -209,6 +209,7 @@ pub inline fn Space.word(self, address: Size) -> u64 {
 
 pub fn Space.words_in(self, start: Size, end: Size) -> List<u64> {
   proved require @is_valid() and start <= end <= @top
+  claim result.size == end - start and every at, word in result { word == @value(start + at) }
 
   // Unlike `copy`, this gets huge pages.
   var words = List<u64>()
@@ -243,24 +244,52 @@ pub fn Space.put_reference(edit self, address: Size, target: Size) {
 
 // Writes numbers over a row of numbers.
 pub fn Space.put_numbers(edit self, address: Size, numbers: [u64]) {
+  spec end = address + numbers.size
+  proved require @is_valid() and end <= @top and every at in address..end { not @is_reference(at) }
+  claim @is_valid() and @has_layout_of(old self)
+  claim every at in 0..@top {
+    @value(at)
+      == if address <= at < end { Int(numbers[at - address]) } else { (old self).value(at) }
+  }
+
   @words[address..address + numbers.size].copy_from(numbers)
 }
 
 // The same, with what the words in start..end hold, even if that's a reference's address.
 pub fn Space.copy_numbers(edit self, start: Size, end: Size, address: Size) {
-  proved require start <= end <= address
+  spec last = address + end - start
+  proved require @is_valid() and start <= end and last <= @top and end <= @top
+  proved require every at in address..last { not @is_reference(at) }
+  claim @is_valid() and @has_layout_of(old self)
+  claim every at in 0..@top {
+    @value(at) == (old self).value(if address <= at < last { at - address + start } else { at })
+  }
 
   @words.copy_items(start, address, end - start)
 }
 
 // A mask of the references in the 64 words from an address.
 pub inline fn Space.references_from(self, address: Size) -> u64 {
+  proved require @is_valid() and address < @top
+  claim every at in 0..64 { bits.has(result, at) == @is_reference(address + at) }
+
   block = block_of(address)
   bits.window(@blocks[block].references, @blocks[block + 1].references, position_of(address))
 }
 
 // Turns the numbers that such a mask picks into references to the addresses that they hold.
 pub inline fn Space.add_references(edit self, address: Size, mask: u64) {
+  proved require @is_valid() and address < @top and every at: Int {
+    if bits.has_at(mask, address, at) { at < @top and @value(at) < @top }
+  }
+
+  claim @is_valid() and @top == old @top and @capacity == old @capacity
+  claim every at: Int {
+    @is_reference(at) == ((old self).is_reference(at) or bits.has_at(mask, address, at))
+      and @is_start(at) == (old self).is_start(at)
+      and @value(at) == (old self).value(at)
+  }
+
   (here, next) = bits.split(mask, position_of(address))
   @blocks[block_of(address)].references |= here
   @blocks[block_of(address) + 1].references |= next

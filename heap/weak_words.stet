@@ -67,12 +67,18 @@ pub inline fn WeakWords.remove(edit self, address: Size) {
 
 // A mask of the weak references in the 64 words from an address.
 pub inline fn WeakWords.bits_from(self, address: Size) -> u64 {
+  claim every at in 0..64 { bits.has(result, at) == @is_weak(address + at) }
+
   block = block_of(address)
   bits.window(@blocks.get(block) else 0, @blocks.get(block + 1) else 0, position_of(address))
 }
 
 // Adds the words that such a mask picks.
 pub inline fn WeakWords.add_bits(edit self, address: Size, mask: u64) {
+  claim every at: Int {
+    @is_weak(at) == ((old self).is_weak(at) or bits.has_at(mask, address, at))
+  }
+
   if mask == 0 { return }
   (here, next) = bits.split(mask, position_of(address))
   @blocks.grow_to(block_of(address) + 2, 0)
