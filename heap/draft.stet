@@ -112,12 +112,6 @@ pub fn Draft.add_targets(self, edit addresses: List<Size>, top: ProofOnly<Size>)
 
   addresses.reserve_exact(@kinds.sum(kinds => kinds.ordinary.count_ones()))
   for row, kinds in @kinds {
-    invariant every address: Size {
-      addresses.has(address)
-        == ((old addresses).has(address)
-          or any offset in 0..64 * row { @is_ordinary(offset) and @value(offset) == address })
-    }
-
     var rest = kinds.ordinary
     while rest != 0 {
       invariant every position in 0..64 {

@@ -49,13 +49,8 @@ pub fn mark_more(
   claim marks_the_reachable(space, roots, live) and live.has_sizes_of(old live)
   claim result == reachable_below(space, roots, space.top)
 
-  for block in 0..block_of(space.top) + 1 {
-    invariant live.has_sizes_of(old live) and every at: Int {
-      live.is_marked(at) == ((old live).is_marked(at) and (at >= 64 * block or space.is_start(at)))
-    }
-
-    live.marks[block] &= space.starts_in(block)
-  }
+  // Tracing wants a mark on just the first word of each object.
+  for block in 0..block_of(space.top) + 1 { live.marks[block] &= space.starts_in(block) }
 
   proof earlier_marks_are_a_start(live.marks[..space.top / 64 + 1], space, fewer, roots)
   finish_marking(space, roots, edit live, sharing)

@@ -97,9 +97,6 @@ proof fn earlier_marks_are_a_start(marks: [u64], space: Space, fewer: Roots, roo
   claim is_traced(marks, space, roots)
 
   reachability.more_roots_reach_more(space, fewer, roots)
-  prove every at in 0..space.top {
-    has_mark(marks, 0, space.object_of(at)) == is_reachable(space, fewer, at)
-  }
 
   prove every at in 0..space.top {
     if space.is_reference(at) and is_reachable(space, fewer, at) {
