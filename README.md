@@ -25,8 +25,9 @@ fn main() {
 }
 ```
 
-**A `Ref` is good until the next collection, and any `allocate` may collect.** So `hold` what you'll
-need again, and `get` it after you allocate, not before. A stale Ref fails with `:stale_reference`.
+**A `Ref` is good until the next collection, and any `allocate` or `copy_object` may collect.** So
+`hold` what you'll need again, and `get` it after you allocate, not before. A stale Ref fails with
+`:stale_reference`.
 
 **Use a Ref, a Root or a Watch only with the heap that it came from.** Another heap may take it for
 one of its own, and then reads, writes, releases or cancels the wrong thing without failing.
@@ -35,6 +36,7 @@ one of its own, and then reads, writes, releases or cancels the wrong thing with
 |-|-|
 | `ObjectHeap(capacity, allowance = 0)` | Makes a heap, and reserves its memory at once. Sizes, offsets and the allowance count words. |
 | `allocate(size)` | Returns a Ref to a new object of zeros, and collects first if it has to. It fails with `OutOfMemory` only if the object wouldn't fit after a full compaction. |
+| `copy_object(ref, size = none)` | Returns a Ref to a new object that starts with the words of another. It collects or fails as `allocate` does. |
 | `read_number`, `write_number`, `read_ref`, `write_ref` | Use the word at an offset from a Ref. An offset outside the object fails. `read_ref` returns none for a number, and any write replaces what the word held. |
 | `write_weak_ref(ref, offset, target)`, `is_weak(ref, offset)` | Store a reference that keeps nothing alive, and ask whether a word holds one. |
 | `watch(ref, tag)`, `cancel(watch)`, `take_notices()` | Ask for a 64-bit tag as a notice when an object dies, call that off, and take the waiting notices. |
@@ -78,6 +80,29 @@ fn main() {
 - Cancelling a watch that has given its notice, or been cancelled, fails with `:ended_watch`.
 - Watches and notices take none of the capacity. Notices wait until you take them.
 
+## Copying an object
+```stet
+import local/compactor { ObjectHeap }
+
+fn main() {
+  var heap = ObjectHeap(capacity: 1000)
+  vector = heap.hold(heap.allocate(4))
+  heap.write_number(heap.get(vector), 3, 42)
+
+  grown = heap.copy_object(heap.get(vector), size: 8)
+  heap.set(vector, grown)
+  Console.print("{heap.read_number(grown, 3)} and {heap.read_number(grown, 7)}")  // 42 and 0
+}
+```
+
+- The copy starts from the original's first word, wherever the Ref points. It has the original's
+  size unless you give one. A smaller copy takes the words that fit, and a larger one ends in zeros.
+- References stay ordinary or weak, and point at the same words, even those in the original itself.
+  Roots and watches stay with the original.
+- You needn't hold the original. If the copy has to collect, an original that's out of reach dies as
+  any object would, and the copy is still made. That collection counts the copy's ordinary
+  references as roots, and turns its weak references to the dead into 0.
+
 ## How it works
 Objects have no header and no forwarding word. Tables beside the heap describe it in blocks of 64
 words, and add 6.6% to its size. Roots take 32 bytes each, for the most that have been held at once.
@@ -98,6 +123,9 @@ makes new ones before it frees the old. A collection has four steps:
 
 Marking and moving take a weak reference for a number. Separate passes on one thread clear it or
 rewrite it (heap/weak_words.stet), and end the watches or have them follow (heap/watches.stet).
+
+If a copy's collection finds the original dead, the words to be copied wait outside the heap
+(heap/draft.stet), and marking carries on from them. They take 8.25 bytes each until the call ends.
 
 A collection uses the cores that are idle, and its results are the same on any number of them. Set
 `STET_CORES` to limit them.
@@ -130,6 +158,10 @@ Collecting a million objects that each have a weak reference and a watch, half o
 about 0.06 s (test/million_deaths.sh). If you use neither, each read or write pays for one more
 comparison, which is about 1% of the benchmark's time.
 
+Copying a million words takes about 4 ms, against 7 to 10 ms by hand (bench/million_words.stet). If
+the copy has to collect, the whole call takes 5 to 45% less time than by hand, with one exception. On
+four cores it can take a tenth more, if the original is dead and is all ordinary references.
+
 ## What's proved
 These hold for every heap, however its work is cut into regions and chunks, and for every call that
 returns. The claims are in compactor.stet. rules.stet and heap/reachability.stet define their terms,
@@ -159,6 +191,13 @@ one word at a time.
 - **A request is refused if and only if** it's larger than the capacity less the reachable words. A
   refusal leaves the objects, roots, weak references, watches and notices as they were, and makes no
   Ref stale. A request that fits in the free space doesn't collect. A new object is all zeros.
+- **A copy holds what its original does.** It's a new object at the top. Each word that it takes has
+  the value and the kind of the original's, and the rest are the number 0. If it fits in the free
+  space, no other word, root or watch changes. Otherwise it collects or is refused as above, with its
+  ordinary references counted as roots until the call ends. Its references then follow their
+  targets, and its weak ones to the dead are 0. A stale Ref is refused, whatever the size. For a
+  copy's collection, what's reachable and the dead space are proved from the heap before it, and
+  aren't counted again afterward.
 - **`bytes_moved` is eight times the number of reachable words whose address changed.**
 - **A mistake can't reach another object.** An offset is refused if and only if it's outside the
   Ref's object. A Ref from before a collection is refused from then on, and so is a released Root. A
@@ -186,4 +225,5 @@ again with the work cut into tiny regions and chunks, as a large heap's would be
 only in the scripts, which check every survivor of the large heaps above, that the benchmark gives
 the results that it did before the package was tuned, and that a million weak references and watches
 give the same answers on one core as on four. Another script checks that a heap which once had a
-million roots, or millions of watches, is collected as quickly as a new one.
+million roots, or millions of watches, is collected as quickly as a new one. The last checks copies of
+a million words, and that those which don't collect are no slower than by hand.
