@@ -165,12 +165,12 @@ four cores it can take a tenth more, if the original is dead and is all ordinary
 ## What's proved
 These hold for every heap, however its work is cut into regions and chunks, and for every call that
 returns. The claims are in compactor.stet. rules.stet and heap/reachability.stet define their terms,
-one word at a time.
+one word at a time. A word is "reachable" if roots and ordinary references lead to its object.
 
 - **Survivors are unchanged.** After a collection, every word that could be reached from a root
   holds the number that it did, or refers to the word that it did, unless that was a weak reference
-  to the dead. Every root has followed its word. Marking finds just those words, and as many can be
-  reached afterward as before.
+  to the dead. Every root has followed its word. The `Report` counts just the reachable words as
+  live.
 - **A weak reference never leads to another object.** After a collection, a survivor's weak
   reference to a survivor is still weak, and points at the same word. One to a dead object is the
   number 0, and the `Report` counts just those. Nothing else changes it but a write to its word.
@@ -178,14 +178,15 @@ one word at a time.
   whose objects are out of reach, queues one notice for each in the order given above, and reports
   how many. Nothing else adds to the queue, and only `take_notices` takes from it. A watch that has
   ended stays ended, and cancelling it fails and changes nothing.
-- **Neither keeps anything alive.** Here "reached" always means by roots and ordinary references.
-  Writing a weak reference brings nothing within reach, and a watch changes no word or root.
-- **They keep their order and their offsets.** A new object goes at the top, and a collection never
-  swaps two survivors. An object that's reached at any word survives whole, at the size that it had.
-- **The dead space is within the allowance.** That's what the collection leaves in use but out of
-  reach, and it's what the `Report` says. It's at most an eighth of the skipped prefix. If a request
-  started the collection, it's also at most half of the words that would be spare. No call changes
-  the heap's own allowance or its capacity.
+- **Weak references and watches keep nothing alive.** Writing a weak reference brings nothing within
+  reach, and a watch changes no word or root.
+- **Survivors keep their order and their offsets.** A new object goes at the top, and a collection
+  never swaps two survivors. An object that's reached at any word survives whole, at the size that
+  it had.
+- **The dead space is within the allowance.** That's the words of dead objects that the collection
+  leaves in place, and it's what the `Report` says. It's at most an eighth of the skipped prefix. If
+  a request started the collection, it's also at most half of the words that would be spare after a
+  full compaction and that request. No call changes the heap's own allowance or its capacity.
 - **The skipped prefix is as long as it could be.** Any stretch that could be added to it is more
   than an eighth dead, or would take the dead space past those limits.
 - **A request is refused if and only if** it's larger than the capacity less the reachable words. A
@@ -193,30 +194,35 @@ one word at a time.
   Ref stale. A request that fits in the free space doesn't collect. A new object is all zeros.
 - **A copy holds what its original does.** It's a new object at the top. Each word that it takes has
   the value and the kind of the original's, and the rest are the number 0. If it fits in the free
-  space, no other word, root or watch changes. Otherwise it collects or is refused as above, with its
-  ordinary references counted as roots until the call ends. Its references then follow their
-  targets, and its weak ones to the dead are 0. A stale Ref is refused, whatever the size. For a
-  copy's collection, what's reachable and the dead space are proved from the heap before it, and
-  aren't counted again afterward.
+  space, no other word, root or watch changes. A stale Ref is refused, whatever the size.
+- **A copy that doesn't fit in the free space collects or is refused as above,** but the ordinary
+  references that it takes count as roots during the call. So it can be refused where `allocate` of
+  the same size wouldn't be. After a collection, the copy's references have followed their targets,
+  and its weak ones to the dead are 0. The original dies too, if nothing leads to it.
 - **`bytes_moved` is eight times the number of reachable words whose address changed.**
-- **A mistake can't reach another object.** An offset is refused if and only if it's outside the
-  Ref's object. A Ref from before a collection is refused from then on, and so is a released Root. A
-  refused call changes nothing, and a write changes only its one word.
+- **A bad offset, a stale Ref or a released Root can't reach another object.** An offset is refused
+  if and only if it's outside the Ref's object. A Ref from before a collection is refused from then
+  on, and so is a released Root. A refused call changes nothing, and a write changes only its one
+  word.
 - **No index, sum or shift can fail** inside the package, apart from the counts below. A build still
-  tests many of them as it runs, since the proofs don't remove those tests. `stet add` proves this
-  again on your machine, which takes two or three minutes the first time.
+  tests many of them as it runs, since the proofs don't remove those tests.
+
+`stet add` checks that last rule again on your machine, which takes a few minutes the first time. To
+check them all, run `stet prove deps`.
 
 ## Where the proofs stop
 - A Ref, a Root or a Watch from another heap is taken for one of this heap's if its numbers fit, as
-  they often do. A copy of a heap is another heap, for those that are made after the copy.
-- Asking for an object of less than one word, or for a negative capacity or allowance, is a panic.
-  So is a capacity that the machine can't reserve, or a count of collections, of a root's reuses,
-  of watches or of bytes moved that reaches 2^63.
+  they often do. That includes a saved copy of a whole `ObjectHeap`. If you go back to one, don't use
+  the Refs, Roots or Watches that you got after saving it.
+- Asking for an object of less than one word is a panic, and so is a capacity or an allowance that's
+  negative or above 2^56. So is a count of collections, of a root's reuses, of watches or of bytes
+  moved that reaches 2^63. A capacity that the machine can't reserve stops the program.
 - Threads are proved as if they ran in turn. That they keep to their own parts is checked by the
   compiler.
 
 ## What's only tested
-- That marking ends. Its loops in heap/marking.stet and heap/tracing.stet have no proof of that.
+- That a collection ends. Marking's loops (heap/marking.stet and heap/tracing.stet) and one of
+  sliding's (`link_across_chunks` in heap/sliding.stet) have no proof of that.
 - Time and memory.
 
 The tests take generated steps and long random runs through both the package and a plain model
