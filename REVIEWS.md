@@ -59,3 +59,57 @@ All of it ran from a separate program, which added the package with `stet add`.
 - Three million watches on one object, as many cancels, five million notices left waiting, 50
   million small copies, and 100,000 collections of a nearly empty 8 GiB heap. None took 3 s.
 - Sizes, offsets, capacities and allowances at and beyond their limits, and README.md's examples.
+
+## 2027-01-07, of 36c0a23
+The code is the same as above, and this review looked elsewhere. One more bug, also in speed. No
+wrong answer, lost data or hang was found.
+
+### Bug: a copy that collects can be many times slower than by hand, if a dead original is low down
+Input: make a heap of 256 MiB (capacity 33,554,432). Allocate A(1,000,000), write the number n in
+each A[n], and don't hold it. Then allocate and hold B(31,554,432), and allocate a million words of
+garbage, which fills the heap. Time `copy_object(A)`, against `copy_by_hand` from
+bench/million_words.stet on a heap that's built the same way. Each collects once.
+
+Right answer: the call takes no longer, as TICKET.md and NOTES.md say. README.md says that a copy
+that collects takes 5 to 45% less time, with one exception that isn't this.
+
+What it did: the copy is right, but these are the medians of 11 tries in a release build. A plain
+build was slower than by hand in the same rows. The capacity is B's size plus 2,000,000.
+
+| B's words | Four cores: the call | by hand | One core: the call | by hand |
+|-|-:|-:|-:|-:|
+| 8,000,000 | 11 ms | 7 ms | 30 ms | 8 ms |
+| 31,554,432 | 30 ms | 10 ms | 106 ms | 14 ms |
+| 130,000,000 | 115 ms | 21 ms | 423 ms | 34 ms |
+
+This differs from the first review's bug, so try both after a fix. Here the call reports all of B as
+moved, and by hand nothing moves. With A above B nothing moves either way, and the middle row is 11
+ms against 10 on four cores. With A held, the call is the faster in every row. By hand, A is left
+for a later collection to free, so the owner may prefer to narrow the promise (open question 1).
+
+### For the owner to decide
+Each of these was seen. README.md or NOTES.md allows for them, but they could hurt a user.
+1. **A refusal withholds the notice that would end it.** With capacity 10, allocate H(1), watch it
+   and drop it. Hold B(8), meaning to release it when H's notice comes. `allocate(5)` is refused and
+   `take_notices()` gives nothing, however often they're tried. After `collect()` the notice comes,
+   and with B released the request fits. Should README.md say to collect after a refusal?
+2. **Every refusal takes as long as marking the heap,** even if the request is above the capacity.
+   That was 0.1 s each with a list of 4 million objects. A full cache of 500,000 held objects that
+   releases one on each refusal, and tries again, took 20 s for 1,000 inserts.
+3. **A copy can take four times the heap's memory.** In a 256 MiB heap, allocate X(1), fill the rest
+   with one unheld object of ordinary references to X, and copy that. The program peaks at 1,050 MiB.
+
+### What was tried
+- One seeded run of calls of every kind, on 24 heaps of 7 to 1.2 million words, with about 95,000
+  collections. Its digests were the same in development, plain and release builds, in JavaScript and
+  Wasm, and with the heaps on several threads at once.
+- That run and test/large_heaps.stet with `STET_CORES` from 3 to 256, and pinned to one core
+  with it at 8 or 16. Nothing differed or stalled.
+- The benchmark as it was before weak references, before copying, and now. The bytes moved and the
+  checksums are the same, and the times differ by less than the noise. By a count of instructions,
+  copying added nothing, and weak references and watches added 5%.
+- Forging a Ref, a Root or a Watch, or setting a heap's fields, from a caller. None compiles. Nested
+  calls such as `heap.interior(heap.allocate(10), 3)` are right, and don't copy the heap.
+- Moving an object of 5.6 GB, with both kinds of reference past 2^32 bytes. Also 100,000 small heaps,
+  100 million watches cancelled as they're made, the order of 4 million notices whose watches were
+  made in a random order, a vector grown a word at a time, and the demo against README.md.
