@@ -1,0 +1,9 @@
+#!/bin/sh
+# A copy in a full heap takes little more memory than a collection and the copied words do.
+set -e
+stet build bench/peak_memory.stet -o tmp/peak_memory
+for cores in 1 4; do
+  export STET_CORES=$cores
+  tmp/peak_memory one_target
+  tmp/peak_memory many_targets
+done
