@@ -6,4 +6,8 @@ for cores in 1 4; do
   export STET_CORES=$cores
   tmp/peak_memory one_target
   tmp/peak_memory many_targets
+  for seed in $(seq 12); do
+    peak=$(tmp/peak_memory collect "$seed")
+    tmp/peak_memory copy "$seed" "$peak"
+  done
 done
