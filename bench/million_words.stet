@@ -2,15 +2,15 @@
 // go to standard output, and the times to the log.
 import compactor { ObjectHeap, Ref }
 
-const words = 1_000_000
+pub const words = 1_000_000
 
 // What the original's words hold. `items` are references to objects that nothing else refers to.
-type Contents = mixed | numbers | ordinary | weak | items
+pub type Contents = mixed | numbers | ordinary | weak | items
 
 // Whether the copy has to collect, and if so whether anything holds the original.
 type Setting = with_room | held | unheld
 
-fn check(holds: Bool, what: Str) {
+pub fn check(holds: Bool, what: Str) {
   if not holds { panic("wrong in a copy: {what}") }
 }
 
@@ -19,7 +19,7 @@ fn Contents.at(self, offset: Int) -> Contents {
 }
 
 // Allocates an original whose references are to `target`, unless they're to items.
-fn allocate_original(edit heap: ObjectHeap, contents: Contents, target: Ref) -> Ref {
+pub fn allocate_original(edit heap: ObjectHeap, contents: Contents, target: Ref) -> Ref {
   original = heap.allocate(words)
   for offset in 0..words {
     match contents.at(offset) {
@@ -63,7 +63,7 @@ fn copy_and_collect() {
   Console.print("{report.weak_refs_cleared} cleared")
 }
 
-fn copy_by_hand(edit heap: ObjectHeap, ref: Ref) -> Ref {
+pub fn copy_by_hand(edit heap: ObjectHeap, ref: Ref) -> Ref {
   root = heap.hold(ref)
   twin = heap.allocate(words)
   original = heap.get(root)
