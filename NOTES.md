@@ -55,5 +55,7 @@
   smaller copy don't count.
 - A copy comes after the collection that it starts, so that report counts neither its words nor its
   cleared weak references.
+- In a full heap, a copy peaks at no more than a collection with the original held does, plus 8.25
+  bytes for each word copied, with a tenth to spare.
 - A program that never copies isn't slowed by copying, and a large copy is no slower than one made
   by hand.

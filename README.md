@@ -124,8 +124,10 @@ makes new ones before it frees the old. A collection has four steps:
 Marking and moving take a weak reference for a number. Separate passes on one thread clear it or
 rewrite it (heap/weak_words.stet), and end the watches or have them follow (heap/watches.stet).
 
-If a copy's collection finds the original dead, the words to be copied wait outside the heap
-(heap/draft.stet), and marking carries on from them. They take 8.25 bytes each until the call ends.
+A copy's collection marks once, from the roots and the words to be copied together. If that finds
+the original dead, those words then wait outside the heap (heap/draft.stet), and take 8.25 bytes each
+until the call ends. So in a full heap, a copy peaks at no more than a collection with the original
+held does, plus those bytes, with a tenth to spare.
 
 A collection uses the cores that are idle, and its results are the same on any number of them. Set
 `STET_CORES` to limit them.

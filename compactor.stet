@@ -15,9 +15,9 @@ import ./heap/bits { block_words }
 import ./heap/dense_prefix
 import ./heap/draft { Draft, Kinds }
 import ./heap/live_map { LiveMap }
-import ./heap/marking { mark_more, mark_reachable }
+import ./heap/marking { mark_reachable }
 import ./heap/reachability
-import ./heap/roots { Roots }
+import ./heap/roots { Roots, Span }
 import ./heap/sharing { Sharing }
 import ./heap/space { Space }
 import ./heap/watches { Watches }
@@ -118,14 +118,14 @@ pub type ObjectHeap {
   }
   claim every pub method {
     // A copy keeps nothing alive once its call is over.
-    if (old self).roots.draft.is_empty() { @roots.draft.is_empty() }
+    if not (old self).is_copying() { not @is_copying() }
   }
 
 // Makes an empty heap with room for `capacity` words of objects. A collection may leave up to
 // `allowance` dead words in a nearly full prefix of the heap, to save moving what's there.
 pub fn ObjectHeap.new(capacity: Size, allowance: Size = 0) -> ObjectHeap {
   claim result.capacity() == capacity and result.allowance == allowance and result.used() == 0
-  claim result.roots.draft.is_empty()
+  claim not result.is_copying()
 
   ObjectHeap { space: Space(capacity), roots: Roots(), live: LiveMap(capacity), allowance }
 }
@@ -198,9 +198,8 @@ pub fn ObjectHeap.copy_object(edit self, ref: Ref, size: Int? = none) -> Ref
     requested = size else whole
     end = start + min(requested, whole)
 
-    // If the original is dead, a collection has the copy's ordinary references as roots too.
-    draft = Draft(old @space, old @weak, start, end)
-    before = if (old self).is_reachable(start) { old self } else { (old self).with_draft(draft) }
+    // A collection has the copy's ordinary references as roots too.
+    before = (old self).with_copied(Span { start, end })
     available = before.capacity() - before.live_words()
 
     fails == (requested > available)
@@ -224,29 +223,17 @@ pub fn ObjectHeap.copy_object(edit self, ref: Ref, size: Int? = none) -> Ref
   taken = min(requested, whole)
   if requested <= @space.room() { return @push_copy(start, start + taken, requested) }
 
-  live_words = mark_reachable(@space, @roots, edit @live, @sharing)
+  copied = Span { start, end: start + taken }
+  live_words = @mark_for(requested, copied)
   spec marked = self
   made = if @live.is_live(start) {
-    @copy_survivor(start, start + taken, requested, live_words)
+    @copy_survivor(start, copied.end, requested, live_words)
   } else {
-    @copy_dead(start, start + taken, requested)
+    @copy_dead(start, copied.end, requested, live_words)
   }
 
-  proof if marked.is_reachable(start) {
-    copy_ignores_marks(self, marked, old self, requested, made.address, start, start + taken)
-  } else {
-    spec draft = Draft(old @space, old @weak, start, start + taken)
-    copy_ignores_marks(
-      self,
-      marked.with_draft(draft),
-      (old self).with_draft(draft),
-      requested,
-      made.address,
-      start,
-      start + taken,
-    )
-  }
-
+  spec before = (old self).with_copied(copied)
+  proof copy_ignores_marks(self, marked, before, requested, made.address, start, copied.end)
   made
 }
 
@@ -263,7 +250,7 @@ pub fn ObjectHeap.collect(edit self, allowance: Size? = none) -> ignorable Repor
   // It moves nothing that it could have skipped.
   claim (old self).has_longest_prefix_in(result, allowance else @allowance)
 
-  live_words = mark_reachable(@space, @roots, edit @live, @sharing)
+  live_words = @mark()
   report = @compact(live_words, allowance else @allowance)
   proof live_words_stay(self, old self, report.prefix_words)
   report
@@ -516,40 +503,69 @@ fn ObjectHeap.make_room(edit self, size: ObjectSize) fails OutOfMemory {
   } else {
     @last_report is some(report)
       and @is_collected(old self, report)
-      and @has_draft_of(old self, report.prefix_words)
+      and not (old self).is_copying()
+      and not @is_copying()
       and @used() == report.live_words + report.dead_words
       and report.dead_words <= min(@allowance, spare / 2)
       and (old self).has_longest_prefix_in(report, min(@allowance, spare / 2))
   }
 
-  live_words = mark_reachable(@space, @roots, edit @live, @sharing)
+  live_words = @mark_for(size)
   spec marked = self
   @compact_for(size, live_words)
   proof if @last_report is some(report) { marks_are_ignored(self, marked, old self, report) }
 }
 
-// Finishes a collection for a request, once the live words have been marked, or else refuses it.
-fn ObjectHeap.compact_for(edit self, size: ObjectSize, live_words: Size) fails OutOfMemory {
-  proved require reachability.marks_the_reachable(@space, @roots, @live)
-    and live_words == @live_words()
-  claim fails == (size > @capacity() - live_words)
-    and @allowance == old @allowance
-    and @capacity() == (old self).capacity()
+// Begins a collection, and returns how many words are live. It also keeps what the ordinary
+// references in `copied` lead to.
+fn ObjectHeap.mark(edit self, copied: Span = Span {}) -> Size {
+  proved require copied.end <= @used()
+  claim not (old self).is_copying()
+  claim identical(self, ObjectHeap { ..(old self).with_copied(copied), live: @live })
+  claim reachability.marks_the_reachable(@space, @roots, @live) and result == @live_words()
+
+  if @roots.copied != Span {} { panic("an earlier copy has left its roots") }
+  @roots.set_copied(copied)
+  mark_reachable(@space, @roots, edit @live, @sharing)
+}
+
+// The same for a request, which it refuses if the live words leave too little room.
+fn ObjectHeap.mark_for(edit self, size: ObjectSize, copied: Span = Span {}) -> Size
+    fails OutOfMemory {
+  proved require copied.end <= @used()
+
+  spec before = (old self).with_copied(copied)
+  claim not (old self).is_copying() and fails == (size > before.capacity() - before.live_words())
   claim if fails problem {
     problem.requested == size
-      and problem.available == @capacity() - live_words
-      and identical(self, old self)
+      and problem.available == before.capacity() - before.live_words()
+      and identical(self, ObjectHeap { ..old self, live: @live })
   } else {
-    @has_collected_for(old self, size, @used())
-      and size <= @capacity() - @used()
-      and @last_report is some(report)
-      and @has_draft_of(old self, report.prefix_words)
-      and (old self).is_forwarded_by(@live, report.prefix_words)
+    succeeds
+      and identical(self, ObjectHeap { ..before, live: @live })
+      and reachability.marks_the_reachable(@space, @roots, @live)
+      and result == @live_words()
   }
 
+  live_words = @mark(copied)
   available = @capacity() - live_words
-  if size > available { fail OutOfMemory { requested: size, available } }
-  _ = @compact(live_words, dense_prefix.allowance_for_request(@allowance, available - size))
+  if size > available {
+    @roots.set_copied(Span {})
+    fail OutOfMemory { requested: size, available }
+  }
+
+  live_words
+}
+
+// Finishes a collection for a request, once the live words have been marked.
+fn ObjectHeap.compact_for(edit self, size: ObjectSize, live_words: Size) {
+  proved require @is_marked_for(size, live_words)
+  claim @allowance == old @allowance and @capacity() == (old self).capacity() and not @is_copying()
+  claim @has_collected_for(old self, size, @used()) and size <= @capacity() - @used()
+  claim (old self).is_forwarded_by(@live, @last_prefix())
+
+  spare = @capacity() - live_words - size
+  _ = @compact(live_words, dense_prefix.allowance_for_request(@allowance, spare))
 }
 
 // Adds an object that starts with the words in start..end.
@@ -587,25 +603,13 @@ fn ObjectHeap.copy_survivor(
   end: Size,
   size: ObjectSize,
   live_words: Size,
-) -> Ref fails OutOfMemory {
-  proved require reachability.marks_the_reachable(@space, @roots, @live)
-    and live_words == @live_words()
+) -> Ref {
+  proved require @is_marked_for(size, live_words)
   proved require start < end <= @used() and end - start <= size and @is_reachable(start)
   proved require every at in start + 1..end { not @space.is_start(at) }
-  claim fails == (size > @capacity() - live_words)
-    and @allowance == old @allowance
-    and @capacity() == (old self).capacity()
-  claim if fails problem {
-    problem.requested == size
-      and problem.available == @capacity() - live_words
-      and identical(self, old self)
-  } else {
-    succeeds
-      and @is_new_object(result, size)
-      and @has_collected_for(old self, size, result.address)
-      and @has_collected_copy_at(result.address, old self, start, end)
-      and @roots.draft.has_size_of(old @roots.draft)
-  }
+  claim @allowance == old @allowance and @capacity() == (old self).capacity() and not @is_copying()
+  claim @is_new_object(result, size) and @has_collected_for(old self, size, result.address)
+  claim @has_collected_copy_at(result.address, old self, start, end)
 
   @compact_for(size, live_words)
   moved = @live.new_address(start)
@@ -617,44 +621,30 @@ fn ObjectHeap.copy_survivor(
 }
 
 // The same for an original that's dead, and so may be overwritten.
-fn ObjectHeap.copy_dead(edit self, start: Size, end: Size, size: ObjectSize) -> Ref
-    fails OutOfMemory {
-  proved require reachability.marks_the_reachable(@space, @roots, @live)
-    and not @live.is_marked(@used())
-  proved require start < end <= @used() and end - start <= size
+fn ObjectHeap.copy_dead(
+  edit self,
+  start: Size,
+  end: Size,
+  size: ObjectSize,
+  live_words: Size,
+) -> Ref {
+  proved require @is_marked_for(size, live_words)
+  proved require start < end and end - start <= size and @roots.copied == Span { start, end }
+  claim @allowance == old @allowance and @capacity() == (old self).capacity() and not @is_copying()
+  claim @is_new_object(result, size) and @has_collected_for(old self, size, result.address)
+  claim @has_collected_copy_at(result.address, old self, start, end)
 
-  spec before = (old self).with_draft(Draft(old @space, old @weak, start, end))
-  spec available = before.capacity() - before.live_words()
-  claim fails == (size > available)
-    and @allowance == old @allowance
-    and @capacity() == (old self).capacity()
-    and @roots.draft.is_empty()
-  claim if fails problem {
-    problem.requested == size
-      and problem.available == available
-      and identical(self, ObjectHeap { ..old self, live: @live })
-  } else {
-    succeeds
-      and @is_new_object(result, size)
-      and @has_collected_for(before, size, result.address)
-      and @has_collected_copy_at(result.address, before, start, end)
-  }
-
-  if not @roots.draft.is_empty() { panic("an earlier copy has left its draft") }
-  spec fewer = @roots
-  @roots.set_draft(Draft(@space, @weak, start, end))
-  live_words = mark_more(@space, @roots, edit @live, @sharing, proof_only(fewer))
-  spec marked = self
-  @compact_for(size, live_words) catch problem {
-    _ = @roots.take_draft()
-    fail problem
-  }
-
+  old_top: ProofOnly<Size> = proof_only(@used())
+  var draft = Draft(@space, @weak, start, end)
+  spec taken = draft
+  draft.clear_dead(@live, old_top)
+  spec cleared = draft
+  @compact_for(size, live_words)
+  draft.relocate(@live, old_top)
   spec collected = self
-  draft = @roots.take_draft()
+  proof draft_follows(old self, taken, cleared, draft, @live, @last_prefix())
   made = @push_draft(draft, size)
-  proof adding_keeps_the_collection(self, collected, marked, size, made.address)
-  proof copy_ignores_marks(self, marked, before, size, made.address, start, end)
+  proof adding_keeps_the_collection(self, collected, old self, size, made.address)
   made
 }
 
@@ -692,8 +682,7 @@ fn ObjectHeap.compact(edit self, live_words: Size, allowance: Size) -> Report {
   proved require reachability.marks_the_reachable(@space, @roots, @live)
     and live_words == @live_words()
   claim @is_collected(old self, result) and @used() == live_words + result.dead_words
-  claim @has_draft_of(old self, result.prefix_words)
-    and (old self).is_forwarded_by(@live, result.prefix_words)
+  claim not @is_copying() and (old self).is_forwarded_by(@live, result.prefix_words)
   claim result.dead_words <= allowance
     and (old self).has_longest_prefix_in(result, allowance)
     and @allowance == old @allowance
@@ -712,7 +701,6 @@ fn ObjectHeap.compact(edit self, live_words: Size, allowance: Size) -> Report {
   // These have to come while the marks still tell the dead in the prefix from the living.
   proof broken_words_are_cleared(self, old_top)
   weak_refs_cleared = @weak.clear_dead(edit @space, @live)
-  @roots.clear_dead(@live, proof_only(old_top))
   notices_queued = @watches.end_dead(@live, proof_only(old_top))
 
   // Once the prefix's holes count as live, each address in it is its own new address.
@@ -728,9 +716,7 @@ fn ObjectHeap.compact(edit self, live_words: Size, allowance: Size) -> Report {
   proof marks_count_to_destinations(old self, @live, prefix.end)
   proof kept_words_are_closed(old self, cleared, @live, prefix.end)
   proof held_words_stay_below_top(old self, @live, prefix.end)
-  spec unmoved = @roots.draft
   @roots.relocate(@live, proof_only(old_top))
-  proof draft_follows(old self, unmoved, @roots.draft, @live, prefix.end)
   @watches.relocate(@live, proof_only(old_top))
   @space.slide(@live, prefix.end, @sharing.chunk_blocks)
   proof weak_words_follow(old self, unbroken, cleared, @weak, @space, @live, prefix.end)

@@ -147,12 +147,14 @@ spec fn ObjectHeap.has_collected_for(self, before: ObjectHeap, size: Int, addres
 
 spec fn ObjectHeap.last_prefix(self) -> Int { @last_report?.prefix_words else 0 }
 
-// The heap with a draft, whose ordinary references count as roots.
-spec fn ObjectHeap.with_draft(self, draft: Draft) -> ObjectHeap {
-  require draft.is_below(@used())
+// The heap while a copy waits to take some words, whose ordinary references count as roots.
+spec fn ObjectHeap.with_copied(self, copied: Span) -> ObjectHeap {
+  require copied.end <= @used()
 
-  ObjectHeap { ..self, roots: @roots.with_draft(draft) }
+  ObjectHeap { ..self, roots: @roots.with_copied(copied) }
 }
+
+spec fn ObjectHeap.is_copying(self) -> Bool { @roots.copied != Span {} }
 
 // Whether a Ref points at the first word of an object of this size, at the top of the heap.
 spec fn ObjectHeap.is_new_object(self, ref: Ref, size: Int) -> Bool {
@@ -244,7 +246,7 @@ spec fn ObjectHeap.is_only_written_at(self, before: ObjectHeap, address: Int) ->
 
 spec fn ObjectHeap.changes_only_root(self, before: ObjectHeap, root: Root) -> Bool {
   identical(self, ObjectHeap { ..before, roots: @roots })
-    and @roots.draft == before.roots.draft
+    and @roots.copied == before.roots.copied
     and every other: Root {
       other == root or @roots.get(other) == before.roots.get(other)
     }
@@ -303,7 +305,7 @@ pub proof fn weak_reference_stays_true(
   from: Int,
 ) {
   require heap.has_survivors_of(before, prefix), before.is_reachable(from)
-  require heap.roots.draft.is_empty(), before.roots.draft.is_empty()
+  require not heap.is_copying(), not before.is_copying()
   require before.kind_of(from) == :weak, heap.kind_of(before.destination(from, prefix)) != :number
 
   spec target = heap.space.value(before.destination(from, prefix))
@@ -340,11 +342,27 @@ pub proof fn weak_reference_keeps_nothing_alive(heap: ObjectHeap, before: Object
   }
 
   prove every word in 0..heap.used() {
-    if heap.space.is_reference(word) and set[word] { set[heap.space.value(word)] }
+    if heap.space.is_reference(word) and (set[word] or heap.roots.copied.has(word)) {
+      set[heap.space.value(word)]
+    }
   } by {
     reachability.target_is_reachable(before.space, before.roots, word)
   }
 
   reachability.closed_set_has_all(heap.space, heap.roots, set)
   prove every word in 0..heap.used() + 1 { heap.live_below(word) <= before.live_below(word) }
+}
+
+// If the original is alive, a copy's collection keeps just what any other would.
+pub proof fn live_original_keeps_no_more(heap: ObjectHeap, start: Size, end: Size) {
+  require not heap.is_copying(), end <= heap.used(), heap.is_reachable(start)
+  require every at in start + 1..end { not heap.space.is_start(at) }
+
+  spec copying = heap.with_copied(Span { start, end })
+  claim every at: Int { copying.is_reachable(at) == heap.is_reachable(at) }
+  claim every at in 0..heap.used() + 1 { copying.live_below(at) == heap.live_below(at) }
+
+  reachability.object_is_reachable_whole(heap.space, heap.roots, start)
+  reachability.more_roots_reach_more(heap.space, heap.roots, copying.roots)
+  reachability.more_roots_reach_more(heap.space, copying.roots, heap.roots)
 }

@@ -1,6 +1,13 @@
 // Why marking, choosing a prefix and sliding add up to the collection that rules.stet describes.
 part of compactor
 
+// Whether the live words have been marked and counted, and leave room for a request.
+spec fn ObjectHeap.is_marked_for(self, size: Int, live_words: Int) -> Bool {
+  reachability.marks_the_reachable(@space, @roots, @live)
+    and live_words == @live_words()
+    and size <= @capacity() - live_words
+}
+
 // Whether just the prefix and the reachable words are marked.
 spec fn ObjectHeap.is_kept_by(self, live: LiveMap, prefix: Int) -> Bool {
   0 <= prefix <= @used()

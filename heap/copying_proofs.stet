@@ -1,23 +1,19 @@
 // Why a copy that collects ends up with the words that rules.stet describes.
 part of compactor
 
-// Whether a draft is this heap's, as a collection leaves it.
-spec fn ObjectHeap.leaves_draft(self, draft: Draft, prefix: Int) -> Bool {
-  was = @roots.draft
-  draft.has_size_of(was) and every offset: Int {
-    value = was.value(offset)
-    draft.is_ordinary(offset) == was.is_ordinary(offset)
-      and draft.is_weak(offset) == (was.is_weak(offset) and @is_reachable(value))
+// Whether a draft holds some of this heap's words, as a collection leaves them.
+spec fn ObjectHeap.leaves_draft(self, draft: Draft, words: Span, prefix: Int) -> Bool {
+  every offset: Int {
+    from = words.start + offset
+    was = @space.value(from)
+    draft.is_ordinary(offset) == (words.has(from) and @space.is_reference(from))
+      and draft.is_weak(offset) == (words.has(from) and @weak.is_weak(from) and @is_reachable(was))
       and if draft.is_reference(offset) {
-        @is_reachable(value) and draft.value(offset) == @destination(value, prefix)
+        @is_reachable(was) and draft.value(offset) == @destination(was, prefix)
       } else {
-        draft.value(offset) == if was.is_weak(offset) { 0 } else { value }
+        draft.value(offset) == if words.has(from) and not @weak.is_weak(from) { was } else { 0 }
       }
   }
-}
-
-spec fn ObjectHeap.has_draft_of(self, before: ObjectHeap, prefix: Int) -> Bool {
-  before.leaves_draft(@roots.draft, prefix)
 }
 
 // Whether it differs from another heap only in which words are references.
@@ -32,32 +28,36 @@ spec fn ObjectHeap.has_values_of(self, other: ObjectHeap) -> Bool {
 
 proof fn draft_follows(
   before: ObjectHeap,
+  taken: Draft,
   cleared: Draft,
   draft: Draft,
   live: LiveMap,
   prefix: Int,
 ) {
+  spec words = before.roots.copied
+
   require reachability.marks_the_reachable(before.space, before.roots, before.live)
-  require cleared.is_cleared(before.roots.draft, before.live), draft.is_relocated(cleared, live)
-  require before.is_kept_by(live, prefix)
-  claim before.leaves_draft(draft, prefix) and draft.is_below(live.marked_below(before.used()))
+  require taken.has_words_of(before.space, before.weak, words.start, words.end)
+  require cleared.is_cleared(taken, before.live), draft.is_relocated(cleared, live)
+  require before.is_forwarded_by(live, prefix), 0 <= prefix <= before.used()
+
+  claim before.leaves_draft(draft, words, prefix)
+  claim draft.is_below(before.destination(before.used(), prefix))
 
   prove every offset: Int {
     target = cleared.value(offset)
     if cleared.is_reference(offset) {
       before.is_reachable(target)
         and live.marked_below(target) == before.destination(target, prefix)
-        and live.marked_below(target) < live.marked_below(before.used())
+        and before.destination(target, prefix) < before.destination(before.used(), prefix)
     }
   } by {
-    spec target = cleared.value(offset)
     if cleared.is_ordinary(offset) {
-      reachability.root_is_reachable(before.space, before.roots, target)
+      reachability.target_is_reachable(before.space, before.roots, words.start + offset)
     }
 
     if cleared.is_reference(offset) {
-      marks_count_to_destination(before, live, prefix, target)
-      live_map.origin_undoes_count(live, before.used(), target)
+      survivors_keep_their_order(before, cleared.value(offset), before.used(), prefix)
     }
   }
 }
@@ -94,7 +94,7 @@ proof fn words_move_together(
   }
 }
 
-// Taking the draft and adding an object leave the survivors as the collection did.
+// Adding an object leaves the survivors as the collection did.
 proof fn adding_keeps_the_collection(
   heap: ObjectHeap,
   collected: ObjectHeap,
@@ -103,20 +103,8 @@ proof fn adding_keeps_the_collection(
   address: Int,
 ) {
   require collected.has_collected_for(before, size, address), address == collected.used()
-  require identical(heap, ObjectHeap {
-    ..collected,
-    space: heap.space,
-    weak: heap.weak,
-    roots: heap.roots,
-  })
-
-  require identical(heap.roots, collected.roots.with_draft(heap.roots.draft))
-  require address < heap.used(),
-    heap.space.is_start(address),
-    every at in 0..address {
-      heap.space.has_same_word(collected.space, at) and heap.kind_of(at) == collected.kind_of(at)
-    }
-
+  require heap.has_only_added_to(collected, address)
+  require address < heap.used(), heap.space.is_start(address)
   claim heap.has_collected_for(before, size, address)
 
   prove every from in 0..before.used() {

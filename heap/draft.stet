@@ -1,7 +1,7 @@
 // The words of a copy whose original is dead, while a collection makes room for it.
 //
-// The collection may overwrite the original, so they wait outside the heap. They're treated as a
-// survivor's words are: ordinary references keep their targets alive, and weak ones don't.
+// The collection may overwrite the original, so they wait outside the heap. Their references are
+// cleared and rewritten as a survivor's are.
 import ./bits { block_words }
 import ./live_map { LiveMap }
 import ./space { Space }
@@ -26,7 +26,7 @@ pub inline fn Kinds.new(space: Space, weak: WeakWords, address: Size, end: Size)
 }
 
 // A reference's value is the address that it points at.
-pub data Draft { values: List<u64> = [], kinds: List<Kinds> = [] }
+pub data Draft { values: List<u64>, kinds: List<Kinds> }
 
 pub spec fn Draft.is_ordinary(self, offset: Int) -> Bool {
   0 <= offset < 64 * @kinds.size and bits.has(@kinds[offset / 64].ordinary, offset % 64)
@@ -53,8 +53,14 @@ pub spec fn Draft.is_below(self, top: Int) -> Bool {
   }
 }
 
-pub spec fn Draft.holds(self, address: Int) -> Bool {
-  any offset in 0..@values.size { @is_ordinary(offset) and @value(offset) == address }
+// Whether it has just the words in start..end, and their kinds.
+pub spec fn Draft.has_words_of(self, space: Space, weak: WeakWords, start: Int, end: Int) -> Bool {
+  @values.size == end - start and @kinds.size == (end - start + 63) / 64 and every offset: Int {
+    is_taken = 0 <= offset < end - start
+    @is_ordinary(offset) == (is_taken and space.is_reference(start + offset))
+      and @is_weak(offset) == (is_taken and weak.is_weak(start + offset))
+      and (not is_taken or @value(offset) == space.value(start + offset))
+  }
 }
 
 // Whether it's `before`, with the number 0 for each weak reference to a word that isn't marked.
@@ -86,52 +92,12 @@ pub spec fn Draft.has_size_of(self, other: Draft) -> Bool {
 // Takes the words in start..end.
 pub fn Draft.new(space: Space, weak: WeakWords, start: Size, end: Size) -> Draft {
   proved require space.is_valid() and start <= end <= space.top
-  claim result.values.size == end - start and result.kinds.size == (end - start + 63) / 64
-  claim every offset: Int {
-    is_taken = 0 <= offset < end - start
-    result.is_ordinary(offset) == (is_taken and space.is_reference(start + offset))
-      and result.is_weak(offset) == (is_taken and weak.is_weak(start + offset))
-      and (not is_taken or result.value(offset) == space.value(start + offset))
-  }
+  claim result.has_words_of(space, weak, start, end)
 
   rows = (end - start).ceil_div(block_words)
   Draft {
     values: space.words_in(start, end),
     kinds: List.filled_by(rows, row => Kinds(space, weak, start + row * block_words, end)),
-  }
-}
-
-pub fn Draft.is_empty(self) -> Bool { @values.is_empty() and @kinds.is_empty() }
-
-// Adds the addresses that the draft keeps alive to a list.
-pub fn Draft.add_targets(self, edit addresses: List<Size>, top: ProofOnly<Size>) {
-  proved require @is_below(top)
-  claim every address: Size {
-    addresses.has(address) == ((old addresses).has(address) or @holds(address))
-  }
-
-  addresses.reserve_exact(@kinds.sum(kinds => kinds.ordinary.count_ones()))
-  for row, kinds in @kinds {
-    var rest = kinds.ordinary
-    while rest != 0 {
-      invariant every position in 0..64 {
-        if bits.has(rest, position) { @is_ordinary(64 * row + position) }
-      }
-
-      invariant every address: Size {
-        addresses.has(address)
-          == ((old addresses).has(address) or any offset in 0..64 * row + 64 {
-            @is_ordinary(offset)
-              and not bits.has_at(rest, 64 * row, offset)
-              and @value(offset) == address
-          })
-      }
-
-      decreases rest
-
-      addresses.push(Size(@values[row * block_words + bits.lowest(rest)]))
-      rest = bits.without_lowest(rest)
-    }
   }
 }
 

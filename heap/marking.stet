@@ -29,39 +29,6 @@ pub fn mark_reachable(
   claim result == reachable_below(space, roots, space.top) and not live.is_marked(space.top)
 
   live.clear(space.top)
-  finish_marking(space, roots, edit live, sharing)
-}
-
-// The same, after a marking from fewer roots. It doesn't trace again what that one found.
-pub fn mark_more(
-  space: Space,
-  roots: Roots,
-  edit live: LiveMap,
-  sharing: Sharing,
-  fewer: ProofOnly<Roots>,
-) -> Size {
-  proved require space.is_valid() and roots.are_below(space.top) and live.covers(space.top)
-  proved require marks_the_reachable(space, fewer, live) and not live.is_marked(space.top)
-  proved require every at in 0..space.top {
-    if fewer.holds(at) { roots.holds(at) }
-  }
-
-  claim marks_the_reachable(space, roots, live) and live.has_sizes_of(old live)
-  claim result == reachable_below(space, roots, space.top)
-
-  // Tracing wants a mark on just the first word of each object.
-  for block in 0..block_of(space.top) + 1 { live.marks[block] &= space.starts_in(block) }
-
-  proof earlier_marks_are_a_start(live.marks[..space.top / 64 + 1], space, fewer, roots)
-  finish_marking(space, roots, edit live, sharing)
-}
-
-fn finish_marking(space: Space, roots: Roots, edit live: LiveMap, sharing: Sharing) -> Size {
-  proved require space.is_valid() and roots.are_below(space.top) and live.covers(space.top)
-  proved require is_traced(live.marks[..space.top / 64 + 1], space, roots)
-  claim marks_the_reachable(space, roots, live) and live.has_sizes_of(old live)
-  claim result == reachable_below(space, roots, space.top) and not live.is_marked(space.top)
-
   blocks = block_of(space.top) + 1
   region_blocks = max(sharing.region_blocks, 1 << u64(blocks / most_regions).bit_width())
   mark_starts(space, roots, edit live.marks[..blocks], region_blocks, sharing)
@@ -97,25 +64,26 @@ fn mark_starts(
   proved require space.is_valid()
     and roots.are_below(space.top)
     and is_region_size(region_blocks, marks.size)
-  proved require marks.size == space.top / 64 + 1 and is_traced(marks, space, roots)
+  proved require marks.size == space.top / 64 + 1 and every block in marks { block == 0 }
   claim is_on_course(Findings { low: 0, marks, addresses: [], groups: [] }, space, roots)
 
   var whole = Tracer(0, space.top)
-  whole.inbox = roots.addresses(proof_only(space.top))
+  whole.inbox = roots.addresses()
+  whole.add_copied(space, roots)
   proof roots_start_the_course(whole.findings(marks, []), space, roots)
   most_alone = if marks.size > region_blocks { sharing.backlog } else { Int.max_value() }
   while whole.backlog() > 0 {
     invariant whole.low == 0 and whole.high == space.top and whole.outbox.is_empty()
 
     spec earlier = whole.findings(marks, [])
-    trace_alone(edit whole, space, edit marks, most_alone, proof_only(roots))
+    trace_alone(edit whole, space, edit marks, most_alone, roots)
     proof stays_complete(earlier, whole.findings(marks, []), space, roots)
     prove if not whole.outbox.is_empty() {
       whole.findings(marks, []).addresses.has(whole.outbox[0])
     }
 
     if whole.backlog() > 0 {
-      trace_in_regions(edit whole, space, edit marks, region_blocks, sharing, proof_only(roots))
+      trace_in_regions(edit whole, space, edit marks, region_blocks, sharing, roots)
     }
   }
 }
@@ -125,7 +93,7 @@ simd fn trace_alone(
   space: Space,
   edit marks: [u64],
   most_backlog: Int,
-  roots: ProofOnly<Roots>,
+  roots: Roots,
 ) {
   proved require space.is_valid() and whole.can_trace(space, roots, marks, [])
   claim whole.has_traced(old whole, space, roots, marks, old marks)
@@ -138,7 +106,7 @@ simd fn trace_region(
   space: Space,
   edit marks: [u64],
   most_outbox: Size,
-  roots: ProofOnly<Roots>,
+  roots: Roots,
 ) {
   proved require space.is_valid() and region.can_trace(space, roots, marks, [])
   claim region.has_traced(old region, space, roots, marks, old marks)
@@ -153,7 +121,7 @@ fn trace_in_regions(
   edit marks: [u64],
   region_blocks: Size,
   sharing: Sharing,
-  roots: ProofOnly<Roots>,
+  roots: Roots,
 ) {
   proved require space.is_valid()
     and marks.size == space.top / 64 + 1
@@ -267,7 +235,7 @@ fn trace_round(
   edit marks: [u64],
   region_blocks: Size,
   most_outbox: Size,
-  roots: ProofOnly<Roots>,
+  roots: Roots,
 ) {
   proved require space.is_valid()
     and space.top <= 64 * marks.size
@@ -277,7 +245,7 @@ fn trace_round(
   claim have_ranges_of(regions, old regions)
     and are_regions(regions, marks.size, region_blocks)
     and findings_of(regions, marks).is_sound(space, roots)
-  claim findings_of(regions, marks).follows(findings_of(old regions, old marks), space)
+  claim findings_of(regions, marks).follows(findings_of(old regions, old marks), space, roots)
 
   proof regions_can_trace(regions, marks, region_blocks, space, roots)
   parallel.each_index(regions.size, index => {

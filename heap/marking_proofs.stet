@@ -60,14 +60,16 @@ spec fn has_same_work(one: Findings, other: Findings) -> Bool {
     and is_permutation(one.groups, other.groups)
 }
 
-// Whether every root has been found, and every reference in a marked object has been seen.
+// Whether every root has been found, and every reference that's being copied or is in a marked
+// object has been seen.
 spec fn is_complete(findings: Findings, space: Space, roots: Roots) -> Bool {
   opaque
   every at in 0..space.top {
     (if roots.holds(at) { findings.has_found(space, space.object_of(at)) })
-      and if space.is_reference(at) and findings.is_marked(space.object_of(at)) {
-        findings.has_seen(space, at)
-      }
+      and if space.is_reference(at)
+          and (findings.is_marked(space.object_of(at)) or roots.copied.has(at)) {
+            findings.has_seen(space, at)
+          }
   }
 }
 
@@ -75,43 +77,10 @@ spec fn is_on_course(findings: Findings, space: Space, roots: Roots) -> Bool {
   findings.is_sound(space, roots) and is_complete(findings, space, roots)
 }
 
-// Whether only the first words of reachable objects are marked, and so is all that they refer to.
-spec fn is_traced(marks: [u64], space: Space, roots: Roots) -> Bool {
-  tracing.has_sound_marks(marks, 0, space, roots) and every at in 0..space.top {
-    if space.is_reference(at) and has_mark(marks, 0, space.object_of(at)) {
-      has_mark(marks, 0, space.object_of(space.value(at)))
-    }
-  }
-}
-
-proof fn earlier_marks_are_a_start(marks: [u64], space: Space, fewer: Roots, roots: Roots) {
-  require space.is_valid(), roots.are_below(space.top)
-  require every at in 0..space.top {
-    if fewer.holds(at) { roots.holds(at) }
-  }
-
-  require every at: Int {
-    has_mark(marks, 0, at) == (space.is_start(at) and is_reachable(space, fewer, at))
-  }
-
-  claim is_traced(marks, space, roots)
-
-  reachability.more_roots_reach_more(space, fewer, roots)
-
-  prove every at in 0..space.top {
-    if space.is_reference(at) and is_reachable(space, fewer, at) {
-      is_reachable(space, fewer, space.value(at))
-    }
-  } by {
-    reachability.target_is_reachable(space, fewer, at)
-  }
-}
-
 proof fn roots_start_the_course(findings: Findings, space: Space, roots: Roots) {
-  require roots.are_below(space.top),
-    findings.groups.is_empty(),
-    findings.low == 0,
-    is_traced(findings.marks, space, roots)
+  require roots.are_below(space.top), findings.low == 0
+  require every block in findings.marks { block == 0 }
+  require tracing.adds_words(findings.groups, [], space, roots, roots.copied)
   require every address in findings.addresses { roots.holds(address) }
   require every address: Size {
     if roots.holds(address) { findings.addresses.has(address) }
@@ -123,7 +92,7 @@ proof fn roots_start_the_course(findings: Findings, space: Space, roots: Roots) 
 proof fn stays_complete(earlier: Findings, later: Findings, space: Space, roots: Roots) {
   require space.has_no_dangling_reference(),
     is_complete(earlier, space, roots),
-    later.follows(earlier, space)
+    later.follows(earlier, space, roots)
   claim is_complete(later, space, roots)
 }
 
@@ -133,7 +102,7 @@ proof fn same_work_stays_on_course(earlier: Findings, later: Findings, space: Sp
     has_same_work(later, earlier)
   claim is_on_course(later, space, roots)
 
-  tracing.kept_work_follows(earlier, later, space)
+  tracing.kept_work_follows(earlier, later, space, roots)
 }
 
 // With no work left, just the reachable objects have their first words marked.
@@ -281,7 +250,7 @@ proof fn regions_add_up(
 
   spec earlier = findings_of(old_regions, old_marks)
   spec later = findings_of(regions, marks)
-  claim later.is_sound(space, roots) and later.follows(earlier, space)
+  claim later.is_sound(space, roots) and later.follows(earlier, space, roots)
 
   prove every start in 0..64 * marks.size {
     (if earlier.is_marked(start) and start < space.top { later.is_marked(start) })
@@ -319,7 +288,8 @@ proof fn regions_add_up(
 
   prove every field in 0..space.top {
     object = space.object_of(field)
-    if space.is_reference(field) and later.is_marked(object) and not earlier.is_marked(object) {
+    is_new = later.is_marked(object) and not earlier.is_marked(object)
+    if space.is_reference(field) and is_new and not roots.copied.has(field) {
       later.has_seen(space, field)
     }
   } by {

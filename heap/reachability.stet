@@ -5,7 +5,8 @@ import ./space { Space }
 
 spec data Steps { count: Int }
 
-// Whether a root and then this many references lead into the object that starts at an address.
+// Whether a root and then this many references lead into the object that starts at an address. A
+// reference that's being copied needs nothing to lead to it.
 spec fn is_reached(space: Space, roots: Roots, object: Int, steps: Int) -> Bool {
   decreases max(steps, 0)
 
@@ -16,7 +17,7 @@ spec fn is_reached(space: Space, roots: Roots, object: Int, steps: Int) -> Bool 
   any field in 0..space.top {
     space.is_reference(field)
       and space.object_of(space.value(field)) == object
-      and is_reached(space, roots, space.object_of(field), steps - 1)
+      and (roots.copied.has(field) or is_reached(space, roots, space.object_of(field), steps - 1))
   }
 }
 
@@ -49,10 +50,14 @@ pub proof fn root_is_reachable(space: Space, roots: Roots, held: Int) {
 
 pub proof fn target_is_reachable(space: Space, roots: Roots, field: Int) {
   require space.has_no_dangling_reference(), space.is_reference(field)
-  require is_reachable(space, roots, field)
+  require is_reachable(space, roots, field) or roots.copied.has(field)
   claim is_reachable(space, roots, space.value(field))
 
   spec target = space.value(field)
+  if roots.copied.has(field) {
+    reached_is_reachable(space, roots, target, Steps { count: 1 })
+  }
+
   prove every steps: Steps {
     if is_reached(space, roots, space.object_of(field), steps.count) {
       is_reachable(space, roots, target)
@@ -97,7 +102,8 @@ pub proof fn closed_set_has_all(space: Space, roots: Roots, set: [Bool]) {
 pub proof fn more_roots_reach_more(space: Space, fewer: Roots, roots: Roots) {
   require space.has_no_dangling_reference(), roots.are_below(space.top)
   require every at in 0..space.top {
-    if fewer.holds(at) { roots.holds(at) }
+    (if fewer.holds(at) { roots.holds(at) })
+      and if fewer.copied.has(at) { roots.copied.has(at) or is_reachable(space, roots, at) }
   }
 
   claim every at in 0..space.top {
@@ -108,7 +114,7 @@ pub proof fn more_roots_reach_more(space: Space, fewer: Roots, roots: Roots) {
   prove every at in 0..space.top { set[space.object_of(at)] == set[at] }
 
   prove every at in 0..space.top {
-    if space.is_reference(at) and set[at] { set[space.value(at)] }
+    if space.is_reference(at) and (set[at] or roots.copied.has(at)) { set[space.value(at)] }
   } by {
     target_is_reachable(space, roots, at)
   }
@@ -120,7 +126,7 @@ pub proof fn more_roots_reach_more(space: Space, fewer: Roots, roots: Roots) {
 pub spec fn is_closed_set(space: Space, roots: Roots, set: [Bool]) -> Bool {
   set.size == space.top and every at in 0..space.top {
     (if roots.holds(at) { set[space.object_of(at)] })
-      and if space.is_reference(at) and set[space.object_of(at)] {
+      and if space.is_reference(at) and (set[space.object_of(at)] or roots.copied.has(at)) {
         0 <= space.value(at) < space.top and set[space.object_of(space.value(at))]
       }
   }

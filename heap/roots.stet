@@ -1,5 +1,4 @@
 // The addresses that the caller has asked to keep alive.
-import ./draft { Draft }
 import ./live_map { LiveMap }
 
 // Keeps an object alive until it's released, and follows it when it moves. Use it only with the
@@ -8,6 +7,11 @@ pub type Root { index: Size, generation: Int }
   claim @generation % 2 == 1
 
 Root is Equal
+
+// The words in start..end.
+pub data Span { start: Size = 0, end: Size = 0 }
+
+pub fn Span.has(self, address: Int) -> Bool { @start <= address < @end }
 
 // The generation counts the times that the slot has been taken or released. So it's odd while the
 // slot is held, and a released Root never matches it again. `position` is its place in `order`.
@@ -19,8 +23,9 @@ pub type Roots {
   slots: List<Slot> = [],
   order: List<Size> = [],
   held: Size = 0,
-  // This is empty, except while a copy is waiting for room.
-  pub readonly draft: Draft = Draft {},
+  // The words that a copy is waiting to take. Their ordinary references count as roots, though
+  // their own object may be dead. This is empty except while that copy's collection is under way.
+  pub readonly copied: Span = Span {},
 }
   claim @held <= @order.size == @slots.size
   claim every slot in @slots {
@@ -42,11 +47,11 @@ pub spec fn Roots.has_released(self, root: Root) -> Bool {
 }
 
 pub spec fn Roots.holds(self, address: Int) -> Bool {
-  (any slot in @slots { slot.is_held() and slot.address == address }) or @draft.holds(address)
+  any slot in @slots { slot.is_held() and slot.address == address }
 }
 
 pub spec fn Roots.are_below(self, top: Int) -> Bool {
-  @draft.is_below(top) and every slot in @slots {
+  @copied.end <= top and every slot in @slots {
     if slot.is_held() { slot.address < top }
   }
 }
@@ -61,7 +66,7 @@ pub spec fn Roots.are_relocated(self, before: Roots, live: LiveMap) -> Bool {
   }
 }
 
-pub spec fn Roots.with_draft(self, draft: Draft) -> Roots { Roots { ..self, draft } }
+pub spec fn Roots.with_copied(self, copied: Span) -> Roots { Roots { ..self, copied } }
 
 pub fn Roots.new() -> Roots { Roots {} }
 
@@ -131,40 +136,27 @@ pub inline fn Roots.remove(edit self, root: Root) -> Bool {
   true
 }
 
-pub fn Roots.set_draft(edit self, take draft: Draft) { @draft = draft }
-
-pub fn Roots.take_draft(edit self) -> Draft { replace(edit @draft, Draft {}) }
-
-pub fn Roots.clear_dead(edit self, live: LiveMap, top: ProofOnly<Size>) {
-  proved require @are_below(top) and live.covers(top)
-  claim @draft.is_cleared(old @draft, live) and @are_below(top)
-  claim identical(self, (old self).with_draft(@draft))
-
-  @draft.clear_dead(live, top)
-}
+pub fn Roots.set_copied(edit self, copied: Span) { @copied = copied }
 
 fn Slot.is_held(self) -> Bool { @generation & 1 == 1 }
 
-pub fn Roots.addresses(self, top: ProofOnly<Size>) -> List<Size> {
-  proved require @are_below(top)
+pub fn Roots.addresses(self) -> List<Size> {
   claim every address in result { @holds(address) }
   claim every address: Size {
     if @holds(address) { result.has(address) }
   }
 
-  var addresses = @order[..@held].map(index => @slots[index].address)
-  @draft.add_targets(edit addresses, top)
-  addresses
+  @order[..@held].map(index => @slots[index].address)
 }
 
+// It forgets the words that are being copied, since the slide may overwrite them.
 pub fn Roots.relocate(edit self, live: LiveMap, top: ProofOnly<Size>) {
   proved require @are_below(top) and live.is_added_up(top)
-  claim @are_relocated(old self, live) and @draft.is_relocated(old @draft, live)
+  claim @are_relocated(old self, live) and @copied == Span {}
   claim every limit: Size {
-    if @draft.is_below(limit)
-        and (every was in 0..top {
-          if (old self).holds(was) { live.marked_below(was) < limit }
-        }) {
+    if (every was in 0..top {
+      if (old self).holds(was) { live.marked_below(was) < limit }
+    }) {
       @are_below(limit)
     }
   }
@@ -183,13 +175,13 @@ pub fn Roots.relocate(edit self, live: LiveMap, top: ProofOnly<Size>) {
     slot.address = live.new_address(slot.address)
   }
 
-  @draft.relocate(live, top)
+  @copied = Span {}
 }
 
-// Nothing is held but what some Root gives, or the draft refers to.
+// Nothing is held but what some Root gives.
 pub proof fn held_address_has_a_root(roots: Roots, address: Size) {
   require roots.holds(address)
-  claim roots.draft.holds(address) or any root: Root { roots.get(root) == address }
+  claim any root: Root { roots.get(root) == address }
 
   if roots.slots.find_where(slot => slot.is_held() and slot.address == address) is some(index) {
     prove roots.get(Root { index, generation: roots.slots[index].generation }) == address

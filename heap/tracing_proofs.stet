@@ -35,7 +35,7 @@ pub spec fn Tracer.has_traced(
 ) -> Bool {
   @has_range_of(earlier)
     and @can_trace(space, roots, marks, [])
-    and @findings(marks, []).follows(earlier.findings(earlier_marks, []), space)
+    and @findings(marks, []).follows(earlier.findings(earlier_marks, []), space, roots)
 }
 
 pub spec fn Tracer.has_addresses_of(self, other: Tracer) -> Bool {
@@ -97,7 +97,7 @@ pub spec fn Group.is_sound(self, space: Space, roots: Roots) -> Bool {
   opaque
   @references != 0 and every field: Int {
     if @has(field) {
-      space.is_reference(field) and is_reachable(space, roots, field)
+      space.is_reference(field) and (is_reachable(space, roots, field) or roots.copied.has(field))
     }
   }
 }
@@ -117,7 +117,8 @@ pub spec fn Findings.is_sound(self, space: Space, roots: Roots) -> Bool {
 }
 
 // Whether nothing has been lost since `earlier`, nor any reference in what's been marked since.
-pub spec fn Findings.follows(self, earlier: Findings, space: Space) -> Bool {
+// Those that are being copied were waiting from the start.
+pub spec fn Findings.follows(self, earlier: Findings, space: Space, roots: Roots) -> Bool {
   opaque
   (every start in 0..space.top {
     if earlier.is_marked(start) { @is_marked(start) }
@@ -127,26 +128,32 @@ pub spec fn Findings.follows(self, earlier: Findings, space: Space) -> Bool {
     })
     and every field in 0..space.top {
       object = space.object_of(field)
-      is_new = @is_marked(object) and not earlier.is_marked(object)
+      is_new = @is_marked(object) and not earlier.is_marked(object) and not roots.copied.has(field)
       if space.is_reference(field) and (is_new or has_field(earlier.groups, field)) {
         @has_seen(space, field)
       }
     }
 }
 
-pub proof fn follows_itself(findings: Findings, space: Space) {
-  claim findings.follows(findings, space)
+pub proof fn follows_itself(findings: Findings, space: Space, roots: Roots) {
+  claim findings.follows(findings, space, roots)
 }
 
-pub proof fn follows_in_turn(first: Findings, second: Findings, third: Findings, space: Space) {
+pub proof fn follows_in_turn(
+  first: Findings,
+  second: Findings,
+  third: Findings,
+  space: Space,
+  roots: Roots,
+) {
   require space.has_no_dangling_reference(),
-    second.follows(first, space),
-    third.follows(second, space)
-  claim third.follows(first, space)
+    second.follows(first, space, roots),
+    third.follows(second, space, roots)
+  claim third.follows(first, space, roots)
 }
 
 // Handing work on, or reading a reference and keeping its target, loses nothing.
-pub proof fn kept_work_follows(earlier: Findings, later: Findings, space: Space) {
+pub proof fn kept_work_follows(earlier: Findings, later: Findings, space: Space, roots: Roots) {
   require later.low == earlier.low, later.marks == earlier.marks
   require every address in earlier.addresses { later.addresses.has(address) }
   require every field in 0..space.top {
@@ -155,7 +162,7 @@ pub proof fn kept_work_follows(earlier: Findings, later: Findings, space: Space)
     }
   }
 
-  claim later.follows(earlier, space)
+  claim later.follows(earlier, space, roots)
 }
 
 pub spec fn has_target(addresses: [Size], space: Space, field: Int) -> Bool {
@@ -181,7 +188,8 @@ pub proof fn group_splits(group: Group, space: Space, roots: Roots) {
   reachability.target_is_reachable(space, roots, field)
 }
 
-// Whether `groups` is `earlier` with groups added for all of an object's references.
+// Whether `groups` is `earlier` with groups added for all of an object's references, but for those
+// that are being copied.
 spec fn adds_object(
   groups: [Group],
   earlier: [Group],
@@ -192,7 +200,24 @@ spec fn adds_object(
   earlier.is_prefix_of(groups)
     and (every at in earlier.size..groups.size { groups[at].is_sound(space, roots) })
     and every field in 0..space.top {
-      if space.is_reference(field) and space.object_of(field) == start { has_field(groups, field) }
+      if space.is_reference(field) and space.object_of(field) == start {
+        has_field(groups, field) or roots.copied.has(field)
+      }
+    }
+}
+
+// The same, for all the references in some words.
+pub spec fn adds_words(
+  groups: [Group],
+  earlier: [Group],
+  space: Space,
+  roots: Roots,
+  words: Span,
+) -> Bool {
+  earlier.is_prefix_of(groups)
+    and (every at in earlier.size..groups.size { groups[at].is_sound(space, roots) })
+    and every field in words.start..words.end {
+      if space.is_reference(field) { has_field(groups, field) }
     }
 }
 
@@ -221,5 +246,5 @@ proof fn marking_follows(
     later.groups == earlier.groups
   }
 
-  claim later.is_sound(space, roots) and later.follows(earlier, space)
+  claim later.is_sound(space, roots) and later.follows(earlier, space, roots)
 }

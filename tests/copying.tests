@@ -161,6 +161,42 @@ test "a copy needs room for what its own references lead to, and for no more" {
   expect_numbers(heap, heap.read_ref(twin, 0) else panic("the reference was lost"), [8, 9])
 }
 
+test "a dead original's copy follows its references to the held and the unheld" {
+  var heap = ObjectHeap(14)
+  _ = heap.allocate(2)
+  held = heap.allocate(2)
+  near = heap.allocate(3)
+  far = heap.allocate(2)
+  original = heap.allocate(4)
+  dropped = heap.allocate(1)
+  _ = heap.hold(held)
+  heap.write_ref(near, 0, heap.interior(far, 1))
+  heap.write_ref(original, 0, heap.interior(held, 1))
+  heap.write_ref(original, 1, heap.interior(near, 2))
+  heap.write_weak_ref(original, 2, far)
+  heap.write_weak_ref(original, 3, dropped)
+
+  twin = heap.copy_object(original)
+  report = heap.last_report else panic("it didn't collect")
+  expect report.bytes_moved == 56 and report.live_words == 7 and report.reclaimed_words == 7
+  expect twin.address == 7
+  expect heap.read_ref(twin, 0)?.address == 1 and heap.read_ref(twin, 1)?.address == 4
+  expect heap.is_weak(twin, 2) and heap.read_ref(twin, 2)?.address == 5
+  expect heap.read_number(twin, 3) == 0
+}
+
+test "an original that survives keeps what the words beyond a smaller copy lead to" {
+  size = each(1, 64, 100)
+  var heap = ObjectHeap(500)
+  _ = heap.allocate(100)
+  original = heap.allocate(200)
+  for offset in 1..200 { heap.write_ref(original, offset, heap.allocate(1)) }
+  if each(false, true) { _ = heap.hold(original) } else { heap.write_ref(original, 0, original) }
+  _ = heap.allocate(1)
+
+  expect heap.copy_object(original, size).address == 399 and heap.last_report?.live_words == 399
+}
+
 test "a copy keeps nothing alive once the call is over" {
   var heap = ObjectHeap(4)
   original = heap.allocate(2)
