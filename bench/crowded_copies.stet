@@ -60,6 +60,19 @@ fn time_above(objects: Int, size: Int, is_by_hand: Bool) -> Duration {
   elapsed
 }
 
+// The original lies below a held object, and the allowance lets it stay there, dead.
+fn time_in_prefix(held: Int, is_by_hand: Bool) -> Duration {
+  var heap = ObjectHeap(held + 4 * words, allowance: words)
+  target = heap.allocate(1)
+  original = allocate_original(edit heap, :numbers, target)
+  _ = heap.hold(target)
+  _ = heap.hold(heap.allocate(held))
+
+  (_, elapsed) = time_copy(edit heap, original, is_by_hand)
+  check(heap.total_bytes_moved == 0, "something moved")
+  elapsed
+}
+
 // What's held besides the original. Each makes a different part of a collection the slow one.
 type Crowd = many_roots | one_object | list
 
@@ -111,6 +124,7 @@ fn main() -> u8 {
   var results: List<Bool> = [
     race("above 4 million objects", is_by_hand => time_above(4_000_000, 2, is_by_hand)),
     race("above 130 million words", is_by_hand => time_above(1, 130_000_000, is_by_hand)),
+    race("left below 130 million words", is_by_hand => time_in_prefix(130_000_000, is_by_hand)),
   ]
 
   var rng = random.new(1)
