@@ -76,8 +76,12 @@ fn time_in_prefix(held: Int, is_by_hand: Bool) -> Duration {
 // What's held besides the original. Each makes a different part of a collection the slow one.
 type Crowd = many_roots | one_object | list
 
+// Where the original lies. Freeing it from any of these moves nothing that wouldn't move by hand.
+type Place = on_top | above_garbage | in_prefix | in_prefix_with_a_far_hole
+
 data Scene {
   crowd: Crowd,
+  place: Place,
   contents: Contents,
   is_held: Bool,
   // Whether the original's last word is the only way to reach a long list.
@@ -88,32 +92,46 @@ const crowd_words = 50_000_000
 const list_nodes = 300_000
 
 fn draw_scene(edit rng: random.Rng, crowd: Crowd, contents: Contents) -> Scene {
-  Scene { crowd, contents, is_held: rng.chance(0.25), has_own_list: rng.chance(0.5) }
+  place = Place.all[rng.below(Place.all.size)]
+  Scene { crowd, place, contents, is_held: rng.chance(0.25), has_own_list: rng.chance(0.5) }
 }
 
 // The nodes are in no order, so marking waits for memory at each one.
 fn allocate_list(edit heap: ObjectHeap) -> Ref {
   var nodes = List<Ref>(), rng = random.new(0)
-  for _ in 0..list_nodes { nodes.push(heap.allocate(16)) }
+  for _ in 0..list_nodes { nodes.push(heap.allocate(24)) }
   rng.shuffle(edit nodes)
   for at in 1..nodes.size { heap.write_ref(nodes[at - 1], 0, nodes[at]) }
   nodes[0]
 }
 
-fn time_scene(scene: Scene, is_by_hand: Bool) -> Duration {
-  var heap = ObjectHeap(16 * words + if scene.crowd == :one_object { crowd_words } else { 0 })
-  target = heap.allocate(1)
-  _ = heap.hold(target)
-  match scene.crowd {
-    :many_roots => for _ in 0..words { _ = heap.hold(heap.allocate(2)) }
+fn allocate_crowd(edit heap: ObjectHeap, crowd: Crowd) {
+  match crowd {
+    :many_roots => for _ in 0..words { _ = heap.hold(heap.allocate(8)) }
     :one_object => _ = heap.hold(heap.allocate(crowd_words))
     :list => _ = heap.hold(allocate_list(edit heap))
   }
+}
+
+fn time_scene(scene: Scene, is_by_hand: Bool) -> Duration {
+  is_low = scene.place is (:in_prefix | :in_prefix_with_a_far_hole)
+  capacity = 22 * words + if scene.crowd == :one_object { crowd_words } else { 0 }
+  var heap = ObjectHeap(capacity, allowance: if is_low { 2 * words } else { 0 })
+  if scene.place == :above_garbage { _ = heap.allocate(words) }
+  target = heap.allocate(1)
+  _ = heap.hold(target)
+  if not is_low { allocate_crowd(edit heap, scene.crowd) }
 
   own_list: Ref? = if scene.has_own_list { allocate_list(edit heap) } else { none }
   original = allocate_original(edit heap, scene.contents, target)
   if own_list is some(head) { heap.write_ref(original, words - 1, head) }
   if scene.is_held { _ = heap.hold(original) }
+
+  if is_low { allocate_crowd(edit heap, scene.crowd) }
+  if scene.place == :in_prefix_with_a_far_hole {
+    _ = heap.allocate(1)
+    _ = heap.hold(heap.allocate(8))
+  }
 
   (_, elapsed) = time_copy(edit heap, original, is_by_hand)
   may_take_more = not scene.is_held and scene.contents is (:ordinary | :items)
