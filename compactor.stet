@@ -17,9 +17,10 @@ import ./heap/draft { Draft, Kinds }
 import ./heap/live_map { LiveMap }
 import ./heap/marking { mark_reachable }
 import ./heap/reachability
-import ./heap/roots { Roots, Span }
+import ./heap/roots { Roots }
 import ./heap/sharing { Sharing }
 import ./heap/space { Space }
+import ./heap/span { Span }
 import ./heap/watches { Watches }
 import ./heap/weak_words { WeakWords }
 
@@ -704,11 +705,7 @@ fn ObjectHeap.compact(edit self, live_words: Size, allowance: Size) -> Report {
   notices_queued = @watches.end_dead(@live, proof_only(old_top))
 
   // Once the prefix's holes count as live, each address in it is its own new address.
-  if prefix.dead_words > 0 {
-    @space.drop_dead_references(@live, prefix.end)
-    @live.mark(0, prefix.end)
-  }
-
+  prefix.keep_holes(edit @space, edit @live)
   @live.add_up(old_top)
   spec unbroken = @weak
   @weak.relocate(edit @space, @live)

@@ -1,5 +1,6 @@
 // The addresses that the caller has asked to keep alive.
 import ./live_map { LiveMap }
+import ./span { Span }
 
 // Keeps an object alive until it's released, and follows it when it moves. Use it only with the
 // heap that it came from.
@@ -7,11 +8,6 @@ pub type Root { index: Size, generation: Int }
   claim @generation % 2 == 1
 
 Root is Equal
-
-// The words in start..end.
-pub data Span { start: Size = 0, end: Size = 0 }
-
-pub fn Span.has(self, address: Int) -> Bool { @start <= address < @end }
 
 // The generation counts the times that the slot has been taken or released. So it's odd while the
 // slot is held, and a released Root never matches it again. `position` is its place in `order`.

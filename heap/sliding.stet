@@ -27,10 +27,12 @@ fn Plan.chunk_words(self) -> Size { @chunk_blocks * block_words }
 // The words from `first` up, which is the start of a block, and the blocks that describe them.
 type Source { first: Size, words: [u64], blocks: [Block] }
 
-// Turns the references in dead words into numbers, up to the end of the block that has `end`. A
-// dead object that's left in place would otherwise refer to objects that no longer exist.
-pub fn Space.drop_dead_references(edit self, live: LiveMap, end: Size) {
-  proved require @is_valid() and end <= @top and live.covers(@top)
+// Turns the references in dead words into numbers, in the blocks that a span lies in. A dead object
+// that's left in place would otherwise refer to objects that no longer exist.
+pub fn Space.drop_dead_references(edit self, live: LiveMap, span: Span) {
+  spec first = span.start / 64
+  spec last = span.end / 64
+  proved require @is_valid() and span.end <= @top and live.covers(@top)
   claim @is_valid() and @top == old @top and @capacity == old @capacity
   claim every at: Int {
     @is_start(at) == (old self).is_start(at) and @value(at) == (old self).value(at)
@@ -38,15 +40,17 @@ pub fn Space.drop_dead_references(edit self, live: LiveMap, end: Size) {
 
   claim every at: Int {
     @is_reference(at)
-      == ((old self).is_reference(at) and (live.is_marked(at) or at / 64 > end / 64))
+      == ((old self).is_reference(at) and (live.is_marked(at) or not first <= at / 64 <= last))
   }
 
-  for block in 0..block_of(end) + 1 { @blocks[block].references &= live.marks[block] }
+  for block in block_of(span.start)..block_of(span.end) + 1 {
+    @blocks[block].references &= live.marks[block]
+  }
 
   prove every at: Int { @is_start(at) == (old self).is_start(at) }
   prove every at: Int {
     @is_reference(at)
-      == ((old self).is_reference(at) and (live.is_marked(at) or at / 64 > end / 64))
+      == ((old self).is_reference(at) and (live.is_marked(at) or not first <= at / 64 <= last))
   }
 }
 

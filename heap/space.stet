@@ -6,6 +6,7 @@ import parallel
 import ./bits { block_of, block_words, position_of }
 import ./live_map { LiveMap }
 import ./sharing { most_blocks }
+import ./span { Span }
 
 // Bit n of `references` is set if the object's word n holds one.
 pub data SmallObject { start: Size, references: u64 }

@@ -100,6 +100,16 @@ pub spec fn Space.has_layout_of(self, before: Space) -> Bool {
   }
 }
 
+// Whether it's as it was before, but that some references in unmarked words are now numbers.
+pub spec fn Space.has_only_dropped(self, before: Space, live: LiveMap) -> Bool {
+  @top == before.top and @capacity == before.capacity and every at: Int {
+    @is_start(at) == before.is_start(at)
+      and @value(at) == before.value(at)
+      and (@is_reference(at) == before.is_reference(at)
+        or not (@is_reference(at) or live.is_marked(at)))
+  }
+}
+
 // An object has the words from its start up to its end, and no others.
 pub proof fn Space.has_words(self, start: Int, end: Int) {
   require @is_object(start, end)

@@ -8,8 +8,9 @@ part tracing_proofs
 
 import ./bits { block_of, block_words, position_of }
 import ./reachability { is_reachable }
-import ./roots { Roots, Span }
+import ./roots { Roots }
 import ./space { Space }
+import ./span { Span }
 
 const batch_size = 64
 const narrow_batch = 8

@@ -1,4 +1,4 @@
-import compactor { ObjectHeap, OutOfMemory, Report }
+import compactor { ObjectHeap, OutOfMemory, Ref, Report, Root }
 
 // Returns a full heap with an object for each number. It's held if the number is positive, and is
 // garbage of that many words if it's negative.
@@ -77,6 +77,37 @@ test "references out of the prefix are updated, and those of its dead objects ar
   var other = ObjectHeap(1)
   other.collect()
   expect heap.read_ref(other.allocate(1), 0) is none
+}
+
+test "every hole in a prefix is left, and loses its references, however far apart they are" {
+  gap = each(7, 64, 4095, 4096, 4097)
+  var heap = ObjectHeap(3 * gap + 200, allowance: 3)
+  var holes = List<Ref>(), roots = List<Root>()
+  for _ in 0..3 {
+    holes.push(heap.allocate(1))
+    roots.push(heap.hold(heap.allocate(gap)))
+  }
+
+  _ = heap.allocate(100)
+  mover = heap.allocate(1)
+  garbage = heap.allocate(90)
+  for hole in holes { heap.write_ref(hole, 0, heap.interior(garbage, 89)) }
+  for root in roots { heap.write_ref(heap.get(root), 0, mover) }
+
+  report = heap.collect()
+  expect report.prefix_words == 3 * (gap + 1) and report.dead_words == 3 and report.bytes_moved == 8
+  for index, root in roots {
+    expect heap.get(root).address == holes[index].address + 1
+    expect heap.read_ref(heap.get(root), 0)?.address == report.prefix_words
+  }
+
+  // A Ref from another heap can reach the dead.
+  var other = ObjectHeap(heap.capacity())
+  other.collect()
+  whole = other.allocate(heap.used())
+  for hole in holes {
+    expect heap.read_ref(other.interior(whole, hole.address), 0) is none
+  }
 }
 
 test "the allowance never costs a request its room" {
