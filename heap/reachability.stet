@@ -49,7 +49,7 @@ pub proof fn root_is_reachable(space: Space, roots: Roots, held: Int) {
 }
 
 pub proof fn target_is_reachable(space: Space, roots: Roots, field: Int) {
-  require space.has_no_dangling_reference(), space.is_reference(field)
+  require space.has_no_dangling_reference(), space.is_reference(field), field < space.top
   require is_reachable(space, roots, field) or roots.copied.has(field)
   claim is_reachable(space, roots, space.value(field))
 

@@ -357,7 +357,8 @@ fn push_large(
   claim adds_object(groups[..result], (old groups)[..waiting], space, roots, start)
 
   // The words that are being copied were added at the start, and needn't be followed twice.
-  first = if roots.copied.has(start) { roots.copied.end } else { start }
+  copied = roots.copied
+  first = if copied.start <= start < copied.end { copied.end } else { start }
   proof reachability.object_is_reachable_whole(space, roots, start)
   push_words(edit groups, waiting, space, Span { start: first, end: space.end_of(start) }, roots)
 }
