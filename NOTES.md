@@ -1,12 +1,10 @@
 # Notes
 
 ## Open questions
-1. Should a copy that has to collect keep an original that nothing holds? The ticket doesn't say.
-   Keeping it would refuse copies that fit after a full compaction, against rule 5, so for now it
-   dies as it would in any other request, and the copy is still made. Only what the copy's ordinary
-   references lead to is kept, since they'd dangle otherwise.
-2. Is a stale Ref with a size of less than one word refused, or a panic? The ticket says both. For
-   now it's refused as stale, going by "whatever the size".
+1. Should notices be a third exception to a copy's speed? A dead original's watches have to give
+   their notices during the call, where by hand they wait for the next collection. With a million
+   watches on the original, that makes the call up to 15% slower than by hand. For now the notices
+   stay as they are, and README.md gives their cost.
 
 ## Rules that must always hold
 1. Whatever I can reach from a root by ordinary references survives a collection. Its contents are
@@ -53,9 +51,13 @@
 - A copy is a request like any other. If it collects, the ordinary references that it takes count as
   roots, both in the report and in what a refusal says is available. Those that don't fit in a
   smaller copy don't count.
+- A copy that collects doesn't keep an unheld original, whose weak references and watches end as any
+  dead object's do.
+- A stale Ref is refused as stale, even with a size of less than one word.
 - A copy comes after the collection that it starts, so that report counts neither its words nor its
   cleared weak references.
 - In a full heap, a copy peaks at no more than a collection with the original held does, plus 8.25
   bytes for each word copied, with a tenth to spare.
-- A program that never copies isn't slowed by copying, and a large copy is no slower than one made
-  by hand.
+- A program that never copies isn't slowed by copying.
+- A large copy is no slower than one made by hand, unless freeing the original moves other
+  survivors. It may also take a tenth more if the original is dead and is all ordinary references.

@@ -160,9 +160,16 @@ Collecting a million objects that each have a weak reference and a watch, half o
 about 0.06 s (test/million_deaths.sh). If you use neither, each read or write pays for one more
 comparison, which is about 1% of the benchmark's time.
 
-Copying a million words takes about 4 ms, against 7 to 10 ms by hand (bench/million_words.stet). If
-the copy has to collect, the whole call takes 5 to 45% less time than by hand, with one exception. On
-four cores it can take a tenth more, if the original is dead and is all ordinary references.
+Copying a million words takes 1 to 4 ms, against 5 to 10 ms by hand (bench/million_words.stet). A
+large copy that has to collect is no slower than by hand either (bench/crowded_copies.stet), with two
+exceptions. Both are for an original that's dead, so you can avoid them by holding it.
+
+- **Freeing the original may move other survivors.** By hand they stay until the next collection.
+  With 250 MB held above the original, a million words take about 20 ms, against 10 by hand.
+- **If it's all ordinary references,** the call may take a tenth more.
+
+That's for the copy. The call also queues the notices of a dead original, which by hand wait for the
+next collection, and a million of those add up to 5 ms.
 
 ## What's proved
 These hold for every heap, however its work is cut into regions and chunks, and for every call that

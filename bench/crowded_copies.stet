@@ -76,7 +76,7 @@ fn time_in_prefix(held: Int, is_by_hand: Bool) -> Duration {
 // What's held besides the original. Each makes a different part of a collection the slow one.
 type Crowd = many_roots | one_object | list
 
-// Where the original lies. Freeing it from any of these moves nothing that wouldn't move by hand.
+// Where the original lies. Freeing it from any of these moves no more of the crowd than by hand.
 type Place = on_top | above_garbage | in_prefix | in_prefix_with_a_far_hole
 
 data Scene {

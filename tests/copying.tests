@@ -147,6 +147,19 @@ test "a copy can take the place of an original that nothing holds" {
   expect_numbers(heap, twin, [1, 2, 3, 4, 5, 0, 0, 0, 0, 0])
 }
 
+test "freeing an original that's low down moves the survivors above it" {
+  var heap = ObjectHeap(12)
+  original = allocate_numbers(edit heap, [5, 6])
+  _ = heap.hold(heap.allocate(8))
+  _ = heap.allocate(2)
+
+  twin = heap.copy_object(original)
+  report = heap.last_report else panic("it didn't collect")
+  expect report.bytes_moved == 64 and report.live_words == 8
+  expect report.reclaimed_words == 4 and report.dead_words == 0 and twin.address == 8
+  expect_numbers(heap, twin, [5, 6])
+}
+
 test "a copy needs room for what its own references lead to, and for no more" {
   var heap = ObjectHeap(10)
   cut_off = heap.allocate(4)
