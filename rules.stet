@@ -366,3 +366,24 @@ pub proof fn live_original_keeps_no_more(heap: ObjectHeap, start: Size, end: Siz
   reachability.more_roots_reach_more(heap.space, heap.roots, copying.roots)
   reachability.more_roots_reach_more(heap.space, copying.roots, heap.roots)
 }
+
+// A copy that's refused succeeds at the size that was available, if that's the next call.
+internal fn retried_copy_succeeds(edit heap: ObjectHeap, ref: Ref, size: Int?) -> Bool
+    fails Misuse {
+  claim if succeeds { result }
+
+  spec before = heap
+  _ = heap.copy_object(ref, size) catch OutOfMemory(refusal) {
+    if refusal.available == 0 { return true }
+    spec start = heap.space.object_of(ref.address)
+    spec whole = heap.space.end_of(ref.address) - start
+    proof fewer_words_keep_no_more(
+      heap.with_copied(Span { start, end: start + min(refusal.available, whole) }),
+      before.with_copied(Span { start, end: start + min(refusal.requested, whole) }),
+    )
+
+    _ = heap.copy_object(ref, refusal.available) catch _ { return false }
+  }
+
+  true
+}

@@ -133,3 +133,16 @@ proof fn copy_ignores_marks(
 
   if heap.last_report is some(report) { marks_are_ignored(heap, marked, before, report) }
 }
+
+proof fn fewer_words_keep_no_more(fewer: ObjectHeap, more: ObjectHeap) {
+  require identical(fewer.space, more.space)
+  require identical(fewer.roots, more.roots.with_copied(fewer.roots.copied))
+  require every at: Int {
+    if fewer.roots.copied.has(at) { more.roots.copied.has(at) }
+  }
+
+  claim fewer.live_words() <= more.live_words()
+
+  reachability.more_roots_reach_more(more.space, fewer.roots, more.roots)
+  prove every at in 0..more.used() + 1 { fewer.live_below(at) <= more.live_below(at) }
+}

@@ -80,6 +80,10 @@ fn Pair.step(edit self, step: Step) {
         :made(id) => @hold(@heap.copy_object(ref, size), Pointer { id, offset: 0 })
         :refused(available) => {
           expect @heap.copy_object(ref, size) fails OutOfMemory { requested, available }
+          if available >= 1 {
+            var retried = copy @heap
+            expect retried.size_of(retried.copy_object(ref, size: available)) == available
+          }
         }
       }
     }

@@ -210,6 +210,34 @@ test "an original that survives keeps what the words beyond a smaller copy lead 
   expect heap.copy_object(original, size).address == 399 and heap.last_report?.live_words == 399
 }
 
+test "what's available to a copy leaves out what it would keep alive" {
+  var heap = ObjectHeap(10)
+  target = heap.allocate(7)
+  original = heap.allocate(3)
+  heap.write_ref(original, 2, target)
+  expect heap.copy_object(original, size: 9) fails OutOfMemory { requested: 9, available: 3 }
+
+  if each(false, true) {
+    twin = heap.copy_object(original, size: 3)
+    expect twin.address == 7 and heap.read_ref(twin, 2)?.address == 0
+  } else {
+    expect heap.allocate(10).address == 0
+  }
+}
+
+test "a refused copy succeeds at the size that was available, and may at a larger one" {
+  var heap = ObjectHeap(10)
+  original = heap.allocate(6)
+  heap.write_ref(original, 5, original)
+  expect heap.copy_object(original) fails OutOfMemory { requested: 6, available: 4 }
+
+  if each(false, true) {
+    expect heap.copy_object(original, size: 4).address == 6 and heap.collections == 0
+  } else {
+    expect heap.copy_object(original, size: 5).address == 0
+  }
+}
+
 test "a copy keeps nothing alive once the call is over" {
   var heap = ObjectHeap(4)
   original = heap.allocate(2)
