@@ -26,6 +26,8 @@
     kind. Any further words are the number 0. If the copy collects, rule 8 applies to its weak
     references as it does to the original's.
 12. Writing to a copy never changes the original, or the other way round.
+13. If a copy is refused with at least one word available, and my next call copies the same object at
+    that size, it succeeds.
 
 ## Other rules
 - "Nearly full" is seven words in eight. A hole is left only if it fits in the allowance and at
@@ -44,6 +46,8 @@
 - A report counts the weak references that were cleared in survivors, and not those in the dead.
 - Earlier collections' notices come first. Those of one collection are in the order that their
   objects were allocated, and those of one object in the order that its watches were made.
+- What a refusal says is available is the room that's left once the live objects, and whatever that
+  request would keep alive, are counted. Another request may have more.
 - A refused request clears no weak reference and queues no notice.
 - Cancelling a watch that has ended fails and changes nothing, whatever watches were made since.
 - A program that uses neither weak references nor watches isn't slowed by them, and watches that

@@ -103,6 +103,14 @@ fn main() {
   any object would, and the copy is still made. That collection counts the copy's ordinary
   references as roots, and turns its weak references to the dead into 0.
 
+## When a request is refused
+`OutOfMemory` has the size that was `requested`, and the words `available`. That's the room that's
+left once the live objects, and whatever this request would keep alive, are counted. If it's at least
+one word, and your next call makes the same request at that size, it succeeds.
+
+It isn't the most that any request could get. A copy keeps alive what its ordinary references lead
+to, so `allocate`, or a smaller copy that leaves some of them out, may have more room.
+
 ## How it works
 Objects have no header and no forwarding word. Tables beside the heap describe it in blocks of 64
 words, and add 6.6% to its size. Roots take 32 bytes each, for the most that have been held at once.
@@ -208,6 +216,8 @@ one word at a time. A word is "reachable" if roots and ordinary references lead 
   references that it takes count as roots during the call. So it can be refused where `allocate` of
   the same size wouldn't be. After a collection, the copy's references have followed their targets,
   and its weak ones to the dead are 0. The original dies too, if nothing leads to it.
+- **A refused copy can be retried.** If at least one word was available, and the next call copies the
+  same object at that size, it succeeds.
 - **`bytes_moved` is eight times the number of reachable words whose address changed.**
 - **A bad offset, a stale Ref or a released Root can't reach another object.** An offset is refused
   if and only if it's outside the Ref's object. A Ref from before a collection is refused from then

@@ -55,7 +55,10 @@ pub data Report {
   notices_queued: Int = 0,
 }
 
-// A request that doesn't fit. No object larger than `available` words would.
+// A request that doesn't fit. `available` is the room that's left once the live objects, and
+// whatever this request would keep alive, are counted. If that's at least one word, the same
+// request succeeds at that size. After a copy is refused, one that keeps less alive may have more
+// room.
 pub data OutOfMemory { requested: ObjectSize, available: Int }
 
 OutOfMemory is Shown {
