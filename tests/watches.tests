@@ -1,4 +1,4 @@
-import compactor { ObjectHeap }
+import compactor { ObjectHeap, OutOfMemory }
 
 test "notices are in order of collection, then of allocation, and then of watching" {
   var heap = ObjectHeap(100)
@@ -60,4 +60,18 @@ test "watches and notices take none of the capacity, and tags may repeat" {
   }
 
   expect heap.used() == 1 and heap.take_notices() == List.filled(200, tag)
+}
+
+test "a refusal queues no notice, so a program that frees room on one has to collect" {
+  var heap = ObjectHeap(10)
+  heap.watch(heap.allocate(1), 7)
+  buffer = heap.hold(heap.allocate(8))
+  for _ in 0..3 {
+    expect heap.allocate(5) fails OutOfMemory { requested: 5, available: 2 }
+    expect heap.take_notices().is_empty()
+  }
+
+  expect heap.collect().bytes_moved == 64 and heap.take_notices() == [7]
+  heap.release(buffer)
+  expect heap.allocate(5).address == 0
 }
