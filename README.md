@@ -79,6 +79,7 @@ fn main() {
   objects were allocated, and those of one object in the order that its watches were made.
 - Cancelling a watch that has given its notice, or been cancelled, fails with `:ended_watch`.
 - Watches and notices take none of the capacity. Notices wait until you take them.
+- A refused request queues no notices. To get them, [collect](#when-a-request-is-refused).
 
 ## Copying an object
 ```stet
@@ -110,6 +111,34 @@ one word, and your next call makes the same request at that size, it succeeds.
 
 It isn't the most that any request could get. A copy keeps alive what its ordinary references lead
 to, so `allocate`, or a smaller copy that leaves some of them out, may have more room.
+
+**A refusal changes nothing, so it queues no notices.** If you free room when a notice comes, asking
+again will never be enough. Collect, act on the notices, and then ask again:
+
+```stet
+import local/compactor { ObjectHeap, OutOfMemory }
+
+fn main() {
+  var heap = ObjectHeap(capacity: 10)
+  heap.watch(heap.allocate(1), 7)  // Nothing holds this handle, so it's dead.
+  buffer = heap.hold(heap.allocate(8))  // This is to be released when the handle's notice comes.
+
+  object = heap.allocate(5) catch OutOfMemory(refusal) {
+    Console.print("{refusal.available} available")  // 2 available
+    heap.collect()
+    for tag in heap.take_notices() {
+      if tag == 7 { heap.release(buffer) }
+    }
+
+    heap.allocate(5)
+  }
+
+  Console.print("allocated at {object.address}")  // allocated at 0
+}
+```
+
+What you release may have watches too, so go round again for as long as you're refused and collecting
+gives notices. Collecting makes every Ref stale, so to retry a copy this way, hold its original first.
 
 ## How it works
 Objects have no header and no forwarding word. Tables beside the heap describe it in blocks of 64

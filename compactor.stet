@@ -141,7 +141,8 @@ pub fn ObjectHeap.used(self) -> Size { @space.top }
 
 // Makes an object whose words all hold the number 0, and returns a reference to its first word. If
 // there's no room it collects first, so treat every earlier Ref as stale. It fails only if a full
-// compaction wouldn't make room, and then it has changed nothing.
+// compaction wouldn't make room, and then it has changed nothing. So if you free room on a notice,
+// call `collect` after a refusal, since that has queued none.
 pub inline fn ObjectHeap.allocate(edit self, size: ObjectSize) -> Ref fails OutOfMemory {
   spec available = (old self).capacity() - (old self).live_words()
   claim fails == (size > available)
