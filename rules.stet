@@ -362,7 +362,6 @@ pub proof fn live_original_keeps_no_more(heap: ObjectHeap, start: Size, end: Siz
   claim every at: Int { copying.is_reachable(at) == heap.is_reachable(at) }
   claim every at in 0..heap.used() + 1 { copying.live_below(at) == heap.live_below(at) }
 
-  reachability.object_is_reachable_whole(heap.space, heap.roots, start)
   reachability.more_roots_reach_more(heap.space, heap.roots, copying.roots)
   reachability.more_roots_reach_more(heap.space, copying.roots, heap.roots)
 }

@@ -144,5 +144,4 @@ proof fn fewer_words_keep_no_more(fewer: ObjectHeap, more: ObjectHeap) {
   claim fewer.live_words() <= more.live_words()
 
   reachability.more_roots_reach_more(more.space, fewer.roots, more.roots)
-  prove every at in 0..more.used() + 1 { fewer.live_below(at) <= more.live_below(at) }
 }

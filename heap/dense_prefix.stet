@@ -40,7 +40,6 @@ pub fn choose(live: LiveMap, top: Size, allowance: Size) -> Prefix {
   proof live_map.marks_between(live, 0, end)
   while end < top {
     invariant prefix.end <= end <= top and dead_words == end - live.marked_below(end)
-    invariant prefix.lists_holes(live)
 
     // Every end that has been passed over would have left too much dead.
     invariant every later in prefix.end + 1..end + 1 {
@@ -95,7 +94,6 @@ pub fn Prefix.keep_holes(self, edit space: Space, edit live: LiveMap) {
   }
 
   for index, hole in @holes {
-    invariant space.is_valid() and space.has_only_dropped(old space, live)
     invariant every done in 0..index, at in @holes[done].start..@holes[done].end {
       live.is_marked(at) or not space.is_reference(at)
     }

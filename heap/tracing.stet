@@ -359,7 +359,6 @@ fn push_large(
   // The words that are being copied were added at the start, and needn't be followed twice.
   copied = roots.copied
   first = if copied.start <= start < copied.end { copied.end } else { start }
-  proof reachability.object_is_reachable_whole(space, roots, start)
   push_words(edit groups, waiting, space, Span { start: first, end: space.end_of(start) }, roots)
 }
 
