@@ -246,7 +246,7 @@ one word at a time. A word is "reachable" if roots and ordinary references lead 
   the same size wouldn't be. After a collection, the copy's references have followed their targets,
   and its weak ones to the dead are 0. The original dies too, if nothing leads to it.
 - **A refused copy can be retried.** If at least one word was available, and the next call copies the
-  same object at that size, it succeeds.
+  same object at that size, it succeeds. This claim is in rules.stet.
 - **`bytes_moved` is eight times the number of reachable words whose address changed.**
 - **A bad offset, a stale Ref or a released Root can't reach another object.** An offset is refused
   if and only if it's outside the Ref's object. A Ref from before a collection is refused from then
@@ -279,5 +279,6 @@ again with the work cut into tiny regions and chunks, as a large heap's would be
 only in the scripts, which check every survivor of the large heaps above, that the benchmark gives
 the results that it did before the package was tuned, and that a million weak references and watches
 give the same answers on one core as on four. Another script checks that a heap which once had a
-million roots, or millions of watches, is collected as quickly as a new one. The last checks copies of
-a million words, and that those which don't collect are no slower than by hand.
+million roots, or millions of watches, is collected as quickly as a new one. Others check copies of
+a million words, that they're no slower than by hand with room or in a crowded heap, and the peak
+memory of copies in a full one. The last runs the examples on this page.

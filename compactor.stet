@@ -56,9 +56,8 @@ pub data Report {
 }
 
 // A request that doesn't fit. `available` is the room that's left once the live objects, and
-// whatever this request would keep alive, are counted. If that's at least one word, the same
-// request succeeds at that size. After a copy is refused, one that keeps less alive may have more
-// room.
+// whatever this request would keep alive, are counted. Unless it's 0, a retry at that size
+// succeeds. A request that keeps less alive than a refused copy would may have more room.
 pub data OutOfMemory { requested: ObjectSize, available: Int }
 
 OutOfMemory is Shown {
