@@ -202,7 +202,8 @@ large copy that has to collect is no slower than by hand either (bench/crowded_c
 exceptions. Both are for an original that's dead, so you can avoid them by holding it.
 
 - **Freeing the original may move other survivors.** By hand they stay until the next collection.
-  With 250 MB held above the original, a million words take about 20 ms, against 10 by hand.
+  With 250 MB held above the original, a million words take about 20 ms on four cores and 55 on one,
+  against about 10 by hand.
 - **If it's all ordinary references,** the call may take a tenth more.
 
 That's for the copy. The call also queues the notices of a dead original, which by hand wait for the
