@@ -149,8 +149,8 @@ makes new ones before it frees the old. A collection has four steps:
 
 1. It sets a bit for every word of every reachable object. Each thread takes a region of the heap
    (heap/marking.stet), and follows its references in batches (heap/tracing.stet). The work lists
-   take 8 to 16 bytes for each reference that's waiting to be followed. For a heap that's nothing
-   but references, that can be more than the heap itself.
+   take 8 to 16 bytes for each reference that's waiting to be followed, and have no cap. For a heap
+   that's nothing but references, that can be more than the heap itself.
 2. It chooses a prefix to leave in place (heap/dense_prefix.stet). That takes in each stretch that's
    at least seven eighths live, as long as the dead words add up to no more than the allowance.
 3. It adds up the bits of each block. A word's new address is then its block's total plus a count
@@ -195,19 +195,19 @@ saves far more in bytes moved than in time.
 
 Collecting a million objects that each have a weak reference and a watch, half of them dead, takes
 about 0.06 s (test/million_deaths.sh). If you use neither, each read or write pays for one more
-comparison, which is about 1% of the benchmark's time.
+comparison, which is about 1% of the benchmark's time. Watches that have ended, and roots that have
+been released, don't slow later collections.
 
 Copying a million words takes 1 to 4 ms, against 5 to 10 ms by hand (bench/million_words.stet). A
-large copy that has to collect is no slower than by hand either (bench/crowded_copies.stet), with two
-exceptions. Both are for an original that's dead, so you can avoid them by holding it.
+large copy that has to collect is no slower than by hand either (bench/crowded_copies.stet), with
+three exceptions. All are for an original that's dead, so you can avoid them by holding it.
 
 - **Freeing the original may move other survivors.** By hand they stay until the next collection.
   With 250 MB held above the original, a million words take about 20 ms on four cores and 55 on one,
   against about 10 by hand.
 - **If it's all ordinary references,** the call may take a tenth more.
-
-That's for the copy. The call also queues the notices of a dead original, which by hand wait for the
-next collection, and a million of those add up to 5 ms.
+- **If it's watched,** the call queues its notices, which by hand wait for the next collection. A
+  million of them add up to 5 ms, which makes the call up to 15% slower than by hand.
 
 ## What's proved
 These hold for every heap, however its work is cut into regions and chunks, and for every call that
