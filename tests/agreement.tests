@@ -1,6 +1,7 @@
 // Takes the same steps in the package and in the plain model, and compares all that they hold.
 import compactor { ObjectHeap, OutOfMemory, Ref, Root, Watch }
 import random
+import ./helpers { target_of }
 import ./model { Model, Pointer, Watched }
 
 pub type ObjectSize = Int where 1 <= it <= 150
@@ -115,7 +116,7 @@ fn Pair.step(edit self, step: Step) {
         :pointer(pointer) | :weak(pointer) => pointer
       }
 
-      @heap.set(@roots[@index(pick)], @heap.read_ref(ref, 0) else panic("a reference was lost"))
+      @heap.set(@roots[@index(pick)], target_of(@heap, ref, 0))
       @model.roots[@index(pick)] = target
     }
     :release(pick) => @release(@index(pick))
@@ -167,7 +168,7 @@ fn Pair.expect_same_objects(self) {
       match word {
         :number(number) => expect @heap.read_number(ref, offset) == number
         :pointer(target) | :weak(target) => {
-          pending.push((@heap.read_ref(ref, offset) else panic("a reference was lost"), target))
+          pending.push((target_of(@heap, ref, offset), target))
         }
       }
     }

@@ -1,4 +1,5 @@
 import compactor { ObjectHeap, Report }
+import ./helpers { target_of }
 
 test "survivors slide down in allocation order, whatever order they were held in" {
   var heap = ObjectHeap(100)
@@ -40,7 +41,7 @@ test "interior references keep their offsets, in roots and in objects" {
 
   inside_first = heap.get(root)
   expect heap.offset_of(inside_first) == 1 and heap.size_of(inside_first) == size
-  inside_second = heap.read_ref(inside_first, -1) else panic("the reference was lost")
+  inside_second = target_of(heap, inside_first, -1)
   expect inside_second.address == 2 * size - 1
   expect heap.offset_of(inside_second) == size - 1 and heap.size_of(inside_second) == size
   expect heap.read_ref(inside_second, 0) == inside_first

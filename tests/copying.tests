@@ -1,6 +1,7 @@
 import compactor { ObjectHeap, OutOfMemory, Ref }
 import sim
 import tasks
+import ./helpers { target_of }
 
 fn allocate_numbers(edit heap: ObjectHeap, numbers: [u64]) -> Ref {
   object = heap.allocate(numbers.size)
@@ -171,7 +172,7 @@ test "a copy needs room for what its own references lead to, and for no more" {
 
   twin = heap.copy_object(original, size: 3)
   expect twin.address == 2 and heap.last_report?.live_words == 2
-  expect_numbers(heap, heap.read_ref(twin, 0) else panic("the reference was lost"), [8, 9])
+  expect_numbers(heap, target_of(heap, twin, 0), [8, 9])
 }
 
 test "a dead original's copy follows its references to the held and the unheld" {

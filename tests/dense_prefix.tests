@@ -1,4 +1,5 @@
 import compactor { ObjectHeap, OutOfMemory, Ref, Report, Root }
+import ./helpers { target_of }
 
 // Returns a full heap with an object for each number. It's held if the number is positive, and is
 // garbage of that many words if it's negative.
@@ -70,7 +71,7 @@ test "references out of the prefix are updated, and those of its dead objects ar
   root = heap.hold(dense)
   expect heap.collect().dead_words == 1
 
-  moved = heap.read_ref(heap.get(root), 0) else panic("the reference was lost")
+  moved = target_of(heap, heap.get(root), 0)
   expect moved.address == 103 and heap.read_ref(moved, 0)?.address == 71
 
   // The only way to a dead object is to misuse a reference from another heap.

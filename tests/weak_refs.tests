@@ -1,8 +1,5 @@
 import compactor { ObjectHeap, OutOfMemory, Ref }
-
-fn target_of(heap: ObjectHeap, ref: Ref, offset: Int) -> Ref {
-  heap.read_ref(ref, offset) else panic("the reference was lost")
-}
+import ./helpers { target_of }
 
 fn expect_cleared(heap: ObjectHeap, ref: Ref, offset: Int) {
   expect not heap.is_weak(ref, offset)
