@@ -1,4 +1,4 @@
-import compactor { ObjectHeap, OutOfMemory, Ref }
+import compactor { ObjectHeap, OutOfMemory, Ref, Report }
 import sim
 import tasks
 import ./helpers { target_of }
@@ -265,6 +265,43 @@ test "a copy's weak reference to the dead in a skipped prefix is cleared" {
   twin = heap.copy_object(original, size: 1)
   expect twin.address == 33 and heap.last_report?.dead_words == 1
   expect_numbers(heap, twin, [0])
+}
+
+test "an original that's left in a skipped prefix dies, and its copy is still made" {
+  var heap = ObjectHeap(24, allowance: 2)
+  original = allocate_numbers(edit heap, [5, 0])
+  _ = heap.hold(heap.allocate(14))
+  _ = heap.allocate(8)
+  heap.write_weak_ref(original, 1, original)
+  heap.watch(original, 7)
+
+  twin = heap.copy_object(original)
+  expect heap.last_report == Report {
+    bytes_moved: 0,
+    live_words: 14,
+    reclaimed_words: 8,
+    prefix_words: 16,
+    dead_words: 2,
+    weak_refs_cleared: 0,
+    notices_queued: 1,
+  }
+
+  expect twin.address == 16 and heap.take_notices() == [7]
+  expect_numbers(heap, twin, [5, 0])
+}
+
+test "a refused copy leaves a dead original's weak references and watches alone" {
+  var heap = ObjectHeap(10)
+  target = heap.allocate(6)
+  original = heap.allocate(4)
+  heap.write_ref(original, 0, target)
+  heap.write_weak_ref(original, 1, original)
+  watch = heap.watch(original, 7)
+
+  expect heap.copy_object(original, size: 5) fails OutOfMemory { requested: 5, available: 4 }
+  expect heap.take_notices().is_empty()
+  expect heap.is_weak(original, 1) and target_of(heap, original, 1).address == 6
+  heap.cancel(watch)
 }
 
 // Of every three words, the first is an ordinary reference, and the second a weak one.

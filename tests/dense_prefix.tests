@@ -1,5 +1,5 @@
 import compactor { ObjectHeap, OutOfMemory, Ref, Report, Root }
-import ./helpers { target_of }
+import ./helpers { failure_text, target_of }
 
 // Returns a full heap with an object for each number. It's held if the number is positive, and is
 // garbage of that many words if it's negative.
@@ -122,4 +122,45 @@ test "a large allowance doesn't make every small request collect" {
   var heap = heap_of([-100, 1000, -1], 100)
   for _ in 0..100 { _ = heap.allocate(1) }
   expect heap.collections == 1
+}
+
+test "with no limit on the allowance, a collection still leaves only what's nearly full" {
+  var heap = ObjectHeap(20, allowance: Size.largest())
+  _ = heap.allocate(2)
+  stays = heap.hold(heap.allocate(14))
+  _ = heap.allocate(3)
+  moves = heap.hold(heap.allocate(1))
+
+  expect heap.collect() == Report {
+    bytes_moved: 8,
+    live_words: 15,
+    reclaimed_words: 3,
+    prefix_words: 16,
+    dead_words: 2,
+  }
+
+  expect heap.get(stays).address == 2 and heap.get(moves).address == 16
+  expect failure_text(() => heap.allocate(6)) == "can't allocate 6 words, as there's room for 5"
+}
+
+test "an allowance that's given to a collection is for that one alone" {
+  var heap = heap_of([-1, 7], 0)
+  report = heap.collect(allowance: 1)
+  expect report.bytes_moved == 0 and report.prefix_words == 8 and report.dead_words == 1
+
+  plain = heap.collect()
+  expect plain.bytes_moved == 56 and plain.dead_words == 0
+}
+
+// Returns where a request's object goes, the bytes that are moved for it and the words left dead.
+fn requested(layout: [Int], allowance: Size, size: Int) -> (Int, Int, Int) {
+  var heap = heap_of(layout, allowance)
+  object = heap.allocate(size)
+  report = heap.last_report else panic("it didn't collect")
+  (object.address, report.bytes_moved, report.dead_words)
+}
+
+test "a request leaves dead at most half of the words that would be spare" {
+  expect requested([-4, 28, -8], 10, 4) == (32, 0, 4)
+  expect requested([-4, 28, -8], 10, 5) == (28, 224, 0)
 }

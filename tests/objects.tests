@@ -1,4 +1,5 @@
 import compactor { ObjectHeap, OutOfMemory }
+import ./helpers { failure_text }
 
 test "objects take exactly the words that were asked for, and start as zeros" {
   var heap = ObjectHeap(10)
@@ -59,4 +60,22 @@ test "a reference from another heap can't point at free space" {
   object = heap.allocate(3)
   foreign = other.interior(other.allocate(9), 3)
   expect heap.write_ref(object, 0, foreign) fails :stale_reference
+}
+
+test "a bad offset is reported before a stale target, and a stale Ref before a released root" {
+  var heap = ObjectHeap(10)
+  stale = heap.allocate(2)
+  root = heap.hold(stale)
+  released = heap.hold(stale)
+  heap.release(released)
+  heap.collect()
+  object = heap.get(root)
+
+  expect heap.write_ref(object, 2, stale) fails :outside_object
+  expect heap.write_weak_ref(object, 2, stale) fails :outside_object
+  expect failure_text(() => heap.write_ref(object, 2, stale)) == "the offset is outside the object"
+
+  expect heap.set(released, stale) fails :stale_reference
+  expect failure_text(() => heap.set(released, stale))
+    == "the reference is from before a collection, or from another heap"
 }

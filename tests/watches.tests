@@ -75,3 +75,21 @@ test "a refusal queues no notice, so a program that frees room on one has to col
   heap.release(buffer)
   expect heap.allocate(5).address == 0
 }
+
+test "recovering from a refusal takes another round if what's released is watched too" {
+  var heap = ObjectHeap(10)
+  heap.watch(heap.allocate(1), 7)
+  first = heap.hold(heap.allocate(4))
+  second = heap.hold(heap.allocate(5))
+  heap.watch(heap.get(first), 8)
+
+  expect heap.allocate(6) fails OutOfMemory { requested: 6, available: 1 }
+  expect heap.collect().bytes_moved == 72 and heap.take_notices() == [7]
+  heap.release(first)
+
+  expect heap.allocate(6) fails OutOfMemory { requested: 6, available: 5 }
+  expect heap.collect().bytes_moved == 40 and heap.take_notices() == [8]
+  heap.release(second)
+
+  expect heap.allocate(6).address == 0
+}
