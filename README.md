@@ -180,7 +180,7 @@ own code. Run it with
 `stet build bench/interpreter.stet -o tmp/interpreter && tmp/interpreter`.
 
 These are for one collection of a full heap. For your own, run
-`stet build test/large_heaps.stet -o tmp/large && tmp/large`.
+`stet build bench/large_heaps.stet -o tmp/large && tmp/large`.
 
 | Heap | Survivors | Moved | Four cores | One core |
 |-|-:|-:|-:|-:|
@@ -283,3 +283,13 @@ give the same answers on one core as on four. Another script checks that a heap 
 million roots, or millions of watches, is collected as quickly as a new one. Others check copies of
 a million words, that they're no slower than by hand with room or in a crowded heap, and the peak
 memory of copies in a full one. The last runs the examples on this page.
+
+## Where things are
+| Place | What belongs there |
+|-|-|
+| compactor.stet | The public types and calls, with their claims. |
+| heap/ | The code behind them. A file whose name ends in `_proofs` has only proofs. |
+| tests/ | Tests that use the package as a caller would, on small heaps. Those that need a module's private names are beside it, in a .tests file of the same name. `stet test` runs both kinds. |
+| test/ | Scripts that pass or fail, for what only a built program shows: real threads, time and memory. `stet test --scripts` runs them. A program that's only a check is here too. |
+| bench/ | The programs that give the times on this page. Each checks its answers too, so a script in test/ runs it. |
+| support/ | The code that the programs in bench/ and test/ share. |

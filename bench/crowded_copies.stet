@@ -2,7 +2,8 @@
 // doing that by hand. The times go to the log.
 import compactor { ObjectHeap, Ref }
 import random
-import ./million_words { Contents, allocate_original, check, copy_by_hand, words }
+import ./million_words { Contents, allocate_original, copy_by_hand, words }
+import /support/checking { check }
 
 // Most of either time is a collection's, which varies by more than the copy takes. So the two are
 // timed in turn, and the call only has to win a few rounds. If it's slower, it wins hardly any.

@@ -1,12 +1,9 @@
 // Collects a million objects that each have a weak reference and a watch, of which half are dead.
 // The results go to standard output, and the time to the log.
 import compactor { ObjectHeap, Ref }
+import /support/checking { check }
 
 const objects = 1_000_000
-
-fn check(holds: Bool, what: Str) {
-  if not holds { panic("wrong after a collection: {what}") }
-}
 
 // Each odd object holds its own number, and the even ones are gone.
 fn check_weak_refs(heap: ObjectHeap, weak: Ref, kept: Ref) {

@@ -1,6 +1,7 @@
 // Copies an object of a million words, and compares the time with doing that by hand. The results
 // go to standard output, and the times to the log.
 import compactor { ObjectHeap, Ref }
+import /support/checking { check }
 
 pub const words = 1_000_000
 
@@ -9,10 +10,6 @@ pub type Contents = mixed | numbers | ordinary | weak | items
 
 // Whether the copy has to collect, and if so whether anything holds the original.
 type Setting = with_room | held | unheld
-
-pub fn check(holds: Bool, what: Str) {
-  if not holds { panic("wrong in a copy: {what}") }
-}
 
 fn Contents.at(self, offset: Int) -> Contents {
   if self == :mixed { [Contents.numbers, :ordinary, :weak][offset % 3] } else { self }

@@ -1,6 +1,7 @@
 // Collects heaps of 2^25 words (256 MiB), checks every survivor, and prints how long it took.
 import compactor { ObjectHeap, Ref }
 import random
+import /support/checking { check }
 
 const capacity = 1 << 25
 
@@ -43,10 +44,6 @@ fn target(links: Links, number: Int, word: Int, count: Int) -> Int {
       (number * 2_654_435_761 + 7) % count
     }
   }
-}
-
-fn check(holds: Bool, what: Str) {
-  if not holds { panic("wrong after a collection: {what}") }
 }
 
 // Fills the heap without collecting, and returns the survivors in allocation order.

@@ -3,13 +3,10 @@
 import compactor { ObjectHeap, Ref }
 import random
 import unix { Process }
+import /support/checking { check }
 
 const capacity = 33_554_432
 const mib = 1024 * 1024
-
-fn check(holds: Bool, what: Str) {
-  if not holds { panic("wrong in a copy: {what}") }
-}
 
 fn peak_bytes() -> Int {
   :ok(_, _, peak) = Process.resource_usage() else panic("the peak can't be read")
