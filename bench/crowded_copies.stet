@@ -2,38 +2,15 @@
 // doing that by hand. The times go to the log.
 import compactor { ObjectHeap, Ref }
 import random
-import ./million_words { Contents, allocate_original, copy_by_hand, words }
 import /support/checking { check }
+import /support/copy_race { Contents, allocate_original, race, time_copy, words }
 
-// Most of either time is a collection's, which varies by more than the copy takes. So the two are
-// timed in turn, and the call only has to win a few rounds. If it's slower, it wins hardly any.
+// Most of either time is a collection's, which varies by more than the copy takes. So the call only
+// has to win a few rounds. If it's slower, it wins hardly any.
 const wins_needed = 4
-const most_rounds = 24
 
-// Returns whether the call is no slower.
-fn race<E>(name: Str, time: fn(Bool) -> Duration fails E) -> Bool fails E {
-  var wins = 0, in_one_call = 1h, by_hand = 1h
-  for _ in 0..most_rounds {
-    (call, hand) = (time(false), time(true))
-    (in_one_call, by_hand) = (min(in_one_call, call), min(by_hand, hand))
-    wins += Int(call <= hand)
-    if wins == wins_needed { break }
-  }
-
-  Log.line("{name}: {in_one_call.micros()} us, and by hand {by_hand.micros()} us")
-  if wins < wins_needed { Log.line("  that's slower than by hand") }
-  wins == wins_needed
-}
-
-// Fills the heap with garbage first, so that the copy has to collect.
-fn time_copy(edit heap: ObjectHeap, original: Ref, is_by_hand: Bool) -> (Ref, Duration) {
-  _ = heap.allocate(heap.capacity() - heap.used())
-  start = Clock.monotonic()
-  twin = if is_by_hand { copy_by_hand(edit heap, original) } else { heap.copy_object(original) }
-  elapsed = Clock.monotonic() - start
-  check(heap.collections == 1, "how often it collected")
-  (twin, elapsed)
-}
+// Leaves the copy no room, so that it has to collect.
+fn fill_with_garbage(edit heap: ObjectHeap) { _ = heap.allocate(heap.capacity() - heap.used()) }
 
 // An unheld original of numbers lies above the held objects, so nothing moves either way.
 fn time_above(objects: Int, size: Int, is_by_hand: Bool) -> Duration {
@@ -47,7 +24,8 @@ fn time_above(objects: Int, size: Int, is_by_hand: Bool) -> Duration {
   }
 
   original = allocate_original(edit heap, :numbers, last)
-  (twin, elapsed) = time_copy(edit heap, original, is_by_hand)
+  fill_with_garbage(edit heap)
+  (twin, elapsed) = time_copy(edit heap, original, is_by_hand, collections: 1)
   for offset in 0..words {
     check(heap.read_number(twin, offset) == u64(offset), "a number")
   }
@@ -69,7 +47,8 @@ fn time_in_prefix(held: Int, is_by_hand: Bool) -> Duration {
   _ = heap.hold(target)
   _ = heap.hold(heap.allocate(held))
 
-  (_, elapsed) = time_copy(edit heap, original, is_by_hand)
+  fill_with_garbage(edit heap)
+  (_, elapsed) = time_copy(edit heap, original, is_by_hand, collections: 1)
   check(heap.total_bytes_moved == 0, "something moved")
   elapsed
 }
@@ -134,25 +113,38 @@ fn time_scene(scene: Scene, is_by_hand: Bool) -> Duration {
     _ = heap.hold(heap.allocate(8))
   }
 
-  (_, elapsed) = time_copy(edit heap, original, is_by_hand)
+  fill_with_garbage(edit heap)
+  (_, elapsed) = time_copy(edit heap, original, is_by_hand, collections: 1)
   may_take_more = not scene.is_held and scene.contents is (:ordinary | :items)
   if is_by_hand and may_take_more { elapsed + elapsed / 10 } else { elapsed }
 }
 
-fn main() -> u8 {
+fn main() {
   var results: List<Bool> = [
-    race("above 4 million objects", is_by_hand => time_above(4_000_000, 2, is_by_hand)),
-    race("above 130 million words", is_by_hand => time_above(1, 130_000_000, is_by_hand)),
-    race("left below 130 million words", is_by_hand => time_in_prefix(130_000_000, is_by_hand)),
+    race(
+      "above 4 million objects",
+      wins_needed,
+      is_by_hand => time_above(4_000_000, 2, is_by_hand),
+    ),
+    race(
+      "above 130 million words",
+      wins_needed,
+      is_by_hand => time_above(1, 130_000_000, is_by_hand),
+    ),
+    race(
+      "left below 130 million words",
+      wins_needed,
+      is_by_hand => time_in_prefix(130_000_000, is_by_hand),
+    ),
   ]
 
   var rng = random.new(1)
   for crowd in Crowd.all {
     for contents in Contents.all {
       scene = draw_scene(edit rng, crowd, contents)
-      results.push(race("{scene}", is_by_hand => time_scene(scene, is_by_hand)))
+      results.push(race("{scene}", wins_needed, is_by_hand => time_scene(scene, is_by_hand)))
     }
   }
 
-  if results.has(false) { 1 } else { 0 }
+  check(not results.has(false), "the call is slower than by hand, where it won too few rounds")
 }
