@@ -174,13 +174,3 @@ pub proof fn trailing_zeros_finds_lowest(bits: u64) {
     if has(bits, at) { bits != 0 and at >= bits.trailing_zeros() }
   }
 }
-
-pub proof fn shifting_moves_bits(bits: u64, count: Position) {
-  claim every at in 0..64 {
-    has(bits >> count, at) == (count + at < 64 and has(bits, count + at))
-  }
-
-  claim every at in 0..64 {
-    has(bits <<% count, at) == (at >= count and has(bits, at - count))
-  }
-}

@@ -92,25 +92,6 @@ proof fn totals_count_marks(map: LiveMap, address: Size) {
   }
 }
 
-// Two marked words keep their order, and never collide.
-pub proof fn order_is_kept(map: LiveMap, top: Size, low: Size, high: Size) {
-  require map.is_added_up(top), low < high <= top, map.is_marked(low)
-  claim map.new_address(low) < map.new_address(high)
-
-  // Both new addresses are counts of marks, and only the higher one counts the mark at `low`.
-  marks_between(map, low + 1, high)
-}
-
-// A word of a marked object stays at the same offset from the object's start.
-pub proof fn offset_is_kept(map: LiveMap, top: Size, start: Size, word: Size) {
-  require map.is_added_up(top), start <= word <= top
-  require every address in start..word { map.is_marked(address) }
-  claim map.new_address(word) - map.new_address(start) == word - start
-
-  // Both new addresses are counts of marks, and every word between the two adds one.
-  marks_between(map, start, word)
-}
-
 // Each of the two lookups undoes the other.
 pub proof fn old_address_undoes_new_address(map: LiveMap, top: Size, address: Size) {
   require map.is_added_up(top), address < top
@@ -129,21 +110,6 @@ pub proof fn origin_undoes_count(map: LiveMap, top: Int, address: Int) {
   require address < top, map.is_marked(address)
   claim 0 <= map.marked_below(address) < map.marked_below(top)
   claim map.origin(map.marked_below(address), top) == address
-}
-
-// The count never falls, and no address above a marked one has the same count.
-pub proof fn counts_rise(map: LiveMap, address: Int) {
-  require address >= 0
-  claim 0 <= map.marked_below(address) <= address
-  claim every low in 0..address {
-    map.marked_below(low) + Int(map.is_marked(low)) <= map.marked_below(address)
-  }
-
-  claim every high: Size {
-    if high > address {
-      map.marked_below(address) + Int(map.is_marked(address)) <= map.marked_below(high)
-    }
-  }
 }
 
 // The count rises by one over each marked word, and not at all over the others.
