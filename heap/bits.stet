@@ -17,6 +17,11 @@ pub spec fn has_at(bits: u64, first: Int, address: Int) -> Bool {
   first <= address < first + 64 and has(bits, address - first)
 }
 
+// Whether an address's bit is set in a whole bitmap.
+pub spec fn is_set(blocks: [u64], address: Int) -> Bool {
+  0 <= address < 64 * blocks.size and has(blocks[address / 64], address % 64)
+}
+
 pub fn only(position: Position) -> u64 {
   claim every other in 0..64 { has(result, other) == (other == position) }
 
@@ -109,6 +114,33 @@ pub fn spread(seeds: u64, stops: u64) -> u64 {
 
   open = ~stops
   (((open +% (seeds & open)) ^ open) | seeds) & open
+}
+
+// Returns the first address from `from` up whose bit is as wanted, if the bitmap has one.
+pub inline fn find(blocks: [u64], from: Size, wanted: Bool) -> Size? {
+  claim if result is some(found) {
+    from <= found < 64 * blocks.size
+      and is_set(blocks, found) == wanted
+      and every address in from..found { is_set(blocks, address) != wanted }
+  } else {
+    every address in from..64 * blocks.size { is_set(blocks, address) != wanted }
+  }
+
+  var mask = ~below(position_of(from))
+  for block in block_of(from)..blocks.size {
+    invariant every position in 0..64 { has(mask, position) == (64 * block + position >= from) }
+    invariant every address in from..64 * block { is_set(blocks, address) != wanted }
+
+    found = mask & if wanted { blocks[block] } else { ~blocks[block] }
+    prove every address in 64 * block..64 * block + 64 {
+      has(found, address % 64) == (address >= from and is_set(blocks, address) == wanted)
+    }
+
+    if found != 0 { return block * block_words + lowest(found) }
+    mask = u64.max_value()
+  }
+
+  none
 }
 
 pub fn count_below(bits: u64, position: Position) -> Int {

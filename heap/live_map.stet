@@ -188,23 +188,5 @@ inline fn LiveMap.next(self, from: Size, top: Size, is_live: Bool) -> Size {
   proved require @covers(top)
   claim if from <= top { @is_next(from, top, is_live, result) }
 
-  var mask = ~bits.below(position_of(from))
-  for block in block_of(from)..block_of(top) + 1 {
-    invariant every position in 0..64 {
-      bits.has(mask, position) == (64 * block + position >= from)
-    }
-
-    invariant every address in from..64 * block { @is_marked(address) != is_live }
-
-    found = mask & if is_live { @marks[block] } else { ~@marks[block] }
-
-    prove every address in 64 * block..64 * block + 64 {
-      bits.has(found, address % 64) == (address >= from and @is_marked(address) == is_live)
-    }
-
-    if found != 0 { return min(block * block_words + bits.lowest(found), top) }
-    mask = u64.max_value()
-  }
-
-  top
+  min(bits.find(@marks[..block_of(top) + 1], from, is_live) else top, top)
 }

@@ -1,9 +1,7 @@
 // What a LiveMap means, one word at a time, and proofs that its bit counting agrees.
 part of live_map
 
-pub spec fn LiveMap.is_marked(self, address: Int) -> Bool {
-  0 <= address < 64 * @marks.size and bits.has(@marks[address / 64], address % 64)
-}
+pub spec fn LiveMap.is_marked(self, address: Int) -> Bool { bits.is_set(@marks, address) }
 
 // How many words below this address are marked, counted one at a time.
 pub spec fn LiveMap.marked_below(self, address: Int) -> Int {

@@ -10,9 +10,7 @@ import ./space { Space }
 // has nothing to keep up or to search.
 pub type WeakWords { blocks: List<u64> = [] }
 
-pub spec fn WeakWords.is_weak(self, address: Int) -> Bool {
-  0 <= address < 64 * @blocks.size and bits.has(@blocks[address / 64], address % 64)
-}
+pub spec fn WeakWords.is_weak(self, address: Int) -> Bool { bits.is_set(@blocks, address) }
 
 // Whether each weak word is in an object, points into one, and isn't an ordinary reference too.
 pub spec fn WeakWords.are_in(self, space: Space) -> Bool {
@@ -86,34 +84,6 @@ pub inline fn WeakWords.add_bits(edit self, address: Size, mask: u64) {
   @blocks[block_of(address) + 1] |= next
 }
 
-// Returns the first weak word from an address up.
-inline fn WeakWords.next(self, from: Size) -> Size? {
-  claim if result is some(found) {
-    from <= found and @is_weak(found) and every at in from..found { not @is_weak(at) }
-  } else {
-    every at: Int { at < from or not @is_weak(at) }
-  }
-
-  var mask = ~bits.below(position_of(from))
-  for block in block_of(from)..@blocks.size {
-    invariant every position in 0..64 {
-      bits.has(mask, position) == (64 * block + position >= from)
-    }
-
-    invariant every at in from..64 * block { not @is_weak(at) }
-
-    found = @blocks[block] & mask
-    prove every at in 64 * block..64 * block + 64 {
-      bits.has(found, at % 64) == (at >= from and @is_weak(at))
-    }
-
-    if found != 0 { return block * block_words + bits.lowest(found) }
-    mask = u64.max_value()
-  }
-
-  none
-}
-
 // Forgets the weak references in dead words, and turns those from a live word to a dead one into
 // the number 0. Returns how many it turned.
 pub fn WeakWords.clear_dead(edit self, edit space: Space, live: LiveMap) -> Size {
@@ -133,7 +103,7 @@ pub fn WeakWords.clear_dead(edit self, edit space: Space, live: LiveMap) -> Size
   claim terminates
 
   var cleared = 0, from = 0
-  while @next(from) is some(at) {
+  while bits.find(@blocks, from, wanted: true) is some(at) {
     invariant cleared == before.broken_below(was, live, from)
     invariant every word: Int {
       @is_weak(word)
@@ -188,7 +158,7 @@ pub fn WeakWords.relocate(edit self, edit space: Space, live: LiveMap) {
   }
 
   var moved = WeakWords(), from = 0
-  while @next(from) is some(at) {
+  while bits.find(@blocks, from, wanted: true) is some(at) {
     invariant every word in 0..was.top {
       space.value(word)
         == if word < from and @is_weak(word) {
