@@ -126,21 +126,24 @@ pub inline fn find(blocks: [u64], from: Size, wanted: Bool) -> Size? {
     every address in from..64 * blocks.size { is_set(blocks, address) != wanted }
   }
 
-  var mask = ~below(position_of(from))
-  for block in block_of(from)..blocks.size {
-    invariant every position in 0..64 { has(mask, position) == (64 * block + position >= from) }
+  // Most searches end in their first block. A `for` over the blocks is unrolled, which slows those.
+  flip = if wanted { 0 } else { u64.max_value() }
+  var block = block_of(from)
+  var found = ((try blocks.get(block)) ^ flip) & ~below(position_of(from))
+  while found == 0 {
+    invariant from / 64 <= block < blocks.size
     invariant every address in from..64 * block { is_set(blocks, address) != wanted }
-
-    found = mask & if wanted { blocks[block] } else { ~blocks[block] }
-    prove every address in 64 * block..64 * block + 64 {
+    invariant every address in 64 * block..64 * block + 64 {
       has(found, address % 64) == (address >= from and is_set(blocks, address) == wanted)
     }
 
-    if found != 0 { return block * block_words + lowest(found) }
-    mask = u64.max_value()
+    decreases blocks.size - block
+
+    block += 1
+    found = (try blocks.get(block)) ^ flip
   }
 
-  none
+  block * block_words + lowest(found)
 }
 
 pub fn count_below(bits: u64, position: Position) -> Int {
