@@ -64,11 +64,12 @@ pub fn below_lowest(bits: u64) -> u64 {
   (bits - 1) & ~bits
 }
 
+// Marking's inner loop uses this, so it has no test at run time, and its subtraction has no guard.
 pub inline fn without_lowest(bits: u64) -> u64 {
-  require bits != 0
+  proved require bits != 0
   claim every at in 0..64 { has(result, at) == (has(bits, at) and at != lowest(bits)) }
 
-  bits & (bits - 1)
+  bits & (bits -% 1)
 }
 
 // Adds the lowest `size` bits of `run` at a position.

@@ -28,6 +28,9 @@ const batch_words = 512
 // How far above the top each new object prefetches, so that the next batch is cached when it's due.
 const prefetch_words = 2 * batch_words
 
+// A small object is found in a window of 64 bits, which starts this many words before the address.
+const window_lead = block_words / 2 - 1
+
 // Objects fill the words below top, with no gaps. The lists end a little above that, and the words
 // in between are zeros. Growing into reserved memory also gets huge pages, which a list that starts
 // out full of zeros doesn't.
@@ -311,8 +314,8 @@ pub inline fn Space.starts_in(self, block: Size) -> u64 {
   @blocks[block].starts
 }
 
-// Describes the object that an address is in, unless it reaches more than 32 words to either side.
-// One window of bits around the address then has all that's needed.
+// Describes the object that an address is in, if both of its ends are in the window around that
+// address. One read of each table then has all that's needed.
 pub inline fn Space.small_object_at(self, address: Size) -> SmallObject? {
   proved require @is_valid() and address < @top
   claim if result is some(object) {
@@ -322,10 +325,10 @@ pub inline fn Space.small_object_at(self, address: Size) -> SmallObject? {
     }
   }
 
-  first = try Size.of(address - 31)
+  first = try Size.of(address - window_lead)
   (one, two) = (@blocks[block_of(first)], @blocks[block_of(first) + 1])
   starts = bits.window(one.starts, two.starts, position_of(first))
-  (before, after) = (u32.wrap(starts), starts & ~bits.below(32))
+  (before, after) = (starts & bits.through(window_lead), starts & ~bits.through(window_lead))
   if before == 0 or after == 0 { return none }
 
   skipped = bits.highest(before)
@@ -356,8 +359,10 @@ pub inline fn Space.references_in(self, block: Size, start: Size, end: Size) -> 
 
 // Fetches what `small_object_at` will read.
 pub fn Space.prefetch_blocks(self, address: Size) {
-  @blocks.prefetch((address - 31) >> 6)
-  @blocks.prefetch(((address - 31) >> 6) + 1)
+  // This is -1 near the bottom of the heap, which `block_of` would refuse and a prefetch ignores.
+  block = (address - window_lead) >> 6
+  @blocks.prefetch(block)
+  @blocks.prefetch(block + 1)
 }
 
 pub fn Space.prefetch_word(self, address: Size) { @words.prefetch(address) }

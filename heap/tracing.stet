@@ -140,7 +140,7 @@ inline fn Tracer.read_references(
 
     spec earlier = @inbox + @outbox
     spec earlier_groups = groups[..kept]
-    var rest = Group { first, references: references & (references -% 1) }
+    var rest = Group { first, references: bits.without_lowest(references) }
     if rest.references.count_ones() >= few_references {
       read_all(rest, space, @low, @high, edit @inbox, edit @outbox, roots)
       rest.references = 0
@@ -198,7 +198,7 @@ inline fn read_all(
     proof group_splits(rest, space, roots)
     other = space.target(rest.first + rest.references.trailing_zeros())
     if low <= other < high { inbox.push(other) } else { outbox.push(other) }
-    rest.references &= rest.references -% 1
+    rest.references = bits.without_lowest(rest.references)
   }
 }
 

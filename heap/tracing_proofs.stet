@@ -170,7 +170,7 @@ pub proof fn group_splits(group: Group, space: Space, roots: Roots) {
   require space.is_valid(), group.is_sound(space, roots)
 
   spec field = group.first + group.references.trailing_zeros()
-  spec rest = Group { first: group.first, references: group.references & (group.references -% 1) }
+  spec rest = Group { first: group.first, references: bits.without_lowest(group.references) }
   claim group.references != 0 and field < space.top and space.is_reference(field)
   claim is_reachable(space, roots, space.value(field))
   claim every other: Int { group.has(other) == (other == field or rest.has(other)) }
