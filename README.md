@@ -211,8 +211,8 @@ three exceptions. All are for an original that's dead, so you can avoid them by 
 
 ## What's proved
 These hold for every heap, however its work is cut into regions and chunks, and for every call that
-returns. The claims are in compactor.stet. rules.stet and heap/reachability.stet define their terms,
-one word at a time. A word is "reachable" if roots and ordinary references lead to its object.
+returns. The claims are in compactor.stet and promises.stet. rules.stet and heap/reachability.stet
+define their terms, one word at a time. A word is "reachable" if roots and ordinary references lead to its object.
 
 - **Survivors are unchanged.** After a collection, every word that could be reached from a root
   holds the number that it did, or refers to the word that it did, unless that was a weak reference
@@ -247,7 +247,7 @@ one word at a time. A word is "reachable" if roots and ordinary references lead 
   the same size wouldn't be. After a collection, the copy's references have followed their targets,
   and its weak ones to the dead are 0. The original dies too, if nothing leads to it.
 - **A refused copy can be retried.** If at least one word was available, and the next call copies the
-  same object at that size, it succeeds. This claim is in rules.stet.
+  same object at that size, it succeeds.
 - **`bytes_moved` is eight times the number of reachable words whose address changed.**
 - **A bad offset, a stale Ref or a released Root can't reach another object.** An offset is refused
   if and only if it's outside the Ref's object. A Ref from before a collection is refused from then
@@ -288,7 +288,9 @@ memory of copies in a full one. The last runs the examples on this page.
 | Place | What belongs there |
 |-|-|
 | compactor.stet | The public types and calls, with their claims. |
-| heap/ | The code behind them. A file whose name ends in `_proofs` has only proofs. |
+| promises.stet | The claims that are about more than one call. |
+| rules.stet | The terms that those claims use. |
+| heap/ | The code behind the calls. Start with collecting.stet. A file whose name ends in `_proofs` has only proofs. |
 | tests/ | Tests that use the package as a caller would, on small heaps. Those that need a module's private names are beside it, in a .tests file of the same name. `stet test` runs both kinds. |
 | test/ | Scripts that pass or fail, for what only a built program shows: real threads, time and memory. `stet test --scripts` runs them. A program that's only a check is here too. |
 | bench/ | The programs that give the times on this page. Each checks its answers too, so a script in test/ runs it. |

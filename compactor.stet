@@ -9,7 +9,8 @@ pub module
 // Every index, sum and shift in the package has to be proved safe.
 must only panic explicitly
 
-part heap/collecting_proofs, heap/copying_proofs, heap/surviving_proofs, rules
+part heap/collecting, heap/copying, promises, rules
+part heap/collecting_proofs, heap/copying_proofs, heap/surviving_proofs
 
 import ./heap/bits { block_words }
 import ./heap/dense_prefix
@@ -493,252 +494,6 @@ pub fn ObjectHeap.take_notices(edit self) -> List<u64> {
   @watches.take_notices()
 }
 
-fn ObjectHeap.make_room(edit self, size: ObjectSize) fails OutOfMemory {
-  spec spare = (old self).capacity() - (old self).live_words() - size
-  claim fails == (spare < 0)
-    and @allowance == old @allowance
-    and @capacity() == (old self).capacity()
-  claim if fails problem {
-    problem.requested == size and problem.available == spare + size
-  }
-
-  claim if fails {
-    identical(self, ObjectHeap { ..old self, live: @live })
-  } else {
-    @last_report is some(report)
-      and @is_collected(old self, report)
-      and not (old self).is_copying()
-      and not @is_copying()
-      and @used() == report.live_words + report.dead_words
-      and report.dead_words <= min(@allowance, spare / 2)
-      and (old self).has_longest_prefix_in(report, min(@allowance, spare / 2))
-  }
-
-  live_words = @mark_for(size)
-  spec marked = self
-  @compact_for(size, live_words)
-  proof if @last_report is some(report) { marks_are_ignored(self, marked, old self, report) }
-}
-
-// Begins a collection, and returns how many words are live. It also keeps what the ordinary
-// references in `copied` lead to.
-fn ObjectHeap.mark(edit self, copied: Span = Span {}) -> Size {
-  proved require copied.end <= @used()
-  claim not (old self).is_copying()
-  claim identical(self, ObjectHeap { ..(old self).with_copied(copied), live: @live })
-  claim reachability.marks_the_reachable(@space, @roots, @live) and result == @live_words()
-
-  if @roots.copied != Span {} { panic("an earlier copy has left its roots") }
-  @roots.set_copied(copied)
-  mark_reachable(@space, @roots, edit @live, @sharing)
-}
-
-// The same for a request, which it refuses if the live words leave too little room.
-fn ObjectHeap.mark_for(edit self, size: ObjectSize, copied: Span = Span {}) -> Size
-    fails OutOfMemory {
-  proved require copied.end <= @used()
-
-  spec before = (old self).with_copied(copied)
-  claim not (old self).is_copying() and fails == (size > before.capacity() - before.live_words())
-  claim if fails problem {
-    problem.requested == size
-      and problem.available == before.capacity() - before.live_words()
-      and identical(self, ObjectHeap { ..old self, live: @live })
-  } else {
-    succeeds
-      and identical(self, ObjectHeap { ..before, live: @live })
-      and reachability.marks_the_reachable(@space, @roots, @live)
-      and result == @live_words()
-  }
-
-  live_words = @mark(copied)
-  available = @capacity() - live_words
-  if size > available {
-    @roots.set_copied(Span {})
-    fail OutOfMemory { requested: size, available }
-  }
-
-  live_words
-}
-
-// Finishes a collection for a request, once the live words have been marked.
-fn ObjectHeap.compact_for(edit self, size: ObjectSize, live_words: Size) {
-  proved require @is_marked_for(size, live_words)
-  claim @allowance == old @allowance and @capacity() == (old self).capacity() and not @is_copying()
-  claim @has_collected_for(old self, size, @used()) and size <= @capacity() - @used()
-  claim (old self).is_forwarded_by(@live, @last_prefix())
-
-  spare = @capacity() - live_words - size
-  _ = @compact(live_words, dense_prefix.allowance_for_request(@allowance, spare))
-}
-
-// Adds an object that starts with the words in start..end.
-fn ObjectHeap.push_copy(edit self, start: Size, end: Size, size: ObjectSize) -> Ref {
-  proved require start < end <= @used() and end - start <= size <= @capacity() - @used()
-  claim @is_new_object(result, size) and @has_only_added_to(old self, result.address)
-  claim @has_copy_at(result.address, old self, start, end)
-
-  address = @space.push(size)
-  @space.copy_numbers(start, end, address)
-  spec filled = self
-  for row in 0..(end - start).ceil_div(block_words) {
-    invariant @has_values_of(filled) and every at: Int {
-      from = if address <= at < address + min(64 * row, end - start) {
-        at - address + start
-      } else {
-        at
-      }
-
-      @space.is_reference(at) == filled.space.is_reference(from)
-        and @weak.is_weak(at) == filled.weak.is_weak(from)
-    }
-
-    offset = row * block_words
-    @put_kinds(address + offset, Kinds(@space, @weak, start + offset, end))
-  }
-
-  @ref_to(address)
-}
-
-// Finishes a collection and then a copy, once marking has found the original alive.
-fn ObjectHeap.copy_survivor(
-  edit self,
-  start: Size,
-  end: Size,
-  size: ObjectSize,
-  live_words: Size,
-) -> Ref {
-  proved require @is_marked_for(size, live_words)
-  proved require start < end <= @used() and end - start <= size and @is_reachable(start)
-  proved require every at in start + 1..end { not @space.is_start(at) }
-  claim @allowance == old @allowance and @capacity() == (old self).capacity() and not @is_copying()
-  claim @is_new_object(result, size) and @has_collected_for(old self, size, result.address)
-  claim @has_collected_copy_at(result.address, old self, start, end)
-
-  @compact_for(size, live_words)
-  moved = @live.new_address(start)
-  spec collected = self
-  proof words_move_together(self, old self, @last_prefix(), start, end)
-  made = @push_copy(moved, moved + end - start, size)
-  proof adding_keeps_the_collection(self, collected, old self, size, made.address)
-  made
-}
-
-// The same for an original that's dead, and so may be overwritten.
-fn ObjectHeap.copy_dead(
-  edit self,
-  start: Size,
-  end: Size,
-  size: ObjectSize,
-  live_words: Size,
-) -> Ref {
-  proved require @is_marked_for(size, live_words)
-  proved require start < end and end - start <= size and @roots.copied == Span { start, end }
-  claim @allowance == old @allowance and @capacity() == (old self).capacity() and not @is_copying()
-  claim @is_new_object(result, size) and @has_collected_for(old self, size, result.address)
-  claim @has_collected_copy_at(result.address, old self, start, end)
-
-  old_top: ProofOnly<Size> = proof_only(@used())
-  var draft = Draft(@space, @weak, start, end)
-  spec taken = draft
-  draft.clear_dead(@live, old_top)
-  spec cleared = draft
-  @compact_for(size, live_words)
-  draft.relocate(@live, old_top)
-  spec collected = self
-  proof draft_follows(old self, taken, cleared, draft, @live, @last_prefix())
-  made = @push_draft(draft, size)
-  proof adding_keeps_the_collection(self, collected, old self, size, made.address)
-  made
-}
-
-fn ObjectHeap.push_draft(edit self, draft: Draft, size: ObjectSize) -> Ref {
-  proved require draft.is_below(@used()) and 64 * draft.kinds.size < draft.values.size + 64
-  proved require draft.values.size <= size <= @capacity() - @used()
-  claim @is_new_object(result, size) and @has_only_added_to(old self, result.address)
-  claim every at in result.address..@used() {
-    offset = at - result.address
-    @space.value(at) == draft.value(offset)
-      and @space.is_reference(at) == draft.is_ordinary(offset)
-      and @weak.is_weak(at) == draft.is_weak(offset)
-  }
-
-  address = @space.push(size)
-  @space.put_numbers(address, draft.values)
-  spec filled = self
-  for row, kinds in draft.kinds {
-    invariant @has_values_of(filled) and every at: Int {
-      is_done = at < address + 64 * row
-      @space.is_reference(at)
-          == (filled.space.is_reference(at) or (is_done and draft.is_ordinary(at - address)))
-        and @weak.is_weak(at)
-          == (filled.weak.is_weak(at) or (is_done and draft.is_weak(at - address)))
-    }
-
-    @put_kinds(address + row * block_words, kinds)
-  }
-
-  @ref_to(address)
-}
-
-// Finishes a collection, once the live words have been marked.
-fn ObjectHeap.compact(edit self, live_words: Size, allowance: Size) -> Report {
-  proved require reachability.marks_the_reachable(@space, @roots, @live)
-    and live_words == @live_words()
-  claim @is_collected(old self, result) and @used() == live_words + result.dead_words
-  claim not @is_copying() and (old self).is_forwarded_by(@live, result.prefix_words)
-  claim result.dead_words <= allowance
-    and (old self).has_longest_prefix_in(result, allowance)
-    and @allowance == old @allowance
-    and @capacity() == (old self).capacity()
-
-  old_top = @space.top
-  prefix = dense_prefix.choose(@live, old_top, allowance)
-  proof reachability.marks_count_the_reachable(@space, @roots, @live, prefix.end)
-  proof reachability.count_between(@space, @roots, 0, prefix.end)
-  proof if 0 < prefix.end < old_top and not @space.is_start(prefix.end) {
-    neighbors_share_a_fate(self, prefix.end)
-  }
-
-  proof survivors_above_hole_move(self, prefix.end, old_top)
-
-  // These have to come while the marks still tell the dead in the prefix from the living.
-  proof broken_words_are_cleared(self, old_top)
-  weak_refs_cleared = @weak.clear_dead(edit @space, @live)
-  notices_queued = @watches.end_dead(@live, proof_only(old_top))
-
-  // Once the prefix's holes count as live, each address in it is its own new address.
-  prefix.keep_holes(edit @space, edit @live)
-  @live.add_up(old_top)
-  spec unbroken = @weak
-  @weak.relocate(edit @space, @live)
-  spec cleared = @space
-  proof marks_count_to_destinations(old self, @live, prefix.end)
-  proof kept_words_are_closed(old self, cleared, @live, prefix.end)
-  proof held_words_stay_below_top(old self, @live, prefix.end)
-  @roots.relocate(@live, proof_only(old_top))
-  @watches.relocate(@live, proof_only(old_top))
-  @space.slide(@live, prefix.end, @sharing.chunk_blocks)
-  proof weak_words_follow(old self, unbroken, cleared, @weak, @space, @live, prefix.end)
-
-  report = Report {
-    bytes_moved: (@space.top - prefix.end) * word_bytes,
-    live_words,
-    reclaimed_words: old_top - @space.top,
-    prefix_words: prefix.end,
-    dead_words: prefix.dead_words,
-    weak_refs_cleared,
-    notices_queued,
-  }
-
-  @collections += 1
-  @total_bytes_moved = @total_bytes_moved.checked_add(report.bytes_moved)
-    else panic("the heap has moved 2^63 bytes in all")
-  @last_report = report
-  proof slide_keeps_survivors(self, old self, cleared, prefix.end)
-  report
-}
-
 inline fn ObjectHeap.ref_to(self, address: Size) -> Ref {
   Ref { address, collections: @collections }
 }
@@ -747,29 +502,6 @@ inline fn ObjectHeap.holds_any_reference(self, address: Size) -> Bool {
   proved require address < @space.top
 
   @space.holds_reference(address) or @weak.has(address)
-}
-
-// Turns numbers into references to the addresses that they hold.
-inline fn ObjectHeap.put_kinds(edit self, address: Size, kinds: Kinds) {
-  proved require address < @used() and every at: Int {
-    is_ordinary = bits.has_at(kinds.ordinary, address, at)
-    is_weak = bits.has_at(kinds.weak, address, at)
-    if is_ordinary or is_weak {
-      is_ordinary != is_weak
-        and at < @used()
-        and @space.value(at) < @used()
-        and @kind_of(at) == :number
-    }
-  }
-
-  claim @has_values_of(old self) and every at: Int {
-    @space.is_reference(at)
-        == ((old @space).is_reference(at) or bits.has_at(kinds.ordinary, address, at))
-      and @weak.is_weak(at) == ((old @weak).is_weak(at) or bits.has_at(kinds.weak, address, at))
-  }
-
-  @space.add_references(address, kinds.ordinary)
-  @weak.add_bits(address, kinds.weak)
 }
 
 // Every reference from a caller is checked here.
