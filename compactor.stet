@@ -201,10 +201,10 @@ pub fn ObjectHeap.copy_object(edit self, ref: Ref, size: Int? = none) -> Ref
     start = (old @space).object_of(ref.address)
     whole = (old @space).end_of(ref.address) - start
     requested = size else whole
-    end = start + min(requested, whole)
+    copied = Span { start, end: start + min(requested, whole) }
 
     // A collection has the copy's ordinary references as roots too.
-    before = (old self).with_copied(Span { start, end })
+    before = (old self).with_copied(copied)
     available = before.capacity() - before.live_words()
 
     fails == (requested > available)
@@ -214,31 +214,24 @@ pub fn ObjectHeap.copy_object(edit self, ref: Ref, size: Int? = none) -> Ref
       } else if requested <= (old self).capacity() - (old self).used() {
         @is_new_object(result, requested)
           and @has_only_added_to(old self, result.address)
-          and @has_copy_at(result.address, old self, start, end)
+          and @has_copy_at(result.address, old self, copied)
       } else {
         @is_new_object(result, requested)
           and @has_collected_for(before, requested, result.address)
-          and @has_collected_copy_at(result.address, before, start, end)
+          and @has_collected_copy_at(result.address, before, copied)
       }
   }
 
   start = @space.start_of(@address_of(ref))
   whole = @space.end_of(ref.address) - start
   requested = ObjectSize.of(size else whole) else panic("an object can't be empty")
-  taken = min(requested, whole)
-  if requested <= @space.room() { return @push_copy(start, start + taken, requested) }
+  copied = Span { start, end: start + min(requested, whole) }
+  if requested <= @space.room() { return @push_copy(:in_heap(copied), requested) }
 
-  copied = Span { start, end: start + taken }
-  live_words = @mark_for(requested, copied)
-  spec marked = self
-  made = if @live.is_live(start) {
-    @copy_survivor(start, copied.end, requested, live_words)
-  } else {
-    @copy_dead(start, copied.end, requested, live_words)
-  }
-
-  spec before = (old self).with_copied(copied)
-  proof copy_ignores_marks(self, marked, before, requested, made.address, start, copied.end)
+  original = @make_room_to_copy(copied, requested)
+  spec collected = self
+  made = @push_copy(original, requested)
+  proof adding_keeps_the_collection(self, collected, (old self).with_copied(copied), requested)
   made
 }
 

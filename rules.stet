@@ -171,17 +171,11 @@ spec fn ObjectHeap.has_only_added_to(self, before: ObjectHeap, address: Int) -> 
     }
 }
 
-// Whether the words from an address on are those that were in start..end, and then zeros.
-spec fn ObjectHeap.has_copy_at(
-  self,
-  address: Int,
-  before: ObjectHeap,
-  start: Int,
-  end: Int,
-) -> Bool {
+// Whether the words from an address on are those that were copied, and then zeros.
+spec fn ObjectHeap.has_copy_at(self, address: Int, before: ObjectHeap, copied: Span) -> Bool {
   every to in address..@used() {
-    from = to - address + start
-    if from < end {
+    from = to - address + copied.start
+    if from < copied.end {
       @kind_of(to) == before.kind_of(from) and @space.value(to) == before.space.value(from)
     } else {
       @kind_of(to) == :number and @space.value(to) == 0
@@ -195,13 +189,12 @@ spec fn ObjectHeap.has_collected_copy_at(
   self,
   address: Int,
   before: ObjectHeap,
-  start: Int,
-  end: Int,
+  copied: Span,
 ) -> Bool {
   every to in address..@used() {
-    from = to - address + start
+    from = to - address + copied.start
     was = before.space.value(from)
-    if from >= end or (before.kind_of(from) == :weak and not before.is_reachable(was)) {
+    if from >= copied.end or (before.kind_of(from) == :weak and not before.is_reachable(was)) {
       @kind_of(to) == :number and @space.value(to) == 0
     } else if before.kind_of(from) == :number {
       @kind_of(to) == :number and @space.value(to) == was

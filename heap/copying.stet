@@ -1,113 +1,100 @@
 // Makes a copy, and carries its words through the collection that it may need.
 part of compactor
 
-// Finishes a collection and then a copy, once marking has found the original alive.
-fn ObjectHeap.copy_survivor(
-  edit self,
-  start: Size,
-  end: Size,
-  size: ObjectSize,
-  live_words: Size,
-) -> Ref {
-  proved require @is_marked_for(size, live_words)
-  proved require start < end <= @used() and end - start <= size and @is_reachable(start)
-  proved require every at in start + 1..end { not @space.is_start(at) }
-  claim @allowance == old @allowance and @capacity() == (old self).capacity() and not @is_copying()
-  claim @is_new_object(result, size) and @has_collected_for(old self, size, result.address)
-  claim @has_collected_copy_at(result.address, old self, start, end)
+// Where the words that a copy takes are now. They only leave the heap if a collection finds their
+// object dead, since it may then overwrite them.
+type Original = in_heap(Span) | in_draft(Draft)
 
-  @compact_for(size, live_words)
-  moved = @live.new_address(start)
-  spec collected = self
-  proof words_move_together(self, old self, @last_prefix(), start, end)
-  made = @push_copy(moved, moved + end - start, size)
-  proof adding_keeps_the_collection(self, collected, old self, size, made.address)
-  made
-}
+// Collects, so that a copy of this size fits, and returns where its words have gone.
+fn ObjectHeap.make_room_to_copy(edit self, copied: Span, size: ObjectSize) -> Original
+    fails OutOfMemory {
+  proved require copied.start < copied.end <= @used()
+  proved require every at in copied.start + 1..copied.end { not @space.is_start(at) }
 
-// The same for an original that's dead, and so may be overwritten.
-fn ObjectHeap.copy_dead(
-  edit self,
-  start: Size,
-  end: Size,
-  size: ObjectSize,
-  live_words: Size,
-) -> Ref {
-  proved require @is_marked_for(size, live_words)
-  proved require start < end and end - start <= size and @roots.copied == Span { start, end }
-  claim @allowance == old @allowance and @capacity() == (old self).capacity() and not @is_copying()
-  claim @is_new_object(result, size) and @has_collected_for(old self, size, result.address)
-  claim @has_collected_copy_at(result.address, old self, start, end)
+  spec before = (old self).with_copied(copied)
+  spec available = before.capacity() - before.live_words()
+  claim fails == (size > available) and not @is_copying() and not (old self).is_copying()
+  claim @allowance == old @allowance and @capacity() == (old self).capacity()
+  claim if fails problem {
+    problem.requested == size
+      and problem.available == available
+      and identical(self, ObjectHeap { ..old self, live: @live })
+  } else {
+    succeeds
+      and @has_collected_for(before, size, @used())
+      and size <= @capacity() - @used()
+      and result.is_in(self)
+      and result.size() == copied.size()
+      and result.has_followed(self, before, copied)
+  }
+
+  live_words = @mark_for(size, copied)
+  spec marked = self
+  if @live.is_live(copied.start) {
+    @compact_for(size, live_words)
+    proof if @last_report is some(report) { marks_are_ignored(self, marked, before, report) }
+    proof words_move_together(self, before, @last_prefix(), copied)
+    start = @live.new_address(copied.start)
+    return :in_heap(Span { start, end: start + copied.size() })
+  }
 
   old_top: ProofOnly<Size> = proof_only(@used())
-  var draft = Draft(@space, @weak, start, end)
+  var draft = Draft(@space, @weak, copied)
   spec taken = draft
   draft.clear_dead(@live, old_top)
   spec cleared = draft
   @compact_for(size, live_words)
   draft.relocate(@live, old_top)
-  spec collected = self
-  proof draft_follows(old self, taken, cleared, draft, @live, @last_prefix())
-  made = @push_draft(draft, size)
-  proof adding_keeps_the_collection(self, collected, old self, size, made.address)
-  made
+  proof if @last_report is some(report) { marks_are_ignored(self, marked, before, report) }
+  proof draft_follows(self, marked, taken, cleared, draft)
+  :in_draft(draft)
 }
 
-// Adds an object that starts with the words in start..end.
-fn ObjectHeap.push_copy(edit self, start: Size, end: Size, size: ObjectSize) -> Ref {
-  proved require start < end <= @used() and end - start <= size <= @capacity() - @used()
-  claim @is_new_object(result, size) and @has_only_added_to(old self, result.address)
-  claim @has_copy_at(result.address, old self, start, end)
-
-  address = @space.push(size)
-  @space.copy_numbers(start, end, address)
-  spec filled = self
-  for row in 0..(end - start).ceil_div(block_words) {
-    invariant @has_values_of(filled) and every at: Int {
-      from = if address <= at < address + min(64 * row, end - start) {
-        at - address + start
-      } else {
-        at
-      }
-
-      @space.is_reference(at) == filled.space.is_reference(from)
-        and @weak.is_weak(at) == filled.weak.is_weak(from)
-    }
-
-    offset = row * block_words
-    @put_kinds(address + offset, Kinds(@space, @weak, start + offset, end))
-  }
-
-  @ref_to(address)
-}
-
-fn ObjectHeap.push_draft(edit self, draft: Draft, size: ObjectSize) -> Ref {
-  proved require draft.is_below(@used()) and 64 * draft.kinds.size < draft.values.size + 64
-  proved require draft.values.size <= size <= @capacity() - @used()
+// Adds an object that starts with the original's words. It writes them all as numbers, and then
+// makes references of those that should be, 64 at a time.
+inline fn ObjectHeap.push_copy(edit self, original: Original, size: ObjectSize) -> Ref {
+  proved require original.is_in(self) and original.size() <= size <= @capacity() - @used()
   claim @is_new_object(result, size) and @has_only_added_to(old self, result.address)
   claim every at in result.address..@used() {
     offset = at - result.address
-    @space.value(at) == draft.value(offset)
-      and @space.is_reference(at) == draft.is_ordinary(offset)
-      and @weak.is_weak(at) == draft.is_weak(offset)
+    @space.value(at) == original.value(old self, offset)
+      and @space.is_reference(at) == original.is_ordinary(old self, offset)
+      and @weak.is_weak(at) == original.is_weak(old self, offset)
   }
 
   address = @space.push(size)
-  @space.put_numbers(address, draft.values)
+  match original {
+    :in_heap(words) => @space.copy_numbers(words, address)
+    :in_draft(draft) => @space.put_numbers(address, draft.values)
+  }
+
   spec filled = self
-  for row, kinds in draft.kinds {
+  for row in 0..original.size().ceil_div(block_words) {
     invariant @has_values_of(filled) and every at: Int {
       is_done = at < address + 64 * row
       @space.is_reference(at)
-          == (filled.space.is_reference(at) or (is_done and draft.is_ordinary(at - address)))
+          == (filled.space.is_reference(at)
+            or (is_done and original.is_ordinary(old self, at - address)))
         and @weak.is_weak(at)
-          == (filled.weak.is_weak(at) or (is_done and draft.is_weak(at - address)))
+          == (filled.weak.is_weak(at) or (is_done and original.is_weak(old self, at - address)))
+    }
+
+    kinds = match original {
+      :in_heap(words) => Kinds(@space, @weak, words, row)
+      :in_draft(draft) => draft.kinds[row]
     }
 
     @put_kinds(address + row * block_words, kinds)
   }
 
   @ref_to(address)
+}
+
+inline fn Original.size(self) -> Int {
+  match self {
+    :in_heap(words) => words.size()
+    :in_draft(draft) => draft.values.size
+  }
 }
 
 // Turns numbers into references to the addresses that they hold.

@@ -1,17 +1,55 @@
 // Why a copy that collects ends up with the words that rules.stet describes.
 part of compactor
 
-// Whether a draft holds some of this heap's words, as a collection leaves them.
-spec fn ObjectHeap.leaves_draft(self, draft: Draft, words: Span, prefix: Int) -> Bool {
+// Whether its words are all there, and its references point into the heap.
+spec fn Original.is_in(self, heap: ObjectHeap) -> Bool {
+  match self {
+    :in_heap(words) => words.start <= words.end <= heap.used()
+    :in_draft(draft) =>
+      draft.is_below(heap.used()) and draft.kinds.size == (draft.values.size + 63) / 64
+  }
+}
+
+// These three describe the word at an offset, which is the number 0 beyond the original's end.
+spec fn Original.value(self, heap: ObjectHeap, offset: Int) -> Int {
+  match self {
+    :in_heap(words) => if 0 <= offset < words.size() {
+      heap.space.value(words.start + offset)
+    } else {
+      0
+    }
+    :in_draft(draft) => draft.value(offset)
+  }
+}
+
+spec fn Original.is_ordinary(self, heap: ObjectHeap, offset: Int) -> Bool {
+  match self {
+    :in_heap(words) => 0 <= offset < words.size() and heap.space.is_reference(words.start + offset)
+    :in_draft(draft) => draft.is_ordinary(offset)
+  }
+}
+
+spec fn Original.is_weak(self, heap: ObjectHeap, offset: Int) -> Bool {
+  match self {
+    :in_heap(words) => 0 <= offset < words.size() and heap.weak.is_weak(words.start + offset)
+    :in_draft(draft) => draft.is_weak(offset)
+  }
+}
+
+// Whether it holds the words that were copied from `before`, as the last collection leaves them.
+spec fn Original.has_followed(self, heap: ObjectHeap, before: ObjectHeap, copied: Span) -> Bool {
   every offset: Int {
-    from = words.start + offset
-    was = @space.value(from)
-    draft.is_ordinary(offset) == (words.has(from) and @space.is_reference(from))
-      and draft.is_weak(offset) == (words.has(from) and @weak.is_weak(from) and @is_reachable(was))
-      and if draft.is_reference(offset) {
-        @is_reachable(was) and draft.value(offset) == @destination(was, prefix)
+    from = copied.start + offset
+    was = before.space.value(from)
+    @is_ordinary(heap, offset) == (copied.has(from) and before.space.is_reference(from))
+      and @is_weak(heap, offset)
+        == (copied.has(from) and before.weak.is_weak(from) and before.is_reachable(was))
+      and if @is_ordinary(heap, offset) or @is_weak(heap, offset) {
+        before.is_reachable(was)
+          and @value(heap, offset) == before.destination(was, heap.last_prefix())
       } else {
-        draft.value(offset) == if words.has(from) and not @weak.is_weak(from) { was } else { 0 }
+        @value(heap, offset)
+          == if copied.has(from) and not before.weak.is_weak(from) { was } else { 0 }
       }
   }
 }
@@ -27,21 +65,22 @@ spec fn ObjectHeap.has_values_of(self, other: ObjectHeap) -> Bool {
 }
 
 proof fn draft_follows(
+  heap: ObjectHeap,
   before: ObjectHeap,
   taken: Draft,
   cleared: Draft,
   draft: Draft,
-  live: LiveMap,
-  prefix: Int,
 ) {
   spec words = before.roots.copied
+  spec live = heap.live
+  spec prefix = heap.last_prefix()
 
   require reachability.marks_the_reachable(before.space, before.roots, before.live)
-  require taken.has_words_of(before.space, before.weak, words.start, words.end)
+  require taken.has_words_of(before.space, before.weak, words)
   require cleared.is_cleared(taken, before.live), draft.is_relocated(cleared, live)
   require before.is_forwarded_by(live, prefix), 0 <= prefix <= before.used()
 
-  claim before.leaves_draft(draft, words, prefix)
+  claim Original.in_draft(draft).has_followed(heap, before, words)
   claim draft.is_below(before.destination(before.used(), prefix))
 
   prove every offset: Int {
@@ -63,13 +102,10 @@ proof fn draft_follows(
 }
 
 // The first words of a survivor are still in a row, and what they refer to has survived too.
-proof fn words_move_together(
-  heap: ObjectHeap,
-  before: ObjectHeap,
-  prefix: Int,
-  start: Int,
-  end: Int,
-) {
+proof fn words_move_together(heap: ObjectHeap, before: ObjectHeap, prefix: Int, words: Span) {
+  spec start = words.start
+  spec end = words.end
+
   require heap.has_survivors_of(before, prefix), before.is_reachable(start)
   require start < end <= before.used(), every at in start + 1..end { not before.space.is_start(at) }
 
@@ -85,7 +121,7 @@ proof fn words_move_together(
   decreases end - start
 
   if start + 1 < end {
-    words_move_together(heap, before, prefix, start, end - 1)
+    words_move_together(heap, before, prefix, Span { start, end: end - 1 })
     neighbors_share_a_fate(before, end - 1)
   }
 
@@ -100,11 +136,13 @@ proof fn adding_keeps_the_collection(
   collected: ObjectHeap,
   before: ObjectHeap,
   size: Int,
-  address: Int,
 ) {
-  require collected.has_collected_for(before, size, address), address == collected.used()
+  spec address = collected.used()
+
+  require collected.has_collected_for(before, size, address)
   require heap.has_only_added_to(collected, address)
   require address < heap.used(), heap.space.is_start(address)
+
   claim heap.has_collected_for(before, size, address)
 
   prove every from in 0..before.used() {
@@ -114,24 +152,6 @@ proof fn adding_keeps_the_collection(
       prove collected.has_word_of(before, from, heap.last_prefix())
     }
   }
-}
-
-proof fn copy_ignores_marks(
-  heap: ObjectHeap,
-  marked: ObjectHeap,
-  before: ObjectHeap,
-  size: Int,
-  address: Int,
-  start: Int,
-  end: Int,
-) {
-  require heap.has_collected_for(marked, size, address),
-    heap.has_collected_copy_at(address, marked, start, end)
-  require identical(marked, ObjectHeap { ..before, live: marked.live })
-  claim heap.has_collected_for(before, size, address)
-  claim heap.has_collected_copy_at(address, before, start, end)
-
-  if heap.last_report is some(report) { marks_are_ignored(heap, marked, before, report) }
 }
 
 proof fn fewer_words_keep_no_more(fewer: ObjectHeap, more: ObjectHeap) {

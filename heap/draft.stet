@@ -5,20 +5,23 @@
 import ./bits { block_words }
 import ./live_map { LiveMap }
 import ./space { Space }
+import ./span { Span }
 import ./weak_words { WeakWords }
 
 // Which of 64 words in a row hold each kind of reference.
 pub data Kinds { ordinary: u64, weak: u64 }
 
-// Describes the words from an address, and leaves out any from `end` on.
-pub inline fn Kinds.new(space: Space, weak: WeakWords, address: Size, end: Size) -> Kinds {
-  proved require space.is_valid() and address < end <= space.top
+// Describes one row of some words. The last row leaves out whatever comes after them.
+pub inline fn Kinds.new(space: Space, weak: WeakWords, words: Span, row: Size) -> Kinds {
+  spec first = words.start + 64 * row
+  proved require space.is_valid() and first < words.end <= space.top
   claim every at in 0..64 {
-    bits.has(result.ordinary, at) == (address + at < end and space.is_reference(address + at))
-      and bits.has(result.weak, at) == (address + at < end and weak.is_weak(address + at))
+    bits.has(result.ordinary, at) == (words.has(first + at) and space.is_reference(first + at))
+      and bits.has(result.weak, at) == (words.has(first + at) and weak.is_weak(first + at))
   }
 
-  wanted = bits.through(min(end - address, block_words) - 1)
+  address = words.start + row * block_words
+  wanted = bits.through(min(words.end - address, block_words) - 1)
   Kinds {
     ordinary: space.references_from(address) & wanted,
     weak: weak.bits_from(address) & wanted,
@@ -53,13 +56,13 @@ pub spec fn Draft.is_below(self, top: Int) -> Bool {
   }
 }
 
-// Whether it has just the words in start..end, and their kinds.
-pub spec fn Draft.has_words_of(self, space: Space, weak: WeakWords, start: Int, end: Int) -> Bool {
-  @values.size == end - start and @kinds.size == (end - start + 63) / 64 and every offset: Int {
-    is_taken = 0 <= offset < end - start
-    @is_ordinary(offset) == (is_taken and space.is_reference(start + offset))
-      and @is_weak(offset) == (is_taken and weak.is_weak(start + offset))
-      and (not is_taken or @value(offset) == space.value(start + offset))
+// Whether it has just these words, and their kinds.
+pub spec fn Draft.has_words_of(self, space: Space, weak: WeakWords, words: Span) -> Bool {
+  @values.size == words.size() and @kinds.size == (words.size() + 63) / 64 and every offset: Int {
+    from = words.start + offset
+    @is_ordinary(offset) == (words.has(from) and space.is_reference(from))
+      and @is_weak(offset) == (words.has(from) and weak.is_weak(from))
+      and (not words.has(from) or @value(offset) == space.value(from))
   }
 }
 
@@ -89,15 +92,14 @@ pub spec fn Draft.has_size_of(self, other: Draft) -> Bool {
   @values.size == other.values.size and @kinds.size == other.kinds.size
 }
 
-// Takes the words in start..end.
-pub fn Draft.new(space: Space, weak: WeakWords, start: Size, end: Size) -> Draft {
-  proved require space.is_valid() and start <= end <= space.top
-  claim result.has_words_of(space, weak, start, end)
+pub fn Draft.new(space: Space, weak: WeakWords, words: Span) -> Draft {
+  proved require space.is_valid() and words.start <= words.end <= space.top
+  claim result.has_words_of(space, weak, words)
 
-  rows = (end - start).ceil_div(block_words)
+  rows = words.size().ceil_div(block_words)
   Draft {
-    values: space.words_in(start, end),
-    kinds: List.filled_by(rows, row => Kinds(space, weak, start + row * block_words, end)),
+    values: space.words_in(words),
+    kinds: List.filled_by(rows, row => Kinds(space, weak, words, row)),
   }
 }
 

@@ -211,14 +211,14 @@ pub inline fn Space.word(self, address: Size) -> u64 {
   @words[address]
 }
 
-pub fn Space.words_in(self, start: Size, end: Size) -> List<u64> {
-  proved require @is_valid() and start <= end <= @top
-  claim result.size == end - start and every at, word in result { word == @value(start + at) }
+pub fn Space.words_in(self, span: Span) -> List<u64> {
+  proved require @is_valid() and span.start <= span.end <= @top
+  claim result.size == span.size() and every at, word in result { word == @value(span.start + at) }
 
   // Unlike `copy`, this gets huge pages.
   var words = List<u64>()
-  words.reserve_exact(end - start)
-  words.extend(@words[start..end])
+  words.reserve_exact(span.size())
+  words.extend(@words[span.start..span.end])
   words
 }
 
@@ -259,17 +259,17 @@ pub fn Space.put_numbers(edit self, address: Size, numbers: [u64]) {
   @words[address..address + numbers.size].copy_from(numbers)
 }
 
-// The same, with what the words in start..end hold, even if that's a reference's address.
-pub fn Space.copy_numbers(edit self, start: Size, end: Size, address: Size) {
-  spec last = address + end - start
-  proved require @is_valid() and start <= end and last <= @top and end <= @top
-  proved require every at in address..last { not @is_reference(at) }
+// The same, with what some other words hold, even if that's a reference's address.
+pub fn Space.copy_numbers(edit self, from: Span, address: Size) {
+  spec end = address + from.size()
+  proved require @is_valid() and from.start <= from.end <= @top and end <= @top
+  proved require every at in address..end { not @is_reference(at) }
   claim @is_valid() and @has_layout_of(old self)
   claim every at in 0..@top {
-    @value(at) == (old self).value(if address <= at < last { at - address + start } else { at })
+    @value(at) == (old self).value(if address <= at < end { at - address + from.start } else { at })
   }
 
-  @words.copy_items(start, address, end - start)
+  @words.copy_items(from.start, address, from.size())
 }
 
 // A mask of the references in the 64 words from an address.
