@@ -67,23 +67,24 @@ fn mark_starts(
   proved require marks.size == space.top / 64 + 1 and every block in marks { block == 0 }
   claim is_on_course(Findings { low: 0, marks, addresses: [], groups: [] }, space, roots)
 
-  var whole = Tracer(0, space.top)
+  var whole = Tracer(0, space.top, roots.copied)
   whole.inbox = roots.addresses()
-  whole.add_copied(space, roots)
+  whole.add_copied(space, proof_only(roots))
   proof roots_start_the_course(whole.findings(marks, []), space, roots)
   most_alone = if marks.size > region_blocks { sharing.backlog } else { Int.max_value() }
   while whole.backlog() > 0 {
     invariant whole.low == 0 and whole.high == space.top and whole.outbox.is_empty()
+    invariant whole.copied == roots.copied
 
     spec earlier = whole.findings(marks, [])
-    trace_alone(edit whole, space, edit marks, most_alone, roots)
+    trace_alone(edit whole, space, edit marks, most_alone, proof_only(roots))
     proof stays_complete(earlier, whole.findings(marks, []), space, roots)
     prove if not whole.outbox.is_empty() {
       whole.findings(marks, []).addresses.has(whole.outbox[0])
     }
 
     if whole.backlog() > 0 {
-      trace_in_regions(edit whole, space, edit marks, region_blocks, sharing, roots)
+      trace_in_regions(edit whole, space, edit marks, region_blocks, sharing, proof_only(roots))
     }
   }
 }
@@ -93,7 +94,7 @@ simd fn trace_alone(
   space: Space,
   edit marks: [u64],
   most_backlog: Int,
-  roots: Roots,
+  roots: ProofOnly<Roots>,
 ) {
   proved require space.is_valid() and whole.can_trace(space, roots, marks, [])
   claim whole.has_traced(old whole, space, roots, marks, old marks)
@@ -106,7 +107,7 @@ simd fn trace_region(
   space: Space,
   edit marks: [u64],
   most_outbox: Size,
-  roots: Roots,
+  roots: ProofOnly<Roots>,
 ) {
   proved require space.is_valid() and region.can_trace(space, roots, marks, [])
   claim region.has_traced(old region, space, roots, marks, old marks)
@@ -121,12 +122,13 @@ fn trace_in_regions(
   edit marks: [u64],
   region_blocks: Size,
   sharing: Sharing,
-  roots: Roots,
+  roots: ProofOnly<Roots>,
 ) {
   proved require space.is_valid()
     and marks.size == space.top / 64 + 1
     and is_region_size(region_blocks, marks.size)
   proved require whole.low == 0
+    and whole.copied == roots.copied
     and whole.outbox.is_empty()
     and is_on_course(whole.findings(marks, []), space, roots)
   claim whole.has_range_of(old whole) and whole.outbox.is_empty()
@@ -136,7 +138,7 @@ fn trace_in_regions(
   shift = region_words.trailing_zeros()
   var regions = List.filled_by(
     marks.size.ceil_div(region_blocks),
-    index => Tracer(index * region_words, (index + 1) * region_words),
+    index => Tracer(index * region_words, (index + 1) * region_words, whole.copied),
   )
 
   prove are_regions(regions, marks.size, region_blocks) and regions.size <= most_regions
@@ -235,13 +237,13 @@ fn trace_round(
   edit marks: [u64],
   region_blocks: Size,
   most_outbox: Size,
-  roots: Roots,
+  roots: ProofOnly<Roots>,
 ) {
   proved require space.is_valid()
     and space.top <= 64 * marks.size
     and are_regions(regions, marks.size, region_blocks)
   proved require findings_of(regions, marks).is_sound(space, roots)
-    and every region in regions { region.outbox.is_empty() }
+    and every region in regions { region.outbox.is_empty() and region.copied == roots.copied }
   claim have_ranges_of(regions, old regions)
     and are_regions(regions, marks.size, region_blocks)
     and findings_of(regions, marks).is_sound(space, roots)

@@ -214,7 +214,7 @@ proof fn regions_can_trace(
 ) {
   require are_regions(regions, marks.size, region_blocks), space.top <= 64 * marks.size
   require findings_of(regions, marks).is_sound(space, roots),
-    every region in regions { region.outbox.is_empty() }
+    every region in regions { region.outbox.is_empty() and region.copied == roots.copied }
   claim every index, region in regions {
     region.can_trace(space, roots, part_of(marks, region), [])
   } by {

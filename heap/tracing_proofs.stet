@@ -20,6 +20,7 @@ pub spec fn Tracer.can_trace(
   batch: [Size],
 ) -> Bool {
   @low % 64 == 0
+    and @copied == roots.copied
     and min(@high, space.top) <= @low + 64 * marks.size
     and (every address in @outbox { not @low <= address < @high })
     and @findings(marks, batch).is_sound(space, roots)
@@ -63,8 +64,9 @@ spec fn has_sorted(
     }
 }
 
+// Whether it has the same range, and the same words to leave out.
 pub spec fn Tracer.has_range_of(self, other: Tracer) -> Bool {
-  @low == other.low and @high == other.high
+  @low == other.low and @high == other.high and @copied == other.copied
 }
 
 pub spec fn has_mark(marks: [u64], low: Int, start: Int) -> Bool {
