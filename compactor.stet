@@ -17,7 +17,7 @@ import ./heap/dense_prefix
 import ./heap/draft { Draft, Kinds }
 import ./heap/live_map { LiveMap }
 import ./heap/marking { mark_reachable }
-import ./heap/reachability
+import ./heap/reachability { RootSet }
 import ./heap/roots { Roots }
 import ./heap/sharing { Sharing }
 import ./heap/space { Space }
@@ -120,16 +120,11 @@ pub type ObjectHeap {
       if (old self).watches.has_ended(watch) { @watches.has_ended(watch) }
     }
   }
-  claim every pub method {
-    // A copy keeps nothing alive once its call is over.
-    if not (old self).is_copying() { not @is_copying() }
-  }
 
 // Makes an empty heap with room for `capacity` words of objects. A collection may leave up to
 // `allowance` dead words in a nearly full prefix of the heap, to save moving what's there.
 pub fn ObjectHeap.new(capacity: Size, allowance: Size = 0) -> ObjectHeap {
   claim result.capacity() == capacity and result.allowance == allowance and result.used() == 0
-  claim not result.is_copying()
 
   ObjectHeap { space: Space(capacity), roots: Roots(), live: LiveMap(capacity), allowance }
 }
@@ -144,7 +139,8 @@ pub fn ObjectHeap.used(self) -> Size { @space.top }
 // compaction wouldn't make room, and then it has changed nothing. So if you free room on a notice,
 // call `collect` after a refusal, since that has queued none.
 pub inline fn ObjectHeap.allocate(edit self, size: ObjectSize) -> Ref fails OutOfMemory {
-  spec available = (old self).capacity() - (old self).live_words()
+  spec before = (old self).snapshot()
+  spec available = before.available()
   claim fails == (size > available)
   claim if fails problem { problem.requested == size and problem.available == available }
 
@@ -172,16 +168,18 @@ pub inline fn ObjectHeap.allocate(edit self, size: ObjectSize) -> Ref fails OutO
       and every at in 0..result.address { @space.has_same_word(old @space, at) }
   } else if succeeds {
     @last_report is some(report)
-      and @is_collected(old self, report)
+      and @is_collected(before, report)
       and result.address == report.live_words + report.dead_words
       and report.dead_words <= min(@allowance, (available - size) / 2)
-      and (old self).has_longest_prefix_in(report, min(@allowance, (available - size) / 2))
+      and before.has_longest_prefix_in(report, min(@allowance, (available - size) / 2))
   }
 
   if size > @space.room() { @make_room(size) }
+  spec collected = self
   address = @space.push(size)
   proof if @collections != old @collections and @last_report is some(report) {
-    live_words_stay(self, old self, report.prefix_words)
+    adding_keeps_the_collection(self, collected, before, size)
+    live_words_stay(self, before, report.prefix_words)
   }
 
   @ref_to(address)
@@ -204,8 +202,8 @@ pub fn ObjectHeap.copy_object(edit self, ref: Ref, size: Int? = none) -> Ref
     copied = Span { start, end: start + min(requested, whole) }
 
     // A collection has the copy's ordinary references as roots too.
-    before = (old self).with_copied(copied)
-    available = before.capacity() - before.live_words()
+    before = (old self).snapshot_with(copied)
+    available = before.available()
 
     fails == (requested > available)
       and if fails {
@@ -218,7 +216,7 @@ pub fn ObjectHeap.copy_object(edit self, ref: Ref, size: Int? = none) -> Ref
       } else {
         @is_new_object(result, requested)
           and @has_collected_for(before, requested, result.address)
-          and @has_collected_copy_at(result.address, before, copied)
+          and @has_collected_copy_at(result.address, before)
       }
   }
 
@@ -231,7 +229,7 @@ pub fn ObjectHeap.copy_object(edit self, ref: Ref, size: Int? = none) -> Ref
   original = @make_room_to_copy(copied, requested)
   spec collected = self
   made = @push_copy(original, requested)
-  proof adding_keeps_the_collection(self, collected, (old self).with_copied(copied), requested)
+  proof adding_keeps_the_collection(self, collected, (old self).snapshot_with(copied), requested)
   made
 }
 
@@ -239,18 +237,19 @@ pub fn ObjectHeap.copy_object(edit self, ref: Ref, size: Int? = none) -> Ref
 // were allocated. Every Ref becomes stale. An allowance that's given here replaces the heap's own
 // for this one call, so `collect(allowance: 0)` is a full compaction.
 pub fn ObjectHeap.collect(edit self, allowance: Size? = none) -> ignorable Report {
-  claim @is_collected(old self, result)
+  spec before = (old self).snapshot()
+  claim @is_collected(before, result)
 
   // The dead space that's really left is what's reported, and is within the allowance.
   claim @live_words() == result.live_words and @used() - @live_words() == result.dead_words
   claim @used() - @live_words() <= (allowance else @allowance)
 
   // It moves nothing that it could have skipped.
-  claim (old self).has_longest_prefix_in(result, allowance else @allowance)
+  claim before.has_longest_prefix_in(result, allowance else @allowance)
 
-  live_words = @mark()
-  report = @compact(live_words, allowance else @allowance)
-  proof live_words_stay(self, old self, report.prefix_words)
+  marking = @mark()
+  report = @compact(marking, allowance else @allowance)
+  proof live_words_stay(self, before, report.prefix_words)
   report
 }
 

@@ -3,7 +3,7 @@
 part of compactor
 
 // Survivors keep their order, never collide and never move up.
-pub proof fn survivors_keep_their_order(heap: ObjectHeap, low: Size, high: Size, prefix: Size) {
+pub proof fn survivors_keep_their_order(heap: Snapshot, low: Size, high: Size, prefix: Size) {
   require heap.is_reachable(low), low < high
   claim heap.destination(low, prefix) < heap.destination(high, prefix)
   claim heap.destination(low, prefix) <= low
@@ -16,7 +16,7 @@ pub proof fn survivors_keep_their_order(heap: ObjectHeap, low: Size, high: Size,
 // An object that's reached at any word survives whole, with each word at the offset that it had.
 pub proof fn objects_move_whole(
   heap: ObjectHeap,
-  before: ObjectHeap,
+  before: Snapshot,
   prefix: Int,
   start: Int,
   end: Int,
@@ -40,14 +40,9 @@ pub proof fn objects_move_whole(
 }
 
 // A weak reference that a collection leaves can't lead to garbage, or to another survivor's word.
-pub proof fn weak_reference_stays_true(
-  heap: ObjectHeap,
-  before: ObjectHeap,
-  prefix: Int,
-  from: Int,
-) {
+pub proof fn weak_reference_stays_true(heap: ObjectHeap, before: Snapshot, prefix: Int, from: Int) {
   require heap.has_survivors_of(before, prefix), before.is_reachable(from)
-  require not heap.is_copying(), not before.is_copying()
+  require not before.is_copying()
   require before.kind_of(from) == :weak, heap.kind_of(before.destination(from, prefix)) != :number
 
   spec target = heap.space.value(before.destination(from, prefix))
@@ -80,32 +75,33 @@ pub proof fn weak_reference_keeps_nothing_alive(heap: ObjectHeap, before: Object
   prove every word in 0..heap.used() {
     if heap.roots.holds(word) { set[word] }
   } by {
-    reachability.root_is_reachable(before.space, before.roots, word)
+    reachability.root_is_reachable(before.space, before.snapshot().roots, word)
   }
 
   prove every word in 0..heap.used() {
-    if heap.space.is_reference(word) and (set[word] or heap.roots.copied.has(word)) {
-      set[heap.space.value(word)]
-    }
+    if heap.space.is_reference(word) and set[word] { set[heap.space.value(word)] }
   } by {
-    reachability.target_is_reachable(before.space, before.roots, word)
+    reachability.target_is_reachable(before.space, before.snapshot().roots, word)
   }
 
-  reachability.closed_set_has_all(heap.space, heap.roots, set)
-  prove every word in 0..heap.used() + 1 { heap.live_below(word) <= before.live_below(word) }
+  reachability.closed_set_has_all(heap.space, heap.snapshot().roots, set)
+  prove every word in 0..heap.used() + 1 {
+    heap.snapshot().live_below(word) <= before.snapshot().live_below(word)
+  }
 }
 
 // If the original is alive, a copy's collection keeps just what any other would.
 pub proof fn live_original_keeps_no_more(heap: ObjectHeap, start: Size, end: Size) {
-  require not heap.is_copying(), end <= heap.used(), heap.is_reachable(start)
+  require end <= heap.used(), heap.is_reachable(start)
   require every at in start + 1..end { not heap.space.is_start(at) }
 
-  spec copying = heap.with_copied(Span { start, end })
-  claim every at: Int { copying.is_reachable(at) == heap.is_reachable(at) }
-  claim every at in 0..heap.used() + 1 { copying.live_below(at) == heap.live_below(at) }
+  spec plain = heap.snapshot()
+  spec copying = heap.snapshot_with(Span { start, end })
+  claim every at: Int { copying.is_reachable(at) == plain.is_reachable(at) }
+  claim every at in 0..heap.used() + 1 { copying.live_below(at) == plain.live_below(at) }
 
-  reachability.more_roots_reach_more(heap.space, heap.roots, copying.roots)
-  reachability.more_roots_reach_more(heap.space, copying.roots, heap.roots)
+  reachability.more_roots_reach_more(heap.space, plain.roots, copying.roots)
+  reachability.more_roots_reach_more(heap.space, copying.roots, plain.roots)
 }
 
 // A copy that's refused succeeds at the size that was available, if that's the next call.
@@ -122,8 +118,8 @@ internal fn retried_copy_succeeds(edit heap: ObjectHeap, ref: Ref, size: Int?) -
     spec start = heap.space.object_of(ref.address)
     spec whole = heap.space.end_of(ref.address) - start
     proof fewer_words_keep_no_more(
-      heap.with_copied(Span { start, end: start + min(refusal.available, whole) }),
-      before.with_copied(Span { start, end: start + min(refusal.requested, whole) }),
+      heap.snapshot_with(Span { start, end: start + min(refusal.available, whole) }),
+      before.snapshot_with(Span { start, end: start + min(refusal.requested, whole) }),
     )
 
     _ = heap.copy_object(ref, refusal.available) catch _ { return false }

@@ -5,7 +5,41 @@ part of compactor
 // What a word holds: a number, or one of the two kinds of reference.
 spec type Kind = number | ordinary | weak
 
-spec fn ObjectHeap.kind_of(self, address: Int) -> Kind {
+// A heap as a collection finds it. If a copy started that, its words are among the roots. They're
+// no part of the heap itself, so a copy can't keep anything alive once its call is over.
+spec type Snapshot {
+  space: Space,
+  roots: RootSet,
+  weak: WeakWords,
+  watches: Watches,
+  allowance: Size,
+  collections: Int,
+  total_bytes_moved: Int,
+}
+  claim @space.is_valid() and @roots.are_below(@space.top)
+  claim @weak.are_in(@space) and @watches.are_below(@space.top)
+
+spec fn ObjectHeap.snapshot(self) -> Snapshot { @snapshot_with(Span {}) }
+
+spec fn ObjectHeap.snapshot_with(self, copied: Span) -> Snapshot {
+  require copied.end <= @used()
+
+  Snapshot {
+    space: @space,
+    roots: RootSet { held: @roots, copied },
+    weak: @weak,
+    watches: @watches,
+    allowance: @allowance,
+    collections: @collections,
+    total_bytes_moved: @total_bytes_moved,
+  }
+}
+
+spec fn Snapshot.used(self) -> Size { @space.top }
+
+spec fn Snapshot.is_copying(self) -> Bool { @roots.copied != Span {} }
+
+spec fn Snapshot.kind_of(self, address: Int) -> Kind {
   if @space.is_reference(address) {
     :ordinary
   } else if @weak.is_weak(address) {
@@ -16,47 +50,56 @@ spec fn ObjectHeap.kind_of(self, address: Int) -> Kind {
 }
 
 // Only roots and ordinary references count.
-spec fn ObjectHeap.is_reachable(self, address: Int) -> Bool {
+spec fn Snapshot.is_reachable(self, address: Int) -> Bool {
   reachability.is_reachable(@space, @roots, address)
 }
 
-spec fn ObjectHeap.live_below(self, address: Int) -> Int {
+spec fn Snapshot.live_below(self, address: Int) -> Int {
   reachability.reachable_below(@space, @roots, address)
 }
 
-spec fn ObjectHeap.live_words(self) -> Int { @live_below(@used()) }
+spec fn Snapshot.live_words(self) -> Int { @live_below(@used()) }
+
+// What a full compaction would leave free.
+spec fn Snapshot.available(self) -> Int { @space.capacity - @live_words() }
+
+spec fn ObjectHeap.kind_of(self, address: Int) -> Kind { @snapshot().kind_of(address) }
+
+spec fn ObjectHeap.is_reachable(self, address: Int) -> Bool { @snapshot().is_reachable(address) }
+
+spec fn ObjectHeap.live_words(self) -> Int { @snapshot().live_words() }
 
 // Where a word goes in a collection that leaves a prefix of this size where it is.
-spec fn ObjectHeap.destination(self, address: Int, prefix: Int) -> Int {
+spec fn Snapshot.destination(self, address: Int, prefix: Int) -> Int {
   if address < prefix { address } else { prefix + @live_below(address) - @live_below(prefix) }
 }
 
 // How many reachable words below an address such a collection moves.
-spec fn ObjectHeap.moved_below(self, address: Int, prefix: Int) -> Int {
+spec fn Snapshot.moved_below(self, address: Int, prefix: Int) -> Int {
   if address <= 0 { return 0 }
   last = address - 1
   @moved_below(last, prefix) + Int(@is_reachable(last) and @destination(last, prefix) != last)
 }
 
 // Whether a collection has to clear a word, as a survivor's weak reference to the dead.
-spec fn ObjectHeap.is_to_be_cleared(self, address: Int) -> Bool {
+spec fn Snapshot.is_to_be_cleared(self, address: Int) -> Bool {
   @kind_of(address) == :weak and @is_reachable(address) and not @is_reachable(@space.value(address))
 }
 
-spec fn ObjectHeap.cleared_below(self, address: Int) -> Int {
+spec fn Snapshot.cleared_below(self, address: Int) -> Int {
   if address <= 0 { return 0 }
   @cleared_below(address - 1) + Int(@is_to_be_cleared(address - 1))
 }
 
 // Whether every word that was reachable is at its destination, and every root has followed.
-spec fn ObjectHeap.has_survivors_of(self, before: ObjectHeap, prefix: Int) -> Bool {
+spec fn ObjectHeap.has_survivors_of(self, before: Snapshot, prefix: Int) -> Bool {
   opaque
   0 <= prefix <= before.used()
     and (every from in 0..before.used() {
       if before.is_reachable(from) { @has_word_of(before, from, prefix) }
     })
     and every root: Root {
-      if before.roots.get(root) is some(was) {
+      if before.roots.held.get(root) is some(was) {
         @roots.get(root) is some(now) and now == before.destination(was, prefix)
       } else {
         @roots.get(root) is none
@@ -67,7 +110,7 @@ spec fn ObjectHeap.has_survivors_of(self, before: ObjectHeap, prefix: Int) -> Bo
 // Whether a word is at its destination, and starts or ends an object only if it did. A number must
 // be the same, and a reference must point at its target's destination, unless it had to be
 // cleared.
-spec fn ObjectHeap.has_word_of(self, before: ObjectHeap, from: Int, prefix: Int) -> Bool {
+spec fn ObjectHeap.has_word_of(self, before: Snapshot, from: Int, prefix: Int) -> Bool {
   to = before.destination(from, prefix)
   was = before.space
   0 <= to < @used()
@@ -85,7 +128,7 @@ spec fn ObjectHeap.has_word_of(self, before: ObjectHeap, from: Int, prefix: Int)
 
 // Whether just the watches on the dead have ended, each with one notice that's queued in order
 // after the earlier ones, and the other watches have followed their objects.
-spec fn ObjectHeap.has_notices_for(self, before: ObjectHeap, report: Report) -> Bool {
+spec fn ObjectHeap.has_notices_for(self, before: Snapshot, report: Report) -> Bool {
   opaque
   if not before.watches.queue.is_prefix_of(@watches.queue) { return false }
   queued = @watches.queue[before.watches.queue.size..]
@@ -107,7 +150,7 @@ spec fn ObjectHeap.has_notices_for(self, before: ObjectHeap, report: Report) -> 
 }
 
 // Whether a report tells the truth about collecting this heap.
-spec fn ObjectHeap.is_reported_by(self, report: Report) -> Bool {
+spec fn Snapshot.is_reported_by(self, report: Report) -> Bool {
   report.live_words == @live_words()
     and report.dead_words == report.prefix_words - @live_below(report.prefix_words)
     and report.reclaimed_words == @used() - report.live_words - report.dead_words
@@ -116,7 +159,7 @@ spec fn ObjectHeap.is_reported_by(self, report: Report) -> Bool {
 }
 
 // Whether no stretch just above a report's prefix is both nearly full and within an allowance.
-spec fn ObjectHeap.has_longest_prefix_in(self, report: Report, allowance: Int) -> Bool {
+spec fn Snapshot.has_longest_prefix_in(self, report: Report, allowance: Int) -> Bool {
   every end in report.prefix_words + 1..@used() + 1 {
     dead_words = end - @live_below(end)
     dead_words > allowance or 8 * (dead_words - report.dead_words) > end - report.prefix_words
@@ -124,7 +167,7 @@ spec fn ObjectHeap.has_longest_prefix_in(self, report: Report, allowance: Int) -
 }
 
 // Whether there has been one collection since `before`, which this report describes.
-spec fn ObjectHeap.is_collected(self, before: ObjectHeap, report: Report) -> Bool {
+spec fn ObjectHeap.is_collected(self, before: Snapshot, report: Report) -> Bool {
   @has_survivors_of(before, report.prefix_words)
     and @has_notices_for(before, report)
     and before.is_reported_by(report)
@@ -136,8 +179,8 @@ spec fn ObjectHeap.is_collected(self, before: ObjectHeap, report: Report) -> Boo
 
 // Whether there has been one collection since `before`, which made room at an address for a request
 // and left no more dead space than a request may.
-spec fn ObjectHeap.has_collected_for(self, before: ObjectHeap, size: Int, address: Int) -> Bool {
-  allowance = min(before.allowance, (before.capacity() - before.live_words() - size) / 2)
+spec fn ObjectHeap.has_collected_for(self, before: Snapshot, size: Int, address: Int) -> Bool {
+  allowance = min(before.allowance, (before.available() - size) / 2)
   @last_report is some(report)
     and @is_collected(before, report)
     and address == report.live_words + report.dead_words
@@ -146,15 +189,6 @@ spec fn ObjectHeap.has_collected_for(self, before: ObjectHeap, size: Int, addres
 }
 
 spec fn ObjectHeap.last_prefix(self) -> Int { @last_report?.prefix_words else 0 }
-
-// The heap while a copy waits to take some words, whose ordinary references count as roots.
-spec fn ObjectHeap.with_copied(self, copied: Span) -> ObjectHeap {
-  require copied.end <= @used()
-
-  ObjectHeap { ..self, roots: @roots.with_copied(copied) }
-}
-
-spec fn ObjectHeap.is_copying(self) -> Bool { @roots.copied != Span {} }
 
 // Whether a Ref points at the first word of an object of this size, at the top of the heap.
 spec fn ObjectHeap.is_new_object(self, ref: Ref, size: Int) -> Bool {
@@ -185,12 +219,8 @@ spec fn ObjectHeap.has_copy_at(self, address: Int, before: ObjectHeap, copied: S
 
 // The same after a collection, so each reference has followed its target, unless it was a weak one
 // to the dead.
-spec fn ObjectHeap.has_collected_copy_at(
-  self,
-  address: Int,
-  before: ObjectHeap,
-  copied: Span,
-) -> Bool {
+spec fn ObjectHeap.has_collected_copy_at(self, address: Int, before: Snapshot) -> Bool {
+  copied = before.roots.copied
   every to in address..@used() {
     from = to - address + copied.start
     was = before.space.value(from)
@@ -238,11 +268,9 @@ spec fn ObjectHeap.is_only_written_at(self, before: ObjectHeap, address: Int) ->
 }
 
 spec fn ObjectHeap.changes_only_root(self, before: ObjectHeap, root: Root) -> Bool {
-  identical(self, ObjectHeap { ..before, roots: @roots })
-    and @roots.copied == before.roots.copied
-    and every other: Root {
-      other == root or @roots.get(other) == before.roots.get(other)
-    }
+  identical(self, ObjectHeap { ..before, roots: @roots }) and every other: Root {
+    other == root or @roots.get(other) == before.roots.get(other)
+  }
 }
 
 spec fn ObjectHeap.changes_only_watch(self, before: ObjectHeap, watch: Watch) -> Bool {

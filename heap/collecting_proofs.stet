@@ -1,15 +1,16 @@
 // Why marking, choosing a prefix and sliding add up to the collection that rules.stet describes.
 part of compactor
 
-// Whether the live words have been marked and counted, and leave room for a request.
-spec fn ObjectHeap.is_marked_for(self, size: Int, live_words: Int) -> Bool {
-  reachability.marks_the_reachable(@space, @roots, @live)
-    and live_words == @live_words()
-    and size <= @capacity() - live_words
+// Whether just the live words have been marked, and they've been counted.
+spec fn ObjectHeap.is_marked(self, marking: Marking) -> Bool {
+  if marking.copied.end > @used() { return false }
+  found = @snapshot_with(marking.copied)
+  reachability.marks_the_reachable(@space, found.roots, @live)
+    and marking.live_words == found.live_words()
 }
 
 // Whether just the prefix and the reachable words are marked.
-spec fn ObjectHeap.is_kept_by(self, live: LiveMap, prefix: Int) -> Bool {
+spec fn Snapshot.is_kept_by(self, live: LiveMap, prefix: Int) -> Bool {
   0 <= prefix <= @used()
     and @space.is_start(prefix)
     and every at in 0..@used() { live.is_marked(at) == (at < prefix or @is_reachable(at)) }
@@ -17,7 +18,7 @@ spec fn ObjectHeap.is_kept_by(self, live: LiveMap, prefix: Int) -> Bool {
 
 // Whether a Space is this heap's, but for the references in dead words, and has none of those in
 // the prefix. Its weak references already hold what they will after the slide.
-spec fn ObjectHeap.is_cleared_in(self, space: Space, prefix: Int) -> Bool {
+spec fn Snapshot.is_cleared_in(self, space: Space, prefix: Int) -> Bool {
   space.top == @used()
     and (every at in 0..@used() + 1 { space.is_start(at) == @space.is_start(at) })
     and every at in 0..@used() {
@@ -30,34 +31,33 @@ spec fn ObjectHeap.is_cleared_in(self, space: Space, prefix: Int) -> Bool {
     }
 }
 
-spec fn ObjectHeap.value_to_slide(self, at: Int, prefix: Int) -> Int {
+spec fn Snapshot.value_to_slide(self, at: Int, prefix: Int) -> Int {
   value = @space.value(at)
   if not @weak.is_weak(at) { return value }
   if @is_reachable(value) { @destination(value, prefix) } else { 0 }
 }
 
 // Whether a word holds a weak reference that a collection keeps.
-spec fn ObjectHeap.stays_weak(self, at: Int) -> Bool {
+spec fn Snapshot.stays_weak(self, at: Int) -> Bool {
   @weak.is_weak(at) and @is_reachable(at) and @is_reachable(@space.value(at))
 }
 
 // Whether the marks give the new address of each word that was in the heap.
-spec fn ObjectHeap.is_forwarded_by(self, live: LiveMap, prefix: Int) -> Bool {
+spec fn Snapshot.is_forwarded_by(self, live: LiveMap, prefix: Int) -> Bool {
   live.is_added_up(@used())
     and every at in 0..@used() + 1 { live.marked_below(at) == @destination(at, prefix) }
 }
 
-proof fn broken_words_are_cleared(heap: ObjectHeap, address: Int) {
-  require reachability.marks_the_reachable(heap.space, heap.roots, heap.live),
-    address <= heap.used()
-  claim heap.weak.broken_below(heap.space, heap.live, address) == heap.cleared_below(address)
+proof fn broken_words_are_cleared(heap: Snapshot, live: LiveMap, address: Int) {
+  require reachability.marks_the_reachable(heap.space, heap.roots, live), address <= heap.used()
+  claim heap.weak.broken_below(heap.space, live, address) == heap.cleared_below(address)
 
-  if address > 0 { broken_words_are_cleared(heap, address - 1) }
+  if address > 0 { broken_words_are_cleared(heap, live, address - 1) }
 }
 
 // The weak words that were kept end up where the slide puts their contents.
 proof fn weak_words_follow(
-  before: ObjectHeap,
+  before: Snapshot,
   unbroken: WeakWords,
   cleared: Space,
   weak: WeakWords,
@@ -90,18 +90,18 @@ proof fn weak_words_follow(
   }
 }
 
-spec fn ObjectHeap.has_weak_words_in(self, weak: WeakWords, live: LiveMap) -> Bool {
+spec fn Snapshot.has_weak_words_in(self, weak: WeakWords, live: LiveMap) -> Bool {
   every from in 0..@used() {
     if live.is_marked(from) { weak.is_weak(live.marked_below(from)) == @stays_weak(from) }
   }
 }
 
-proof fn neighbors_share_a_fate(heap: ObjectHeap, at: Int) {
+proof fn neighbors_share_a_fate(heap: Snapshot, at: Int) {
   require 1 <= at < heap.used(), not heap.space.is_start(at)
   claim heap.is_reachable(at) == heap.is_reachable(at - 1)
 }
 
-proof fn kept_words_are_closed(heap: ObjectHeap, space: Space, live: LiveMap, prefix: Int) {
+proof fn kept_words_are_closed(heap: Snapshot, space: Space, live: LiveMap, prefix: Int) {
   require heap.is_kept_by(live, prefix), heap.is_cleared_in(space, prefix)
   claim space.is_closed(live)
 
@@ -116,20 +116,20 @@ proof fn kept_words_are_closed(heap: ObjectHeap, space: Space, live: LiveMap, pr
   }
 }
 
-proof fn marks_count_to_destination(heap: ObjectHeap, live: LiveMap, prefix: Int, address: Int) {
+proof fn marks_count_to_destination(heap: Snapshot, live: LiveMap, prefix: Int, address: Int) {
   require heap.is_kept_by(live, prefix), 0 <= address <= heap.used()
   claim live.marked_below(address) == heap.destination(address, prefix)
 
   if address > 0 { marks_count_to_destination(heap, live, prefix, address - 1) }
 }
 
-proof fn marks_count_to_destinations(heap: ObjectHeap, live: LiveMap, prefix: Int) {
+proof fn marks_count_to_destinations(heap: Snapshot, live: LiveMap, prefix: Int) {
   require heap.is_kept_by(live, prefix)
   claim every at in 0..heap.used() + 1 { live.marked_below(at) == heap.destination(at, prefix) }
 }
 
 // Above a prefix that's followed by a hole, every survivor moves.
-proof fn survivors_above_hole_move(heap: ObjectHeap, prefix: Int, address: Int) {
+proof fn survivors_above_hole_move(heap: Snapshot, prefix: Int, address: Int) {
   require prefix >= 0, not heap.is_reachable(prefix)
   claim heap.moved_below(address, prefix)
     == if address <= prefix { 0 } else { heap.live_below(address) - heap.live_below(prefix) }
@@ -141,7 +141,7 @@ proof fn survivors_above_hole_move(heap: ObjectHeap, prefix: Int, address: Int) 
   }
 }
 
-proof fn held_words_stay_below_top(heap: ObjectHeap, live: LiveMap, prefix: Int) {
+proof fn held_words_stay_below_top(heap: Snapshot, live: LiveMap, prefix: Int) {
   require heap.is_kept_by(live, prefix)
   claim every held in 0..heap.used() {
     if heap.roots.holds(held) { live.marked_below(held) < live.marked_below(heap.used()) }
@@ -170,12 +170,13 @@ proof fn end_is_kept(space: Space, before: Space, live: LiveMap, from: Int) {
   }
 }
 
-proof fn slide_keeps_survivors(heap: ObjectHeap, before: ObjectHeap, cleared: Space, prefix: Int) {
+proof fn slide_keeps_survivors(heap: ObjectHeap, before: Snapshot, cleared: Space, prefix: Int) {
   spec live = heap.live
 
   require before.is_kept_by(live, prefix), before.is_cleared_in(cleared, prefix)
   require cleared.is_closed(live), heap.space.is_compaction_of(cleared, live)
-  require heap.roots.are_relocated(before.roots, live), before.has_weak_words_in(heap.weak, live)
+  require heap.roots.are_relocated(before.roots.held, live),
+    before.has_weak_words_in(heap.weak, live)
 
   claim heap.has_survivors_of(before, prefix)
 
@@ -189,20 +190,26 @@ proof fn slide_keeps_survivors(heap: ObjectHeap, before: ObjectHeap, cleared: Sp
   }
 }
 
-// What a collection has to do doesn't depend on the marks that were left from the last one.
-proof fn marks_are_ignored(
+// Adding an object leaves the survivors as the collection did.
+proof fn adding_keeps_the_collection(
   heap: ObjectHeap,
-  marked: ObjectHeap,
-  before: ObjectHeap,
-  report: Report,
+  collected: ObjectHeap,
+  before: Snapshot,
+  size: Int,
 ) {
-  require heap.is_collected(marked, report),
-    identical(marked, ObjectHeap { ..before, live: marked.live })
-  claim heap.is_collected(before, report)
+  spec address = collected.used()
 
-  prove every at in 0..before.used() + 1 {
-    marked.moved_below(at, report.prefix_words) == before.moved_below(at, report.prefix_words)
+  require collected.has_collected_for(before, size, address)
+  require heap.has_only_added_to(collected, address)
+  require address < heap.used(), heap.space.is_start(address)
+
+  claim heap.has_collected_for(before, size, address)
+
+  prove every from in 0..before.used() {
+    if before.is_reachable(from) { heap.has_word_of(before, from, heap.last_prefix()) }
+  } by {
+    if before.is_reachable(from) {
+      prove collected.has_word_of(before, from, heap.last_prefix())
+    }
   }
-
-  prove every at in 0..before.used() + 1 { marked.cleared_below(at) == before.cleared_below(at) }
 }

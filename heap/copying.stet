@@ -11,13 +11,12 @@ fn ObjectHeap.make_room_to_copy(edit self, copied: Span, size: ObjectSize) -> Or
   proved require copied.start < copied.end <= @used()
   proved require every at in copied.start + 1..copied.end { not @space.is_start(at) }
 
-  spec before = (old self).with_copied(copied)
-  spec available = before.capacity() - before.live_words()
-  claim fails == (size > available) and not @is_copying() and not (old self).is_copying()
+  spec before = (old self).snapshot_with(copied)
+  claim fails == (size > before.available())
   claim @allowance == old @allowance and @capacity() == (old self).capacity()
   claim if fails problem {
     problem.requested == size
-      and problem.available == available
+      and problem.available == before.available()
       and identical(self, ObjectHeap { ..old self, live: @live })
   } else {
     succeeds
@@ -25,14 +24,13 @@ fn ObjectHeap.make_room_to_copy(edit self, copied: Span, size: ObjectSize) -> Or
       and size <= @capacity() - @used()
       and result.is_in(self)
       and result.size() == copied.size()
-      and result.has_followed(self, before, copied)
+      and result.has_followed(self, before)
   }
 
-  live_words = @mark_for(size, copied)
-  spec marked = self
+  marking = @mark_for(size, copied)
+  spec marked = @live
   if @live.is_live(copied.start) {
-    @compact_for(size, live_words)
-    proof if @last_report is some(report) { marks_are_ignored(self, marked, before, report) }
+    @compact_for(size, marking)
     proof words_move_together(self, before, @last_prefix(), copied)
     start = @live.new_address(copied.start)
     return :in_heap(Span { start, end: start + copied.size() })
@@ -43,10 +41,9 @@ fn ObjectHeap.make_room_to_copy(edit self, copied: Span, size: ObjectSize) -> Or
   spec taken = draft
   draft.clear_dead(@live, old_top)
   spec cleared = draft
-  @compact_for(size, live_words)
+  @compact_for(size, marking)
   draft.relocate(@live, old_top)
-  proof if @last_report is some(report) { marks_are_ignored(self, marked, before, report) }
-  proof draft_follows(self, marked, taken, cleared, draft)
+  proof draft_follows(self, before, marked, taken, cleared, draft)
   :in_draft(draft)
 }
 

@@ -37,7 +37,8 @@ spec fn Original.is_weak(self, heap: ObjectHeap, offset: Int) -> Bool {
 }
 
 // Whether it holds the words that were copied from `before`, as the last collection leaves them.
-spec fn Original.has_followed(self, heap: ObjectHeap, before: ObjectHeap, copied: Span) -> Bool {
+spec fn Original.has_followed(self, heap: ObjectHeap, before: Snapshot) -> Bool {
+  copied = before.roots.copied
   every offset: Int {
     from = copied.start + offset
     was = before.space.value(from)
@@ -66,7 +67,8 @@ spec fn ObjectHeap.has_values_of(self, other: ObjectHeap) -> Bool {
 
 proof fn draft_follows(
   heap: ObjectHeap,
-  before: ObjectHeap,
+  before: Snapshot,
+  marked: LiveMap,
   taken: Draft,
   cleared: Draft,
   draft: Draft,
@@ -75,12 +77,12 @@ proof fn draft_follows(
   spec live = heap.live
   spec prefix = heap.last_prefix()
 
-  require reachability.marks_the_reachable(before.space, before.roots, before.live)
+  require reachability.marks_the_reachable(before.space, before.roots, marked)
   require taken.has_words_of(before.space, before.weak, words)
-  require cleared.is_cleared(taken, before.live), draft.is_relocated(cleared, live)
+  require cleared.is_cleared(taken, marked), draft.is_relocated(cleared, live)
   require before.is_forwarded_by(live, prefix), 0 <= prefix <= before.used()
 
-  claim Original.in_draft(draft).has_followed(heap, before, words)
+  claim Original.in_draft(draft).has_followed(heap, before)
   claim draft.is_below(before.destination(before.used(), prefix))
 
   prove every offset: Int {
@@ -102,7 +104,7 @@ proof fn draft_follows(
 }
 
 // The first words of a survivor are still in a row, and what they refer to has survived too.
-proof fn words_move_together(heap: ObjectHeap, before: ObjectHeap, prefix: Int, words: Span) {
+proof fn words_move_together(heap: ObjectHeap, before: Snapshot, prefix: Int, words: Span) {
   spec start = words.start
   spec end = words.end
 
@@ -130,33 +132,8 @@ proof fn words_move_together(heap: ObjectHeap, before: ObjectHeap, prefix: Int, 
   }
 }
 
-// Adding an object leaves the survivors as the collection did.
-proof fn adding_keeps_the_collection(
-  heap: ObjectHeap,
-  collected: ObjectHeap,
-  before: ObjectHeap,
-  size: Int,
-) {
-  spec address = collected.used()
-
-  require collected.has_collected_for(before, size, address)
-  require heap.has_only_added_to(collected, address)
-  require address < heap.used(), heap.space.is_start(address)
-
-  claim heap.has_collected_for(before, size, address)
-
-  prove every from in 0..before.used() {
-    if before.is_reachable(from) { heap.has_word_of(before, from, heap.last_prefix()) }
-  } by {
-    if before.is_reachable(from) {
-      prove collected.has_word_of(before, from, heap.last_prefix())
-    }
-  }
-}
-
-proof fn fewer_words_keep_no_more(fewer: ObjectHeap, more: ObjectHeap) {
-  require identical(fewer.space, more.space)
-  require identical(fewer.roots, more.roots.with_copied(fewer.roots.copied))
+proof fn fewer_words_keep_no_more(fewer: Snapshot, more: Snapshot) {
+  require identical(fewer.space, more.space), identical(fewer.roots.held, more.roots.held)
   require every at: Int {
     if fewer.roots.copied.has(at) { more.roots.copied.has(at) }
   }

@@ -8,22 +8,26 @@ part marking_proofs
 import parallel
 import ./bits { block_of, block_words, position_of }
 import ./live_map { LiveMap, ones }
-import ./reachability { is_reachable, marks_the_reachable, reachable_below }
+import ./reachability { RootSet, is_reachable, marks_the_reachable, reachable_below }
 import ./roots { Roots }
 import ./sharing { Sharing, most_blocks }
 import ./space { Space }
+import ./span { Span }
 import ./tracing { Findings, Tracer, has_field, has_mark }
 
 // Each round visits every region, so a larger heap gets larger regions instead of more.
 const most_regions = 256
 
-// Marks every word of every reachable object, and returns how many words that is.
+// Marks every word of every reachable object, and returns how many words that is. The ordinary
+// references in `copied` count as roots.
 pub fn mark_reachable(
   space: Space,
-  roots: Roots,
+  held: Roots,
   edit live: LiveMap,
   sharing: Sharing = Sharing {},
+  copied: Span = Span {},
 ) -> Size {
+  spec roots = RootSet { held, copied }
   proved require space.is_valid() and roots.are_below(space.top) and live.covers(space.top)
   claim marks_the_reachable(space, roots, live) and live.has_sizes_of(old live)
   claim result == reachable_below(space, roots, space.top) and not live.is_marked(space.top)
@@ -31,7 +35,7 @@ pub fn mark_reachable(
   live.clear(space.top)
   blocks = block_of(space.top) + 1
   region_blocks = max(sharing.region_blocks, 1 << u64(blocks / most_regions).bit_width())
-  mark_starts(space, roots, edit live.marks[..blocks], region_blocks, sharing)
+  mark_starts(space, held, copied, edit live.marks[..blocks], region_blocks, sharing)
   proof course_ends_with_the_reachable(
     Findings { low: 0, marks: live.marks[..blocks], addresses: [], groups: [] },
     space,
@@ -56,19 +60,21 @@ pub fn mark_reachable(
 // Marks the first word of every reachable object.
 fn mark_starts(
   space: Space,
-  roots: Roots,
+  held: Roots,
+  copied: Span,
   edit marks: [u64],
   region_blocks: Size,
   sharing: Sharing,
 ) {
+  spec roots = RootSet { held, copied }
   proved require space.is_valid()
     and roots.are_below(space.top)
     and is_region_size(region_blocks, marks.size)
   proved require marks.size == space.top / 64 + 1 and every block in marks { block == 0 }
   claim is_on_course(Findings { low: 0, marks, addresses: [], groups: [] }, space, roots)
 
-  var whole = Tracer(0, space.top, roots.copied)
-  whole.inbox = roots.addresses()
+  var whole = Tracer(0, space.top, copied)
+  whole.inbox = held.addresses()
   whole.add_copied(space, proof_only(roots))
   proof roots_start_the_course(whole.findings(marks, []), space, roots)
   most_alone = if marks.size > region_blocks { sharing.backlog } else { Int.max_value() }
@@ -94,7 +100,7 @@ simd fn trace_alone(
   space: Space,
   edit marks: [u64],
   most_backlog: Int,
-  roots: ProofOnly<Roots>,
+  roots: ProofOnly<RootSet>,
 ) {
   proved require space.is_valid() and whole.can_trace(space, roots, marks, [])
   claim whole.has_traced(old whole, space, roots, marks, old marks)
@@ -107,7 +113,7 @@ simd fn trace_region(
   space: Space,
   edit marks: [u64],
   most_outbox: Size,
-  roots: ProofOnly<Roots>,
+  roots: ProofOnly<RootSet>,
 ) {
   proved require space.is_valid() and region.can_trace(space, roots, marks, [])
   claim region.has_traced(old region, space, roots, marks, old marks)
@@ -122,7 +128,7 @@ fn trace_in_regions(
   edit marks: [u64],
   region_blocks: Size,
   sharing: Sharing,
-  roots: ProofOnly<Roots>,
+  roots: ProofOnly<RootSet>,
 ) {
   proved require space.is_valid()
     and marks.size == space.top / 64 + 1
@@ -237,7 +243,7 @@ fn trace_round(
   edit marks: [u64],
   region_blocks: Size,
   most_outbox: Size,
-  roots: ProofOnly<Roots>,
+  roots: ProofOnly<RootSet>,
 ) {
   proved require space.is_valid()
     and space.top <= 64 * marks.size

@@ -62,7 +62,7 @@ spec fn has_same_work(one: Findings, other: Findings) -> Bool {
 
 // Whether every root has been found, and every reference that's being copied or is in a marked
 // object has been seen.
-spec fn is_complete(findings: Findings, space: Space, roots: Roots) -> Bool {
+spec fn is_complete(findings: Findings, space: Space, roots: RootSet) -> Bool {
   opaque
   every at in 0..space.top {
     (if roots.holds(at) { findings.has_found(space, space.object_of(at)) })
@@ -73,11 +73,11 @@ spec fn is_complete(findings: Findings, space: Space, roots: Roots) -> Bool {
   }
 }
 
-spec fn is_on_course(findings: Findings, space: Space, roots: Roots) -> Bool {
+spec fn is_on_course(findings: Findings, space: Space, roots: RootSet) -> Bool {
   findings.is_sound(space, roots) and is_complete(findings, space, roots)
 }
 
-proof fn roots_start_the_course(findings: Findings, space: Space, roots: Roots) {
+proof fn roots_start_the_course(findings: Findings, space: Space, roots: RootSet) {
   require roots.are_below(space.top), findings.low == 0
   require every block in findings.marks { block == 0 }
   require tracing.adds_words(findings.groups, [], space, roots, roots.copied)
@@ -89,14 +89,19 @@ proof fn roots_start_the_course(findings: Findings, space: Space, roots: Roots) 
   claim is_on_course(findings, space, roots)
 }
 
-proof fn stays_complete(earlier: Findings, later: Findings, space: Space, roots: Roots) {
+proof fn stays_complete(earlier: Findings, later: Findings, space: Space, roots: RootSet) {
   require space.has_no_dangling_reference(),
     is_complete(earlier, space, roots),
     later.follows(earlier, space, roots)
   claim is_complete(later, space, roots)
 }
 
-proof fn same_work_stays_on_course(earlier: Findings, later: Findings, space: Space, roots: Roots) {
+proof fn same_work_stays_on_course(
+  earlier: Findings,
+  later: Findings,
+  space: Space,
+  roots: RootSet,
+) {
   require space.has_no_dangling_reference(),
     is_on_course(earlier, space, roots),
     has_same_work(later, earlier)
@@ -106,7 +111,7 @@ proof fn same_work_stays_on_course(earlier: Findings, later: Findings, space: Sp
 }
 
 // With no work left, just the reachable objects have their first words marked.
-proof fn course_ends_with_the_reachable(findings: Findings, space: Space, roots: Roots) {
+proof fn course_ends_with_the_reachable(findings: Findings, space: Space, roots: RootSet) {
   require space.is_valid(), is_on_course(findings, space, roots), findings.low == 0
   require findings.addresses.is_empty(), findings.groups.is_empty()
   require findings.marks.size == space.top / 64 + 1
@@ -175,7 +180,7 @@ proof fn shift_finds_region(regions: [Tracer], blocks: Int, region_blocks: Size,
   prove shift < 63 and 1 << shift == region_blocks * 64
 }
 
-proof fn work_is_in_heap(findings: Findings, space: Space, roots: Roots) {
+proof fn work_is_in_heap(findings: Findings, space: Space, roots: RootSet) {
   require space.is_valid(), findings.is_sound(space, roots)
   claim is_below(findings, space.top)
 }
@@ -210,7 +215,7 @@ proof fn regions_can_trace(
   marks: [u64],
   region_blocks: Int,
   space: Space,
-  roots: Roots,
+  roots: RootSet,
 ) {
   require are_regions(regions, marks.size, region_blocks), space.top <= 64 * marks.size
   require findings_of(regions, marks).is_sound(space, roots),
@@ -230,7 +235,7 @@ proof fn regions_add_up(
   old_marks: [u64],
   region_blocks: Int,
   space: Space,
-  roots: Roots,
+  roots: RootSet,
 ) {
   require are_regions(regions, marks.size, region_blocks),
     are_regions(old_regions, marks.size, region_blocks)

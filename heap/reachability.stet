@@ -2,12 +2,23 @@
 import ./live_map { LiveMap }
 import ./roots { Roots }
 import ./space { Space }
+import ./span { Span }
+
+// Where a collection starts from: the caller's roots, and the words that a copy is about to take.
+// The ordinary references in those count as roots, though their own object may be dead.
+pub spec data RootSet { held: Roots, copied: Span }
+
+pub spec fn RootSet.holds(self, address: Int) -> Bool { @held.holds(address) }
+
+pub spec fn RootSet.are_below(self, top: Int) -> Bool {
+  @held.are_below(top) and @copied.end <= top
+}
 
 spec data Steps { count: Int }
 
 // Whether a root and then this many references lead into the object that starts at an address. A
 // reference that's being copied needs nothing to lead to it.
-spec fn is_reached(space: Space, roots: Roots, object: Int, steps: Int) -> Bool {
+spec fn is_reached(space: Space, roots: RootSet, object: Int, steps: Int) -> Bool {
   decreases max(steps, 0)
 
   if steps <= 0 {
@@ -21,7 +32,7 @@ spec fn is_reached(space: Space, roots: Roots, object: Int, steps: Int) -> Bool 
   }
 }
 
-pub spec fn is_reachable(space: Space, roots: Roots, address: Int) -> Bool {
+pub spec fn is_reachable(space: Space, roots: RootSet, address: Int) -> Bool {
   opaque
 
   claim if result { 0 <= address < space.top }
@@ -32,23 +43,23 @@ pub spec fn is_reachable(space: Space, roots: Roots, address: Int) -> Bool {
 }
 
 // How many words below an address are reachable, counted one at a time.
-pub spec fn reachable_below(space: Space, roots: Roots, address: Int) -> Int {
+pub spec fn reachable_below(space: Space, roots: RootSet, address: Int) -> Int {
   claim 0 <= result <= max(address, 0)
 
   if address <= 0 { return 0 }
   reachable_below(space, roots, address - 1) + Int(is_reachable(space, roots, address - 1))
 }
 
-pub spec fn marks_the_reachable(space: Space, roots: Roots, live: LiveMap) -> Bool {
+pub spec fn marks_the_reachable(space: Space, roots: RootSet, live: LiveMap) -> Bool {
   every at in 0..space.top { live.is_marked(at) == is_reachable(space, roots, at) }
 }
 
-pub proof fn root_is_reachable(space: Space, roots: Roots, held: Int) {
+pub proof fn root_is_reachable(space: Space, roots: RootSet, held: Int) {
   require roots.holds(held), roots.are_below(space.top)
   claim is_reachable(space, roots, held)
 }
 
-pub proof fn target_is_reachable(space: Space, roots: Roots, field: Int) {
+pub proof fn target_is_reachable(space: Space, roots: RootSet, field: Int) {
   require space.has_no_dangling_reference(), space.is_reference(field), field < space.top
   require is_reachable(space, roots, field) or roots.copied.has(field)
   claim is_reachable(space, roots, space.value(field))
@@ -70,7 +81,7 @@ pub proof fn target_is_reachable(space: Space, roots: Roots, field: Int) {
   }
 }
 
-pub proof fn object_is_reachable_whole(space: Space, roots: Roots, address: Int) {
+pub proof fn object_is_reachable_whole(space: Space, roots: RootSet, address: Int) {
   require is_reachable(space, roots, address)
   claim every other in 0..space.top {
     if space.object_of(other) == space.object_of(address) { is_reachable(space, roots, other) }
@@ -79,14 +90,14 @@ pub proof fn object_is_reachable_whole(space: Space, roots: Roots, address: Int)
   claim is_reachable(space, roots, space.object_of(address))
 }
 
-proof fn reached_is_reachable(space: Space, roots: Roots, address: Int, steps: Steps) {
+proof fn reached_is_reachable(space: Space, roots: RootSet, address: Int, steps: Steps) {
   require 0 <= address < space.top, is_reached(space, roots, space.object_of(address), steps.count)
   claim is_reachable(space, roots, address)
 }
 
 // A set of objects that takes in the roots, and that no reference leads out of, has all that's
 // reachable.
-pub proof fn closed_set_has_all(space: Space, roots: Roots, set: [Bool]) {
+pub proof fn closed_set_has_all(space: Space, roots: RootSet, set: [Bool]) {
   require is_closed_set(space, roots, set)
   claim every at in 0..space.top {
     if is_reachable(space, roots, at) { set[space.object_of(at)] }
@@ -99,7 +110,7 @@ pub proof fn closed_set_has_all(space: Space, roots: Roots, set: [Bool]) {
   }
 }
 
-pub proof fn more_roots_reach_more(space: Space, fewer: Roots, roots: Roots) {
+pub proof fn more_roots_reach_more(space: Space, fewer: RootSet, roots: RootSet) {
   require space.has_no_dangling_reference(), roots.are_below(space.top)
   require every at in 0..space.top {
     (if fewer.holds(at) { roots.holds(at) })
@@ -123,7 +134,7 @@ pub proof fn more_roots_reach_more(space: Space, fewer: Roots, roots: Roots) {
 }
 
 // An object is in the set if its first word is.
-pub spec fn is_closed_set(space: Space, roots: Roots, set: [Bool]) -> Bool {
+pub spec fn is_closed_set(space: Space, roots: RootSet, set: [Bool]) -> Bool {
   set.size == space.top and every at in 0..space.top {
     (if roots.holds(at) { set[space.object_of(at)] })
       and if space.is_reference(at) and (set[space.object_of(at)] or roots.copied.has(at)) {
@@ -132,7 +143,7 @@ pub spec fn is_closed_set(space: Space, roots: Roots, set: [Bool]) -> Bool {
   }
 }
 
-proof fn reached_is_in_set(space: Space, roots: Roots, set: [Bool], object: Int, steps: Int) {
+proof fn reached_is_in_set(space: Space, roots: RootSet, set: [Bool], object: Int, steps: Int) {
   require is_closed_set(space, roots, set), is_reached(space, roots, object, steps)
   claim 0 <= object < space.top and set[object]
   decreases max(steps, 0)
@@ -146,7 +157,7 @@ proof fn reached_is_in_set(space: Space, roots: Roots, set: [Bool], object: Int,
   }
 }
 
-pub proof fn marks_count_the_reachable(space: Space, roots: Roots, live: LiveMap, address: Int) {
+pub proof fn marks_count_the_reachable(space: Space, roots: RootSet, live: LiveMap, address: Int) {
   require marks_the_reachable(space, roots, live), address <= space.top
   claim live.marked_below(address) == reachable_below(space, roots, address)
 
@@ -154,7 +165,7 @@ pub proof fn marks_count_the_reachable(space: Space, roots: Roots, live: LiveMap
 }
 
 // The count rises by at most one for each word, and by that much only if all are reachable.
-pub proof fn count_between(space: Space, roots: Roots, from: Int, to: Int) {
+pub proof fn count_between(space: Space, roots: RootSet, from: Int, to: Int) {
   require 0 <= from <= to
 
   spec count = reachable_below(space, roots, to) - reachable_below(space, roots, from)

@@ -1,6 +1,5 @@
 // The addresses that the caller has asked to keep alive.
 import ./live_map { LiveMap }
-import ./span { Span }
 
 // Keeps an object alive until it's released, and follows it when it moves. Use it only with the
 // heap that it came from.
@@ -15,14 +14,7 @@ type Slot { generation: Int, address: Size, position: Size }
 
 // A slot has to be kept for good, for its generation. So `order` lists the `held` slots and then
 // the vacant ones, and a collection looks only at the first part.
-pub type Roots {
-  slots: List<Slot> = [],
-  order: List<Size> = [],
-  held: Size = 0,
-  // The words that a copy is waiting to take. Their ordinary references count as roots, though
-  // their own object may be dead. This is empty except while that copy's collection is under way.
-  pub readonly copied: Span = Span {},
-}
+pub type Roots { slots: List<Slot> = [], order: List<Size> = [], held: Size = 0 }
   claim @held <= @order.size == @slots.size
   claim every slot in @slots {
     slot.generation >= 0 and slot.is_held() == (slot.position < @held)
@@ -47,7 +39,7 @@ pub spec fn Roots.holds(self, address: Int) -> Bool {
 }
 
 pub spec fn Roots.are_below(self, top: Int) -> Bool {
-  @copied.end <= top and every slot in @slots {
+  every slot in @slots {
     if slot.is_held() { slot.address < top }
   }
 }
@@ -61,8 +53,6 @@ pub spec fn Roots.are_relocated(self, before: Roots, live: LiveMap) -> Bool {
     }
   }
 }
-
-pub spec fn Roots.with_copied(self, copied: Span) -> Roots { Roots { ..self, copied } }
 
 pub fn Roots.new() -> Roots { Roots {} }
 
@@ -132,8 +122,6 @@ pub inline fn Roots.remove(edit self, root: Root) -> Bool {
   true
 }
 
-pub fn Roots.set_copied(edit self, copied: Span) { @copied = copied }
-
 fn Slot.is_held(self) -> Bool { @generation & 1 == 1 }
 
 pub fn Roots.addresses(self) -> List<Size> {
@@ -145,10 +133,9 @@ pub fn Roots.addresses(self) -> List<Size> {
   @order[..@held].map(index => @slots[index].address)
 }
 
-// It forgets the words that are being copied, since the slide may overwrite them.
 pub fn Roots.relocate(edit self, live: LiveMap, top: ProofOnly<Size>) {
   proved require @are_below(top) and live.is_added_up(top)
-  claim @are_relocated(old self, live) and @copied == Span {}
+  claim @are_relocated(old self, live)
   claim every limit: Size {
     if (every was in 0..top {
       if (old self).holds(was) { live.marked_below(was) < limit }
@@ -170,8 +157,6 @@ pub fn Roots.relocate(edit self, live: LiveMap, top: ProofOnly<Size>) {
     edit slot = @slots[@order[position]]
     slot.address = live.new_address(slot.address)
   }
-
-  @copied = Span {}
 }
 
 // Nothing is held but what some Root gives.

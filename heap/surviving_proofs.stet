@@ -1,12 +1,12 @@
 // Why the words that can be reached after a collection are just the survivors.
 part of compactor
 
-spec fn ObjectHeap.is_survivor_at(self, to: Int, prefix: Int) -> Bool {
+spec fn Snapshot.is_survivor_at(self, to: Int, prefix: Int) -> Bool {
   opaque
   any from in 0..@used() { @is_reachable(from) and @destination(from, prefix) == to }
 }
 
-proof fn start_follows_word(heap: ObjectHeap, before: ObjectHeap, prefix: Int, from: Int) {
+proof fn start_follows_word(heap: ObjectHeap, before: Snapshot, prefix: Int, from: Int) {
   require heap.has_survivors_of(before, prefix), before.is_reachable(from)
 
   spec start = before.space.object_of(from)
@@ -18,12 +18,12 @@ proof fn start_follows_word(heap: ObjectHeap, before: ObjectHeap, prefix: Int, f
   if not before.space.is_start(from) { start_follows_word(heap, before, prefix, from - 1) }
 }
 
-proof fn roots_follow(heap: ObjectHeap, before: ObjectHeap, prefix: Int) {
+proof fn roots_follow(heap: ObjectHeap, before: Snapshot, prefix: Int) {
   require heap.has_survivors_of(before, prefix)
   claim every from in 0..before.used() {
     if before.roots.holds(from) { heap.roots.holds(before.destination(from, prefix)) }
   } by {
-    roots.held_address_has_a_root(before.roots, from)
+    roots.held_address_has_a_root(before.roots.held, from)
   }
 
   claim every to in 0..heap.used() {
@@ -33,15 +33,15 @@ proof fn roots_follow(heap: ObjectHeap, before: ObjectHeap, prefix: Int) {
     prove every root: Root {
       if heap.roots.get(root) == to { before.is_survivor_at(to, prefix) }
     } by {
-      if before.roots.get(root) is some(from) {
+      if before.roots.held.get(root) is some(from) {
         reachability.root_is_reachable(before.space, before.roots, from)
       }
     }
   }
 }
 
-proof fn survivors_stay_reachable(heap: ObjectHeap, before: ObjectHeap, prefix: Int) {
-  require heap.has_survivors_of(before, prefix), not heap.is_copying(), not before.is_copying()
+proof fn survivors_stay_reachable(heap: ObjectHeap, before: Snapshot, prefix: Int) {
+  require heap.has_survivors_of(before, prefix), not before.is_copying()
   claim every from in 0..before.used() {
     if before.is_reachable(from) { heap.is_reachable(before.destination(from, prefix)) }
   }
@@ -69,7 +69,7 @@ proof fn survivors_stay_reachable(heap: ObjectHeap, before: ObjectHeap, prefix: 
 }
 
 // The rest of a survivor's object is made of survivors, and so is what it refers to.
-proof fn survivor_leads_to_survivors(heap: ObjectHeap, before: ObjectHeap, prefix: Int, to: Int) {
+proof fn survivor_leads_to_survivors(heap: ObjectHeap, before: Snapshot, prefix: Int, to: Int) {
   require heap.has_survivors_of(before, prefix), before.is_survivor_at(to, prefix)
   claim before.is_survivor_at(heap.space.object_of(to), prefix)
   claim heap.space.is_start(to + 1) or before.is_survivor_at(to + 1, prefix)
@@ -90,7 +90,7 @@ proof fn survivor_leads_to_survivors(heap: ObjectHeap, before: ObjectHeap, prefi
   }
 }
 
-proof fn survivors_fill_objects(heap: ObjectHeap, before: ObjectHeap, prefix: Int, to: Int) {
+proof fn survivors_fill_objects(heap: ObjectHeap, before: Snapshot, prefix: Int, to: Int) {
   require heap.has_survivors_of(before, prefix),
     to >= 0,
     before.is_survivor_at(heap.space.object_of(to), prefix)
@@ -103,8 +103,8 @@ proof fn survivors_fill_objects(heap: ObjectHeap, before: ObjectHeap, prefix: In
   }
 }
 
-proof fn only_survivors_are_reachable(heap: ObjectHeap, before: ObjectHeap, prefix: Int) {
-  require heap.has_survivors_of(before, prefix), not heap.is_copying(), not before.is_copying()
+proof fn only_survivors_are_reachable(heap: ObjectHeap, before: Snapshot, prefix: Int) {
+  require heap.has_survivors_of(before, prefix), not before.is_copying()
   claim every to in 0..heap.used() {
     if heap.is_reachable(to) { before.is_survivor_at(to, prefix) }
   }
@@ -122,16 +122,13 @@ proof fn only_survivors_are_reachable(heap: ObjectHeap, before: ObjectHeap, pref
   }
 
   roots_follow(heap, before, prefix)
-  reachability.closed_set_has_all(heap.space, heap.roots, set)
+  reachability.closed_set_has_all(heap.space, heap.snapshot().roots, set)
 }
 
-proof fn live_words_stay(heap: ObjectHeap, before: ObjectHeap, prefix: Int) {
+proof fn live_words_stay(heap: ObjectHeap, before: Snapshot, prefix: Int) {
   spec end = before.destination(before.used(), prefix)
 
-  require heap.has_survivors_of(before, prefix),
-    not heap.is_copying(),
-    not before.is_copying(),
-    end <= heap.used()
+  require heap.has_survivors_of(before, prefix), not before.is_copying(), end <= heap.used()
 
   claim heap.live_words() == before.live_words()
 
@@ -148,8 +145,10 @@ proof fn live_words_stay(heap: ObjectHeap, before: ObjectHeap, prefix: Int) {
 
   prove every at in 0..prefix { heap.is_reachable(at) == before.is_reachable(at) }
   prove every from in 0..before.used() + 1 {
-    heap.live_below(before.destination(from, prefix)) == before.live_below(from)
+    heap.snapshot().live_below(before.destination(from, prefix)) == before.live_below(from)
   }
 
-  prove every to in end..heap.used() + 1 { heap.live_below(to) == heap.live_below(end) }
+  prove every to in end..heap.used() + 1 {
+    heap.snapshot().live_below(to) == heap.snapshot().live_below(end)
+  }
 }

@@ -7,8 +7,7 @@
 part tracing_proofs
 
 import ./bits { block_of, block_words, position_of }
-import ./reachability { is_reachable }
-import ./roots { Roots }
+import ./reachability { RootSet, is_reachable }
 import ./space { Space }
 import ./span { Span }
 
@@ -52,7 +51,7 @@ pub fn Tracer.add_group(edit self, group: Group) {
 }
 
 // Adds the references that are being copied, which are read where they lie.
-pub fn Tracer.add_copied(edit self, space: Space, roots: ProofOnly<Roots>) {
+pub fn Tracer.add_copied(edit self, space: Space, roots: ProofOnly<RootSet>) {
   proved require space.is_valid() and roots.are_below(space.top) and @copied == roots.copied
   claim adds_words(@stack(), (old self).stack(), space, roots, roots.copied)
   claim @has_addresses_of(old self)
@@ -86,7 +85,7 @@ pub inline fn Tracer.trace(
   edit self,
   space: Space,
   edit marks: [u64],
-  roots: ProofOnly<Roots>,
+  roots: ProofOnly<RootSet>,
   should_pause: fn(Tracer) -> Bool,
 ) {
   proved require space.is_valid() and @can_trace(space, roots, marks, [])
@@ -109,7 +108,7 @@ inline fn Tracer.read_references(
   space: Space,
   marks: [u64],
   edit batch: [Size; batch_size],
-  roots: ProofOnly<Roots>,
+  roots: ProofOnly<RootSet>,
 ) -> Size {
   proved require space.is_valid() and @can_trace(space, roots, marks, [])
   claim result <= batch_size
@@ -181,7 +180,7 @@ inline fn read_all(
   high: Size,
   edit inbox: List<Size>,
   edit outbox: List<Size>,
-  roots: ProofOnly<Roots>,
+  roots: ProofOnly<RootSet>,
 ) {
   proved require space.is_valid() and group.is_sound(space, roots)
   claim has_sorted(inbox, outbox, old inbox, old outbox, low, high, space, roots)
@@ -211,7 +210,7 @@ inline fn Tracer.read_inbox(
   marks: [u64],
   edit batch: [Size; batch_size],
   read: Size,
-  roots: ProofOnly<Roots>,
+  roots: ProofOnly<RootSet>,
 ) -> Size {
   proved require read <= batch_size and @can_trace(space, roots, marks, batch[..read])
   claim result <= batch_size
@@ -242,7 +241,7 @@ inline fn Tracer.mark_targets(
   space: Space,
   edit marks: [u64],
   targets: [Size],
-  roots: ProofOnly<Roots>,
+  roots: ProofOnly<RootSet>,
 ) {
   proved require space.is_valid()
     and targets.size <= batch_size
@@ -299,7 +298,7 @@ inline fn mark_target(
   edit outbox: List<Size>,
   edit groups: List<Group>,
   waiting: Size,
-  roots: ProofOnly<Roots>,
+  roots: ProofOnly<RootSet>,
 ) -> Size {
   spec object = space.object_of(target)
   spec is_mine = low <= object and target < high
@@ -364,7 +363,7 @@ fn push_large(
   space: Space,
   start: Size,
   copied: Span,
-  roots: ProofOnly<Roots>,
+  roots: ProofOnly<RootSet>,
 ) -> Size {
   proved require space.is_valid()
     and is_reachable(space, roots, start)
@@ -394,7 +393,7 @@ inline fn push_words(
   waiting: Size,
   space: Space,
   words: Span,
-  roots: ProofOnly<Roots>,
+  roots: ProofOnly<RootSet>,
 ) -> Size {
   proved require space.is_valid() and words.end <= space.top and waiting <= groups.size
   proved require every at in words.start..words.end {
