@@ -15,7 +15,7 @@ fn ObjectHeap.mark(edit self, copied: Span = Span {}) -> Marking {
   Marking { live_words, copied: proof_only(copied) }
 }
 
-// Finishes a collection.
+// Finishes a collection. Each step's code comes first, and then any lemma about what it did.
 fn ObjectHeap.compact(edit self, marking: Marking, allowance: Size) -> Report {
   proved require @is_marked(marking)
 
@@ -27,51 +27,54 @@ fn ObjectHeap.compact(edit self, marking: Marking, allowance: Size) -> Report {
     and @allowance == old @allowance
     and @capacity() == (old self).capacity()
 
-  old_top = @space.top
+  // 1. Choose the prefix that stays where it is.
+  old_top = @used()
   prefix = dense_prefix.choose(@live, old_top, allowance)
-  proof reachability.marks_count_the_reachable(@space, before.roots, @live, prefix.end)
-  proof reachability.count_between(@space, before.roots, 0, prefix.end)
-  proof if 0 < prefix.end < old_top and not @space.is_start(prefix.end) {
-    neighbors_share_a_fate(before, prefix.end)
-  }
+  proof marks_describe_the_prefix(before, @live, prefix.end)
 
-  proof survivors_above_hole_move(before, prefix.end, old_top)
-
-  // These have to come while the marks still tell the dead in the prefix from the living.
-  proof broken_words_are_cleared(before, @live, old_top)
+  // 2. Deal with the dead, while the marks still tell those in the prefix from the living.
   weak_refs_cleared = @weak.clear_dead(edit @space, @live)
   notices_queued = @watches.end_dead(@live, proof_only(old_top))
+  spec unbroken = @weak
 
-  // Once the prefix's holes count as live, each address in it is its own new address.
+  // 3. Work out the new addresses. Once the prefix's holes count as live, it keeps its own.
   prefix.keep_holes(edit @space, edit @live)
   @live.add_up(old_top)
-  spec unbroken = @weak
-  @weak.relocate(edit @space, @live)
-  spec cleared = @space
-  proof marks_count_to_destinations(before, @live, prefix.end)
-  proof kept_words_are_closed(before, cleared, @live, prefix.end)
-  proof held_words_stay_below_top(before, @live, prefix.end)
+  proof marks_give_new_addresses(before, @live, prefix.end)
+
+  // 4. Rewrite the addresses that the slide doesn't know of.
   @roots.relocate(@live, proof_only(old_top))
   @watches.relocate(@live, proof_only(old_top))
+  @weak.relocate(edit @space, @live)
+  spec cleared = @space
+  proof kept_words_are_closed(before, cleared, @live, prefix.end)
+
+  // 5. Slide the survivors together, and rewrite their ordinary references.
   @space.slide(@live, prefix.end, @sharing.chunk_blocks)
   proof weak_words_follow(before, unbroken, cleared, @weak, @space, @live, prefix.end)
 
+  // 6. Say what was done.
   report = Report {
-    bytes_moved: (@space.top - prefix.end) * word_bytes,
+    bytes_moved: (@used() - prefix.end) * word_bytes,
     live_words: marking.live_words,
-    reclaimed_words: old_top - @space.top,
+    reclaimed_words: old_top - @used(),
     prefix_words: prefix.end,
     dead_words: prefix.dead_words,
     weak_refs_cleared,
     notices_queued,
   }
 
+  @record(report)
+  proof slide_keeps_survivors(self, before, cleared, prefix.end)
+  report
+}
+
+// Counting the collection is what makes the earlier Refs stale.
+inline fn ObjectHeap.record(edit self, report: Report) {
   @collections += 1
   @total_bytes_moved = @total_bytes_moved.checked_add(report.bytes_moved)
     else panic("the heap has moved 2^63 bytes in all")
   @last_report = report
-  proof slide_keeps_survivors(self, before, cleared, prefix.end)
-  report
 }
 
 // Collects, so that an object of this size fits.

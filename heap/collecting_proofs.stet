@@ -48,6 +48,23 @@ spec fn Snapshot.is_forwarded_by(self, live: LiveMap, prefix: Int) -> Bool {
     and every at in 0..@used() + 1 { live.marked_below(at) == @destination(at, prefix) }
 }
 
+// A prefix that `choose` returns ends between objects, and the marks give the report's counts.
+proof fn marks_describe_the_prefix(heap: Snapshot, live: LiveMap, prefix: Int) {
+  spec top = heap.used()
+
+  require reachability.marks_the_reachable(heap.space, heap.roots, live), 0 <= prefix <= top
+  require prefix == 0 or live.is_marked(prefix - 1), prefix == top or not live.is_marked(prefix)
+
+  claim heap.space.is_start(prefix)
+  claim every at in 0..top + 1 { live.marked_below(at) == heap.live_below(at) }
+  claim heap.moved_below(top, prefix) == heap.live_words() - heap.live_below(prefix)
+  claim heap.weak.broken_below(heap.space, live, top) == heap.cleared_below(top)
+
+  if 0 < prefix < top and not heap.space.is_start(prefix) { neighbors_share_a_fate(heap, prefix) }
+  survivors_above_hole_move(heap, prefix, top)
+  broken_words_are_cleared(heap, live, top)
+}
+
 proof fn broken_words_are_cleared(heap: Snapshot, live: LiveMap, address: Int) {
   require reachability.marks_the_reachable(heap.space, heap.roots, live), address <= heap.used()
   claim heap.weak.broken_below(heap.space, live, address) == heap.cleared_below(address)
@@ -123,11 +140,6 @@ proof fn marks_count_to_destination(heap: Snapshot, live: LiveMap, prefix: Int, 
   if address > 0 { marks_count_to_destination(heap, live, prefix, address - 1) }
 }
 
-proof fn marks_count_to_destinations(heap: Snapshot, live: LiveMap, prefix: Int) {
-  require heap.is_kept_by(live, prefix)
-  claim every at in 0..heap.used() + 1 { live.marked_below(at) == heap.destination(at, prefix) }
-}
-
 // Above a prefix that's followed by a hole, every survivor moves.
 proof fn survivors_above_hole_move(heap: Snapshot, prefix: Int, address: Int) {
   require prefix >= 0, not heap.is_reachable(prefix)
@@ -141,8 +153,10 @@ proof fn survivors_above_hole_move(heap: Snapshot, prefix: Int, address: Int) {
   }
 }
 
-proof fn held_words_stay_below_top(heap: Snapshot, live: LiveMap, prefix: Int) {
+// Counting the marks gives each word's destination, which for a root is still in the heap.
+proof fn marks_give_new_addresses(heap: Snapshot, live: LiveMap, prefix: Int) {
   require heap.is_kept_by(live, prefix)
+  claim every at in 0..heap.used() + 1 { live.marked_below(at) == heap.destination(at, prefix) }
   claim every held in 0..heap.used() {
     if heap.roots.holds(held) { live.marked_below(held) < live.marked_below(heap.used()) }
   } by {
