@@ -25,5 +25,5 @@
   to leave them.
 - A copy comes after the collection that it starts, so that report counts neither its words nor its
   cleared weak references.
-- A call that's wrong in two ways fails for the first argument that's a bad Ref or offset, and for a
-  released Root only if its Ref is good.
+- If a call is wrong in two ways, a bad offset is reported before a stale target, and a stale Ref
+  before a released Root.

@@ -1,26 +1,37 @@
 # compactor
-A simulated heap of variable-sized objects, with a collector that slides the survivors together in
-the order that they were allocated. An object is a row of 64-bit words. Each word holds a number or
-a reference, and a reference may point into the middle of an object. A reference can be weak, and
-you can ask to be told when an object dies.
+A program that runs for a long time can have plenty of free memory, but no hole that's big enough
+for its next object. This package gives such a program, an interpreter for example, a simulated heap
+where that can't happen. When an object doesn't fit, the heap frees the objects that can no longer
+be reached, and slides the survivors together in the order that they were allocated. So a request is
+refused only if the live objects leave too little room in all.
 
-Add it to your program with `stet add PATH-TO-THIS-FOLDER local/compactor`, and then:
+An object is a row of 64-bit words. Each word holds a number or a reference, and a reference may
+point into the middle of an object. You say which objects you need by holding them as roots, and
+whatever they refer to stays alive too. The main rules are [proved](#whats-proved), while time and
+memory are [only tested](#whats-only-tested).
+
+## Using the heap
+Add the package to your program with `stet add PATH-TO-THIS-FOLDER local/compactor`. This example
+asks for 80 words, when the heap has a hole of 40 at the bottom and 48 words free at the top.
 
 ```stet
 import local/compactor { ObjectHeap }
 
 fn main() {
-  var heap = ObjectHeap(capacity: 1000, allowance: 16)
-  _ = heap.allocate(100)  // Nothing holds this, so it's garbage.
+  var heap = ObjectHeap(capacity: 100)
+  _ = heap.allocate(40)  // Nothing holds this, so it's garbage.
   owner = heap.hold(heap.allocate(2))
 
+  // The owner refers to the array's word 7, which keeps the whole array alive.
   array = heap.allocate(10)
   heap.write_number(array, 7, 42)
   heap.write_ref(heap.get(owner), 0, heap.interior(array, 7))
 
-  report = heap.collect()
+  large = heap.allocate(80)  // This collects, which moves the owner and the array down.
+  Console.print("allocated at {large.address}")  // allocated at 12
+  Console.print("moved {heap.total_bytes_moved} bytes")  // moved 96 bytes
+
   item = heap.read_ref(heap.get(owner), 0) else panic("the owner holds a reference")
-  Console.print("moved {report.bytes_moved} bytes")  // moved 96 bytes
   Console.print("word {heap.offset_of(item)} is {heap.read_number(item, 0)}")  // word 7 is 42
 }
 ```
@@ -34,7 +45,7 @@ one of its own, and then reads, writes, releases or cancels the wrong thing with
 
 | Call | What it does |
 |-|-|
-| `ObjectHeap(capacity, allowance = 0)` | Makes a heap, and reserves its memory at once. Sizes, offsets and the allowance count words. |
+| `ObjectHeap(capacity, allowance = 0)` | Makes a heap, and reserves its memory at once. Sizes, offsets and the [allowance](#moving-less-with-an-allowance) count words. |
 | `allocate(size)` | Returns a Ref to a new object of zeros, and collects first if it has to. It fails with `OutOfMemory` only if the object wouldn't fit after a full compaction. |
 | `copy_object(ref, size = none)` | Returns a Ref to a new object that starts with the words of another. It collects or fails as `allocate` does. |
 | `read_number`, `write_number`, `read_ref`, `write_ref` | Use the word at an offset from a Ref. An offset outside the object fails. `read_ref` returns none for a number, and any write replaces what the word held. |
@@ -45,7 +56,33 @@ one of its own, and then reads, writes, releases or cancels the wrong thing with
 | `collect()` | Collects now, and returns a `Report` with the bytes moved, the weak references cleared in survivors and the notices queued. `collect(allowance: 0)` compacts fully. |
 | `capacity()`, `used()`, `collections`, `total_bytes_moved`, `last_report` | Describe the heap, and all its collections so far. |
 
-demo/main.stet draws a small heap as it's compacted. Build and run it with
+## Moving less with an allowance
+Closing a small hole near the bottom of the heap moves everything above it, and gains little. So a
+collection can leave the bottom of the heap where it is, dead objects included. That part is called
+the *skipped prefix*, and the *allowance* is the most dead words that it may hold.
+
+The allowance is 0 unless you give one, so by default every hole is closed. `Size.largest()` is the
+allowance with no limit. Whatever the allowance, a hole is left only if at least seven live words
+stay put for each dead one, and never if a request needs the room.
+
+```stet
+import local/compactor { ObjectHeap }
+
+fn main() {
+  var heap = ObjectHeap(capacity: 1000, allowance: Size.largest())
+  _ = heap.allocate(2)  // Nothing holds this, so it leaves a hole below the next object.
+  _ = heap.hold(heap.allocate(500))
+
+  lazy = heap.collect()
+  Console.print("moved {lazy.bytes_moved}, left {lazy.dead_words} dead")  // moved 0, left 2 dead
+
+  full = heap.collect(allowance: 0)  // This allowance is for the one call.
+  Console.print("moved {full.bytes_moved}, left {full.dead_words} dead")  // moved 4000, left 0 dead
+}
+```
+
+demo/main.stet draws a small heap with an allowance of 2 as it's compacted. A letter is a live word,
+a dot is a dead one, and an underscore is free. Build and run it with
 `stet build demo/main.stet -o tmp/demo && tmp/demo`.
 
     AAAAAAAA.BBBBBBBBBBBB.......CCCC......DDDDD.....  no hole has room for 10 words
@@ -53,9 +90,10 @@ demo/main.stet draws a small heap as it's compacted. Build and run it with
     AAAAAAAABBBBBBBBBBBBCCCCDDDDDEEEEEEEEEEFFFFFFFFF  F fits, with 320 bytes moved in all
 
 ## Weak references and notices of death
-An object is alive only if roots and ordinary references lead to it. The first collection that finds
-it dead turns each weak reference to it into the number 0, and ends each watch on it with a notice.
-That goes for a collection that `allocate` starts too, and for an object in a skipped prefix.
+A weak reference keeps nothing alive, and a watch gives you a notice when its object dies. An object
+is alive only if roots and ordinary references lead to it. The first collection that finds it dead
+turns each weak reference to it into the number 0, and ends each watch on it with a notice. That
+goes for a collection that `allocate` starts too, and for an object in a skipped prefix.
 
 ```stet
 import local/compactor { ObjectHeap }
@@ -106,11 +144,15 @@ fn main() {
 
 ## When a request is refused
 `OutOfMemory` has the size that was `requested`, and the words `available`. That's the room that's
-left once the live objects, and whatever this request would keep alive, are counted. If it's at least
-one word, and your next call makes the same request at that size, it succeeds.
+left once the live objects, and whatever this request would keep alive, are counted. If it's at
+least one word, and your next call makes the same request at that size, it succeeds.
 
 It isn't the most that any request could get. A copy keeps alive what its ordinary references lead
 to, so `allocate`, or a smaller copy that leaves some of them out, may have more room.
+
+**A refusal takes as long as marking the heap,** since it has to count the live objects. So free
+room in batches. A full cache that releases one entry and asks again marks the whole heap for each
+entry.
 
 **A refusal changes nothing, so it queues no notices.** If you free room when a notice comes, asking
 again will never be enough. Collect, act on the notices, and then ask again:
@@ -137,15 +179,18 @@ fn main() {
 }
 ```
 
-What you release may have watches too, so go round again for as long as you're refused and collecting
-gives notices. Collecting makes every Ref stale, so to retry a copy this way, hold its original first.
+What you release may have watches too, so go round again for as long as you're refused and
+collecting gives notices. Collecting makes every Ref stale, so to retry a copy this way, hold its
+original first.
 
 ## How it works
 Objects have no header and no forwarding word. Tables beside the heap describe it in blocks of 64
 words, and add 6.6% to its size. Roots take 32 bytes each, for the most that have been held at once.
 Weak references add a bit for each word up to the highest of them, which is up to 1.6%. A watch or a
 waiting notice takes 32 bytes. Those lists may have as much again in spare room, and a collection
-makes new ones before it frees the old. A collection has four steps:
+makes new ones before it frees the old.
+
+A collection (heap/collecting.stet) has four main steps:
 
 1. It sets a bit for every word of every reachable object. Each thread takes a region of the heap
    (heap/marking.stet), and follows its references in batches (heap/tracing.stet). The work lists
@@ -162,9 +207,9 @@ Marking and moving take a weak reference for a number. Separate passes on one th
 rewrite it (heap/weak_words.stet), and end the watches or have them follow (heap/watches.stet).
 
 A copy's collection marks once, from the roots and the words to be copied together. If that finds
-the original dead, those words then wait outside the heap (heap/draft.stet), and take 8.25 bytes each
-until the call ends. So in a full heap, a copy peaks at no more than a collection with the original
-held does, plus those bytes, with a tenth to spare.
+the original dead, those words then wait outside the heap (heap/draft.stet), and take 8.25 bytes
+each until the call ends. So in a full heap, a copy peaks at no more than a collection with the
+original held does, plus those bytes, with a tenth to spare.
 
 A collection uses the cores that are idle, and its results are the same on any number of them. Set
 `STET_CORES` to limit them.
@@ -194,7 +239,7 @@ A skipped prefix is still marked, and if anything moves its references are still
 saves far more in bytes moved than in time.
 
 Collecting a million objects that each have a weak reference and a watch, half of them dead, takes
-about 0.06 s (test/million_deaths.sh). If you use neither, each read or write pays for one more
+about 0.06 s (bench/million_deaths.stet). If you use neither, each read or write pays for one more
 comparison, which is about 1% of the benchmark's time. Watches that have ended, and roots that have
 been released, don't slow later collections.
 
@@ -212,7 +257,8 @@ three exceptions. All are for an original that's dead, so you can avoid them by 
 ## What's proved
 These hold for every heap, however its work is cut into regions and chunks, and for every call that
 returns. The claims are in compactor.stet and promises.stet. rules.stet and heap/reachability.stet
-define their terms, one word at a time. A word is "reachable" if roots and ordinary references lead to its object.
+define their terms, one word at a time. A word is "reachable" if roots and ordinary references lead
+to its object.
 
 - **Survivors are unchanged.** After a collection, every word that could be reached from a root
   holds the number that it did, or refers to the word that it did, unless that was a weak reference
@@ -246,8 +292,8 @@ define their terms, one word at a time. A word is "reachable" if roots and ordin
   references that it takes count as roots during the call. So it can be refused where `allocate` of
   the same size wouldn't be. After a collection, the copy's references have followed their targets,
   and its weak ones to the dead are 0. The original dies too, if nothing leads to it.
-- **A refused copy can be retried.** If at least one word was available, and the next call copies the
-  same object at that size, it succeeds.
+- **A refused copy can be retried.** If at least one word was available, and the next call copies
+  the same object at that size, it succeeds.
 - **`bytes_moved` is eight times the number of reachable words whose address changed.**
 - **A bad offset, a stale Ref or a released Root can't reach another object.** An offset is refused
   if and only if it's outside the Ref's object. A Ref from before a collection is refused from then
@@ -261,8 +307,8 @@ check them all, run `stet prove deps`.
 
 ## Where the proofs stop
 - A Ref, a Root or a Watch from another heap is taken for one of this heap's if its numbers fit, as
-  they often do. That includes a saved copy of a whole `ObjectHeap`. If you go back to one, don't use
-  the Refs, Roots or Watches that you got after saving it.
+  they often do. That includes a saved copy of a whole `ObjectHeap`. If you go back to one, don't
+  use the Refs, Roots or Watches that you got after saving it.
 - Asking for an object of less than one word is a panic, and so is a capacity or an allowance that's
   negative or above 2^56. So is a count of collections, of a root's reuses, of watches or of bytes
   moved that reaches 2^63. A capacity that the machine can't reserve stops the program.
@@ -270,19 +316,25 @@ check them all, run `stet prove deps`.
   compiler.
 
 ## What's only tested
-- That a collection ends. Marking's loops (heap/marking.stet and heap/tracing.stet) and one of
-  sliding's (`link_across_chunks` in heap/sliding.stet) have no proof of that.
-- Time and memory.
+Time and memory are only tested, and so is the fact that a collection ends. Marking's loops
+(heap/marking.stet and heap/tracing.stet) and one of sliding's (`link_across_chunks` in
+heap/sliding.stet) have no proof that they do.
 
 The tests take generated steps and long random runs through both the package and a plain model
 (tests/model.tests), and compare every reachable address and word, and every notice. They do that
 again with the work cut into tiny regions and chunks, as a large heap's would be. Real threads run
-only in the scripts, which check every survivor of the large heaps above, that the benchmark gives
-the results that it did before the package was tuned, and that a million weak references and watches
-give the same answers on one core as on four. Another script checks that a heap which once had a
-million roots, or millions of watches, is collected as quickly as a new one. Others check copies of
-a million words, that they're no slower than by hand with room or in a crowded heap, and the peak
-memory of copies in a full one. The last runs the examples on this page.
+only in the scripts, which are in test/.
+
+| Script | What it checks |
+|-|-|
+| large_heaps.sh | Every survivor is right in each of the large heaps that are timed above. |
+| interpreter.sh | The benchmark gives the results that it did before the package was tuned. |
+| million_deaths.sh | A million weak references and watches give the same answers on one core as on four. |
+| after_a_peak.stet | A heap that once had a million roots, or millions of watches, is collected as quickly as a new one. |
+| million_words.sh | A copy of a million words is right, and if it has room it's no slower than one by hand. |
+| crowded_copies.sh | Such a copy is also no slower when it has to collect, and much else is alive. |
+| peak_memory.sh | A copy in a full heap keeps to the peak memory that's given above. |
+| readme.sh | Each example on this page runs, and prints what its comments say. |
 
 ## Where things are
 | Place | What belongs there |
@@ -294,4 +346,6 @@ memory of copies in a full one. The last runs the examples on this page.
 | tests/ | Tests that use the package as a caller would, on small heaps. Those that need a module's private names are beside it, in a .tests file of the same name. `stet test` runs both kinds. |
 | test/ | Scripts that pass or fail, for what only a built program shows: real threads, time and memory. `stet test --scripts` runs them. A program that's only a check is here too. |
 | bench/ | The programs that give the times on this page. Each checks its answers too, so a script in test/ runs it. |
+| demo/ | The program that draws a small heap. |
+| proofs/ | The proofs that `stet prove` has saved, because they took a long search. |
 | support/ | The code that the programs in bench/ and test/ share. |

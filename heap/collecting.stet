@@ -15,7 +15,7 @@ fn ObjectHeap.mark(edit self, copied: Span = Span {}) -> Marking {
   Marking { live_words, copied: proof_only(copied) }
 }
 
-// Finishes a collection. Each step's code comes first, and then any lemma about what it did.
+// Finishes a collection.
 fn ObjectHeap.compact(edit self, marking: Marking, allowance: Size) -> Report {
   proved require @is_marked(marking)
 
@@ -37,7 +37,7 @@ fn ObjectHeap.compact(edit self, marking: Marking, allowance: Size) -> Report {
   notices_queued = @watches.end_dead(@live, proof_only(old_top))
   spec unbroken = @weak
 
-  // 3. Work out the new addresses. Once the prefix's holes count as live, it keeps its own.
+  // 3. Work out the new addresses. Once the prefix's holes count as live, none of it moves.
   prefix.keep_holes(edit @space, edit @live)
   @live.add_up(old_top)
   proof marks_give_new_addresses(before, @live, prefix.end)

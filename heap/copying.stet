@@ -48,7 +48,8 @@ fn ObjectHeap.make_room_to_copy(edit self, copied: Span, size: ObjectSize) -> Or
 }
 
 // Adds an object that starts with the original's words. It writes them all as numbers, and then
-// makes references of those that should be, 64 at a time.
+// makes references of those that should be, 64 at a time. It's inline so that a copy with room
+// doesn't pay for the other kind of Original.
 inline fn ObjectHeap.push_copy(edit self, original: Original, size: ObjectSize) -> Ref {
   proved require original.is_in(self) and original.size() <= size <= @capacity() - @used()
   claim @is_new_object(result, size) and @has_only_added_to(old self, result.address)
