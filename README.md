@@ -332,7 +332,7 @@ only in the scripts, which are in test/.
 | million_deaths.sh | A million weak references and watches give the same answers on one core as on four. |
 | after_a_peak.stet | A heap that once had a million roots, or millions of watches, is collected as quickly as a new one. |
 | million_words.sh | A copy of a million words is right, and if it has room it's no slower than one by hand. |
-| crowded_copies.sh | Such a copy is also no slower when it has to collect, and much else is alive. |
+| crowded_copies_one_core.sh, crowded_copies_four_cores.sh | Such a copy is also no slower when it has to collect, and much else is alive. |
 | peak_memory.sh | A copy in a full heap keeps to the peak memory that's given above. |
 | readme.sh | Each example on this page runs, and prints what its comments say. |
 
