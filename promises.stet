@@ -7,10 +7,6 @@ pub proof fn survivors_keep_their_order(heap: Snapshot, low: Size, high: Size, p
   require heap.is_reachable(low), low < high
   claim heap.destination(low, prefix) < heap.destination(high, prefix)
   claim heap.destination(low, prefix) <= low
-
-  if prefix <= low {
-    reachability.count_between(heap.space, heap.roots, prefix, low)
-  }
 }
 
 // An object that's reached at any word survives whole, with each word at the offset that it had.

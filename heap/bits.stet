@@ -132,7 +132,6 @@ pub inline fn find(blocks: [u64], from: Size, wanted: Bool) -> Size? {
   var block = block_of(from)
   var found = ((try blocks.get(block)) ^ flip) & ~below(position_of(from))
   while found == 0 {
-    invariant from / 64 <= block < blocks.size
     invariant every address in from..64 * block { is_set(blocks, address) != wanted }
     invariant every address in 64 * block..64 * block + 64 {
       has(found, address % 64) == (address >= from and is_set(blocks, address) == wanted)

@@ -62,14 +62,6 @@ proof fn marks_describe_the_prefix(heap: Snapshot, live: LiveMap, prefix: Int) {
 
   if 0 < prefix < top and not heap.space.is_start(prefix) { neighbors_share_a_fate(heap, prefix) }
   survivors_above_hole_move(heap, prefix, top)
-  broken_words_are_cleared(heap, live, top)
-}
-
-proof fn broken_words_are_cleared(heap: Snapshot, live: LiveMap, address: Int) {
-  require reachability.marks_the_reachable(heap.space, heap.roots, live), address <= heap.used()
-  claim heap.weak.broken_below(heap.space, live, address) == heap.cleared_below(address)
-
-  if address > 0 { broken_words_are_cleared(heap, live, address - 1) }
 }
 
 // The weak words that were kept end up where the slide puts their contents.
@@ -221,9 +213,5 @@ proof fn adding_keeps_the_collection(
 
   prove every from in 0..before.used() {
     if before.is_reachable(from) { heap.has_word_of(before, from, heap.last_prefix()) }
-  } by {
-    if before.is_reachable(from) {
-      prove collected.has_word_of(before, from, heap.last_prefix())
-    }
   }
 }

@@ -84,11 +84,6 @@ proof fn starts_show(goal: Goal, starts: u64, index: Int) {
   claim goal.has_start_in(index) == (starts != 0)
 }
 
-proof fn same_bits_are_final(goal: Goal, blocks: [Block], others: [Block]) {
-  require has_same_bits(blocks, others), goal.has_blocks(others, 0, goal.top() + 1)
-  claim goal.has_blocks(blocks, 0, goal.top() + 1)
-}
-
 proof fn cut_heap_has_bits(goal: Goal, space: Space) {
   require space.top == goal.top(), space.blocks.size == space.top / 64 + 2
   require goal.has_blocks(space.blocks, 0, space.top + 1)

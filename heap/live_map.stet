@@ -103,7 +103,6 @@ fn add_up_page(marks: [u64], edit blocks: [u16]) -> Size {
   var total = 0
   for block, live in marks {
     invariant total == if block == 0 { 0 } else { total_after(marks, blocks, block - 1) }
-    invariant total <= 64 * block and (block == 0 or blocks[0] == 0)
 
     blocks[block] = u16(total)
     total += live.count_ones()

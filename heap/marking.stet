@@ -80,7 +80,6 @@ fn mark_starts(
   most_alone = if marks.size > region_blocks { sharing.backlog } else { Int.max_value() }
   while whole.backlog() > 0 {
     invariant whole.low == 0 and whole.high == space.top and whole.outbox.is_empty()
-    invariant whole.copied == roots.copied
 
     spec earlier = whole.findings(marks, [])
     trace_alone(edit whole, space, edit marks, most_alone, proof_only(roots))
@@ -273,7 +272,6 @@ fn trace_round(
     prove identical(region, (old regions)[index])
     prove every at, block in its_marks { block == (old marks)[index * region_blocks + at] }
     prove its_marks == part_of(old marks, (old regions)[index])
-    prove (old regions)[index].can_trace(space, roots, part_of(old marks, (old regions)[index]), [])
     trace_region(edit region, space, edit its_marks, most_outbox, roots)
   })
 
@@ -394,6 +392,8 @@ simd fn spread_in_region(
   for index, edit block in marks {
     invariant every at in 0..index { is_spread(marks[at], first_block + at, seeds, space) }
     invariant every at in index..marks.size { marks[at] == seeds[first_block + at] }
+
+    // The carry says whether an object that runs on into this block is marked.
     invariant space.is_start(64 * (first_block + index))
       or (carry == 1) == has_mark(seeds, 0, space.object_of(64 * (first_block + index)))
 

@@ -122,7 +122,6 @@ pub proof fn more_roots_reach_more(space: Space, fewer: RootSet, roots: RootSet)
   }
 
   spec set = range_list(0, space.top).map(at => is_reachable(space, roots, at))
-  prove every at in 0..space.top { set[space.object_of(at)] == set[at] }
 
   prove every at in 0..space.top {
     if space.is_reference(at) and (set[at] or roots.copied.has(at)) { set[space.value(at)] }

@@ -145,7 +145,6 @@ pub fn Roots.relocate(edit self, live: LiveMap, top: ProofOnly<Size>) {
   }
 
   for position in 0..@held {
-    invariant @slots.size == old @slots.size
     invariant every at, now in @slots {
       was = (old @slots)[at]
       now.generation == was.generation

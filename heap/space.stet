@@ -93,10 +93,6 @@ pub inline fn Space.push(edit self, size: Int) -> Size {
   end = start + size
   if end > @words.size { @prepare(size) }
   spec prepared = @blocks
-  prove every at in 0..64 * @blocks.size {
-    has_start(prepared, at) == has_start(old @blocks, at)
-      and has_reference(prepared, at) == has_reference(old @blocks, at)
-  }
 
   @words.prefetch(start + prefetch_words)
   @words.prefetch(start + prefetch_words + 8)

@@ -140,7 +140,6 @@ inline fn Tracer.read_references(
     if groups.size <= narrow_batch { space.prefetch_word(target) }
 
     spec earlier = @inbox + @outbox
-    spec earlier_groups = groups[..kept]
     var rest = Group { first, references: bits.without_lowest(references) }
     if rest.references.count_ones() >= few_references {
       read_all(rest, space, @low, @high, edit @inbox, edit @outbox, roots)
@@ -153,9 +152,6 @@ inline fn Tracer.read_references(
 
     groups[kept] = rest
     kept += Int(rest.references != 0)
-    prove every field in 0..space.top {
-      if has_field(earlier_groups, field) { has_field(groups[..kept], field) }
-    }
   }
 
   count = groups.size
@@ -258,6 +254,8 @@ inline fn Tracer.mark_targets(
     invariant @waiting <= waiting and waiting + targets.size - index <= @groups.size
     invariant now.low == low and now.marks == marks and now.groups == @groups[..waiting]
     invariant now.addresses == @inbox + @outbox + targets[index..]
+
+    // So far, nothing that's out of reach has been found, and nothing has been lost.
     invariant now.is_sound(space, roots) and now.follows(start, space, roots)
 
     spec earlier = now
