@@ -344,8 +344,8 @@ only in the scripts, which are in test/.
 | rules.stet | The terms that those claims use. |
 | heap/ | The code behind the calls. Start with collecting.stet. A file whose name ends in `_proofs` has only proofs. |
 | tests/ | Tests that use the package as a caller would, on small heaps. Those that need a module's private names are beside it, in a .tests file of the same name. `stet test` runs both kinds. |
-| test/ | Scripts that pass or fail, for what only a built program shows: real threads, time and memory. `stet test --scripts` runs them. A program that's only a check is here too. |
+| test/ | Scripts that pass or fail, for what only a built program shows: real threads, time and memory. `stet test --scripts` runs them. |
 | bench/ | The programs that give the times on this page. Each checks its answers too, so a script in test/ runs it. |
 | demo/ | The program that draws a small heap. |
 | proofs/ | The proofs that `stet prove` has saved, because they took a long search. |
-| support/ | The code that the programs in bench/ and test/ share. |
+| support/ | The code that the programs in bench/ share, and any program that's only there for a script to run, such as the check of peak memory. |

@@ -1,7 +1,7 @@
 #!/bin/sh
 # A copy in a full heap takes little more memory than a collection and the copied words do.
 set -e
-stet build test/peak_memory/main.stet -o tmp/peak_memory
+stet build support/peak_memory.stet -o tmp/peak_memory
 for cores in 1 4; do
   export STET_CORES=$cores
   tmp/peak_memory one_target

@@ -3,7 +3,7 @@
 import compactor { ObjectHeap, Ref }
 import random
 import unix { Process }
-import /support/checking { check }
+import ./checking { check }
 
 const capacity = 33_554_432
 const mib = 1024 * 1024
